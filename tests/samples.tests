@@ -1,4 +1,5 @@
-// Settings that several tests share.
+// Settings that several tests share, and generators of others.
+import sim
 import ../setup { Air, Camera, Range, Surface }
 
 // It saturates at about 660 °C on a perfect radiator.
@@ -17,3 +18,45 @@ pub fn sample_camera(width: u16, height: u16) -> Camera {
 pub const hazy_air = Air { transmission: Range(0.85, 0.95), celsius: Range(10.0, 30.0) }
 pub const paint = Surface { emissivity: Range(0.88, 0.95), reflected_celsius: Range(0.0, 40.0) }
 pub const polished = Surface { emissivity: Range(0.04, 0.12), reflected_celsius: Range(0.0, 40.0) }
+
+// Often returns one of the ends, since mistakes gather there.
+pub fn any_between(low: F64, high: F64) -> F64 {
+  match Sim.below(6) {
+    0 => low
+    1 => high
+    else => low + (high - low) * F64(Sim.below(1_000_000)) / 1e6
+  }
+}
+
+fn any_range(low: F64, high: F64) -> Range {
+  (a, b) = (any_between(low, high), any_between(low, high))
+  Range(min(a, b), max(a, b))
+}
+
+// These reach every limit that the package sets, but are more often like a real drill.
+fn any_fraction() -> Range { any_range(sim.one_of([0.8, 0.3, 0.03, 0.001]), 1.0) }
+
+fn any_celsius() -> Range {
+  (low, high) = sim.one_of([(-20.0, 50.0), (-50.0, 900.0), (-273.15, 0.0), (-273.15, 10_000.0)])
+  any_range(low, high)
+}
+
+pub fn any_air() -> Air { Air { transmission: any_fraction(), celsius: any_celsius() } }
+
+pub fn any_surface() -> Surface {
+  Surface { emissivity: any_fraction(), reflected_celsius: any_celsius() }
+}
+
+pub fn any_camera(width: u16, height: u16) -> Camera {
+  if Sim.below(2) == 0 { return sample_camera(width, height) }
+  dark_count = sim.one_of([0, 1000, Sim.below(65_535)])
+  Camera {
+    width,
+    height,
+    wavelength_microns: sim.one_of([4.0, 10.0, any_between(0.5, 100.0)]),
+    gain: sim.one_of([1.0, 1e12, F64(10).pow(any_between(3.0, 7.0))]),
+    dark_count: u16(dark_count),
+    noise_counts: u16(sim.one_of([0, Sim.below(50), 65_535])),
+    saturation_count: u16(65_535 - sim.one_of([0, Sim.below(65_535 - dark_count)])),
+  }
+}

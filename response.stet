@@ -1,0 +1,87 @@
+// Takes reflected heat and the air's effects out of a count, leaving the surface's own radiance.
+//
+// With transmission t and emissivity e, the camera reads
+//
+//   dark_count + gain * (t * e * own + t * (1 - e) * reflected + (1 - t) * air)
+//
+// give or take its noise. Solved for `own`, that only rises or only falls with each unknown while
+// the others are held still, so its extremes are at the ends of their ranges. Warmer air and
+// reflections always leave less for the surface. But a lower t or e can push either way: a shiny
+// surface that reflects a fire is cooler than it looks. So all four pairs of those are tried.
+import arrays
+import ./planck { Curve }
+import ./setup { Air, Camera, Surface }
+
+// The radiance as a function of the count, for one choice of the unknowns.
+//
+// It's measured from a pivot near the count where it crosses zero. With a plain slope and
+// intercept, a faint surface's radiance would be the difference of two large F32s, and mostly
+// noise.
+type Line { pivot: F32, slope: F32, at_pivot: F32 }
+
+inline fn Line.at(self, count: F32) -> F32 { (count - @pivot).mul_add(@slope, @at_pivot) }
+
+// How one surface's radiance depends on the count.
+pub type Response { low: [Line; 4], high: [Line; 4] }
+
+pub fn Response.new(camera: Camera, air: Air, surface: Surface) -> Response {
+  curve = Curve(camera.wavelength_microns)
+  slack = F64(camera.noise_counts) + 0.5  // Rounding to a whole count adds the half.
+  most = Stray {
+    counts: F64(camera.dark_count) + slack,
+    air: curve.radiance(air.celsius.high),
+    reflected: curve.radiance(surface.reflected_celsius.high),
+  }
+
+  least = Stray {
+    counts: F64(camera.dark_count) - slack,
+    air: curve.radiance(air.celsius.low),
+    reflected: curve.radiance(surface.reflected_celsius.low),
+  }
+
+  corners = [
+    (air.transmission.low, surface.emissivity.low),
+    (air.transmission.low, surface.emissivity.high),
+    (air.transmission.high, surface.emissivity.low),
+    (air.transmission.high, surface.emissivity.high),
+  ]
+
+  Response {
+    low: arrays.map(corners, ((t, e)) => line_without(most, camera.gain, t, e)),
+    high: arrays.map(corners, ((t, e)) => line_without(least, camera.gain, t, e)),
+  }
+}
+
+// The parts of a count that don't come from the surface itself. The last two are radiances.
+type Stray { counts: F64, air: F64, reflected: F64 }
+
+fn line_without(stray: Stray, gain: F64, transmission: F64, emissivity: F64) -> Line {
+  reflected = transmission * (1.0 - emissivity) * stray.reflected
+  zero = stray.counts + gain * (reflected + (1.0 - transmission) * stray.air)
+  slope = 1.0 / (gain * transmission * emissivity)
+  pivot = F32(zero)
+  Line { pivot, slope: F32(slope), at_pivot: F32((F64(pivot) - zero) * slope) }
+}
+
+// The least radiance that could give this count. It's zero or less if the surface needn't radiate.
+pub inline fn Response.low_radiance(self, count: F32) -> F32 {
+  first = lesser(@low[0].at(count), @low[1].at(count))
+  lesser(first, lesser(@low[2].at(count), @low[3].at(count)))
+}
+
+// The most radiance that could give this count. If none could, the scene isn't as it was described,
+// so nothing is known and this is infinite.
+pub inline fn Response.high_radiance(self, count: F32) -> F32 {
+  first = greater(@high[0].at(count), @high[1].at(count))
+  radiance = greater(first, greater(@high[2].at(count), @high[3].at(count)))
+  if radiance > 0.0 { radiance } else { F32.infinity() }
+}
+
+// Each of these is one vector instruction, where `min` and `max` take several to allow for NaN.
+pub inline fn lesser(a: F32, b: F32) -> F32 {
+  if a < b { a } else { b }
+}
+
+pub inline fn greater(a: F32, b: F32) -> F32 {
+  if a > b { a } else { b }
+}

@@ -1,0 +1,59 @@
+// The plain version: slow, in F64, and written from README.md. It calls none of the package's code.
+import ../setup { Air, Camera, Surface }
+
+pub data Bounds { low: F64, high: F64 }
+
+fn glow(camera: Camera, celsius: F64) -> F64 {
+  camera.gain / (14_387.77 / (camera.wavelength_microns * (celsius + 273.15))).expm1()
+}
+
+fn celsius_of(camera: Camera, counts: F64) -> F64 {
+  if counts <= 0.0 { return -273.15 }
+  14_387.77 / (camera.wavelength_microns * (camera.gain / counts).log1p()) - 273.15
+}
+
+// Tries both ends of every unknown.
+pub fn plain_bounds(camera: Camera, air: Air, surface: Surface, count: u16) -> Bounds {
+  signal = F64(min(count, camera.saturation_count)) - F64(camera.dark_count)
+  slack = F64(camera.noise_counts) + 0.5
+  var least = F64.infinity(), most = -F64.infinity()
+  for air_celsius in [air.celsius.low, air.celsius.high] {
+    air_glow = glow(camera, air_celsius)
+    for reflected_celsius in [surface.reflected_celsius.low, surface.reflected_celsius.high] {
+      reflected_glow = glow(camera, reflected_celsius)
+      for transmission in [air.transmission.low, air.transmission.high] {
+        for emissivity in [surface.emissivity.low, surface.emissivity.high] {
+          for error in [-slack, slack] {
+            leaving = (signal + error - (1.0 - transmission) * air_glow) / transmission
+            own = (leaving - (1.0 - emissivity) * reflected_glow) / emissivity
+            least = min(least, own)
+            most = max(most, own)
+          }
+        }
+      }
+    }
+  }
+
+  is_unbounded = count >= camera.saturation_count or most <= 0.0
+  high = if is_unbounded { F64.infinity() } else { celsius_of(camera, most) }
+  Bounds { low: celsius_of(camera, least), high }
+}
+
+// Whether a fast range is within the tolerance of the plain one, and no narrower.
+pub fn agrees(low: F32, high: F32, plain: Bounds) -> Bool {
+  low_agrees = if plain.low == -273.15 {
+    low == -273.15
+  } else {
+    0.0 <= plain.low - F64(low) <= tolerance(plain.low)
+  }
+
+  high_agrees = if plain.high == F64.infinity() {
+    high == F32.infinity()
+  } else {
+    0.0 <= F64(high) - plain.high <= tolerance(plain.high)
+  }
+
+  low_agrees and high_agrees
+}
+
+fn tolerance(celsius: F64) -> F64 { 0.01 + 1e-5 * (celsius + 273.15) }
