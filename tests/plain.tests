@@ -1,5 +1,6 @@
 // The plain version: slow, in F64, and written from README.md. It calls none of the package's code.
 import ../setup { Air, Camera, Surface }
+import ../shapes { Shape }
 
 pub data Bounds { low: F64, high: F64 }
 
@@ -57,3 +58,26 @@ pub fn agrees(low: F32, high: F32, plain: Bounds) -> Bool {
 }
 
 fn tolerance(celsius: F64) -> F64 { 0.01 + 1e-5 * (celsius + 273.15) }
+
+pub fn plain_covers(shape: Shape, width: Int, at: Int) -> Bool {
+  (x, y) = (at % width, at / width)
+  match shape {
+    :rectangle(box) => box.x <= x < box.x + box.width and box.y <= y < box.y + box.height
+    :polygon(points) => winding_around(points, F64(x) + 0.5, F64(y) + 0.5) != 0
+    :mask(is_marked) => is_marked[at]
+  }
+}
+
+fn winding_around(points: [(Int, Int)], x: F64, y: F64) -> Int {
+  var winding = 0
+  for i, from in points {
+    to = points[(i + 1) % points.size]
+    (from_x, from_y, to_x, to_y) = (F64(from.0), F64(from.1), F64(to.0), F64(to.1))
+    if (from_y < y) == (to_y < y) { continue }
+    if from_x + (y - from_y) * (to_x - from_x) / (to_y - from_y) <= x {
+      winding += if from_y < y { 1 } else { -1 }
+    }
+  }
+
+  winding
+}

@@ -1,6 +1,7 @@
 // Settings that several tests share, and generators of others.
 import sim
 import ../setup { Air, Camera, Range, Surface }
+import ../shapes { Rectangle, Shape }
 
 // It saturates at about 660 °C on a perfect radiator.
 pub fn sample_camera(width: u16, height: u16) -> Camera {
@@ -58,5 +59,21 @@ pub fn any_camera(width: u16, height: u16) -> Camera {
     dark_count: u16(dark_count),
     noise_counts: u16(sim.one_of([0, Sim.below(50), 65_535])),
     saturation_count: u16(65_535 - sim.one_of([0, Sim.below(65_535 - dark_count)])),
+  }
+}
+
+pub fn rectangle(x: Int, y: Int, width: Int, height: Int) -> Shape {
+  :rectangle(Rectangle { x, y, width, height })
+}
+
+// It's inside the frame, but a polygon or a mask may be empty.
+pub fn any_shape(width: Int, height: Int) -> Shape {
+  match Sim.below(3) {
+    0 => {
+      (x, y) = (Sim.below(width), Sim.below(height))
+      rectangle(x, y, 1 + Sim.below(width - x), 1 + Sim.below(height - y))
+    }
+    1 => :polygon(List.filled_by(Sim.below(8), _ => (Sim.below(width + 1), Sim.below(height + 1))))
+    else => :mask(List.filled_by(width * height, _ => Sim.below(3) == 0))
   }
 }
