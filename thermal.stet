@@ -1,8 +1,15 @@
 // Converts a thermal camera's raw counts to temperature ranges, allowing for shiny surfaces,
 // reflections and the air in between.
+//
+// Describe what the camera sees once, with `Scene.new`, and then call `measure` on each frame.
 
 pub module
 
+import ./blocks { Patch, stack_layers }
+import ./convert { Plan, Planes, convert }
+import ./estimate
+import ./planck { Curve }
+import ./response { Response }
 import ./setup
 import ./shapes
 
@@ -13,3 +20,94 @@ pub type Surface = setup.Surface
 pub type Shape = shapes.Shape
 pub type Rectangle = shapes.Rectangle
 pub type Flaw = setup.Flaw
+pub type Estimate = estimate.Estimate
+
+// A marked part of the frame. Where regions overlap, a pixel's range covers each of their surfaces.
+pub data Region { name: Text, shape: Shape, surface: Surface }
+
+// `region` is a position in the list that `Scene.new` was given.
+pub type Part = camera | air | background | region(Int)
+
+pub data BadScene { part: Part, flaw: Flaw }
+
+pub BadScene is Shown {
+  fn text(self) -> Text {
+    match @part {
+      :camera => "the camera: {@flaw.rule}"
+      :air => "the air: {@flaw.rule}"
+      :background => "the background: {@flaw.rule}"
+      :region(index) => "region {index}: {@flaw.rule}"
+    }
+  }
+}
+
+pub data WrongFrameSize { expected: Int, actual: Int }
+
+pub WrongFrameSize is Shown {
+  fn text(self) -> Text {
+    "the frame has {@actual} counts, but the camera has {@expected} pixels"
+  }
+}
+
+// A camera and what it's looking at, checked and ready for any number of frames.
+pub type Scene { pub readonly width: u16, pub readonly height: u16, plan: Plan }
+
+// `background` is the surface of every pixel that's in no region.
+pub fn Scene.new(camera: Camera, air: Air, background: Surface, regions: [Region]) -> Scene
+    fails BadScene {
+  if camera.flaw() is some(flaw) { fail BadScene { part: :camera, flaw } }
+  if air.flaw() is some(flaw) { fail BadScene { part: :air, flaw } }
+  if background.flaw() is some(flaw) { fail BadScene { part: :background, flaw } }
+
+  var footprints = List<List<Patch>>()
+  for index, region in regions {
+    footprints.push(region.footprint(camera) catch flaw {
+      fail BadScene { part: :region(index), flaw }
+    })
+  }
+
+  var responses = regions.map(region => Response(camera, air, region.surface))
+  responses.push(Response(camera, air, background))
+  plan = Plan {
+    curve: Curve(camera.wavelength_microns),
+    saturation_count: camera.saturation_count,
+    layers: stack_layers(footprints, Int(camera.width) * camera.height),
+    responses,
+  }
+
+  Scene { width: camera.width, height: camera.height, plan }
+}
+
+// Checks a region, and returns its pixels.
+fn Region.footprint(self, camera: Camera) -> List<Patch> fails Flaw {
+  if @surface.flaw() is some(flaw) { fail flaw }
+  @shape.patches(camera.width, camera.height)
+}
+
+// `frame` has a raw count for each pixel, row by row from the top left.
+pub fn Scene.measure(self, frame: [u16]) -> Reading fails WrongFrameSize {
+  expected = Int(@width) * @height
+  if frame.size != expected { fail WrongFrameSize { expected, actual: frame.size } }
+
+  Reading { width: @width, height: @height, planes: convert(@plan, frame) }
+}
+
+// What one frame shows.
+pub type Reading { pub readonly width: u16, pub readonly height: u16, planes: Planes }
+
+fn Reading.pixel_count(self) -> Size { Int(@width) * @height }
+
+// Every pixel's low estimate in °C, in the frame's order.
+pub fn Reading.lows(self) -> [F32] { @planes.lows[..@pixel_count()] }
+
+// Every pixel's high estimate in °C, which is infinite where there's no known upper bound.
+pub fn Reading.highs(self) -> [F32] { @planes.highs[..@pixel_count()] }
+
+// Returns none for a pixel outside the frame.
+pub fn Reading.at(self, x: Int, y: Int) -> Estimate? {
+  if not (0 <= x < @width and 0 <= y < @height) { return none }
+  at = y * @width + x
+  Estimate { low: @planes.lows[at], high: @planes.highs[at] }
+}
+
+pub fn Reading.saturated_pixels(self) -> Int { @planes.saturated.sum(mask => mask.count_ones()) }

@@ -1,6 +1,7 @@
 // The plain version: slow, in F64, and written from README.md. It calls none of the package's code.
 import ../setup { Air, Camera, Surface }
 import ../shapes { Shape }
+import ../thermal { Region }
 
 pub data Bounds { low: F64, high: F64 }
 
@@ -80,4 +81,29 @@ fn winding_around(points: [(Int, Int)], x: F64, y: F64) -> Int {
   }
 
   winding
+}
+
+// Every pixel's range, covering all the regions that it's in.
+pub fn plain_frame(
+  camera: Camera,
+  air: Air,
+  background: Surface,
+  regions: [Region],
+  frame: [u16],
+) -> List<Bounds> {
+  List.filled_by(frame.size, at => {
+    var surfaces = List<Surface>()
+    for region in regions {
+      if plain_covers(region.shape, camera.width, at) { surfaces.push(region.surface) }
+    }
+
+    if surfaces.is_empty() { surfaces.push(background) }
+    var all = Bounds { low: F64.infinity(), high: -F64.infinity() }
+    for surface in surfaces {
+      one = plain_bounds(camera, air, surface, frame[at])
+      all = Bounds { low: min(all.low, one.low), high: max(all.high, one.high) }
+    }
+
+    all
+  })
 }

@@ -1,0 +1,90 @@
+// The vector loop that turns a frame's counts into a low and a high temperature for every pixel.
+import ./blocks { Layer, has_lane, lanes }
+import ./planck { Curve }
+import ./response { Response, greater, lesser }
+
+// All that the loop needs, worked out once for a scene. `layers` is from `stack_layers`, and
+// `responses` has an item for each surface that it names.
+pub data Plan {
+  curve: Curve,
+  saturation_count: u16,
+  layers: List<Layer>,
+  responses: List<Response>,
+}
+
+// The temperatures in °C, padded to a whole number of blocks. `saturated` has a mask for each
+// block.
+pub data Planes { lows: List<F32>, highs: List<F32>, saturated: List<u16> }
+
+pub simd fn convert(plan: Plan, frame: [u16]) -> Planes {
+  block_count = frame.size.ceil_div(lanes)
+  var planes = Planes { lows: [], highs: [], saturated: [] }
+  planes.lows.reserve_exact(block_count * lanes)
+  planes.highs.reserve_exact(block_count * lanes)
+  planes.saturated.reserve_exact(block_count)
+
+  ceiling = F32(plan.saturation_count)
+  var next: Size = 0
+  for block in 0..block_count {
+    // A saturated count only says that the signal reached the ceiling.
+    raw = load_block(frame, block * lanes)
+    var counts = [F32(0); lanes]
+    for k in 0..lanes { counts[k] = lesser(F32(raw[k]), ceiling) }
+
+    // Radiance rises with temperature, so surfaces are merged first, and each pixel then takes just
+    // two logarithms.
+    var lows = [F32.infinity(); lanes], highs = [F32(0); lanes]
+    while next < plan.layers.size and plan.layers[next].patch.block == block {
+      decreases plan.layers.size - next
+
+      layer = plan.layers[next]
+      widen(plan.responses[layer.surface], layer.patch.mask, counts, edit lows, edit highs)
+      next += 1
+    }
+
+    var saturated: u32 = 0
+    for k in 0..lanes {
+      saturated |= if counts[k] >= ceiling { u32(1) << k } else { 0 }
+    }
+
+    for k in 0..lanes { lows[k] = plan.curve.low_celsius(lows[k]) }
+    for k in 0..lanes {
+      high = plan.curve.high_celsius(highs[k])
+      highs[k] = if counts[k] >= ceiling { F32.infinity() } else { high }
+    }
+
+    planes.lows.extend(lows)
+    planes.highs.extend(highs)
+    planes.saturated.push(u16.wrap(saturated))
+  }
+
+  planes
+}
+
+// The last block is padded with zeros, which no camera counts as saturated.
+inline fn load_block(frame: [u16], at: Size) -> [u16; lanes] {
+  var counts = [u16(0); lanes]
+  if at + lanes <= frame.size {
+    for k in 0..lanes { counts[k] = frame[at + k] }
+  } else {
+    for k in 0..lanes { counts[k] = frame.get(at + k) else 0 }
+  }
+
+  counts
+}
+
+// Widens the masked lanes' ranges of radiance, to cover what this surface could be giving off.
+inline fn widen(
+  response: Response,
+  mask: u16,
+  counts: [F32; lanes],
+  edit lows: [F32; lanes],
+  edit highs: [F32; lanes],
+) {
+  for k in 0..lanes {
+    low = lesser(response.low_radiance(counts[k]), lows[k])
+    high = greater(response.high_radiance(counts[k]), highs[k])
+    lows[k] = if has_lane(mask, k) { low } else { lows[k] }
+    highs[k] = if has_lane(mask, k) { high } else { highs[k] }
+  }
+}

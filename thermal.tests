@@ -1,0 +1,108 @@
+import ./tests/drills { any_drill }
+import ./tests/plain { agrees }
+import ./tests/samples { any_air, any_between, any_camera, any_surface }
+import ./tests/samples { hazy_air, paint, polished, rectangle, sample_camera }
+
+const clear_air = Air { transmission: Range.exactly(1.0), celsius: Range.exactly(20.0) }
+const black = Surface { emissivity: Range.exactly(1.0), reflected_celsius: Range.exactly(20.0) }
+
+fn estimate_of(air: Air, surface: Surface, count: u16) -> Estimate {
+  Scene(sample_camera(1, 1), air, surface, []).measure([count]).at(0, 0) else panic("no pixel")
+}
+
+// 1000 + 220000 / (exp(1438.777 / 373.65) - 1) is 5779.9.
+test "a perfect radiator reads as the calibration says" {
+  expect "{estimate_of(clear_air, black, 5780)}" == "100 to 101 °C"
+}
+
+test "polished metal that looks cool may be dangerously hot" {
+  expect "{estimate_of(hazy_air, paint, 3900)}" == "60 to 72 °C"
+  expect "{estimate_of(hazy_air, polished, 3900)}" == "157 to 597 °C"
+}
+
+test "metal that reflects a fire may be far cooler than it looks" {
+  near_fire = Surface { ..polished, reflected_celsius: Range(0.0, 400.0) }
+  expect estimate_of(hazy_air, paint, 20_000).low > 290.0
+  expect estimate_of(hazy_air, near_fire, 20_000).low < 0.0
+}
+
+test "a saturated pixel has no upper bound, and the low estimate of the ceiling" {
+  under = estimate_of(hazy_air, paint, 59_999)
+  saturated = estimate_of(hazy_air, paint, each(u16(60_000), 60_001, 65_535))
+  expect under.has_upper_bound() and not saturated.has_upper_bound()
+  expect saturated.low.is_near(under.low, 0.02)
+}
+
+test "a count that's too low to explain has no bounds, and isn't saturated" {
+  near_fire = Surface { ..polished, reflected_celsius: Range(300.0, 400.0) }
+  reading = Scene(sample_camera(2, 1), hazy_air, near_fire, []).measure([3900, 0])
+  expect reading.lows() == [-273.15; 2] and reading.highs() == [F32.infinity(); 2]
+  expect reading.saturated_pixels() == 0
+}
+
+test "a frame agrees with the plain version" (_run: u64) {
+  drill = any_drill()
+  (reading, plain) = (drill.reading(), drill.plain())
+  expect reading.lows().size == plain.size and reading.highs().size == plain.size
+  expect reading.saturated_pixels() == drill.frame.count(n => n >= drill.camera.saturation_count)
+  for at, bounds in plain {
+    (low, high) = (reading.lows()[at], reading.highs()[at])
+    expect agrees(low, high, bounds)
+    expect reading.at(at % reading.width, at / reading.width) == Estimate { low, high }
+  }
+}
+
+// This runs the camera forward from a known truth, and owes nothing to the way it's inverted.
+test "the true temperature is always in the range" (_run: u64) {
+  (camera, air, surface) = (any_camera(1, 1), any_air(), any_surface())
+  scene = Scene(camera, air, surface, [])
+  for _ in 0..50 {
+    truth = any_between(-100.0, any_between(50.0, 2000.0))
+    (transmission, emissivity) = (any_in(air.transmission), any_in(surface.emissivity))
+    reflected = (1.0 - emissivity) * glow(camera, any_in(surface.reflected_celsius))
+    haze = (1.0 - transmission) * glow(camera, any_in(air.celsius))
+    signal = transmission * (emissivity * glow(camera, truth) + reflected) + haze
+    noise = any_between(-1.0, 1.0) * F64(camera.noise_counts)
+    count = (F64(camera.dark_count) + signal + noise).round().to_int_clamped(0, 65_535)
+    reading = scene.measure([u16(count)])
+    expect F64(reading.lows()[0]) <= truth <= F64(reading.highs()[0])
+  }
+}
+
+fn any_in(range: Range) -> F64 { any_between(range.low, range.high) }
+
+fn glow(camera: Camera, celsius: F64) -> F64 {
+  camera.gain / ((14_387.77 / (camera.wavelength_microns * (celsius + 273.15))).exp() - 1.0)
+}
+
+test "a bad scene is refused, and the part at fault is named" {
+  camera = sample_camera(4, 4)
+  mirror = Surface { ..paint, emissivity: Range(0.0, 0.1) }
+  fog = Air { ..hazy_air, transmission: Range(0.0, 0.1) }
+  door = Region { name: "door", shape: rectangle(0, 0, 2, 2), surface: paint }
+  expect refusal(sample_camera(0, 4), hazy_air, paint, []).starts_with("the camera: the width")
+  expect refusal(camera, fog, paint, []).starts_with("the air: the transmission")
+  expect refusal(camera, hazy_air, mirror, []).starts_with("the background: the emissivity")
+  expect refusal(camera, hazy_air, paint, [door, Region { ..door, surface: mirror }])
+    == "region 1: the emissivity must be a range within 0.001 to 1"
+  expect refusal(camera, hazy_air, paint, [Region { ..door, shape: rectangle(3, 3, 2, 2) }])
+    == "region 0: the shape must be inside the frame"
+}
+
+fn refusal(camera: Camera, air: Air, background: Surface, regions: [Region]) -> Text {
+  _ = Scene(camera, air, background, regions) catch e { return "{e}" }
+  "accepted"
+}
+
+test "a frame of the wrong size is refused" {
+  size = each(0, 5, 7)
+  scene = Scene(sample_camera(3, 2), hazy_air, paint, [])
+  frame = List.filled(size, u16(4000))
+  expect scene.measure(frame) fails WrongFrameSize { expected: 6, actual: size }
+}
+
+test "there's no estimate outside the frame" {
+  reading = Scene(sample_camera(3, 2), hazy_air, paint, []).measure([4000; 6])
+  (x, y) = each((-1, 1), (3, 0), (0, -1), (0, 2))
+  expect reading.at(x, y) is none
+}
