@@ -56,6 +56,7 @@ pub table Flaw          | rule: Str {
   air_temperature       | "the temperature must be a range within -273.15 to 10000 °C"
   emissivity            | "the emissivity must be a range within 0.001 to 1"
   reflected_temperature | "the reflected temperature must be a range within -273.15 to 10000 °C"
+  limit                 | "the limit must be a finite number"
   outside_frame         | "the shape must be inside the frame"
   mask_size             | "the mask must have one item for each pixel of the frame"
   no_pixels             | "the shape must cover at least one pixel"

@@ -5,9 +5,10 @@
 
 pub module
 
-import ./blocks { Patch, stack_layers }
+import ./blocks { stack_layers }
 import ./convert { Plan, Planes, convert }
 import ./estimate
+import ./findings { Watched, judge, rank }
 import ./planck { Curve }
 import ./response { Response }
 import ./setup
@@ -21,9 +22,11 @@ pub type Shape = shapes.Shape
 pub type Rectangle = shapes.Rectangle
 pub type Flaw = setup.Flaw
 pub type Estimate = estimate.Estimate
+pub type Finding = findings.Finding
+pub type Verdict = findings.Verdict
 
 // A marked part of the frame. Where regions overlap, a pixel's range covers each of their surfaces.
-pub data Region { name: Text, shape: Shape, surface: Surface }
+pub data Region { name: Text, shape: Shape, surface: Surface, limit_celsius: F32 }
 
 // `region` is a position in the list that `Scene.new` was given.
 pub type Part = camera | air | background | region(Int)
@@ -50,7 +53,12 @@ pub WrongFrameSize is Shown {
 }
 
 // A camera and what it's looking at, checked and ready for any number of frames.
-pub type Scene { pub readonly width: u16, pub readonly height: u16, plan: Plan }
+pub type Scene {
+  pub readonly width: u16,
+  pub readonly height: u16,
+  plan: Plan,
+  regions: List<Watched>,
+}
 
 // `background` is the surface of every pixel that's in no region.
 pub fn Scene.new(camera: Camera, air: Air, background: Surface, regions: [Region]) -> Scene
@@ -59,11 +67,9 @@ pub fn Scene.new(camera: Camera, air: Air, background: Surface, regions: [Region
   if air.flaw() is some(flaw) { fail BadScene { part: :air, flaw } }
   if background.flaw() is some(flaw) { fail BadScene { part: :background, flaw } }
 
-  var footprints = List<List<Patch>>()
+  var watched = List<Watched>()
   for index, region in regions {
-    footprints.push(region.footprint(camera) catch flaw {
-      fail BadScene { part: :region(index), flaw }
-    })
+    watched.push(region.watch(camera) catch flaw { fail BadScene { part: :region(index), flaw } })
   }
 
   var responses = regions.map(region => Response(camera, air, region.surface))
@@ -71,17 +77,19 @@ pub fn Scene.new(camera: Camera, air: Air, background: Surface, regions: [Region
   plan = Plan {
     curve: Curve(camera.wavelength_microns),
     saturation_count: camera.saturation_count,
-    layers: stack_layers(footprints, Int(camera.width) * camera.height),
+    layers: stack_layers(watched.map(region => region.patches), Int(camera.width) * camera.height),
     responses,
   }
 
-  Scene { width: camera.width, height: camera.height, plan }
+  Scene { width: camera.width, height: camera.height, plan, regions: watched }
 }
 
-// Checks a region, and returns its pixels.
-fn Region.footprint(self, camera: Camera) -> List<Patch> fails Flaw {
+// Checks a region, and finds its pixels.
+fn Region.watch(self, camera: Camera) -> Watched fails Flaw {
   if @surface.flaw() is some(flaw) { fail flaw }
-  @shape.patches(camera.width, camera.height)
+  if not @limit_celsius.is_finite() { fail Flaw.limit }
+  patches = @shape.patches(camera.width, camera.height)
+  Watched { name: @name, limit_celsius: @limit_celsius, patches }
 }
 
 // `frame` has a raw count for each pixel, row by row from the top left.
@@ -89,11 +97,20 @@ pub fn Scene.measure(self, frame: [u16]) -> Reading fails WrongFrameSize {
   expected = Int(@width) * @height
   if frame.size != expected { fail WrongFrameSize { expected, actual: frame.size } }
 
-  Reading { width: @width, height: @height, planes: convert(@plan, frame) }
+  planes = convert(@plan, frame)
+  judged = List.filled_by(@regions.size, index => judge(index, @regions[index], planes))
+  Reading { width: @width, height: @height, findings: judged, planes }
 }
 
 // What one frame shows.
-pub type Reading { pub readonly width: u16, pub readonly height: u16, planes: Planes }
+pub type Reading {
+  pub readonly width: u16,
+  pub readonly height: u16,
+
+  // One for each region, in the order they were marked.
+  pub readonly findings: List<Finding>,
+  planes: Planes,
+}
 
 fn Reading.pixel_count(self) -> Size { Int(@width) * @height }
 
@@ -109,5 +126,8 @@ pub fn Reading.at(self, x: Int, y: Int) -> Estimate? {
   at = y * @width + x
   Estimate { low: @planes.lows[at], high: @planes.highs[at] }
 }
+
+// The regions that could exceed their limits, with the worst first.
+pub fn Reading.ranking(self) -> List<Finding> { rank(@findings) }
 
 pub fn Reading.saturated_pixels(self) -> Int { @planes.saturated.sum(mask => mask.count_ones()) }

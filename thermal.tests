@@ -79,7 +79,7 @@ test "a bad scene is refused, and the part at fault is named" {
   camera = sample_camera(4, 4)
   mirror = Surface { ..paint, emissivity: Range(0.0, 0.1) }
   fog = Air { ..hazy_air, transmission: Range(0.0, 0.1) }
-  door = Region { name: "door", shape: rectangle(0, 0, 2, 2), surface: paint }
+  door = Region { name: "door", shape: rectangle(0, 0, 2, 2), surface: paint, limit_celsius: 60.0 }
   expect refusal(sample_camera(0, 4), hazy_air, paint, []).starts_with("the camera: the width")
   expect refusal(camera, fog, paint, []).starts_with("the air: the transmission")
   expect refusal(camera, hazy_air, mirror, []).starts_with("the background: the emissivity")
@@ -87,6 +87,10 @@ test "a bad scene is refused, and the part at fault is named" {
     == "region 1: the emissivity must be a range within 0.001 to 1"
   expect refusal(camera, hazy_air, paint, [Region { ..door, shape: rectangle(3, 3, 2, 2) }])
     == "region 0: the shape must be inside the frame"
+  for limit_celsius in [F32.nan(), F32.infinity()] {
+    expect refusal(camera, hazy_air, paint, [Region { ..door, limit_celsius }])
+      == "region 0: the limit must be a finite number"
+  }
 }
 
 fn refusal(camera: Camera, air: Air, background: Surface, regions: [Region]) -> Text {

@@ -17,7 +17,7 @@ fn round_region(index: Int, width: F64, height: F64) -> Region {
     (x.to_int_clamped(), y.to_int_clamped())
   })
 
-  Region { name: "region {index}", shape: :polygon(points), surface: metal }
+  Region { name: "region {index}", shape: :polygon(points), surface: metal, limit_celsius: 250.0 }
 }
 
 fn time_frames(width: u16, height: u16) {

@@ -31,7 +31,9 @@ pub fn any_drill() -> Drill {
   frame = List.filled_by(width * height, _ => any_count(camera, oddity))
   var drill = Drill { camera, air: any_air(), background: any_surface(), regions: [], frame }
   for index in 0..Sim.below(6) {
-    region = Region { name: "r{index}", shape: any_shape(width, height), surface: any_surface() }
+    (shape, surface) = (any_shape(width, height), any_surface())
+    limit_celsius = sim.one_of([F32(0.0), 200.0, 600.0, 1500.0, 20_000.0])
+    region = Region { name: "r{index}", shape, surface, limit_celsius }
     if not drill.pixels_in(region).is_empty() { drill.regions.push(region) }
   }
 

@@ -1,0 +1,105 @@
+import thermal { Finding, Reading, Region, Scene, Surface, Verdict }
+import ./drills { any_drill }
+import ./samples { hazy_air, paint, polished, rectangle, sample_camera }
+
+// One pixel of a frame that's one row high.
+fn spot(name: Str, x: Int, surface: Surface, limit_celsius: F32) -> Region {
+  Region { name, shape: rectangle(x, 0, 1, 1), surface, limit_celsius }
+}
+
+fn reading_of(regions: [Region], frame: [u16]) -> Reading {
+  Scene(sample_camera(u16(frame.size), 1), hazy_air, paint, regions).measure(frame)
+}
+
+fn finding_for(surface: Surface, count: u16, limit: F32) -> Finding {
+  reading_of([spot("hull", 0, surface, limit)], [count]).findings[0]
+}
+
+test "the same count is safe on paint, and not on polished metal" {
+  expect "{finding_for(paint, 3900, 200.0)}" == "hull: below its limit of 200 °C, at 60 to 72 °C"
+  expect finding_for(polished, 3900, 200.0).verdict == :possibly_over
+  expect finding_for(polished, 3900, 150.0).verdict == :over
+}
+
+test "an estimate that's exactly at the limit isn't below it" {
+  peak = finding_for(paint, 3900, 0.0).peak
+  expect finding_for(paint, 3900, peak.high.nextafter(1000.0)).verdict == :below
+  expect finding_for(paint, 3900, peak.high).verdict == :possibly_over
+  expect finding_for(paint, 3900, peak.low.nextafter(1000.0)).verdict == :possibly_over
+  expect finding_for(paint, 3900, peak.low).verdict == :over
+}
+
+test "one saturated or dead pixel, anywhere, keeps a region from being below any limit" {
+  var frame = List.filled(35, u16(3000))
+  frame[each(0..35)] = each(u16(0), 60_000)
+  row = Region { ..spot("row", 0, paint, F32.max_value()), shape: rectangle(0, 0, 35, 1) }
+  finding = reading_of([row], frame).findings[0]
+  expect finding.verdict == :possibly_over and finding.pixels_at_risk == 1
+  expect not finding.peak.has_upper_bound()
+}
+
+test "a hot pixel beside a region doesn't count against it" {
+  finding = reading_of([spot("door", 1, paint, 100.0)], [65_535, 3000, 65_535]).findings[0]
+  expect finding.verdict == :below and finding.saturated_pixels == 0
+}
+
+test "a region is judged by any other surface that's marked over it, in either order" {
+  (door, hull) = (spot("door", 0, paint, 200.0), spot("hull", 0, polished, 1000.0))
+  ranking = reading_of(each([door, hull], [hull, door]), [3900]).ranking()
+  expect ranking.map(finding => finding.name) == ["door"]
+}
+
+test "the ranking has what's surely over, then what's unbounded, then the rest" {
+  regions = [
+    spot("safe", 0, paint, 200.0),
+    spot("may be a little over", 1, polished, 590.0),
+    spot("may be far over", 2, polished, 200.0),
+    spot("a tie", 2, polished, 200.0),
+    spot("dead pixel", 3, paint, 1000.0),
+    spot("saturated", 4, paint, 1000.0),
+    spot("a little over", 0, paint, 55.0),
+    spot("far over", 0, paint, 10.0),
+  ]
+
+  ranking = reading_of(regions, [3900, 3900, 3900, 0, 60_000]).ranking()
+  expect ranking.map(finding => finding.region) == [7, 6, 5, 4, 2, 3, 1]
+}
+
+test "findings agree with a plain look at each region's pixels" (_run: u64) {
+  drill = any_drill()
+  (reading, plain) = (drill.reading(), drill.plain())
+  expect reading.findings.size == drill.regions.size
+  for index, region in drill.regions {
+    (finding, pixels, limit) =
+      (reading.findings[index], drill.pixels_in(region), region.limit_celsius)
+    expect (finding.region, finding.name, finding.limit_celsius) == (index, region.name, limit)
+    expect finding.peak.low == pixels.map(at => reading.lows()[at]).max()
+    expect finding.peak.high == pixels.map(at => reading.highs()[at]).max()
+    expect finding.pixels == pixels.size
+    expect finding.pixels_at_risk == pixels.count(at => reading.highs()[at] >= limit)
+    expect finding.saturated_pixels
+      == pixels.count(at => drill.frame[at] >= drill.camera.saturation_count)
+    expect (finding.verdict == :below) == (finding.peak.high < limit)
+    expect (finding.verdict == :over) == (finding.peak.low >= limit)
+
+    // Rounding never clears a region that the plain version wouldn't.
+    if finding.verdict is :below { expect pixels.all(at => plain[at].high < F64(limit)) }
+  }
+}
+
+test "the ranking has each region that could exceed its limit, worst first" (_run: u64) {
+  reading = any_drill().reading()
+  ranking = reading.ranking()
+  expect ranking.sorted_by(finding => finding.region)
+    == reading.findings.filter(finding => finding.peak.high >= finding.limit_celsius)
+  for i in 1..ranking.size {
+    (worse, better) = (ranking[i - 1], ranking[i])
+    if worse.verdict == better.verdict {
+      expect excess(worse) >= excess(better)
+    } else {
+      expect worse.verdict == Verdict.over
+    }
+  }
+}
+
+fn excess(finding: Finding) -> F64 { F64(finding.peak.high) - F64(finding.limit_celsius) }
