@@ -9,6 +9,7 @@ import ./blocks { stack_layers }
 import ./convert { Plan, Planes, convert }
 import ./estimate
 import ./findings { Watched, judge, rank }
+import ./overlays { paint_heat, paint_risk, strictest_limits }
 import ./planck { Curve }
 import ./response { Response }
 import ./setup
@@ -24,6 +25,7 @@ pub type Flaw = setup.Flaw
 pub type Estimate = estimate.Estimate
 pub type Finding = findings.Finding
 pub type Verdict = findings.Verdict
+pub type Overlay = overlays.Overlay
 
 // A marked part of the frame. Where regions overlap, a pixel's range covers each of their surfaces.
 pub data Region { name: Text, shape: Shape, surface: Surface, limit_celsius: F32 }
@@ -58,6 +60,7 @@ pub type Scene {
   pub readonly height: u16,
   plan: Plan,
   regions: List<Watched>,
+  limits: Frozen<List<F32>>,
 }
 
 // `background` is the surface of every pixel that's in no region.
@@ -72,16 +75,18 @@ pub fn Scene.new(camera: Camera, air: Air, background: Surface, regions: [Region
     watched.push(region.watch(camera) catch flaw { fail BadScene { part: :region(index), flaw } })
   }
 
+  pixel_count = Int(camera.width) * camera.height
   var responses = regions.map(region => Response(camera, air, region.surface))
   responses.push(Response(camera, air, background))
   plan = Plan {
     curve: Curve(camera.wavelength_microns),
     saturation_count: camera.saturation_count,
-    layers: stack_layers(watched.map(region => region.patches), Int(camera.width) * camera.height),
+    layers: stack_layers(watched.map(region => region.patches), pixel_count),
     responses,
   }
 
-  Scene { width: camera.width, height: camera.height, plan, regions: watched }
+  limits = Frozen.of(strictest_limits(watched, pixel_count))
+  Scene { width: camera.width, height: camera.height, plan, regions: watched, limits }
 }
 
 // Checks a region, and finds its pixels.
@@ -99,7 +104,7 @@ pub fn Scene.measure(self, frame: [u16]) -> Reading fails WrongFrameSize {
 
   planes = convert(@plan, frame)
   judged = List.filled_by(@regions.size, index => judge(index, @regions[index], planes))
-  Reading { width: @width, height: @height, findings: judged, planes }
+  Reading { width: @width, height: @height, findings: judged, planes, limits: @limits }
 }
 
 // What one frame shows.
@@ -110,6 +115,7 @@ pub type Reading {
   // One for each region, in the order they were marked.
   pub readonly findings: List<Finding>,
   planes: Planes,
+  limits: Frozen<List<F32>>,
 }
 
 fn Reading.pixel_count(self) -> Size { Int(@width) * @height }
@@ -131,3 +137,31 @@ pub fn Reading.at(self, x: Int, y: Int) -> Estimate? {
 pub fn Reading.ranking(self) -> List<Finding> { rank(@findings) }
 
 pub fn Reading.saturated_pixels(self) -> Int { @planes.saturated.sum(mask => mask.count_ones()) }
+
+// Shows each marked pixel against its lowest limit: blue if it's below, amber if it may be over and
+// red if it's over. The rest are clear. Any pixel with no known upper bound is magenta instead.
+pub fn Reading.risk_overlay(self) -> Overlay {
+  Overlay { width: @width, height: @height, rgba: paint_risk(@lows(), @highs(), @limits.value) }
+}
+
+pub type Bound = low | high
+
+pub data BadScale {}
+
+pub BadScale is Shown {
+  fn text(self) -> Text { "a heat scale must be finite, with white hotter than black" }
+}
+
+// Shows each pixel's low or high estimate, on a scale in °C from `black`, through red and yellow,
+// to `white`. With either bound, a pixel with no known upper bound is magenta.
+pub fn Reading.heat_overlay(self, bound: Bound, black: F32, white: F32) -> Overlay fails BadScale {
+  span = white - black
+  if not (span > 0.0 and span.is_finite()) { fail BadScale {} }
+
+  shown = match bound {
+    :low => @lows()
+    :high => @highs()
+  }
+
+  Overlay { width: @width, height: @height, rgba: paint_heat(shown, @highs(), black, span) }
+}

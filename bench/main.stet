@@ -35,10 +35,13 @@ fn time_frames(width: u16, height: u16) {
   var rng = random.new(1)
   frame = List.filled_by(Int(width) * height, _ => u16(2500 + rng.below(58_000)))
   scene = Scene(camera, air, ground, regions)
+  reading = scene.measure(frame)
   once = timing.inputs([0])
   report = timing.run((edit bench) => {
     bench.time("Scene.new", once, _ => Scene(camera, air, ground, regions).width)
     bench.time("measure", once, _ => scene.measure(frame).saturated_pixels())
+    bench.time("risk_overlay", once, _ => reading.risk_overlay())
+    bench.time("heat_overlay", once, _ => reading.heat_overlay(:high, 0.0, 900.0))
   })
 
   Console.print("{width} by {height} pixels\n{report.text()}")

@@ -1,0 +1,85 @@
+import thermal { BadScale, Bound, Overlay, Reading, Region, Scene }
+import ./drills { any_drill }
+import ./plain { plain_covers }
+import ./samples { hazy_air, paint, rectangle, sample_camera }
+
+const clear: [u8; 4] = [0, 0, 0, 0]
+const blue: [u8; 4] = [32, 144, 255, 96]
+const amber: [u8; 4] = [255, 176, 0, 192]
+const red: [u8; 4] = [224, 32, 32, 224]
+const magenta: [u8; 4] = [255, 0, 255, 255]
+
+fn color_at(overlay: Overlay, at: Int) -> [u8; 4] {
+  [
+    overlay.rgba[4 * at],
+    overlay.rgba[4 * at + 1],
+    overlay.rgba[4 * at + 2],
+    overlay.rgba[4 * at + 3],
+  ]
+}
+
+// The first four pixels are marked, and the last two aren't.
+fn sample_reading() -> Reading {
+  door = Region { name: "door", shape: rectangle(0, 0, 4, 1), surface: paint, limit_celsius: 65.0 }
+  scene = Scene(sample_camera(6, 1), hazy_air, paint, [door])
+  scene.measure([3000, 3900, 9000, 60_000, 9000, 60_000])
+}
+
+test "the risk overlay has a color for each case" {
+  overlay = sample_reading().risk_overlay()
+  expect (overlay.width, overlay.height) == (6, 1)
+  expect overlay.rgba == concat([blue, amber, red, magenta, clear, magenta])
+}
+
+test "the risk overlay shows each pixel against its lowest limit" (_run: u64) {
+  drill = any_drill()
+  reading = drill.reading()
+  overlay = reading.risk_overlay()
+  expect overlay.rgba.size == 4 * drill.frame.size
+  for at, count in drill.frame {
+    (low, high, color) = (reading.lows()[at], reading.highs()[at], color_at(overlay, at))
+    around = drill.regions.filter(region => plain_covers(region.shape, drill.camera.width, at))
+    if count >= drill.camera.saturation_count or not high.is_finite() {
+      expect color == magenta
+    } else if around.is_empty() {
+      expect color == clear
+    } else if around.all(region => high < region.limit_celsius) {
+      expect color == blue
+    } else {
+      expect color == if around.any(region => low >= region.limit_celsius) { red } else { amber }
+    }
+  }
+}
+
+test "the heat overlay goes from black, through red and yellow, to white" {
+  reading = sample_reading()
+  high = reading.highs()[1]
+  (black, expected) = each(
+    (high + 1.0, [u8(0), 0, 0, 255]),
+    (high - 255.5, [u8(255), 0, 0, 255]),
+    (high - 510.5, [u8(255), 255, 0, 255]),
+    (high - 800.0, [u8(255), 255, 255, 255]),
+  )
+
+  expect color_at(reading.heat_overlay(:high, black, black + 765.0), 1) == expected
+}
+
+test "the heat overlay is as bright as the chosen bound, unless it's magenta" (_run: u64) {
+  reading = any_drill().reading()
+  for (bound, shown) in [(Bound.low, reading.lows()), (Bound.high, reading.highs())] {
+    overlay = reading.heat_overlay(bound, -20.0, 1510.0)
+    expect overlay.rgba.size == 4 * shown.size
+    for at, celsius in shown {
+      color = color_at(overlay, at)
+      expect (color == magenta) == not reading.highs()[at].is_finite()
+      if color == magenta { continue }
+      brightness = F32(Int(color[0]) + color[1] + color[2])
+      expect brightness.is_near(((celsius + 20.0) / 2.0).clamp(0.0, 765.0), 1.001)
+    }
+  }
+}
+
+test "a heat scale that's empty, backward or not finite is refused" {
+  white = each(F32(0.0), -1.0, F32.nan(), F32.infinity())
+  expect sample_reading().heat_overlay(:high, 0.0, white) fails BadScale {}
+}
