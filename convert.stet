@@ -17,6 +17,11 @@ pub data Plan {
 pub data Planes { lows: List<F32>, highs: List<F32>, saturated: List<u16> }
 
 pub simd fn convert(plan: Plan, frame: [u16]) -> Planes {
+  claim result.highs.size >= frame.size
+  claim every at in 0..frame.size {
+    if frame[at] >= plan.saturation_count { result.highs[at] == F32.infinity() }
+  }
+
   block_count = frame.size.ceil_div(lanes)
   var planes = Planes { lows: [], highs: [], saturated: [] }
   planes.lows.reserve_exact(block_count * lanes)
@@ -26,6 +31,11 @@ pub simd fn convert(plan: Plan, frame: [u16]) -> Planes {
   ceiling = F32(plan.saturation_count)
   var next: Size = 0
   for block in 0..block_count {
+    invariant planes.highs.size == block * lanes
+    invariant every at in 0..min(block * lanes, frame.size) {
+      if frame[at] >= plan.saturation_count { planes.highs[at] == F32.infinity() }
+    }
+
     // A saturated count only says that the signal reached the ceiling.
     raw = load_block(frame, block * lanes)
     var counts = [F32(0); lanes]

@@ -36,8 +36,14 @@ pub Finding is Shown {
 
 // A region as a scene keeps it, with its shape turned into patches.
 pub data Watched { name: Text, limit_celsius: F32, patches: List<Patch> }
+  where limit_celsius.is_finite()
 
 pub fn judge(index: Int, region: Watched, planes: Planes) -> Finding {
+  claim result.region == index and identical(result.limit_celsius, region.limit_celsius)
+  claim (result.verdict is :below)
+    == are_all_below(region.patches, planes.highs, region.limit_celsius)
+  claim if result.verdict is :below { result.peak.high < result.limit_celsius }
+
   limit = region.limit_celsius
   tally = survey(region.patches, limit, planes)
   verdict: Verdict = if tally.at_risk == 0 {
@@ -60,29 +66,41 @@ pub fn judge(index: Int, region: Watched, planes: Planes) -> Finding {
   }
 }
 
+// Whether every pixel of the patches has a high estimate that's below the limit.
+pub spec fn are_all_below(patches: [Patch], highs: [F32], limit: F32) -> Bool {
+  every patch in patches { is_patch_below(patch, highs, limit) }
+}
+
+spec fn is_patch_below(patch: Patch, highs: [F32], limit: F32) -> Bool {
+  every k in 0..lanes {
+    if has_lane(patch.mask, k) {
+      highs.get(patch.block * lanes + k) is some(high) and high < limit
+    }
+  }
+}
+
 type Tally { peak: Estimate, pixels: Int, at_risk: Int, saturated: Int }
 
 simd fn survey(patches: [Patch], limit: F32, planes: Planes) -> Tally {
+  claim (result.at_risk == 0) == are_all_below(patches, planes.highs, limit)
+  claim if result.at_risk == 0 and limit.is_finite() { result.peak.high < limit }
+
   nothing = -F32.infinity()
   var peak_lows = [nothing; lanes], peak_highs = [nothing; lanes]
   var pixels = 0, at_risk = 0, saturated = 0
-  for patch in patches {
+  for done, patch in patches {
+    invariant at_risk >= 0 and (at_risk == 0) == are_all_below(patches[..done], planes.highs, limit)
+    invariant if at_risk == 0 and limit.is_finite() {
+      every k in 0..lanes { peak_highs[k] < limit }
+    }
+
     start = Int(patch.block) * lanes
     lows = planes.lows[start..start + lanes]
     highs = planes.highs[start..start + lanes]
-    for k in 0..lanes {
-      peak_lows[k] = greater(if has_lane(patch.mask, k) { lows[k] } else { nothing }, peak_lows[k])
-      peak_highs[k] =
-        greater(if has_lane(patch.mask, k) { highs[k] } else { nothing }, peak_highs[k])
-    }
-
-    var below: u32 = 0
-    for k in 0..lanes {
-      below |= if highs[k] < limit { u32(1) << k } else { 0 }
-    }
-
+    raise(edit peak_lows, lows, patch.mask)
+    raise(edit peak_highs, highs, patch.mask)
     pixels += patch.mask.count_ones()
-    at_risk += (u32(patch.mask) & ~below).count_ones()
+    at_risk += count_not_below(highs, patch.mask, limit)
     saturated += (patch.mask & planes.saturated[patch.block]).count_ones()
   }
 
@@ -97,10 +115,44 @@ simd fn survey(patches: [Patch], limit: F32, planes: Planes) -> Tally {
   Tally { peak, pixels, at_risk, saturated }
 }
 
+// Raises each masked lane's peak to its value, if that's higher.
+inline fn raise(edit peaks: [F32; lanes], values: [F32], mask: u16) {
+  require values.size == lanes
+
+  claim every k in 0..lanes {
+    identical(peaks[k], (old peaks)[k]) or (has_lane(mask, k) and identical(peaks[k], values[k]))
+  }
+
+  for k in 0..lanes {
+    peaks[k] = if has_lane(mask, k) { greater(values[k], peaks[k]) } else { peaks[k] }
+  }
+}
+
+inline fn count_not_below(highs: [F32], mask: u16, limit: F32) -> Int {
+  require highs.size == lanes
+
+  claim 0 <= result <= lanes
+  claim (result == 0) == every k in 0..lanes { not has_lane(mask, k) or highs[k] < limit }
+
+  var below: u32 = 0
+  for k in 0..lanes {
+    below |= if highs[k] < limit { u32(1) << k } else { 0 }
+  }
+
+  (u32(mask) & ~below).count_ones()
+}
+
 // Returns the findings that aren't below their limits, with the worst first. Those that are surely
 // over come before those that may be. Then the one whose high estimate is further past its limit
 // wins, then the same for the low estimate, and then the one that was marked first.
 pub fn rank(findings: [Finding]) -> List<Finding> {
+  claim every finding in findings {
+    finding.verdict is :below or any ranked in result { identical(ranked, finding) }
+  }
+
+  claim result.size == findings.count(finding => finding.verdict is not :below)
+  claim every ranked in result { ranked.verdict is not :below }
+
   findings.filter(finding => finding.verdict is not :below).sorted_by(finding => {
     limit = F64(finding.limit_celsius)
     (Int(finding.verdict), limit - F64(finding.peak.high), limit - F64(finding.peak.low))

@@ -34,6 +34,9 @@ simd fn lower_limits(region: Watched, edit limits: [F32]) {
 }
 
 inline fn risk_color(low: F32, high: F32, limit: F32) -> u32 {
+  claim (result == magenta) == (high == F32.infinity())
+  claim if limit.is_finite() and (result == blue or result == clear) { high < limit }
+
   if high == F32.infinity() {
     magenta
   } else if limit == F32.infinity() {

@@ -8,7 +8,7 @@ pub module
 import ./blocks { stack_layers }
 import ./convert { Plan, Planes, convert }
 import ./estimate
-import ./findings { Watched, judge, rank }
+import ./findings { Watched, are_all_below, judge, rank }
 import ./overlays { paint_heat, paint_risk, strictest_limits }
 import ./planck { Curve }
 import ./response { Response }
@@ -66,6 +66,13 @@ pub type Scene {
 // `background` is the surface of every pixel that's in no region.
 pub fn Scene.new(camera: Camera, air: Air, background: Surface, regions: [Region]) -> Scene
     fails BadScene {
+  claim if succeeds { result.plan.saturation_count == camera.saturation_count }
+  claim if succeeds {
+    result.regions.size == regions.size and every index, region in regions {
+      result.regions[index].limit_celsius == region.limit_celsius
+    }
+  }
+
   if camera.flaw() is some(flaw) { fail BadScene { part: :camera, flaw } }
   if air.flaw() is some(flaw) { fail BadScene { part: :air, flaw } }
   if background.flaw() is some(flaw) { fail BadScene { part: :background, flaw } }
@@ -99,6 +106,28 @@ fn Region.watch(self, camera: Camera) -> Watched fails Flaw {
 
 // `frame` has a raw count for each pixel, row by row from the top left.
 pub fn Scene.measure(self, frame: [u16]) -> Reading fails WrongFrameSize {
+  claim fails == (frame.size != @width * @height)
+  claim if succeeds {
+    every at in 0..frame.size {
+      if frame[at] >= @plan.saturation_count { result.highs()[at] == F32.infinity() }
+    }
+  }
+
+  claim if succeeds {
+    result.findings.size == @regions.size and every index, region in @regions {
+      finding = result.findings[index]
+      (finding.verdict is :below)
+        == are_all_below(region.patches, result.planes.highs, region.limit_celsius)
+    }
+  }
+
+  claim if succeeds {
+    every index, region in @regions {
+      finding = result.findings[index]
+      if finding.verdict is :below { finding.peak.high < region.limit_celsius }
+    }
+  }
+
   expected = Int(@width) * @height
   if frame.size != expected { fail WrongFrameSize { expected, actual: frame.size } }
 
