@@ -10,13 +10,16 @@ pub data Plan {
   saturation_count: u16,
   layers: List<Layer>,
   responses: List<Response>,
-}
+} where saturation_count > 0
 
 // The temperatures in °C, padded to a whole number of blocks. `saturated` has a mask for each
 // block.
 pub data Planes { lows: List<F32>, highs: List<F32>, saturated: List<u16> }
 
+pub fn Planes.saturated_pixels(self) -> Int { @saturated.sum(mask => mask.count_ones()) }
+
 pub simd fn convert(plan: Plan, frame: [u16]) -> Planes {
+  claim result.saturated_pixels() == frame.count(count => count >= plan.saturation_count)
   claim result.highs.size >= frame.size
   claim every at in 0..frame.size {
     if frame[at] >= plan.saturation_count { result.highs[at] == F32.infinity() }
@@ -31,6 +34,8 @@ pub simd fn convert(plan: Plan, frame: [u16]) -> Planes {
   ceiling = F32(plan.saturation_count)
   var next: Size = 0
   for block in 0..block_count {
+    invariant planes.saturated_pixels()
+      == frame[..min(block * lanes, frame.size)].count(count => count >= plan.saturation_count)
     invariant planes.highs.size == block * lanes
     invariant every at in 0..min(block * lanes, frame.size) {
       if frame[at] >= plan.saturation_count { planes.highs[at] == F32.infinity() }
@@ -52,20 +57,12 @@ pub simd fn convert(plan: Plan, frame: [u16]) -> Planes {
       next += 1
     }
 
-    var saturated: u32 = 0
-    for k in 0..lanes {
-      saturated |= if counts[k] >= ceiling { u32(1) << k } else { 0 }
-    }
-
     for k in 0..lanes { lows[k] = plan.curve.low_celsius(lows[k]) }
-    for k in 0..lanes {
-      high = plan.curve.high_celsius(highs[k])
-      highs[k] = if counts[k] >= ceiling { F32.infinity() } else { high }
-    }
-
+    for k in 0..lanes { highs[k] = plan.curve.high_celsius(highs[k]) }
     planes.lows.extend(lows)
-    planes.highs.extend(highs)
-    planes.saturated.push(u16.wrap(saturated))
+    planes.highs.extend(unbounded_if_saturated(highs, raw, plan.saturation_count))
+    planes.saturated.push(saturated_lanes(raw, plan.saturation_count))
+    proof padding_is_not_counted(raw, frame, block * lanes, plan.saturation_count)
   }
 
   planes
@@ -73,6 +70,8 @@ pub simd fn convert(plan: Plan, frame: [u16]) -> Planes {
 
 // The last block is padded with zeros, which no camera counts as saturated.
 inline fn load_block(frame: [u16], at: Size) -> [u16; lanes] {
+  claim every k in 0..lanes { result[k] == (frame.get(at + k) else 0) }
+
   var counts = [u16(0); lanes]
   if at + lanes <= frame.size {
     for k in 0..lanes { counts[k] = frame[at + k] }
@@ -81,6 +80,34 @@ inline fn load_block(frame: [u16], at: Size) -> [u16; lanes] {
   }
 
   counts
+}
+
+inline fn saturated_lanes(counts: [u16; lanes], ceiling: u16) -> u16 {
+  claim result.count_ones() == counts.count(count => count >= ceiling)
+
+  var mask: u16 = 0
+  for k in 0..lanes {
+    mask |= if counts[k] >= ceiling { u16(1) << k } else { 0 }
+  }
+
+  mask
+}
+
+inline fn unbounded_if_saturated(
+  highs: [F32; lanes],
+  counts: [u16; lanes],
+  ceiling: u16,
+) -> [F32; lanes] {
+  claim every k in 0..lanes {
+    if counts[k] >= ceiling { result[k] == F32.infinity() }
+  }
+
+  var marked = highs
+  for k in 0..lanes {
+    marked[k] = if counts[k] >= ceiling { F32.infinity() } else { highs[k] }
+  }
+
+  marked
 }
 
 // Widens the masked lanes' ranges of radiance, to cover what this surface could be giving off.
@@ -97,4 +124,18 @@ inline fn widen(
     lows[k] = if has_lane(mask, k) { low } else { lows[k] }
     highs[k] = if has_lane(mask, k) { high } else { highs[k] }
   }
+}
+
+// A block adds just the frame's own saturated pixels to the count, even if it's padded.
+proof fn padding_is_not_counted(block: [u16], frame: [u16], at: Int, ceiling: u16) {
+  require ceiling > 0, 0 <= at < frame.size, block.size == lanes
+  require every k in 0..lanes { block[k] == (frame.get(at + k) else 0) }
+
+  spec end = min(at + lanes, frame.size)
+  claim frame[..end].count(count => count >= ceiling)
+    == frame[..at].count(count => count >= ceiling) + block.count(count => count >= ceiling)
+
+  prove frame[..end] == frame[..at] + block[..end - at]
+  prove block == block[..end - at] + block[end - at..]
+  count_range(block[end - at..], count => count >= ceiling)
 }

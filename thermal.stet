@@ -108,6 +108,10 @@ fn Region.watch(self, camera: Camera) -> Watched fails Flaw {
 pub fn Scene.measure(self, frame: [u16]) -> Reading fails WrongFrameSize {
   claim fails == (frame.size != @width * @height)
   claim if succeeds {
+    result.saturated_pixels() == frame.count(count => count >= @plan.saturation_count)
+  }
+
+  claim if succeeds {
     every at in 0..frame.size {
       if frame[at] >= @plan.saturation_count { result.highs()[at] == F32.infinity() }
     }
@@ -165,7 +169,7 @@ pub fn Reading.at(self, x: Int, y: Int) -> Estimate? {
 // The regions that could exceed their limits, with the worst first.
 pub fn Reading.ranking(self) -> List<Finding> { rank(@findings) }
 
-pub fn Reading.saturated_pixels(self) -> Int { @planes.saturated.sum(mask => mask.count_ones()) }
+pub fn Reading.saturated_pixels(self) -> Int { @planes.saturated_pixels() }
 
 // Shows each marked pixel against its lowest limit: blue if it's below, amber if it may be over and
 // red if it's over. The rest are clear. Any pixel with no known upper bound is magenta instead.
