@@ -1,0 +1,21 @@
+import system { FakeDisk, FakeEnv, FakeLog, FakeStdout }
+
+with Env = FakeEnv.new(), Log = FakeLog.new(), Fs, Disk, FileInfo, FileControl = FakeDisk.new()
+
+test "the demo ranks the engine and the polished skin first" {
+  var stdout = FakeStdout.new()
+  code = with Console = edit stdout { main() }
+  expect code == 0
+  expect stdout.out.utf8_lossy().lines() == [
+    "1. engine: over its limit of 400 °C, at 691 °C or more, with no known upper bound",
+    "2. polished fuselage: possibly over its limit of 250 °C, at 188 to 523 °C",
+    "3. landing gear: possibly over its limit of 200 °C, at 173 to 201 °C",
+    "-  painted tail: below its limit of 250 °C, at 58 to 71 °C",
+    "238 pixels are saturated.",
+  ]
+}
+
+test "the picture has three panels" {
+  bytes = picture(Scene(sample.camera, air, matte, marked_regions()).measure(sample.frame()))
+  expect bytes.strip_prefix("P6 320 480 255\n")?.size == 320 * 480 * 3
+}
