@@ -1,5 +1,5 @@
 import ./tests/drills { any_drill }
-import ./tests/plain { agrees }
+import ./tests/plain { agrees, plain_frame }
 import ./tests/samples { any_air, any_between, any_camera, any_surface }
 import ./tests/samples { hazy_air, paint, polished, rectangle, sample_camera }
 
@@ -109,4 +109,28 @@ test "there's no estimate outside the frame" {
   reading = Scene(sample_camera(3, 2), hazy_air, paint, []).measure([4000; 6])
   (x, y) = each((-1, 1), (3, 0), (0, -1), (0, 2))
   expect reading.at(x, y) is none
+}
+
+// The odd size leaves a partial last block, and the stride brings up every count several times.
+test "a full-size frame agrees with the plain version" {
+  set_time_limit(120s)
+  camera = sample_camera(641, 513)
+  frame = List.filled_by(641 * 513, at => u16.wrap(at * 40_503))
+  near_fire = Surface { ..polished, reflected_celsius: Range(100.0, 400.0) }
+  outline: Shape = :polygon([(3, 40), (641, 0), (500, 513), (320, 200), (0, 400)])
+  regions = [
+    Region { name: "hull", shape: outline, surface: polished, limit_celsius: 250.0 },
+    Region {
+      name: "wing",
+      shape: rectangle(300, 250, 341, 263),
+      surface: near_fire,
+      limit_celsius: 250.0,
+    },
+  ]
+
+  reading = Scene(camera, hazy_air, paint, regions).measure(frame)
+  expect reading.saturated_pixels() == frame.count(count => count >= 60_000)
+  for at, bounds in plain_frame(camera, hazy_air, paint, regions, frame) {
+    expect agrees(reading.lows()[at], reading.highs()[at], bounds)
+  }
 }
