@@ -136,6 +136,4 @@ proof fn padding_is_not_counted(block: [u16], frame: [u16], at: Int, ceiling: u1
     == frame[..at].count(count => count >= ceiling) + block.count(count => count >= ceiling)
 
   prove frame[..end] == frame[..at] + block[..end - at]
-  prove block == block[..end - at] + block[end - at..]
-  count_range(block[end - at..], count => count >= ceiling)
 }
