@@ -8,9 +8,8 @@
 // the others are held still, so its extremes are at the ends of their ranges. Warmer air and
 // reflections always leave less for the surface. But a lower t or e can push either way: a shiny
 // surface that reflects a fire is cooler than it looks. So all four pairs of those are tried.
-import arrays
 import ./planck { Curve }
-import ./setup { Air, Camera, Surface }
+import ./setup { Air, Camera, Range, Surface }
 
 // The radiance as a function of the count, for one choice of the unknowns.
 //
@@ -39,21 +38,23 @@ pub fn Response.new(camera: Camera, air: Air, surface: Surface) -> Response {
     reflected: curve.radiance(surface.reflected_celsius.low),
   }
 
-  corners = [
-    (air.transmission.low, surface.emissivity.low),
-    (air.transmission.low, surface.emissivity.high),
-    (air.transmission.high, surface.emissivity.low),
-    (air.transmission.high, surface.emissivity.high),
-  ]
-
   Response {
-    low: arrays.map(corners, ((t, e)) => line_without(most, camera.gain, t, e)),
-    high: arrays.map(corners, ((t, e)) => line_without(least, camera.gain, t, e)),
+    low: corner_lines(most, camera.gain, air.transmission, surface.emissivity),
+    high: corner_lines(least, camera.gain, air.transmission, surface.emissivity),
   }
 }
 
 // The parts of a count that don't come from the surface itself. The last two are radiances.
 type Stray { counts: F64, air: F64, reflected: F64 }
+
+fn corner_lines(stray: Stray, gain: F64, transmission: Range, emissivity: Range) -> [Line; 4] {
+  [
+    line_without(stray, gain, transmission.low, emissivity.low),
+    line_without(stray, gain, transmission.low, emissivity.high),
+    line_without(stray, gain, transmission.high, emissivity.low),
+    line_without(stray, gain, transmission.high, emissivity.high),
+  ]
+}
 
 fn line_without(stray: Stray, gain: F64, transmission: F64, emissivity: F64) -> Line {
   reflected = transmission * (1.0 - emissivity) * stray.reflected
