@@ -21,3 +21,19 @@
    range, however shiny the surface is.
 6. Every region that could exceed its limit is in the ranking, with the worst first.
 7. An overlay never shows a pixel as safe if it could be over a limit.
+
+## Other rules that a user would notice
+- A temperature that's exactly at the limit isn't below it. A region is over if any pixel's low
+  estimate is at or above the limit.
+- Ties in the ranking go to the region whose low estimate is further past its limit, and then to
+  the one that was marked first.
+- A shape that leaves the frame, or covers no pixel, is refused. Clipping it could clear a region
+  that the camera hasn't seen.
+- A polygon covers each pixel whose center it winds around. A center that's exactly on an edge goes
+  to the polygon on its right.
+- The risk overlay shows a pixel that's in several regions against the lowest of their limits.
+- A count above the saturation count is read as the saturation count.
+- Settings outside these ranges are refused, so that the F32 arithmetic can't overflow: emissivity
+  and transmission from 0.001 to 1, temperatures of air and reflections from -273.15 to 10,000 °C,
+  wavelength from 0.5 to 100 microns, and gain from 1 to 1e12. A limit has to be finite.
+- As text, a range is rounded outward to whole degrees.

@@ -1,3 +1,115 @@
 # thermal
-Converts a thermal camera's raw counts to temperature ranges, allowing for shiny surfaces and
-reflections, for reviewing airport fire drills.
+Converts a thermal camera's raw counts to temperature ranges, for reviewing airport fire drills.
+
+Polished metal mostly shows the camera its surroundings, so it can look cool while it's dangerously
+hot. This package takes out reflected heat and the air's effects, and gives every pixel a low and a
+high temperature. It then ranks the marked regions that could exceed their limits, and draws overlays.
+
+## Using it
+Add this folder to your project with `stet add PATH station/thermal`.
+
+```stet
+import station/thermal { Air, Camera, Range, Rectangle, Region, Scene, Surface }
+
+fn main() {
+  camera = Camera {
+    width: 3,
+    height: 1,
+    wavelength_microns: 10.0,
+    gain: 220_000.0,
+    dark_count: 1000,
+    noise_counts: 4,
+    saturation_count: 60_000,
+  }
+
+  air = Air { transmission: Range(0.85, 0.95), celsius: Range(10.0, 30.0) }
+  paint = Surface { emissivity: Range(0.88, 0.95), reflected_celsius: Range(0.0, 40.0) }
+  polished = Surface { emissivity: Range(0.04, 0.12), reflected_celsius: Range(0.0, 40.0) }
+  hull = Region {
+    name: "hull",
+    shape: :rectangle(Rectangle { x: 1, y: 0, width: 1, height: 1 }),
+    surface: polished,
+    limit_celsius: 250.0,
+  }
+
+  // Unmarked pixels are taken to be paint. One scene serves any number of frames.
+  scene = Scene(camera, air, paint, [hull])
+  reading = scene.measure([3900, 3900, 60_000])
+  for x in 0..3 {
+    if reading.at(x, 0) is some(estimate) { Console.print("{estimate}") }
+  }
+
+  for finding in reading.ranking() { Console.print("{finding}") }
+}
+```
+```text
+60 to 72 °C
+157 to 597 °C
+701 °C or more, with no known upper bound
+hull: possibly over its limit of 250 °C, at 157 to 597 °C
+```
+
+| Call | What it gives |
+|-|-|
+| `Scene(camera, air, background, regions)` | A checked scene, or a `BadScene` failure that names the setting at fault |
+| `scene.measure(frame)` | A `Reading` of the raw counts, which go row by row, or a `WrongFrameSize` failure |
+| `reading.at(x, y)`, `lows()`, `highs()` | One pixel's range in °C, or every pixel's. **A high is infinite if there's no known upper bound** |
+| `reading.saturated_pixels()` | How many counts are at or above the camera's `saturation_count` |
+| `reading.findings` | Each region's verdict (`:below`, `:possibly_over` or `:over`), the range of its hottest spot, and its counts of pixels |
+| `reading.ranking()` | The findings that aren't `:below`: first those that are over, then those that may be, each by how far the high estimate is past the limit |
+| `reading.risk_overlay()` | RGBA pixels: blue below the limit, amber possibly over, red over, and clear outside the regions |
+| `reading.heat_overlay(:high, 0.0, 600.0)` | RGBA pixels for the `:low` or `:high` estimates, on a scale from black to white |
+
+Both overlays are magenta wherever there's no known upper bound. A region is a `:rectangle`, a
+`:polygon` of (x, y) points or a `:mask`. Where regions overlap, a pixel's range covers all their surfaces.
+
+demo/ reviews a made-up drill, and saves its overlays as a picture:
+
+    stet build demo/main.stet -o tmp/demo && tmp/demo tmp/drill.ppm
+
+## The camera
+With transmission `t` and emissivity `e`, a surface at `T` kelvin reads
+
+    count   = dark_count + t·e·glow(T) + t·(1 − e)·glow(reflected) + (1 − t)·glow(air)
+    glow(T) = gain / (exp(14387.77 / (wavelength_microns·T)) − 1)
+
+give or take `noise_counts`, and half a count for rounding. A pixel's range holds every `T` that fits
+its count, for any values in the ranges that you gave. **So it's only as good as those ranges.** If
+a surface could be reflecting a fire, include that in its `reflected_celsius`.
+
+- A saturated pixel has a low estimate, but no upper bound.
+- If reflections and air alone could explain a count, its low estimate is absolute zero.
+- If a count is too low for even the coldest reflections and air, the pixel is dead or the scene is
+  described wrongly. It gets neither bound, so its region can't be called below its limit.
+
+## What's proved
+- A region is called below its limit exactly when the high estimate of each of its pixels is below
+  it. Finding which pixels a shape covers is only tested.
+- The high estimate that's reported for such a region is below its limit. That it's the highest of
+  its pixels' is only tested.
+- Every saturated pixel has no known upper bound, and their count for the frame is exact.
+- The ranking has every region that isn't called below its limit, and no other. Its order is only tested.
+- The risk overlay's choice of color is magenta exactly for a pixel with no upper bound, and never
+  blue or clear for one that could be over the limit it's given. Finding each pixel's limit and
+  writing the picture are only tested.
+
+## What's only tested
+- Temperatures agree with a plain F64 version (tests/plain.tests) within 0.01 °C plus 10 parts in a
+  million of the temperature in kelvin, and a range is never narrower than the plain one.
+- When a simulated camera looks at a known temperature, that temperature is in the range.
+- The choice between over and possibly over, each region's counts of pixels, and the heat overlay.
+
+Settings and frame sizes are checked as they come in. Some indexes and sums are checked at run time.
+
+## Speed
+On one core of an AMD EPYC, with 24 overlapping regions:
+
+| Frame | `Scene` | `measure` | `risk_overlay` | `heat_overlay` |
+|-|-|-|-|-|
+| 640 × 512, AVX-512 | 0.41 ms | 0.37 ms | 0.08 ms | 0.12 ms |
+| 640 × 512, AVX2 | 0.41 ms | 0.56 ms | 0.08 ms | 0.11 ms |
+| 8192 × 8192, AVX-512 | 106 ms | 118 ms | 33 ms | 30 ms |
+
+A reading takes about 8 bytes a pixel, and such a scene about 6. To time your own machine:
+
+    stet build bench/main.stet -o tmp/bench && tmp/bench 640 512
