@@ -2,6 +2,7 @@ import ./tests/drills { any_drill }
 import ./tests/plain { agrees, plain_frame }
 import ./tests/samples { any_air, any_between, any_camera, any_surface }
 import ./tests/samples { hazy_air, paint, polished, rectangle, sample_camera }
+import ./tests/scalar { scalar_frame }
 
 const clear_air = Air { transmission: Range.exactly(1.0), celsius: Range.exactly(20.0) }
 const black = Surface { emissivity: Range.exactly(1.0), reflected_celsius: Range.exactly(20.0) }
@@ -49,6 +50,14 @@ test "a frame agrees with the plain version" (_run: u64) {
     (low, high) = (reading.lows()[at], reading.highs()[at])
     expect agrees(low, high, bounds)
     expect reading.at(at % reading.width, at / reading.width) == Estimate { low, high }
+  }
+}
+
+test "a frame has exactly the scalar version's temperatures" (_run: u64) {
+  drill = any_drill()
+  reading = drill.reading()
+  for at, estimate in scalar_frame(drill) {
+    expect Estimate { low: reading.lows()[at], high: reading.highs()[at] } == estimate
   }
 }
 

@@ -1,7 +1,9 @@
+import sim
 import thermal { BadScale, Bound, Overlay, Reading, Region, Scene }
 import ./drills { any_drill }
 import ./plain { plain_covers }
 import ./samples { hazy_air, paint, rectangle, sample_camera }
+import ./scalar { scalar_heat }
 
 const clear: [u8; 4] = [0, 0, 0, 0]
 const blue: [u8; 4] = [32, 144, 255, 96]
@@ -75,6 +77,19 @@ test "the heat overlay is as bright as the chosen bound, unless it's magenta" (_
       if color == magenta { continue }
       brightness = F32(Int(color[0]) + color[1] + color[2])
       expect brightness.is_near(((celsius + 20.0) / 2.0).clamp(0.0, 765.0), 1.001)
+    }
+  }
+}
+
+test "the heat overlay has exactly the scalar version's colors" (_run: u64) {
+  reading = any_drill().reading()
+  (black, white) =
+    sim.one_of([(F32(0.0), F32(600.0)), (-300.0, 9000.0), (0.0, 1e-40), (-1e38, 1e38)])
+  for (bound, shown) in [(Bound.low, reading.lows()), (Bound.high, reading.highs())] {
+    overlay = reading.heat_overlay(bound, black, white)
+    for at, high in reading.highs() {
+      expected = if high.is_finite() { scalar_heat(shown[at], black, white) } else { magenta }
+      expect color_at(overlay, at) == expected
     }
   }
 }
