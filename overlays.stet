@@ -61,20 +61,32 @@ pub simd fn paint_risk(lows: [F32], highs: [F32], limits: [F32]) -> List<u8> {
   rgba
 }
 
-// Goes from black at 0, through red and yellow, to white at 1.
+// Goes from black at 0, through red and yellow, to white at 1. Each third of the way fills the next
+// byte, so the color is the highest of three ever steeper lines.
 inline fn heat_color(fraction: F32) -> u32 {
   level = i32((fraction * 765.0).to_int_clamped(0, 765))
-  green = (level - 255).clamp(0, 255)
-  0xff_00_00_00 | (u32(max(level - 510, 0)) << 16) | (u32(green) << 8) | u32(min(level, 255))
+  to_yellow = level * 0x100 + (0xff - 255 * 0x100)
+  to_white = level * 0x1_0000 + (0xffff - 510 * 0x1_0000)
+  0xff_00_00_00 | u32(max(max(level, to_yellow), to_white))
 }
 
+// The planes are padded to a whole number of blocks, and so is the result.
 pub simd fn paint_heat(shown: [F32], highs: [F32], black: F32, span: F32) -> List<u8> {
   require shown.size == highs.size
 
-  var rgba = List.filled(4 * highs.size, u8(0))
-  for at in 0..highs.size {
-    color = heat_color((shown[at] - black) / span)
-    rgba.store_le32(4 * at, if highs[at] == F32.infinity() { magenta } else { color })
+  var rgba = List<u8>()
+  rgba.reserve_exact(4 * highs.size)
+  for block in 0..highs.size / lanes {
+    var colors = [u8(0); 4 * lanes]
+    for k in 0..lanes {
+      color = heat_color((shown[block * lanes + k] - black) / span)
+      colors.store_le32(
+        4 * k,
+        if highs[block * lanes + k] == F32.infinity() { magenta } else { color },
+      )
+    }
+
+    rgba.extend(colors)
   }
 
   rgba

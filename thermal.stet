@@ -192,9 +192,15 @@ pub fn Reading.heat_overlay(self, bound: Bound, black: F32, white: F32) -> Overl
   if not (span > 0.0 and span.is_finite()) { fail BadScale {} }
 
   shown = match bound {
-    :low => @lows()
-    :high => @highs()
+    :low => @planes.lows[..]
+    :high => @planes.highs[..]
   }
 
-  Overlay { width: @width, height: @height, rgba: paint_heat(shown, @highs(), black, span) }
+  @overlay_of(paint_heat(shown, @planes.highs, black, span))
+}
+
+// Drops the padding after the last pixel.
+fn Reading.overlay_of(self, take rgba: List<u8>) -> Overlay {
+  rgba.truncate(4 * @pixel_count())
+  Overlay { width: @width, height: @height, rgba }
 }
