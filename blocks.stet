@@ -31,25 +31,7 @@ pub fn add_run(edit patches: List<Patch>, start: Int, end: Int) {
   }
 }
 
-// Says that a patch shows the surface with this index.
-pub data Layer { patch: Patch, surface: u32 }
-
-// Merges the surfaces' patches into one list, in the order of their blocks. The pixels that none of
-// them has go to one more surface, whose index comes after theirs, so every pixel has a layer.
-pub fn stack_layers(surfaces: [List<Patch>], pixel_count: Size) -> List<Layer> {
-  var layers = List<Layer>(), unmarked = List.filled(pixel_count.ceil_div(lanes), u16(0xffff))
-  for surface, patches in surfaces {
-    for patch in patches {
-      layers.push(Layer { patch, surface: u32(surface) })
-      unmarked[patch.block] &= ~patch.mask
-    }
-  }
-
-  for block, mask in unmarked {
-    if mask == 0 { continue }
-    layers.push(Layer { patch: Patch { block: u32(block), mask }, surface: u32(surfaces.size) })
-  }
-
-  layers.sort_by_int(layer => layer.patch.block)
-  layers
+// Sets the bit of each pixel that the patches have, in a list with a mask for each block.
+pub fn mark(edit masks: [u16], patches: [Patch]) {
+  for patch in patches { masks[patch.block] |= patch.mask }
 }

@@ -1,71 +1,117 @@
-// The vector loop that turns a frame's counts into a low and a high temperature for every pixel.
-import ./blocks { Layer, has_lane, lanes }
+// The vector loops that turn a frame's counts into a low or a high temperature for every pixel.
+//
+// The two bounds share no work, so each has its own plane, which one core fills. A block of the
+// plane first holds radiances, which each region that's there widens, and then their temperatures.
+import masks { bitmask_x16 }
+import cpu/simd512
+import ./blocks { Patch, has_lane, lanes }
+import ./estimate { Bound }
 import ./planck { Curve }
 import ./response { Response, greater, lesser }
 
-// All that the loop needs, worked out once for a scene. `layers` is from `stack_layers`, and
-// `responses` has an item for each surface that it names.
+// A region as a scene keeps it, with its shape turned into patches.
+pub data Watched {
+  name: Text,
+  limit_celsius: F32,
+  response: Response,
+  patches: List<Patch>,
+  pixels: Int,
+} where limit_celsius.is_finite()
+
+// All that the loops need besides the regions, worked out once for a scene. `marked` has a mask
+// for each block, of the pixels that are in some region.
 pub data Plan {
   curve: Curve,
   saturation_count: u16,
-  layers: List<Layer>,
-  responses: List<Response>,
+  background: Response,
+  marked: Frozen<List<u16>>,
 } where saturation_count > 0
 
-// The temperatures in °C, padded to a whole number of blocks. `saturated` has a mask for each
-// block.
-pub data Planes { lows: List<F32>, highs: List<F32>, saturated: List<u16> }
+// One bound's temperatures in °C, padded to a whole number of blocks. `flagged` has a mask for each
+// block. A low plane flags the saturated pixels, and a high one all that have no upper bound.
+pub data Plane { celsius: List<F32>, flagged: List<u16> }
 
-pub fn Planes.saturated_pixels(self) -> Int { @saturated.sum(mask => mask.count_ones()) }
+pub simd fn convert_lows(plan: Plan, regions: [Watched], frame: [u16]) -> Plane {
+  simd512.enable()
+  convert(:low, plan, regions, frame)
+}
 
-pub simd fn convert(plan: Plan, frame: [u16]) -> Planes {
-  claim result.saturated_pixels() == frame.count(count => count >= plan.saturation_count)
-  claim result.highs.size >= frame.size
-  claim every at in 0..frame.size {
-    if frame[at] >= plan.saturation_count { result.highs[at] == F32.infinity() }
+pub simd fn convert_highs(plan: Plan, regions: [Watched], frame: [u16]) -> Plane {
+  simd512.enable()
+  convert(:high, plan, regions, frame)
+}
+
+// How far ahead of the block that's being converted the frame is fetched, in pixels.
+const lookahead = 2048
+
+// A logarithm is a long chain of steps, so this many blocks take theirs side by side.
+const batch = 4
+
+inline fn convert(bound: Bound, plan: Plan, regions: [Watched], frame: [u16]) -> Plane {
+  marked = plan.marked.value[..frame.size.ceil_div(lanes)]
+  var values = List<F32>(), flagged = List.filled(marked.size, u16(0))
+  values.reserve_exact(marked.size * lanes)
+
+  (background, ceiling, curve) = (copy plan.background, plan.saturation_count, copy plan.curve)
+  for block, mask in marked {
+    frame.prefetch(block * lanes + lookahead)
+    var row = [if bound is :low { F32.infinity() } else { 0.0 }; lanes]
+    widen(bound, background, ~mask, load_block(frame, block * lanes), ceiling, edit row)
+    values.extend(row)
   }
 
-  block_count = frame.size.ceil_div(lanes)
-  var planes = Planes { lows: [], highs: [], saturated: [] }
-  planes.lows.reserve_exact(block_count * lanes)
-  planes.highs.reserve_exact(block_count * lanes)
-  planes.saturated.reserve_exact(block_count)
-
-  ceiling = F32(plan.saturation_count)
-  var next: Size = 0
-  for block in 0..block_count {
-    invariant planes.saturated_pixels()
-      == frame[..min(block * lanes, frame.size)].count(count => count >= plan.saturation_count)
-    invariant planes.highs.size == block * lanes
-    invariant every at in 0..min(block * lanes, frame.size) {
-      if frame[at] >= plan.saturation_count { planes.highs[at] == F32.infinity() }
+  for region in regions {
+    response = copy region.response
+    for patch in region.patches {
+      start = Int(patch.block) * lanes
+      widen(
+        bound,
+        response,
+        patch.mask,
+        load_block(frame, start),
+        ceiling,
+        edit values[start..start + lanes],
+      )
     }
-
-    // A saturated count only says that the signal reached the ceiling.
-    raw = load_block(frame, block * lanes)
-    var counts = [F32(0); lanes]
-    for k in 0..lanes { counts[k] = lesser(F32(raw[k]), ceiling) }
-
-    // Radiance rises with temperature, so surfaces are merged first, and each pixel then takes just
-    // two logarithms.
-    var lows = [F32.infinity(); lanes], highs = [F32(0); lanes]
-    while next < plan.layers.size and plan.layers[next].patch.block == block {
-      decreases plan.layers.size - next
-
-      layer = plan.layers[next]
-      widen(plan.responses[layer.surface], layer.patch.mask, counts, edit lows, edit highs)
-      next += 1
-    }
-
-    for k in 0..lanes { lows[k] = plan.curve.low_celsius(lows[k]) }
-    for k in 0..lanes { highs[k] = plan.curve.high_celsius(highs[k]) }
-    planes.lows.extend(lows)
-    planes.highs.extend(unbounded_if_saturated(highs, raw, plan.saturation_count))
-    planes.saturated.push(saturated_lanes(raw, plan.saturation_count))
-    proof padding_is_not_counted(raw, frame, block * lanes, plan.saturation_count)
   }
 
-  planes
+  for first in 0..marked.size by batch {
+    var rows = [[F32(0); lanes]; batch]
+    for j in 0..batch {
+      start = min(first + j, marked.size - 1) * lanes
+      row = values[start..start + lanes]
+      for k in 0..lanes { rows[j][k] = row[k] }
+    }
+
+    for j in 0..batch {
+      for k in 0..lanes {
+        rows[j][k] = if bound is :low {
+          curve.low_celsius(rows[j][k])
+        } else {
+          curve.high_celsius(rows[j][k])
+        }
+      }
+    }
+
+    for j in 0..batch {
+      block = min(first + j, marked.size - 1)
+      counts = load_block(frame, block * lanes)
+      edit row = values[block * lanes..block * lanes + lanes]
+      if bound is :low {
+        flagged[block] = bitmask_x16(k => counts[k] >= ceiling)
+      } else {
+        for k in 0..lanes {
+          rows[j][k] = if counts[k] >= ceiling { F32.infinity() } else { rows[j][k] }
+        }
+
+        flagged[block] = bitmask_x16(k => rows[j][k] == F32.infinity())
+      }
+
+      for k in 0..lanes { row[k] = rows[j][k] }
+    }
+  }
+
+  Plane { celsius: values, flagged }
 }
 
 // The last block is padded with zeros, which no camera counts as saturated.
@@ -82,58 +128,25 @@ inline fn load_block(frame: [u16], at: Size) -> [u16; lanes] {
   counts
 }
 
-inline fn saturated_lanes(counts: [u16; lanes], ceiling: u16) -> u16 {
-  claim result.count_ones() == counts.count(count => count >= ceiling)
-
-  var mask: u16 = 0
-  for k in 0..lanes {
-    mask |= if counts[k] >= ceiling { u16(1) << k } else { 0 }
-  }
-
-  mask
-}
-
-inline fn unbounded_if_saturated(
-  highs: [F32; lanes],
-  counts: [u16; lanes],
-  ceiling: u16,
-) -> [F32; lanes] {
-  claim every k in 0..lanes {
-    if counts[k] >= ceiling { result[k] == F32.infinity() }
-  }
-
-  var marked = highs
-  for k in 0..lanes {
-    marked[k] = if counts[k] >= ceiling { F32.infinity() } else { highs[k] }
-  }
-
-  marked
-}
-
-// Widens the masked lanes' ranges of radiance, to cover what this surface could be giving off.
+// Widens the masked lanes' bound on the radiance, to cover what this surface could be giving off.
 inline fn widen(
+  bound: Bound,
   response: Response,
   mask: u16,
-  counts: [F32; lanes],
-  edit lows: [F32; lanes],
-  edit highs: [F32; lanes],
+  counts: [u16; lanes],
+  ceiling: u16,
+  edit radiances: [F32],
 ) {
+  require radiances.size == lanes
+
   for k in 0..lanes {
-    low = lesser(response.low_radiance(counts[k]), lows[k])
-    high = greater(response.high_radiance(counts[k]), highs[k])
-    lows[k] = if has_lane(mask, k) { low } else { lows[k] }
-    highs[k] = if has_lane(mask, k) { high } else { highs[k] }
+    // A saturated count only says that the signal reached the ceiling.
+    wider = if bound is :low {
+      lesser(response.low_radiance(F32(min(counts[k], ceiling))), radiances[k])
+    } else {
+      greater(response.high_radiance(F32(counts[k])), radiances[k])
+    }
+
+    radiances[k] = if has_lane(mask, k) { wider } else { radiances[k] }
   }
-}
-
-// A block adds just the frame's own saturated pixels to the count, even if it's padded.
-proof fn padding_is_not_counted(block: [u16], frame: [u16], at: Int, ceiling: u16) {
-  require ceiling > 0, 0 <= at < frame.size, block.size == lanes
-  require every k in 0..lanes { block[k] == (frame.get(at + k) else 0) }
-
-  spec end = min(at + lanes, frame.size)
-  claim frame[..end].count(count => count >= ceiling)
-    == frame[..at].count(count => count >= ceiling) + block.count(count => count >= ceiling)
-
-  prove frame[..end] == frame[..at] + block[..end - at]
 }

@@ -3,6 +3,8 @@
 // In °C. `high` is infinite if there's no known upper bound, so it's never below a limit.
 pub data Estimate { low: F32, high: F32 }
 
+pub type Bound = low | high
+
 pub fn Estimate.has_upper_bound(self) -> Bool { @high < F32.infinity() }
 
 // Whole degrees, rounded outward. Adding zero turns -0 into 0.

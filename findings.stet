@@ -1,6 +1,7 @@
 // Judges each region against its limit, and ranks the regions.
+import masks { bitmask_x16 }
 import ./blocks { Patch, has_lane, lanes }
-import ./convert { Planes }
+import ./convert { Plane, Watched }
 import ./estimate { Estimate }
 import ./response { greater }
 
@@ -34,21 +35,37 @@ pub Finding is Shown {
   }
 }
 
-// A region as a scene keeps it, with its shape turned into patches.
-pub data Watched { name: Text, limit_celsius: F32, patches: List<Patch> }
-  where limit_celsius.is_finite()
+// What one bound's plane shows of one region.
+pub data Tally {
+  peak: F32,
 
-pub fn judge(index: Int, region: Watched, planes: Planes) -> Finding {
+  // How many of its pixels aren't below its limit, and how many the plane has flagged.
+  reaching: Int,
+  flagged: Int,
+}
+
+// One bound's plane, with a tally for each region. `reaching` has a mask for each block, of the
+// pixels that aren't below the limit of some region that they're in.
+pub data Survey { plane: Plane, tallies: List<Tally>, reaching: List<u16> }
+
+pub fn survey(regions: [Watched], take plane: Plane) -> Survey {
+  var reaching = List.filled(plane.flagged.size, u16(0)), tallies = List<Tally>()
+  tallies.reserve_exact(regions.size)
+  for region in regions {
+    tallies.push(tally(region.patches, region.limit_celsius, plane, edit reaching))
+  }
+
+  Survey { plane, tallies, reaching }
+}
+
+pub fn judge(index: Int, region: Watched, low: Tally, high: Tally) -> Finding {
   claim result.region == index and identical(result.limit_celsius, region.limit_celsius)
-  claim (result.verdict is :below)
-    == are_all_below(region.patches, planes.highs, region.limit_celsius)
-  claim if result.verdict is :below { result.peak.high < result.limit_celsius }
+  claim (result.verdict is :below) == (high.reaching == 0)
+  claim identical(result.peak.high, high.peak)
 
-  limit = region.limit_celsius
-  tally = survey(region.patches, limit, planes)
-  verdict: Verdict = if tally.at_risk == 0 {
+  verdict: Verdict = if high.reaching == 0 {
     :below
-  } else if tally.peak.low >= limit {
+  } else if low.peak >= region.limit_celsius {
     :over
   } else {
     :possibly_over
@@ -57,12 +74,12 @@ pub fn judge(index: Int, region: Watched, planes: Planes) -> Finding {
   Finding {
     region: index,
     name: region.name,
-    limit_celsius: limit,
+    limit_celsius: region.limit_celsius,
     verdict,
-    peak: tally.peak,
-    pixels: tally.pixels,
-    pixels_at_risk: tally.at_risk,
-    saturated_pixels: tally.saturated,
+    peak: Estimate { low: low.peak, high: high.peak },
+    pixels: region.pixels,
+    pixels_at_risk: high.reaching,
+    saturated_pixels: low.flagged,
   }
 }
 
@@ -79,40 +96,30 @@ spec fn is_patch_below(patch: Patch, highs: [F32], limit: F32) -> Bool {
   }
 }
 
-type Tally { peak: Estimate, pixels: Int, at_risk: Int, saturated: Int }
+simd fn tally(patches: [Patch], limit: F32, plane: Plane, edit all_reaching: [u16]) -> Tally {
+  claim (result.reaching == 0) == are_all_below(patches, plane.celsius, limit)
+  claim if result.reaching == 0 and limit.is_finite() { result.peak < limit }
 
-simd fn survey(patches: [Patch], limit: F32, planes: Planes) -> Tally {
-  claim (result.at_risk == 0) == are_all_below(patches, planes.highs, limit)
-  claim if result.at_risk == 0 and limit.is_finite() { result.peak.high < limit }
-
-  nothing = -F32.infinity()
-  var peak_lows = [nothing; lanes], peak_highs = [nothing; lanes]
-  var pixels = 0, at_risk = 0, saturated = 0
+  var peaks = [-F32.infinity(); lanes], reaching = 0, flagged = 0
   for done, patch in patches {
-    invariant at_risk >= 0 and (at_risk == 0) == are_all_below(patches[..done], planes.highs, limit)
-    invariant if at_risk == 0 and limit.is_finite() {
-      every k in 0..lanes { peak_highs[k] < limit }
+    invariant reaching >= 0
+    invariant (reaching == 0) == are_all_below(patches[..done], plane.celsius, limit)
+    invariant if reaching == 0 and limit.is_finite() {
+      every k in 0..lanes { peaks[k] < limit }
     }
 
     start = Int(patch.block) * lanes
-    lows = planes.lows[start..start + lanes]
-    highs = planes.highs[start..start + lanes]
-    raise(edit peak_lows, lows, patch.mask)
-    raise(edit peak_highs, highs, patch.mask)
-    pixels += patch.mask.count_ones()
-    at_risk += count_not_below(highs, patch.mask, limit)
-    saturated += (patch.mask & planes.saturated[patch.block]).count_ones()
+    celsius = plane.celsius[start..start + lanes]
+    raise(edit peaks, celsius, patch.mask)
+    mask = lanes_not_below(celsius, patch.mask, limit)
+    all_reaching[patch.block] |= mask
+    reaching += mask.count_ones()
+    flagged += (patch.mask & plane.flagged[patch.block]).count_ones()
   }
 
-  var peak = Estimate { low: nothing, high: nothing }
-  for k in 0..lanes {
-    peak = Estimate {
-      low: greater(peak_lows[k], peak.low),
-      high: greater(peak_highs[k], peak.high),
-    }
-  }
-
-  Tally { peak, pixels, at_risk, saturated }
+  var peak = -F32.infinity()
+  for k in 0..lanes { peak = greater(peaks[k], peak) }
+  Tally { peak, reaching, flagged }
 }
 
 // Raises each masked lane's peak to its value, if that's higher.
@@ -128,18 +135,12 @@ inline fn raise(edit peaks: [F32; lanes], values: [F32], mask: u16) {
   }
 }
 
-inline fn count_not_below(highs: [F32], mask: u16, limit: F32) -> Int {
-  require highs.size == lanes
+inline fn lanes_not_below(values: [F32], mask: u16, limit: F32) -> u16 {
+  require values.size == lanes
 
-  claim 0 <= result <= lanes
-  claim (result == 0) == every k in 0..lanes { not has_lane(mask, k) or highs[k] < limit }
+  claim (result == 0) == every k in 0..lanes { not has_lane(mask, k) or values[k] < limit }
 
-  var below: u32 = 0
-  for k in 0..lanes {
-    below |= if highs[k] < limit { u32(1) << k } else { 0 }
-  }
-
-  (u32(mask) & ~below).count_ones()
+  mask & ~bitmask_x16(k => values[k] < limit)
 }
 
 // Returns the findings that aren't below their limits, with the worst first. Those that are surely

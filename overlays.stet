@@ -1,7 +1,6 @@
 // Pictures to draw over a frame.
+import cpu/simd512
 import ./blocks { has_lane, lanes }
-import ./findings { Watched }
-import ./response { lesser }
 
 // `rgba` has four bytes for each pixel, in the frame's order. Its alpha isn't premultiplied.
 pub data Overlay { width: u16, height: u16, rgba: List<u8> }
@@ -15,47 +14,35 @@ const red: u32 = 0xe0_20_20_e0
 // No other color in either overlay is near this one, so it only ever means "no known upper bound".
 const magenta: u32 = 0xff_ff_00_ff
 
-// Returns each pixel's lowest limit, which is infinite if it's in no region.
-pub fn strictest_limits(regions: [Watched], pixel_count: Size) -> List<F32> {
-  var limits = List.filled(pixel_count.round_up(lanes), F32.infinity())
-  for region in regions { lower_limits(region, edit limits) }
-  limits.truncate(pixel_count)
-  limits
+inline fn risk_color(is_unbounded: Bool, is_marked: Bool, is_at_risk: Bool, is_over: Bool) -> u32 {
+  claim (result == magenta) == is_unbounded
+  claim if is_at_risk { result != blue and result != clear }
+
+  safe = if is_marked { blue } else { clear }
+  unsafe = if is_over { red } else { amber }
+  bounded = if is_at_risk { unsafe } else { safe }
+  if is_unbounded { magenta } else { bounded }
 }
 
-simd fn lower_limits(region: Watched, edit limits: [F32]) {
-  for patch in region.patches {
-    start = Int(patch.block) * lanes
-    edit row = limits[start..start + lanes]
+// Each list has a mask for each block, and the result is padded to a whole number of blocks.
+pub simd fn paint_risk(unbounded: [u16], marked: [u16], at_risk: [u16], over: [u16]) -> List<u8> {
+  require marked.size == unbounded.size, at_risk.size == unbounded.size, over.size == unbounded.size
+
+  simd512.enable()
+  var rgba = List<u8>()
+  rgba.reserve_exact(4 * lanes * unbounded.size)
+  for block in 0..unbounded.size {
+    var colors = [clear; lanes]
     for k in 0..lanes {
-      row[k] = if has_lane(patch.mask, k) { lesser(region.limit_celsius, row[k]) } else { row[k] }
+      colors[k] = risk_color(
+        has_lane(unbounded[block], k),
+        has_lane(marked[block], k),
+        has_lane(at_risk[block], k),
+        has_lane(over[block], k),
+      )
     }
-  }
-}
 
-inline fn risk_color(low: F32, high: F32, limit: F32) -> u32 {
-  claim (result == magenta) == (high == F32.infinity())
-  claim if limit.is_finite() and (result == blue or result == clear) { high < limit }
-
-  if high == F32.infinity() {
-    magenta
-  } else if limit == F32.infinity() {
-    clear
-  } else if high < limit {
-    blue
-  } else if low >= limit {
-    red
-  } else {
-    amber
-  }
-}
-
-pub simd fn paint_risk(lows: [F32], highs: [F32], limits: [F32]) -> List<u8> {
-  require lows.size == highs.size, limits.size == highs.size
-
-  var rgba = List.filled(4 * highs.size, u8(0))
-  for at in 0..highs.size {
-    rgba.store_le32(4 * at, risk_color(lows[at], highs[at], limits[at]))
+    add_colors(edit rgba, colors)
   }
 
   rgba
@@ -70,24 +57,28 @@ inline fn heat_color(fraction: F32) -> u32 {
   0xff_00_00_00 | u32(max(max(level, to_yellow), to_white))
 }
 
-// The planes are padded to a whole number of blocks, and so is the result.
-pub simd fn paint_heat(shown: [F32], highs: [F32], black: F32, span: F32) -> List<u8> {
-  require shown.size == highs.size
+// `unbounded` has a mask for each block of `shown`, and the result is padded as that is.
+pub simd fn paint_heat(shown: [F32], unbounded: [u16], black: F32, span: F32) -> List<u8> {
+  require shown.size == unbounded.size * lanes
 
+  simd512.enable()
   var rgba = List<u8>()
-  rgba.reserve_exact(4 * highs.size)
-  for block in 0..highs.size / lanes {
-    var colors = [u8(0); 4 * lanes]
+  rgba.reserve_exact(4 * shown.size)
+  for block, mask in unbounded {
+    var colors = [clear; lanes]
     for k in 0..lanes {
       color = heat_color((shown[block * lanes + k] - black) / span)
-      colors.store_le32(
-        4 * k,
-        if highs[block * lanes + k] == F32.infinity() { magenta } else { color },
-      )
+      colors[k] = if has_lane(mask, k) { magenta } else { color }
     }
 
-    rgba.extend(colors)
+    add_colors(edit rgba, colors)
   }
 
   rgba
+}
+
+inline fn add_colors(edit rgba: List<u8>, colors: [u32; lanes]) {
+  var bytes = [u8(0); 4 * lanes]
+  for k in 0..lanes { bytes.store_le32(4 * k, colors[k]) }
+  rgba.extend(bytes)
 }

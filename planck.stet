@@ -41,11 +41,15 @@ pub inline fn Curve.high_celsius(self, radiance: F32) -> F32 {
 
 // Returns ln((x + 1) / x) for a positive, normal x, and garbage for any other. It has no branches
 // or calls, so that it can run in vector lanes.
-inline fn log_ratio(x: F32) -> F32 {
-  // Double x until it's near x + 1. The difference of their bits says about how many times.
+inline fn log_ratio(radiance: F32) -> F32 {
+  // This tells the compiler that x isn't NaN, which `bits` would otherwise test for.
+  x = if radiance > 0.0 { radiance } else { 0.0 }
+
+  // Double x until it's near x + 1. The difference of their bits says about how many times, and
+  // that number is left where an F32 keeps its exponent.
   bits = x.bits()
-  doublings = ((x + 1.0).bits() -% bits +% (1 << 22)) >> 23
-  near = F32.from_bits(bits +% (doublings <<% 23))
+  doublings = ((x + 1.0).bits() -% bits +% (1 << 22)) & 0xff80_0000
+  near = F32.from_bits(bits +% doublings)
 
   // What's left is ln((x + 1) / near), which is 2 * atanh(z), and |z| is about 0.2 at most. Adding
   // the 1 last keeps it from being lost when x is large.
@@ -55,5 +59,5 @@ inline fn log_ratio(x: F32) -> F32 {
   series = square.mul_add(series, 2.0 / 5.0)
   series = square.mul_add(series, 2.0 / 3.0)
   series = square.mul_add(series, 2.0)
-  F32(i32(doublings)).mul_add(0.693_147_2, z * series)
+  F32(i32.wrap(doublings)).mul_add(0.693_147_2 / 8_388_608.0, z * series)
 }

@@ -5,11 +5,12 @@
 
 pub module
 
-import ./blocks { stack_layers }
-import ./convert { Plan, Planes, convert }
+import parallel
+import ./blocks { lanes, mark }
+import ./convert { Plan, Watched, convert_highs, convert_lows }
 import ./estimate
-import ./findings { Watched, are_all_below, judge, rank }
-import ./overlays { paint_heat, paint_risk, strictest_limits }
+import ./findings { Survey, are_all_below, judge, rank, survey }
+import ./overlays { paint_heat, paint_risk }
 import ./planck { Curve }
 import ./response { Response }
 import ./setup
@@ -23,6 +24,7 @@ pub type Shape = shapes.Shape
 pub type Rectangle = shapes.Rectangle
 pub type Flaw = setup.Flaw
 pub type Estimate = estimate.Estimate
+pub type Bound = estimate.Bound
 pub type Finding = findings.Finding
 pub type Verdict = findings.Verdict
 pub type Overlay = overlays.Overlay
@@ -60,7 +62,6 @@ pub type Scene {
   pub readonly height: u16,
   plan: Plan,
   regions: List<Watched>,
-  limits: Frozen<List<F32>>,
 }
 
 // `background` is the surface of every pixel that's in no region.
@@ -79,53 +80,55 @@ pub fn Scene.new(camera: Camera, air: Air, background: Surface, regions: [Region
 
   var watched = List<Watched>()
   for index, region in regions {
-    watched.push(region.watch(camera) catch flaw { fail BadScene { part: :region(index), flaw } })
+    watched.push(region.watch(camera, air) catch flaw {
+      fail BadScene { part: :region(index), flaw }
+    })
   }
 
-  pixel_count = Int(camera.width) * camera.height
-  var responses = regions.map(region => Response(camera, air, region.surface))
-  responses.push(Response(camera, air, background))
+  var marked = List.filled((Int(camera.width) * camera.height).ceil_div(lanes), u16(0))
+  for region in watched { mark(edit marked, region.patches) }
   plan = Plan {
     curve: Curve(camera.wavelength_microns),
     saturation_count: camera.saturation_count,
-    layers: stack_layers(watched.map(region => region.patches), pixel_count),
-    responses,
+    background: Response(camera, air, background),
+    marked: Frozen.of(marked),
   }
 
-  limits = Frozen.of(strictest_limits(watched, pixel_count))
-  Scene { width: camera.width, height: camera.height, plan, regions: watched, limits }
+  Scene { width: camera.width, height: camera.height, plan, regions: watched }
 }
 
 // Checks a region, and finds its pixels.
-fn Region.watch(self, camera: Camera) -> Watched fails Flaw {
+fn Region.watch(self, camera: Camera, air: Air) -> Watched fails Flaw {
   if @surface.flaw() is some(flaw) { fail flaw }
   if not @limit_celsius.is_finite() { fail Flaw.limit }
   patches = @shape.patches(camera.width, camera.height)
-  Watched { name: @name, limit_celsius: @limit_celsius, patches }
+  pixels = patches.sum(patch => patch.mask.count_ones())
+  response = Response(camera, air, @surface)
+  Watched { name: @name, limit_celsius: @limit_celsius, response, patches, pixels }
 }
 
 // `frame` has a raw count for each pixel, row by row from the top left.
 pub fn Scene.measure(self, frame: [u16]) -> Reading fails WrongFrameSize {
   claim fails == (frame.size != @width * @height)
-  claim if succeeds {
+  tested claim if succeeds {
     result.saturated_pixels() == frame.count(count => count >= @plan.saturation_count)
   }
 
-  claim if succeeds {
+  tested claim if succeeds {
     every at in 0..frame.size {
       if frame[at] >= @plan.saturation_count { result.highs()[at] == F32.infinity() }
     }
   }
 
-  claim if succeeds {
+  tested claim if succeeds {
     result.findings.size == @regions.size and every index, region in @regions {
       finding = result.findings[index]
       (finding.verdict is :below)
-        == are_all_below(region.patches, result.planes.highs, region.limit_celsius)
+        == are_all_below(region.patches, result.high.plane.celsius, region.limit_celsius)
     }
   }
 
-  claim if succeeds {
+  tested claim if succeeds {
     every index, region in @regions {
       finding = result.findings[index]
       if finding.verdict is :below { finding.peak.high < region.limit_celsius }
@@ -135,9 +138,17 @@ pub fn Scene.measure(self, frame: [u16]) -> Reading fails WrongFrameSize {
   expected = Int(@width) * @height
   if frame.size != expected { fail WrongFrameSize { expected, actual: frame.size } }
 
-  planes = convert(@plan, frame)
-  judged = List.filled_by(@regions.size, index => judge(index, @regions[index], planes))
-  Reading { width: @width, height: @height, findings: judged, planes, limits: @limits }
+  // The highs stay with the caller's core, which is likelier to read them again.
+  (high, low) = parallel.both_complete(
+    () => survey(@regions, convert_highs(@plan, @regions, frame)),
+    () => survey(@regions, convert_lows(@plan, @regions, frame)),
+  )
+
+  judged = List.filled_by(@regions.size, index => {
+    judge(index, @regions[index], low.tallies[index], high.tallies[index])
+  })
+
+  Reading { width: @width, height: @height, findings: judged, low, high, marked: @plan.marked }
 }
 
 // What one frame shows.
@@ -147,37 +158,36 @@ pub type Reading {
 
   // One for each region, in the order they were marked.
   pub readonly findings: List<Finding>,
-  planes: Planes,
-  limits: Frozen<List<F32>>,
+  low: Survey,
+  high: Survey,
+  marked: Frozen<List<u16>>,
 }
 
 fn Reading.pixel_count(self) -> Size { Int(@width) * @height }
 
 // Every pixel's low estimate in °C, in the frame's order.
-pub fn Reading.lows(self) -> [F32] { @planes.lows[..@pixel_count()] }
+pub fn Reading.lows(self) -> [F32] { @low.plane.celsius[..@pixel_count()] }
 
 // Every pixel's high estimate in °C, which is infinite where there's no known upper bound.
-pub fn Reading.highs(self) -> [F32] { @planes.highs[..@pixel_count()] }
+pub fn Reading.highs(self) -> [F32] { @high.plane.celsius[..@pixel_count()] }
 
 // Returns none for a pixel outside the frame.
 pub fn Reading.at(self, x: Int, y: Int) -> Estimate? {
   if not (0 <= x < @width and 0 <= y < @height) { return none }
   at = y * @width + x
-  Estimate { low: @planes.lows[at], high: @planes.highs[at] }
+  Estimate { low: @low.plane.celsius[at], high: @high.plane.celsius[at] }
 }
 
 // The regions that could exceed their limits, with the worst first.
 pub fn Reading.ranking(self) -> List<Finding> { rank(@findings) }
 
-pub fn Reading.saturated_pixels(self) -> Int { @planes.saturated_pixels() }
+pub fn Reading.saturated_pixels(self) -> Int { @low.plane.flagged.sum(mask => mask.count_ones()) }
 
 // Shows each marked pixel against its lowest limit: blue if it's below, amber if it may be over and
 // red if it's over. The rest are clear. Any pixel with no known upper bound is magenta instead.
 pub fn Reading.risk_overlay(self) -> Overlay {
-  Overlay { width: @width, height: @height, rgba: paint_risk(@lows(), @highs(), @limits.value) }
+  @overlay_of(paint_risk(@high.plane.flagged, @marked.value, @high.reaching, @low.reaching))
 }
-
-pub type Bound = low | high
 
 pub data BadScale {}
 
@@ -192,11 +202,11 @@ pub fn Reading.heat_overlay(self, bound: Bound, black: F32, white: F32) -> Overl
   if not (span > 0.0 and span.is_finite()) { fail BadScale {} }
 
   shown = match bound {
-    :low => @planes.lows[..]
-    :high => @planes.highs[..]
+    :low => @low.plane.celsius[..]
+    :high => @high.plane.celsius[..]
   }
 
-  @overlay_of(paint_heat(shown, @planes.highs, black, span))
+  @overlay_of(paint_heat(shown, @high.plane.flagged, black, span))
 }
 
 // Drops the padding after the last pixel.
