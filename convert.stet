@@ -8,6 +8,7 @@ import ./blocks { Patch, has_lane, lanes }
 import ./estimate { Bound }
 import ./planck { Curve }
 import ./response { Response, greater, lesser }
+import ./tables { Table }
 
 // A region as a scene keeps it, with its shape turned into patches.
 pub data Watched {
@@ -25,6 +26,8 @@ pub data Plan {
   saturation_count: u16,
   background: Response,
   marked: Frozen<List<u16>>,
+  low_table: Table,
+  high_table: Table,
 } where saturation_count > 0
 
 // One bound's temperatures in °C, padded to a whole number of blocks. `flagged` has a mask for each
@@ -53,11 +56,23 @@ inline fn convert(bound: Bound, plan: Plan, regions: [Watched], frame: [u16]) ->
   values.reserve_exact(marked.size * lanes)
 
   (background, ceiling, curve) = (copy plan.background, plan.saturation_count, copy plan.curve)
+  table = if bound is :low { plan.low_table } else { plan.high_table }
+  var pending = List<u32>()
+  pending.reserve_exact(marked.size)
   for block, mask in marked {
     frame.prefetch(block * lanes + lookahead)
+    if mask == 0 and block * lanes + lanes <= frame.size {
+      counts = frame[block * lanes..block * lanes + lanes]
+      if table.window_for(counts, Int(counts[3]) + counts[12]) is some(start) {
+        values.extend(table.look_up(start, counts))
+        continue
+      }
+    }
+
     var row = [if bound is :low { F32.infinity() } else { 0.0 }; lanes]
     widen(bound, background, ~mask, load_block(frame, block * lanes), ceiling, edit row)
     values.extend(row)
+    pending.push(u32(block))
   }
 
   for region in regions {
@@ -75,10 +90,10 @@ inline fn convert(bound: Bound, plan: Plan, regions: [Watched], frame: [u16]) ->
     }
   }
 
-  for first in 0..marked.size by batch {
+  for first in 0..pending.size by batch {
     var rows = [[F32(0); lanes]; batch]
     for j in 0..batch {
-      start = min(first + j, marked.size - 1) * lanes
+      start = Int(pending[min(first + j, pending.size - 1)]) * lanes
       row = values[start..start + lanes]
       for k in 0..lanes { rows[j][k] = row[k] }
     }
@@ -94,7 +109,7 @@ inline fn convert(bound: Bound, plan: Plan, regions: [Watched], frame: [u16]) ->
     }
 
     for j in 0..batch {
-      block = min(first + j, marked.size - 1)
+      block = Int(pending[min(first + j, pending.size - 1)])
       counts = load_block(frame, block * lanes)
       edit row = values[block * lanes..block * lanes + lanes]
       if bound is :low {

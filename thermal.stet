@@ -15,6 +15,7 @@ import ./planck { Curve }
 import ./response { Response }
 import ./setup
 import ./shapes
+import ./tables { Table, tabulate }
 
 pub type Range = setup.Range
 pub type Camera = setup.Camera
@@ -87,11 +88,22 @@ pub fn Scene.new(camera: Camera, air: Air, background: Surface, regions: [Region
 
   var marked = List.filled((Int(camera.width) * camera.height).ceil_div(lanes), u16(0))
   for region in watched { mark(edit marked, region.patches) }
+  (curve, response) = (Curve(camera.wavelength_microns), Response(camera, air, background))
+
+  // A frame with fewer pixels than a table has items wouldn't repay the table.
+  (low_table, high_table) = if Int(camera.width) * camera.height >= camera.saturation_count {
+    tabulate(curve, response, camera.saturation_count)
+  } else {
+    (Table {}, Table {})
+  }
+
   plan = Plan {
-    curve: Curve(camera.wavelength_microns),
+    curve,
     saturation_count: camera.saturation_count,
-    background: Response(camera, air, background),
+    background: response,
     marked: Frozen.of(marked),
+    low_table,
+    high_table,
   }
 
   Scene { width: camera.width, height: camera.height, plan, regions: watched }

@@ -1,8 +1,9 @@
 // Generates whole scenes, each with a frame.
+import random
 import sim
 import ../thermal { Air, Camera, Reading, Region, Scene, Surface }
 import ./plain { Bounds, plain_covers, plain_frame }
-import ./samples { any_air, any_camera, any_shape, any_surface }
+import ./samples { any_air, any_camera, any_shape, any_surface, hazy_air, paint, sample_camera }
 
 pub data Drill {
   camera: Camera,
@@ -30,14 +31,42 @@ pub fn any_drill() -> Drill {
   oddity = sim.one_of([3, 40, 10_000])
   frame = List.filled_by(width * height, _ => any_count(camera, oddity))
   var drill = Drill { camera, air: any_air(), background: any_surface(), regions: [], frame }
+  mark_any_regions(edit drill)
+  drill
+}
+
+// A larger drill whose counts wander, as a real picture's do. Its camera has so few counts that the
+// background gets tables, and the frame often reaches both ends of them.
+pub fn any_smooth_drill() -> Drill {
+  (width, height) = (40 + Sim.below(100), 20 + Sim.below(60))
+  saturation_count = u16(200 + Sim.below(600))
+  camera = Camera {
+    ..sample_camera(u16(width), u16(height)),
+    gain: sim.one_of([500.0, 3000.0]),
+    dark_count: sim.one_of([u16(0), 100]),
+    saturation_count,
+  }
+
+  var rng = random.new(Sim.below(1000))
+  (noise, period) = (sim.one_of([1, 30, 110, 130]), F64(100 + Sim.below(1000)))
+  frame = List.filled_by(width * height, at => {
+    level = F64(saturation_count) * (0.5 + 0.55 * (F64(at) / period).sin())
+    u16((level + F64(rng.below(noise))).to_int_clamped(0, 65_535))
+  })
+
+  (air, background) = if Sim.below(3) == 0 { (any_air(), any_surface()) } else { (hazy_air, paint) }
+  var drill = Drill { camera, air, background, regions: [], frame }
+  mark_any_regions(edit drill)
+  drill
+}
+
+fn mark_any_regions(edit drill: Drill) {
   for index in 0..Sim.below(6) {
-    (shape, surface) = (any_shape(width, height), any_surface())
+    (shape, surface) = (any_shape(drill.camera.width, drill.camera.height), any_surface())
     limit_celsius = sim.one_of([F32(0.0), 200.0, 600.0, 1500.0, 20_000.0])
     region = Region { name: "r{index}", shape, surface, limit_celsius }
     if not drill.pixels_in(region).is_empty() { drill.regions.push(region) }
   }
-
-  drill
 }
 
 // About one count in `oddity` is at an edge of the camera's range.
