@@ -12,6 +12,13 @@ pub inline fn has_lane(mask: u16, lane: Int) -> Bool {
   (u32(mask) & (u32(1) << lane)) != 0
 }
 
+pub inline fn block_at<T: Plain>(items: [T], block: u32) -> [T; lanes] {
+  part = items.chunk(block, lanes)
+  var row = [part[0]; lanes]
+  for k in 0..lanes { row[k] = part[k] }
+  row
+}
+
 // Adds the pixels from `start` up to `end`, which must come after all that `patches` has.
 pub fn add_run(edit patches: List<Patch>, start: Int, end: Int) {
   var at = start

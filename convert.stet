@@ -1,167 +1,138 @@
-// The vector loops that turn a frame's counts into a low or a high temperature for every pixel.
+// The vector loops that turn a tile's counts into a low or a high temperature for every pixel.
 //
-// The two bounds share no work, so each has its own plane, which one core fills. A block of the
-// plane first holds radiances, which each region that's there widens, and then their temperatures.
+// A block that can't be looked up first holds radiances, which each surface that's there widens,
+// and then their temperatures.
 import masks { bitmask_x16 }
-import cpu/simd512
-import ./blocks { Patch, has_lane, lanes }
+import ./blocks { Patch, block_at, has_lane, lanes }
 import ./estimate { Bound }
 import ./planck { Curve }
 import ./response { Response, greater, lesser }
 import ./tables { Table }
+import ./tiles { Tile, tile_pixels }
 
-// A region as a scene keeps it, with its shape turned into patches.
-pub data Watched {
-  name: Text,
-  limit_celsius: F32,
-  response: Response,
-  patches: List<Patch>,
-  pixels: Int,
-} where limit_celsius.is_finite()
-
-// All that the loops need besides the regions, worked out once for a scene. `marked` has a mask
-// for each block, of the pixels that are in some region.
+// What the loops need to know of a scene, apart from its shapes. `responses` has an item for each
+// region.
 pub data Plan {
   curve: Curve,
   saturation_count: u16,
   background: Response,
-  marked: Frozen<List<u16>>,
+  responses: List<Response>,
   low_table: Table,
   high_table: Table,
 } where saturation_count > 0
 
-// One bound's temperatures in °C, padded to a whole number of blocks. `flagged` has a mask for each
-// block. A low plane flags the saturated pixels, and a high one all that have no upper bound.
-pub data Plane { celsius: List<F32>, flagged: List<u16> }
-
-pub simd fn convert_lows(plan: Plan, regions: [Watched], frame: [u16]) -> Plane {
-  simd512.enable()
-  convert(:low, plan, regions, frame)
+// A radiance that any surface's would replace.
+pub inline fn no_radiance(bound: Bound) -> F32 {
+  if bound is :low { F32.infinity() } else { 0.0 }
 }
 
-pub simd fn convert_highs(plan: Plan, regions: [Watched], frame: [u16]) -> Plane {
-  simd512.enable()
-  convert(:high, plan, regions, frame)
-}
+// `values` has to start as `no_radiance`, and `flagged` as zeros. `missed` is scratch space.
+pub inline fn convert(
+  bound: Bound,
+  plan: Plan,
+  tile: Tile,
+  counts: [u16],
+  edit values: [F32],
+  edit flagged: [u16],
+  edit missed: List<u16>,
+) {
+  require counts.size == values.size
 
-// How far ahead of the block that's being converted the frame is fetched, in pixels.
-const lookahead = 2048
-
-// A logarithm is a long chain of steps, so this many blocks take theirs side by side.
-const batch = 4
-
-inline fn convert(bound: Bound, plan: Plan, regions: [Watched], frame: [u16]) -> Plane {
-  marked = plan.marked.value[..frame.size.ceil_div(lanes)]
-  var values = List<F32>(), flagged = List.filled(marked.size, u16(0))
-  values.reserve_exact(marked.size * lanes)
-
-  (background, ceiling, curve) = (copy plan.background, plan.saturation_count, copy plan.curve)
+  ceiling = plan.saturation_count
   table = if bound is :low { plan.low_table } else { plan.high_table }
-  var pending = List<u32>()
-  pending.reserve_exact(marked.size)
-  for block, mask in marked {
-    frame.prefetch(block * lanes + lookahead)
-    if mask == 0 and block * lanes + lanes <= frame.size {
-      counts = frame[block * lanes..block * lanes + lanes]
-      if table.window_for(counts, Int(counts[3]) + counts[12]) is some(start) {
-        values.extend(table.look_up(start, counts))
-        continue
-      }
-    }
-
-    var row = [if bound is :low { F32.infinity() } else { 0.0 }; lanes]
-    widen(bound, background, ~mask, load_block(frame, block * lanes), ceiling, edit row)
-    values.extend(row)
-    pending.push(u32(block))
-  }
-
-  for region in regions {
-    response = copy region.response
-    for patch in region.patches {
-      start = Int(patch.block) * lanes
-      widen(
-        bound,
-        response,
-        patch.mask,
-        load_block(frame, start),
-        ceiling,
-        edit values[start..start + lanes],
-      )
+  missed.clear()
+  for (first, second) in tile.open {
+    fetch_next_tile(counts, values, first)
+    fetch_next_tile(counts, values, second)
+    if table.look_up([block_at(counts, first), block_at(counts, second)]) is some(rows) {
+      store(edit values, first, rows[0])
+      store(edit values, second, rows[1])
+    } else {
+      missed.extend([first, second])
     }
   }
 
-  for first in 0..pending.size by batch {
-    var rows = [[F32(0); lanes]; batch]
-    for j in 0..batch {
-      start = Int(pending[min(first + j, pending.size - 1)]) * lanes
-      row = values[start..start + lanes]
-      for k in 0..lanes { rows[j][k] = row[k] }
-    }
-
-    for j in 0..batch {
-      for k in 0..lanes {
-        rows[j][k] = if bound is :low {
-          curve.low_celsius(rows[j][k])
-        } else {
-          curve.high_celsius(rows[j][k])
-        }
-      }
-    }
-
-    for j in 0..batch {
-      block = Int(pending[min(first + j, pending.size - 1)])
-      counts = load_block(frame, block * lanes)
-      edit row = values[block * lanes..block * lanes + lanes]
-      if bound is :low {
-        flagged[block] = bitmask_x16(k => counts[k] >= ceiling)
-      } else {
-        for k in 0..lanes {
-          rows[j][k] = if counts[k] >= ceiling { F32.infinity() } else { rows[j][k] }
-        }
-
-        flagged[block] = bitmask_x16(k => rows[j][k] == F32.infinity())
-      }
-
-      for k in 0..lanes { row[k] = rows[j][k] }
-    }
+  background = copy plan.background
+  for block in missed {
+    widen(bound, background, Patch { block, mask: 0xffff }, counts, ceiling, edit values)
   }
 
-  Plane { celsius: values, flagged }
+  for patch in tile.edges {
+    widen(bound, background, patch, counts, ceiling, edit values)
+  }
+
+  for part in tile.parts {
+    response = copy plan.responses[part.region]
+    for patch in part.patches { widen(bound, response, patch, counts, ceiling, edit values) }
+  }
+
+  missed.extend(tile.closed)
+  curve = copy plan.curve
+  for block in missed {
+    fetch_next_tile(counts, values, block)
+    flagged[block] = finish(bound, curve, block, counts, ceiling, edit values)
+  }
 }
 
-// The last block is padded with zeros, which no camera counts as saturated.
-inline fn load_block(frame: [u16], at: Size) -> [u16; lanes] {
-  claim every k in 0..lanes { result[k] == (frame.get(at + k) else 0) }
-
-  var counts = [u16(0); lanes]
-  if at + lanes <= frame.size {
-    for k in 0..lanes { counts[k] = frame[at + k] }
-  } else {
-    for k in 0..lanes { counts[k] = frame.get(at + k) else 0 }
-  }
-
-  counts
+// Each block fetches its own place in the next tile, so that memory is read while others compute.
+inline fn fetch_next_tile(counts: [u16], values: [F32], block: u16) {
+  counts.prefetch(Int(block) * lanes + tile_pixels)
+  values.prefetch(Int(block) * lanes + tile_pixels)
 }
 
-// Widens the masked lanes' bound on the radiance, to cover what this surface could be giving off.
+inline fn store(edit values: [F32], block: u32, row: [F32; lanes]) {
+  edit place = values.chunk(block, lanes)
+  for k in 0..lanes { place[k] = row[k] }
+}
+
+// Widens a patch's bound on the radiance, to cover what this surface could be giving off.
 inline fn widen(
   bound: Bound,
   response: Response,
-  mask: u16,
-  counts: [u16; lanes],
+  patch: Patch,
+  counts: [u16],
   ceiling: u16,
   edit radiances: [F32],
 ) {
-  require radiances.size == lanes
-
+  raw = block_at(counts, patch.block)
+  var row = block_at(radiances, patch.block)
   for k in 0..lanes {
     // A saturated count only says that the signal reached the ceiling.
     wider = if bound is :low {
-      lesser(response.low_radiance(F32(min(counts[k], ceiling))), radiances[k])
+      lesser(response.low_radiance(F32(min(raw[k], ceiling))), row[k])
     } else {
-      greater(response.high_radiance(F32(counts[k])), radiances[k])
+      greater(response.high_radiance(F32(raw[k])), row[k])
     }
 
-    radiances[k] = if has_lane(mask, k) { wider } else { radiances[k] }
+    row[k] = if has_lane(patch.mask, k) { wider } else { row[k] }
   }
+
+  store(edit radiances, patch.block, row)
+}
+
+// Turns a block's radiances into temperatures, and returns the mask of the pixels to flag.
+inline fn finish(
+  bound: Bound,
+  curve: Curve,
+  block: u16,
+  counts: [u16],
+  ceiling: u16,
+  edit values: [F32],
+) -> u16 {
+  raw = block_at(counts, block)
+  var row = block_at(values, block)
+  if bound is :low {
+    for k in 0..lanes { row[k] = curve.low_celsius(row[k]) }
+    store(edit values, block, row)
+    return bitmask_x16(k => raw[k] >= ceiling)
+  }
+
+  for k in 0..lanes {
+    row[k] = if raw[k] >= ceiling { F32.infinity() } else { row[k] }
+  }
+
+  bounded = bitmask_x16(k => row[k] < F32.infinity())
+  for k in 0..lanes { row[k] = curve.high_celsius(row[k]) }
+  store(edit values, block, row)
+  ~bounded
 }

@@ -30,27 +30,32 @@ pub simd fn tabulate(curve: Curve, response: Response, saturation_count: u16) ->
   (Table { first, celsius: lows }, Table { first, celsius: highs })
 }
 
-// Returns where in the table a window starts that has all these counts, if one that's centered on
-// the first and the last does.
-pub inline fn Table.window_for(self, counts: [u16], ends: Int) -> Int? {
-  require counts.size == lanes
-
-  start = (ends / 2 - @first - (window - lanes) / 2) & -lanes
-  base = u16.wrap(start + @first)
-  if bitmask_x16(k => counts[k] -% base >= window) != 0 { return none }
+// Returns two blocks' temperatures, if all their counts are in a window around their middle.
+pub inline fn Table.look_up(self, counts: [[u16; lanes]; 2]) -> [[F32; lanes]; 2]? {
+  middle = (Int(counts[0][4]) + counts[1][11]) / 2
+  start = (middle - @first - (window - lanes) / 2) & -lanes
   if not (0 <= start <= @celsius.size - window) { return none }
-  start
+
+  base = u32(start + @first)
+  var offsets = [[u32(0); lanes]; 2]
+  for j in 0..2 {
+    for k in 0..lanes { offsets[j][k] = u32(counts[j][k]) -% base }
+  }
+
+  if bitmask_x16(k => (offsets[0][k] | offsets[1][k]) >= window) != 0 { return none }
+  shown = @celsius[start..start + window]
+  [pick(shown, offsets[0]), pick(shown, offsets[1])]
 }
 
-pub inline fn Table.look_up(self, start: Int, counts: [u16]) -> [F32; lanes] {
-  require 0 <= start <= @celsius.size - window, counts.size == lanes
+// Each offset has to be inside the window. It picks from every pane, and its top bits then say
+// which of those to keep.
+inline fn pick(shown: [F32], offsets: [u32; lanes]) -> [F32; lanes] {
+  require shown.size == window
 
-  var offsets = [u32(0); lanes], picks = [[F32(0); lanes]; window / pane]
-  base = u32.wrap(start + @first)
-  for k in 0..lanes { offsets[k] = u32(counts[k]) -% base }
+  var picks = [[F32(0); lanes]; window / pane]
   for j in 0..window / pane {
     var part = [F32(0); pane]
-    for k in 0..pane { part[k] = @celsius[start + j * pane + k] }
+    for k in 0..pane { part[k] = shown[j * pane + k] }
     for k in 0..lanes { picks[j][k] = part[Int(offsets[k] % pane)] }
   }
 

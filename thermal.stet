@@ -6,12 +6,14 @@
 pub module
 
 import parallel
-import ./blocks { lanes, mark }
-import ./convert { Plan, Watched, convert_highs, convert_lows }
+import ./blocks { Patch, lanes, mark }
+import ./convert { Plan }
 import ./estimate
-import ./findings { Survey, are_all_below, judge, rank, survey }
+import ./findings { Watched, judge, rank }
 import ./overlays { paint_heat, paint_risk }
 import ./planck { Curve }
+import ./planes { Plane, high_plane, low_plane }
+import ./tiles { Tile, add_region, tile_blocks }
 import ./response { Response }
 import ./setup
 import ./shapes
@@ -63,6 +65,10 @@ pub type Scene {
   pub readonly height: u16,
   plan: Plan,
   regions: List<Watched>,
+  tiles: List<Tile>,
+
+  // A mask for each block, of the pixels that are in some region.
+  marked: Frozen<List<u16>>,
 }
 
 // `background` is the surface of every pixel that's in no region.
@@ -79,15 +85,17 @@ pub fn Scene.new(camera: Camera, air: Air, background: Surface, regions: [Region
   if air.flaw() is some(flaw) { fail BadScene { part: :air, flaw } }
   if background.flaw() is some(flaw) { fail BadScene { part: :background, flaw } }
 
-  var watched = List<Watched>()
+  var marked = List.filled((Int(camera.width) * camera.height).ceil_div(lanes), u16(0))
+  var tiles = List.filled(marked.size.ceil_div(tile_blocks), Tile {}), watched = List<Watched>()
   for index, region in regions {
-    watched.push(region.watch(camera, air) catch flaw {
-      fail BadScene { part: :region(index), flaw }
-    })
+    patches = region.patches(camera) catch flaw { fail BadScene { part: :region(index), flaw } }
+    mark(edit marked, patches)
+    add_region(edit tiles, index, patches)
+    pixels = patches.sum(patch => patch.mask.count_ones())
+    watched.push(Watched { name: region.name, limit_celsius: region.limit_celsius, pixels })
   }
 
-  var marked = List.filled((Int(camera.width) * camera.height).ceil_div(lanes), u16(0))
-  for region in watched { mark(edit marked, region.patches) }
+  for index, edit tile in tiles { tile.add_background(marked.chunk_up_to(index, tile_blocks)) }
   (curve, response) = (Curve(camera.wavelength_microns), Response(camera, air, background))
 
   // A frame with fewer pixels than a table has items wouldn't repay the table.
@@ -101,22 +109,26 @@ pub fn Scene.new(camera: Camera, air: Air, background: Surface, regions: [Region
     curve,
     saturation_count: camera.saturation_count,
     background: response,
-    marked: Frozen.of(marked),
+    responses: regions.map(region => Response(camera, air, region.surface)),
     low_table,
     high_table,
   }
 
-  Scene { width: camera.width, height: camera.height, plan, regions: watched }
+  Scene {
+    width: camera.width,
+    height: camera.height,
+    plan,
+    regions: watched,
+    tiles,
+    marked: Frozen.of(marked),
+  }
 }
 
 // Checks a region, and finds its pixels.
-fn Region.watch(self, camera: Camera, air: Air) -> Watched fails Flaw {
+fn Region.patches(self, camera: Camera) -> List<Patch> fails Flaw {
   if @surface.flaw() is some(flaw) { fail flaw }
   if not @limit_celsius.is_finite() { fail Flaw.limit }
-  patches = @shape.patches(camera.width, camera.height)
-  pixels = patches.sum(patch => patch.mask.count_ones())
-  response = Response(camera, air, @surface)
-  Watched { name: @name, limit_celsius: @limit_celsius, response, patches, pixels }
+  @shape.patches(camera.width, camera.height)
 }
 
 // `frame` has a raw count for each pixel, row by row from the top left.
@@ -135,8 +147,7 @@ pub fn Scene.measure(self, frame: [u16]) -> Reading fails WrongFrameSize {
   tested claim if succeeds {
     result.findings.size == @regions.size and every index, region in @regions {
       finding = result.findings[index]
-      (finding.verdict is :below)
-        == are_all_below(region.patches, result.high.plane.celsius, region.limit_celsius)
+      (finding.verdict is :below) == (finding.peak.high < region.limit_celsius)
     }
   }
 
@@ -152,15 +163,15 @@ pub fn Scene.measure(self, frame: [u16]) -> Reading fails WrongFrameSize {
 
   // The highs stay with the caller's core, which is likelier to read them again.
   (high, low) = parallel.both_complete(
-    () => survey(@regions, convert_highs(@plan, @regions, frame)),
-    () => survey(@regions, convert_lows(@plan, @regions, frame)),
+    () => high_plane(@plan, @tiles, @regions, frame),
+    () => low_plane(@plan, @tiles, @regions, frame),
   )
 
   judged = List.filled_by(@regions.size, index => {
     judge(index, @regions[index], low.tallies[index], high.tallies[index])
   })
 
-  Reading { width: @width, height: @height, findings: judged, low, high, marked: @plan.marked }
+  Reading { width: @width, height: @height, findings: judged, low, high, marked: @marked }
 }
 
 // What one frame shows.
@@ -170,35 +181,35 @@ pub type Reading {
 
   // One for each region, in the order they were marked.
   pub readonly findings: List<Finding>,
-  low: Survey,
-  high: Survey,
+  low: Plane,
+  high: Plane,
   marked: Frozen<List<u16>>,
 }
 
 fn Reading.pixel_count(self) -> Size { Int(@width) * @height }
 
 // Every pixel's low estimate in °C, in the frame's order.
-pub fn Reading.lows(self) -> [F32] { @low.plane.celsius[..@pixel_count()] }
+pub fn Reading.lows(self) -> [F32] { @low.celsius[..@pixel_count()] }
 
 // Every pixel's high estimate in °C, which is infinite where there's no known upper bound.
-pub fn Reading.highs(self) -> [F32] { @high.plane.celsius[..@pixel_count()] }
+pub fn Reading.highs(self) -> [F32] { @high.celsius[..@pixel_count()] }
 
 // Returns none for a pixel outside the frame.
 pub fn Reading.at(self, x: Int, y: Int) -> Estimate? {
   if not (0 <= x < @width and 0 <= y < @height) { return none }
   at = y * @width + x
-  Estimate { low: @low.plane.celsius[at], high: @high.plane.celsius[at] }
+  Estimate { low: @low.celsius[at], high: @high.celsius[at] }
 }
 
 // The regions that could exceed their limits, with the worst first.
 pub fn Reading.ranking(self) -> List<Finding> { rank(@findings) }
 
-pub fn Reading.saturated_pixels(self) -> Int { @low.plane.flagged.sum(mask => mask.count_ones()) }
+pub fn Reading.saturated_pixels(self) -> Int { @low.flagged_pixels }
 
 // Shows each marked pixel against its lowest limit: blue if it's below, amber if it may be over and
 // red if it's over. The rest are clear. Any pixel with no known upper bound is magenta instead.
 pub fn Reading.risk_overlay(self) -> Overlay {
-  @overlay_of(paint_risk(@high.plane.flagged, @marked.value, @high.reaching, @low.reaching))
+  @overlay_of(paint_risk(@high.flagged, @marked.value, @high.reaching, @low.reaching))
 }
 
 pub data BadScale {}
@@ -214,11 +225,11 @@ pub fn Reading.heat_overlay(self, bound: Bound, black: F32, white: F32) -> Overl
   if not (span > 0.0 and span.is_finite()) { fail BadScale {} }
 
   shown = match bound {
-    :low => @low.plane.celsius[..]
-    :high => @high.plane.celsius[..]
+    :low => @low.celsius[..]
+    :high => @high.celsius[..]
   }
 
-  @overlay_of(paint_heat(shown, @high.plane.flagged, black, span))
+  @overlay_of(paint_heat(shown, @high.flagged, black, span))
 }
 
 // Drops the padding after the last pixel.

@@ -1,4 +1,4 @@
-import ./tests/drills { any_drill, any_smooth_drill }
+import ./tests/drills { any_drill, each_drill }
 import ./tests/plain { agrees, plain_frame }
 import ./tests/samples { any_air, any_between, any_camera, any_surface }
 import ./tests/samples { hazy_air, paint, polished, rectangle, sample_camera }
@@ -54,7 +54,7 @@ test "a frame agrees with the plain version" (_run: u64) {
 }
 
 test "a frame has exactly the scalar version's temperatures" (_run: u64) {
-  drill = if each(true, false) { any_drill() } else { any_smooth_drill() }
+  drill = each_drill()
   reading = drill.reading()
   expect reading.saturated_pixels() == drill.frame.count(n => n >= drill.camera.saturation_count)
   for at, estimate in scalar_frame(drill) {

@@ -35,10 +35,10 @@ pub fn any_drill() -> Drill {
   drill
 }
 
-// A larger drill whose counts wander, as a real picture's do. Its camera has so few counts that the
-// background gets tables, and the frame often reaches both ends of them.
-pub fn any_smooth_drill() -> Drill {
-  (width, height) = (40 + Sim.below(100), 20 + Sim.below(60))
+// A drill of up to three tiles, whose counts wander as a real picture's do. Its camera has so few
+// counts that the background gets tables, and the frame often reaches both ends of them.
+fn any_smooth_drill() -> Drill {
+  (width, height) = (40 + Sim.below(100), 20 + Sim.below(130))
   saturation_count = u16(200 + Sim.below(600))
   camera = Camera {
     ..sample_camera(u16(width), u16(height)),
@@ -58,6 +58,11 @@ pub fn any_smooth_drill() -> Drill {
   var drill = Drill { camera, air, background, regions: [], frame }
   mark_any_regions(edit drill)
   drill
+}
+
+// Tests that use this run once with each kind of drill.
+pub fn each_drill() -> Drill {
+  if each(true, false) { any_drill() } else { any_smooth_drill() }
 }
 
 fn mark_any_regions(edit drill: Drill) {

@@ -1,6 +1,6 @@
 import sim
 import thermal { BadScale, Bound, Overlay, Reading, Region, Scene }
-import ./drills { any_drill }
+import ./drills { any_drill, each_drill }
 import ./plain { plain_covers }
 import ./samples { hazy_air, paint, rectangle, sample_camera }
 import ./scalar { scalar_heat }
@@ -34,7 +34,7 @@ test "the risk overlay has a color for each case" {
 }
 
 test "the risk overlay shows each pixel against its lowest limit" (_run: u64) {
-  drill = any_drill()
+  drill = each_drill()
   reading = drill.reading()
   overlay = reading.risk_overlay()
   expect overlay.rgba.size == 4 * drill.frame.size

@@ -1,5 +1,5 @@
 import thermal { Finding, Reading, Region, Scene, Surface, Verdict }
-import ./drills { any_drill }
+import ./drills { any_drill, each_drill }
 import ./samples { hazy_air, paint, polished, rectangle, sample_camera }
 
 // One pixel of a frame that's one row high.
@@ -66,7 +66,7 @@ test "the ranking has what's surely over, then what's unbounded, then the rest" 
 }
 
 test "findings agree with a plain look at each region's pixels" (_run: u64) {
-  drill = any_drill()
+  drill = each_drill()
   (reading, plain) = (drill.reading(), drill.plain())
   expect reading.findings.size == drill.regions.size
   for index, region in drill.regions {
