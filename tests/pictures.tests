@@ -94,6 +94,16 @@ test "the heat overlay has exactly the scalar version's colors" (_run: u64) {
   }
 }
 
+test "every level of the heat scale has the scalar version's color" {
+  reading = sample_reading()
+  high = reading.highs()[1]
+  for level in -2..770 {
+    black = high - F32(level) - 0.5
+    expect color_at(reading.heat_overlay(:high, black, black + 765.0), 1)
+      == scalar_heat(high, black, black + 765.0)
+  }
+}
+
 test "a heat scale that's empty, backward or not finite is refused" {
   white = each(F32(0.0), -1.0, F32.nan(), F32.infinity())
   expect sample_reading().heat_overlay(:high, 0.0, white) fails BadScale {}
