@@ -12,7 +12,7 @@ pub inline fn has_lane(mask: u16, lane: Int) -> Bool {
   (u32(mask) & (u32(1) << lane)) != 0
 }
 
-pub inline fn block_at<T: Plain>(items: [T], block: u32) -> [T; lanes] {
+pub inline fn block_at<T: Plain>(items: [T], block: u16) -> [T; lanes] {
   part = items.chunk(block, lanes)
   var row = [part[0]; lanes]
   for k in 0..lanes { row[k] = part[k] }

@@ -1,5 +1,6 @@
 // Judges each region against its limit, and ranks the regions.
 import ./estimate { Estimate }
+import ./tallies { Tally }
 
 // A temperature that's exactly at the limit isn't below it.
 pub table Verdict | words: Str {
@@ -34,18 +35,14 @@ pub Finding is Shown {
 // A region as a scene keeps it. Its pixels are in the scene's tiles.
 pub data Watched { name: Text, limit_celsius: F32, pixels: Int } where limit_celsius.is_finite()
 
-// What one bound's plane shows of one region. A low plane counts its saturated pixels, and a high
-// one those that aren't below its limit.
-pub data Tally { peak: F32, count: Int }
-
 pub fn judge(index: Int, region: Watched, low: Tally, high: Tally) -> Finding {
   claim result.region == index and identical(result.limit_celsius, region.limit_celsius)
-  claim (result.verdict is :below) == (high.count == 0)
-  claim identical(result.peak.high, high.peak)
+  claim (result.verdict is :below) == (high.reaching == 0)
 
-  verdict: Verdict = if high.count == 0 {
+  peak = Estimate { low: low.peak(), high: high.peak() }
+  verdict: Verdict = if high.reaching == 0 {
     :below
-  } else if low.peak >= region.limit_celsius {
+  } else if peak.low >= region.limit_celsius {
     :over
   } else {
     :possibly_over
@@ -56,10 +53,10 @@ pub fn judge(index: Int, region: Watched, low: Tally, high: Tally) -> Finding {
     name: region.name,
     limit_celsius: region.limit_celsius,
     verdict,
-    peak: Estimate { low: low.peak, high: high.peak },
+    peak,
     pixels: region.pixels,
-    pixels_at_risk: high.count,
-    saturated_pixels: low.count,
+    pixels_at_risk: high.reaching,
+    saturated_pixels: low.saturated,
   }
 }
 

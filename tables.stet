@@ -6,6 +6,7 @@ import cpu/simd512
 import ./blocks { lanes }
 import ./planck { Curve }
 import ./response { Response }
+import ./setup { Camera }
 
 // How many counts a window spans, and how many of those one instruction can pick from.
 const window = 128
@@ -15,19 +16,38 @@ const pane = 32
 // or that has no upper bound.
 pub data Table { first: u16 = 0, celsius: List<F32> = [] }
 
-// Returns the tables of low and high estimates for a surface.
-pub simd fn tabulate(curve: Curve, response: Response, saturation_count: u16) -> (Table, Table) {
+pub data Tables { low: Table = Table {}, high: Table = Table {} }
+
+// Whatever looks hotter than this is in or near the flames, where neighbors' counts are far apart.
+const hottest_celsius = 300.0
+
+// Returns the tables for the background. They're left empty if they'd have more items than the
+// frame has pixels, since it wouldn't repay them.
+pub fn Tables.new(camera: Camera, response: Response) -> Tables {
+  curve = Curve(camera.wavelength_microns)
+  hottest = F64(camera.dark_count) + camera.gain * curve.radiance(hottest_celsius)
+  end = u16(hottest.to_int_clamped(0, camera.saturation_count))
+  pixels = Int(camera.width) * camera.height
+  if not (window <= Int(end) - camera.dark_count <= pixels) { return Tables {} }
+  tabulate(curve, response, camera.dark_count, end)
+}
+
+simd fn tabulate(curve: Curve, response: Response, start: u16, end: u16) -> Tables {
+  require start <= end
+
   simd512.enable()
-  var lows = List.filled(saturation_count, F32(0)), highs = List.filled(saturation_count, F32(0))
-  for count in 0..i32(saturation_count) {
-    lows[count] = curve.low_celsius(response.low_radiance(F32(count)))
-    highs[count] = curve.high_celsius(response.high_radiance(F32(count)))
+  var lows = List.filled(end - start, F32(0)), highs = List.filled(end - start, F32(0))
+  for at in 0..i32(end - start) {
+    count = F32(i32(start) + at)
+    lows[at] = curve.low_celsius(response.low_radiance(count))
+    highs[at] = curve.high_celsius(response.high_radiance(count))
   }
 
-  first = u16((highs.find_last_where(high => high == F32.infinity()) else -1) + 1)
-  lows.remove_range(0, first)
-  highs.remove_range(0, first)
-  (Table { first, celsius: lows }, Table { first, celsius: highs })
+  unbounded = (highs.find_last_where(high => high == F32.infinity()) else -1) + 1
+  lows.remove_range(0, unbounded)
+  highs.remove_range(0, unbounded)
+  first = u16(start + unbounded)
+  Tables { low: Table { first, celsius: lows }, high: Table { first, celsius: highs } }
 }
 
 // Returns two blocks' temperatures, if all their counts are in a window around their middle.

@@ -17,7 +17,7 @@ import ./tiles { Tile, add_region, tile_blocks }
 import ./response { Response }
 import ./setup
 import ./shapes
-import ./tables { Table, tabulate }
+import ./tables { Tables }
 
 pub type Range = setup.Range
 pub type Camera = setup.Camera
@@ -96,22 +96,13 @@ pub fn Scene.new(camera: Camera, air: Air, background: Surface, regions: [Region
   }
 
   for index, edit tile in tiles { tile.add_background(marked.chunk_up_to(index, tile_blocks)) }
-  (curve, response) = (Curve(camera.wavelength_microns), Response(camera, air, background))
-
-  // A frame with fewer pixels than a table has items wouldn't repay the table.
-  (low_table, high_table) = if Int(camera.width) * camera.height >= camera.saturation_count {
-    tabulate(curve, response, camera.saturation_count)
-  } else {
-    (Table {}, Table {})
-  }
-
+  response = Response(camera, air, background)
   plan = Plan {
-    curve,
+    curve: Curve(camera.wavelength_microns),
     saturation_count: camera.saturation_count,
     background: response,
     responses: regions.map(region => Response(camera, air, region.surface)),
-    low_table,
-    high_table,
+    tables: Tables(camera, response),
   }
 
   Scene {
@@ -204,12 +195,12 @@ pub fn Reading.at(self, x: Int, y: Int) -> Estimate? {
 // The regions that could exceed their limits, with the worst first.
 pub fn Reading.ranking(self) -> List<Finding> { rank(@findings) }
 
-pub fn Reading.saturated_pixels(self) -> Int { @low.flagged_pixels }
+pub fn Reading.saturated_pixels(self) -> Int { @low.saturated_pixels }
 
 // Shows each marked pixel against its lowest limit: blue if it's below, amber if it may be over and
 // red if it's over. The rest are clear. Any pixel with no known upper bound is magenta instead.
 pub fn Reading.risk_overlay(self) -> Overlay {
-  @overlay_of(paint_risk(@high.flagged, @marked.value, @high.reaching, @low.reaching))
+  @overlay_of(paint_risk(@high.unbounded, @marked.value, @high.reaching, @low.reaching))
 }
 
 pub data BadScale {}
@@ -229,7 +220,7 @@ pub fn Reading.heat_overlay(self, bound: Bound, black: F32, white: F32) -> Overl
     :high => @high.celsius[..]
   }
 
-  @overlay_of(paint_heat(shown, @high.flagged, black, span))
+  @overlay_of(paint_heat(shown, @high.unbounded, black, span))
 }
 
 // Drops the padding after the last pixel.

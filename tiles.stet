@@ -5,8 +5,11 @@ import ./blocks { Patch, lanes }
 pub const tile_blocks = 512
 pub const tile_pixels = tile_blocks * lanes
 
+// Like a Patch, but its block is counted from the start of a tile.
+pub data Piece { block: u16, mask: u16 }
+
 // The pixels of a tile that are in the region with this index.
-pub data Part { region: Size, patches: List<Patch> }
+pub data Part { region: Size, pieces: List<Piece> }
 
 // Blocks are counted from the start of the tile here.
 pub data Tile {
@@ -15,15 +18,15 @@ pub data Tile {
 
   // The other blocks, and the background that's in them.
   closed: List<u16> = [],
-  edges: List<Patch> = [],
+  edges: List<Piece> = [],
   parts: List<Part> = [],
 }
 
 // Shares out a region's patches, which are in order, among the tiles.
 pub fn add_region(edit tiles: [Tile], region: Size, patches: [Patch]) {
   for run in patches.chunks_by(patch => patch.block / tile_blocks) {
-    inside = run.map(patch => Patch { block: patch.block % tile_blocks, mask: patch.mask })
-    tiles[run[0].block / tile_blocks].parts.push(Part { region, patches: inside })
+    pieces = run.map(patch => Piece { block: u16(patch.block % tile_blocks), mask: patch.mask })
+    tiles[run[0].block / tile_blocks].parts.push(Part { region, pieces })
   }
 }
 
@@ -41,9 +44,12 @@ pub fn Tile.add_background(edit self, marked: [u16]) {
   }
 
   if waiting is some(block) { @close(block, 0xffff) }
+  @open.shrink_to_fit()
+  @closed.shrink_to_fit()
+  @edges.shrink_to_fit()
 }
 
 fn Tile.close(edit self, block: u16, background: u16) {
   @closed.push(block)
-  if background != 0 { @edges.push(Patch { block, mask: background }) }
+  if background != 0 { @edges.push(Piece { block, mask: background }) }
 }

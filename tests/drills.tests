@@ -42,7 +42,7 @@ fn any_smooth_drill() -> Drill {
   saturation_count = u16(200 + Sim.below(600))
   camera = Camera {
     ..sample_camera(u16(width), u16(height)),
-    gain: sim.one_of([500.0, 3000.0]),
+    gain: sim.one_of([3000.0, 10_000.0]),
     dark_count: sim.one_of([u16(0), 100]),
     saturation_count,
   }

@@ -1,0 +1,42 @@
+// Finds saturated pixels. Most tiles have none, so the other loops don't look for them.
+import masks { bitmask_x16 }
+import ./blocks { block_at, lanes }
+import ./tiles { Piece }
+
+pub inline fn count_saturated(counts: [u16], ceiling: u16) -> Int {
+  // Finding the highest is quicker than counting.
+  var highest: u16 = 0
+  for count in counts { highest = max(highest, count) }
+  if highest < ceiling { 0 } else { counts.count(count => count >= ceiling) }
+}
+
+inline fn saturated_lanes(counts: [u16; lanes], ceiling: u16) -> u16 {
+  bitmask_x16(k => counts[k] >= ceiling)
+}
+
+pub inline fn count_in_pieces(pieces: [Piece], counts: [u16], ceiling: u16) -> Int {
+  var total = 0
+  for piece in pieces {
+    total += (piece.mask & saturated_lanes(block_at(counts, piece.block), ceiling)).count_ones()
+  }
+
+  total
+}
+
+// Makes each saturated pixel's high estimate infinite, and adds it to its block's mask.
+pub inline fn remove_upper_bounds(
+  counts: [u16],
+  ceiling: u16,
+  edit highs: [F32],
+  edit unbounded: [u16],
+) {
+  require highs.size == counts.size
+
+  for at in 0..counts.size {
+    highs[at] = if counts[at] >= ceiling { F32.infinity() } else { highs[at] }
+  }
+
+  for block in 0..u16(counts.size / lanes) {
+    unbounded[block] |= saturated_lanes(block_at(counts, block), ceiling)
+  }
+}
