@@ -1,6 +1,7 @@
 // Pictures to draw over a frame.
 import cpu/simd512
 import ./blocks { has_lane, lanes }
+import ./second_core { keeping_awake }
 
 // `rgba` has four bytes for each pixel, in the frame's order. Its alpha isn't premultiplied.
 pub data Overlay { width: u16, height: u16, rgba: List<u8> }
@@ -58,12 +59,26 @@ inline fn heat_color(fraction: F32) -> u32 {
 }
 
 // `unbounded` has a mask for each block of `shown`, and the result is padded as that is.
-pub simd fn paint_heat(shown: [F32], unbounded: [u16], black: F32, span: F32) -> List<u8> {
+pub fn paint_heat(shown: [F32], unbounded: [u16], black: F32, span: F32) -> List<u8> {
+  require shown.size == unbounded.size * lanes
+
+  var rgba = List<u8>()
+  rgba.reserve_exact(4 * shown.size)
+
+  // The whole picture takes long enough for the second core to fall asleep.
+  half = unbounded.size / 2
+  for (start, end) in [(0, half), (half, unbounded.size)] {
+    part = shown[start * lanes..end * lanes]
+    keeping_awake(shown.size, () => add_heat(edit rgba, part, unbounded[start..end], black, span))
+  }
+
+  rgba
+}
+
+simd fn add_heat(edit rgba: List<u8>, shown: [F32], unbounded: [u16], black: F32, span: F32) {
   require shown.size == unbounded.size * lanes
 
   simd512.enable()
-  var rgba = List<u8>()
-  rgba.reserve_exact(4 * shown.size)
   for block, mask in unbounded {
     var colors = [clear; lanes]
     for k in 0..lanes {
@@ -73,8 +88,6 @@ pub simd fn paint_heat(shown: [F32], unbounded: [u16], black: F32, span: F32) ->
 
     add_colors(edit rgba, colors)
   }
-
-  rgba
 }
 
 inline fn add_colors(edit rgba: List<u8>, colors: [u32; lanes]) {

@@ -5,14 +5,13 @@
 
 pub module
 
-import parallel
 import ./blocks { Patch, lanes, mark }
 import ./convert { Plan }
 import ./estimate
 import ./findings { Watched, judge, rank }
 import ./overlays { paint_heat, paint_risk }
 import ./planck { Curve }
-import ./planes { Plane, high_plane, low_plane }
+import ./planes { Plane, both_planes }
 import ./tiles { Tile, add_region, tile_blocks }
 import ./response { Response }
 import ./setup
@@ -152,12 +151,7 @@ pub fn Scene.measure(self, frame: [u16]) -> Reading fails WrongFrameSize {
   expected = Int(@width) * @height
   if frame.size != expected { fail WrongFrameSize { expected, actual: frame.size } }
 
-  // The highs stay with the caller's core, which is likelier to read them again.
-  (high, low) = parallel.both_complete(
-    () => high_plane(@plan, @tiles, @regions, frame),
-    () => low_plane(@plan, @tiles, @regions, frame),
-  )
-
+  (high, low) = both_planes(@plan, @tiles, @regions, frame)
   judged = List.filled_by(@regions.size, index => {
     judge(index, @regions[index], low.tallies[index], high.tallies[index])
   })
