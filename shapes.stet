@@ -1,5 +1,6 @@
 // The ways to mark a region, and which pixels each one covers.
-import ./blocks { Patch, add_run }
+import masks { bitmask_x16 }
+import ./blocks { Patch, add_run, lanes }
 import ./setup { Flaw }
 
 // In pixels, from the frame's top left corner.
@@ -88,11 +89,16 @@ fn crossing_of(from: (Int, Int), to: (Int, Int), row: Int) -> Crossing? {
   Crossing { x: top_x + offset, winding: if goes_down { 1 } else { -1 } }
 }
 
-fn mask_patches(is_marked: [Bool], pixel_count: Int) -> List<Patch> {
+simd fn mask_patches(is_marked: [Bool], pixel_count: Int) -> List<Patch> {
   if is_marked.size != pixel_count { fail Flaw.mask_size }
 
   var patches = List<Patch>()
-  for at in 0..pixel_count {
+  for block in 0..pixel_count / lanes {
+    mask = bitmask_x16(k => is_marked[block * lanes + k])
+    if mask != 0 { patches.push(Patch { block: u32(block), mask }) }
+  }
+
+  for at in pixel_count - pixel_count % lanes..pixel_count {
     if is_marked[at] { add_run(edit patches, at, at + 1) }
   }
 

@@ -1,5 +1,5 @@
 import sim
-import ./blocks { has_lane, lanes }
+import ./blocks { has_lane }
 import ./tests/plain { plain_covers }
 import ./tests/samples { any_shape, rectangle }
 
