@@ -2,6 +2,7 @@
 // is a list of blocks with a bit for each pixel, so a ragged edge needs no scalar code.
 
 pub const lanes = 16
+pub const all_lanes: u16 = 0xffff
 
 // Bit k of `mask` stands for the pixel at `block * lanes + k`.
 pub data Patch { block: u32, mask: u16 }
@@ -13,6 +14,9 @@ pub inline fn has_lane(mask: u16, lane: Int) -> Bool {
 }
 
 pub inline fn block_at<T: Plain>(items: [T], block: u16) -> [T; lanes] {
+  claim (block + 1) * lanes <= items.size
+  claim every k in 0..lanes { identical(result[k], items[block * lanes + k]) }
+
   part = items.chunk(block, lanes)
   var row = [part[0]; lanes]
   for k in 0..lanes { row[k] = part[k] }

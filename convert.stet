@@ -3,7 +3,7 @@
 // A block that can't be looked up first holds radiances, which each surface that's there widens,
 // and then their temperatures.
 import masks { bitmask_x16 }
-import ./blocks { block_at, has_lane, lanes }
+import ./blocks { all_lanes, block_at, has_lane, lanes }
 import ./estimate { Bound }
 import ./planck { Curve }
 import ./response { Response, greater, lesser }
@@ -55,7 +55,7 @@ pub inline fn convert(
 
   background = copy plan.background
   for block in pending {
-    widen(bound, background, Piece { block, mask: 0xffff }, counts, ceiling, edit values)
+    widen(bound, background, Piece { block, mask: all_lanes }, counts, ceiling, edit values)
   }
 
   for piece in tile.edges {

@@ -1,6 +1,6 @@
 // Judges each region against its limit, and ranks the regions.
 import ./estimate { Estimate }
-import ./tallies { Tally }
+import ./tallies { Tally, Watched }
 
 // A temperature that's exactly at the limit isn't below it.
 pub table Verdict | words: Str {
@@ -32,12 +32,12 @@ pub Finding is Shown {
   }
 }
 
-// A region as a scene keeps it. Its pixels are in the scene's tiles.
-pub data Watched { name: Text, limit_celsius: F32, pixels: Int } where limit_celsius.is_finite()
-
 pub fn judge(index: Int, region: Watched, low: Tally, high: Tally) -> Finding {
   claim result.region == index and identical(result.limit_celsius, region.limit_celsius)
   claim (result.verdict is :below) == (high.reaching == 0)
+  claim if result.verdict is :below and high.is_consistent(region.limit_celsius) {
+    result.peak.high < region.limit_celsius
+  }
 
   peak = Estimate { low: low.peak(), high: high.peak() }
   verdict: Verdict = if high.reaching == 0 {

@@ -4,9 +4,16 @@ import ./blocks { block_at, lanes }
 import ./tiles { Piece }
 
 pub inline fn count_saturated(counts: [u16], ceiling: u16) -> Int {
+  claim result == counts.count(count => count >= ceiling)
+
   // Finding the highest is quicker than counting.
   var highest: u16 = 0
-  for count in counts { highest = max(highest, count) }
+  for done, count in counts {
+    invariant every at in 0..done { counts[at] <= highest }
+
+    highest = max(highest, count)
+  }
+
   if highest < ceiling { 0 } else { counts.count(count => count >= ceiling) }
 }
 
@@ -31,6 +38,10 @@ pub inline fn remove_upper_bounds(
   edit unbounded: [u16],
 ) {
   require highs.size == counts.size
+
+  claim every at in 0..counts.size {
+    if counts[at] >= ceiling { highs[at] == F32.infinity() }
+  }
 
   for at in 0..counts.size {
     highs[at] = if counts[at] >= ceiling { F32.infinity() } else { highs[at] }

@@ -8,10 +8,11 @@ pub module
 import ./blocks { Patch, lanes, mark }
 import ./convert { Plan }
 import ./estimate
-import ./findings { Watched, judge, rank }
+import ./findings { judge, rank }
 import ./overlays { paint_heat, paint_risk }
 import ./planck { Curve }
-import ./planes { Plane, both_planes }
+import ./planes { Plane, are_all_below, both_planes }
+import ./tallies { Watched }
 import ./tiles { Tile, add_region, tile_blocks }
 import ./response { Response }
 import ./setup
@@ -124,24 +125,25 @@ fn Region.patches(self, camera: Camera) -> List<Patch> fails Flaw {
 // `frame` has a raw count for each pixel, row by row from the top left.
 pub fn Scene.measure(self, frame: [u16]) -> Reading fails WrongFrameSize {
   claim fails == (frame.size != @width * @height)
-  tested claim if succeeds {
+  claim if succeeds {
     result.saturated_pixels() == frame.count(count => count >= @plan.saturation_count)
   }
 
-  tested claim if succeeds {
+  claim if succeeds {
     every at in 0..frame.size {
       if frame[at] >= @plan.saturation_count { result.highs()[at] == F32.infinity() }
     }
   }
 
-  tested claim if succeeds {
+  claim if succeeds {
     result.findings.size == @regions.size and every index, region in @regions {
       finding = result.findings[index]
-      (finding.verdict is :below) == (finding.peak.high < region.limit_celsius)
+      (finding.verdict is :below)
+        == are_all_below(@tiles, index, result.high.celsius, region.limit_celsius)
     }
   }
 
-  tested claim if succeeds {
+  claim if succeeds {
     every index, region in @regions {
       finding = result.findings[index]
       if finding.verdict is :below { finding.peak.high < region.limit_celsius }
@@ -189,7 +191,7 @@ pub fn Reading.at(self, x: Int, y: Int) -> Estimate? {
 // The regions that could exceed their limits, with the worst first.
 pub fn Reading.ranking(self) -> List<Finding> { rank(@findings) }
 
-pub fn Reading.saturated_pixels(self) -> Int { @low.saturated_pixels }
+pub fn Reading.saturated_pixels(self) -> Int { @high.saturated_pixels }
 
 // Shows each marked pixel against its lowest limit: blue if it's below, amber if it may be over and
 // red if it's over. The rest are clear. Any pixel with no known upper bound is magenta instead.

@@ -1,6 +1,6 @@
 // A frame is converted a tile at a time, so that each pass over a tile finds it in the cache. A
 // scene lists the blocks that each pass has to visit, so no pass branches on what's marked.
-import ./blocks { Patch, lanes }
+import ./blocks { Patch, all_lanes, lanes }
 
 pub const tile_blocks = 512
 pub const tile_pixels = tile_blocks * lanes
@@ -43,7 +43,7 @@ pub fn Tile.add_background(edit self, marked: [u16]) {
     }
   }
 
-  if waiting is some(block) { @close(block, 0xffff) }
+  if waiting is some(block) { @close(block, all_lanes) }
   @open.shrink_to_fit()
   @closed.shrink_to_fit()
   @edges.shrink_to_fit()
