@@ -85,6 +85,7 @@ fn Plane.with_room(bound: Bound, pixel_count: Size, region_count: Size) -> Plane
 
 simd fn Plane.fill_low(edit self, plan: Plan, tiles: [Tile], regions: [Watched], frame: [u16]) {
   simd512.enable()
+  @reaching.grow_to(frame.size.ceil_div(lanes), 0)
   var pending = List<u16>()
   for index, tile in tiles {
     @add_tile(:low, plan, tile, regions, frame.chunk_up_to(index, tile_pixels), edit pending)
@@ -98,6 +99,8 @@ simd fn Plane.fill_high(edit self, plan: Plan, tiles: [Tile], regions: [Watched]
   claim @has_saturation_of(frame, plan.saturation_count) and @has_tallies_of(tiles, regions)
 
   simd512.enable()
+  @reaching.grow_to(frame.size.ceil_div(lanes), 0)
+  @unbounded.grow_to(@reaching.size, 0)
   var pending = List<u16>()
   for index, tile in tiles {
     invariant @has_saturation_of(
@@ -152,25 +155,20 @@ inline fn Plane.add_tile(
   }
 
   counts = if given.size % lanes != 0 { padded[..] } else { given }
+  first_block = @celsius.size / lanes
   @celsius.grow_by(counts.size, no_radiance(bound))
   edit values = @celsius[@celsius.size - counts.size..]
-  edit unbounded = new_masks(edit @unbounded, if bound is :high { counts.size / lanes } else { 0 })
+  edit unbounded = @unbounded[if bound is :high { first_block } else { 0 }..]
   convert(bound, plan, tile, counts, edit values, edit unbounded, edit pending)
   if bound is :high and saturated > 0 {
     remove_upper_bounds(counts, ceiling, edit values, edit unbounded)
   }
 
-  edit reaching = new_masks(edit @reaching, counts.size / lanes)
+  edit reaching = @reaching[first_block..]
   tally_parts(edit @tallies, tile.parts, regions, values, edit reaching)
   if bound is :low and saturated > 0 {
     for part in tile.parts {
       @tallies[part.region].saturated += count_in_pieces(part.pieces, counts, ceiling)
     }
   }
-}
-
-// Adds this many empty masks, and returns them.
-inline fn new_masks(edit masks: List<u16>, count: Size) -> edit [u16] {
-  masks.grow_by(count, 0)
-  masks[masks.size - count..]
 }
