@@ -84,32 +84,50 @@ a surface could be reflecting a fire, include that in its `reflected_celsius`.
 
 ## What's proved
 - A region is called below its limit exactly when the high estimate of each of its pixels is below
-  it. Finding which pixels a shape covers is only tested.
+  it. Finding which pixels a shape covers, and listing them by tile, are only tested.
 - The high estimate that's reported for such a region is below its limit. That it's the highest of
   its pixels' is only tested.
 - Every saturated pixel has no known upper bound, and their count for the frame is exact.
 - The ranking has every region that isn't called below its limit, and no other. Its order is only tested.
-- The risk overlay's choice of color is magenta exactly for a pixel with no upper bound, and never
-  blue or clear for one that could be over the limit it's given. Finding each pixel's limit and
-  writing the picture are only tested.
+- The risk overlay's choice of color is magenta exactly for a pixel that's flagged as having no upper
+  bound, and never blue or clear for one that's flagged as at risk. That each pixel gets the right
+  flags, and writing the picture, are only tested.
 
 ## What's only tested
 - Temperatures agree with a plain F64 version (tests/plain.tests) within 0.01 °C plus 10 parts in a
   million of the temperature in kelvin, and a range is never narrower than the plain one.
+- The vector loops and their tables give exactly the temperatures of the same F32 arithmetic done a
+  pixel at a time (tests/scalar.tests). test/drill.sh checks that a built program's answers are the
+  same on one core and on two, and with or without AVX-512.
 - When a simulated camera looks at a known temperature, that temperature is in the range.
 - The choice between over and possibly over, each region's counts of pixels, and the heat overlay.
 
 Settings and frame sizes are checked as they come in. Some indexes and sums are checked at run time.
 
 ## Speed
-On one core of an AMD EPYC, with 24 overlapping regions:
+bench/drill reviews a ten-minute drill: 18,000 frames of 640 × 512 with 40 regions, a new scene every
+150 frames, and findings, a ranking and both overlays for each frame. On an AMD EPYC it takes:
+
+| Two cores, AVX-512 | One core, AVX-512 | Two cores, AVX2 |
+|-|-|-|
+| 3.6 s | 5.6 s | 7.0 s |
+
+bench/ times each call on its own, with 24 overlapping regions and random counts:
 
 | Frame | `Scene` | `measure` | `risk_overlay` | `heat_overlay` |
 |-|-|-|-|-|
-| 640 × 512, AVX-512 | 0.41 ms | 0.37 ms | 0.08 ms | 0.12 ms |
-| 640 × 512, AVX2 | 0.41 ms | 0.56 ms | 0.08 ms | 0.11 ms |
-| 8192 × 8192, AVX-512 | 106 ms | 118 ms | 33 ms | 30 ms |
+| 640 × 512, AVX-512 | 0.21 ms | 0.18 ms | 0.02 ms | 0.04 ms |
+| 640 × 512, AVX2 | 0.22 ms | 0.31 ms | 0.04 ms | 0.08 ms |
+| 8192 × 8192, AVX-512 | 27 ms | 49 ms | 14 ms | 21 ms |
 
-A reading takes about 8 bytes a pixel, and such a scene about 6. To time your own machine:
+- A frame of 50,000 pixels or more is measured on two cores, one for each bound. The second stays busy
+  for as long as frames keep coming, so set `STET_CORES=1` if CPU time matters more than speed.
+- Real pictures measure faster than random counts, since smooth background is looked up in a table.
+- A heat overlay of the low estimates can take several times as long as one of the high estimates,
+  because they're in the second core's cache.
 
+A reading takes about 8.4 bytes a pixel. The drill's scene takes about 300 KB, half of it the table.
+To time your own machine:
+
+    stet build bench/drill/main.stet -o tmp/drill && tmp/drill
     stet build bench/main.stet -o tmp/bench && tmp/bench 640 512
