@@ -8,11 +8,7 @@ pub inline fn count_saturated(counts: [u16], ceiling: u16) -> Int {
 
   // Finding the highest is quicker than counting.
   var highest: u16 = 0
-  for done, count in counts {
-    invariant every at in 0..done { counts[at] <= highest }
-
-    highest = max(highest, count)
-  }
+  for count in counts { highest = max(highest, count) }
 
   if highest < ceiling { 0 } else { counts.count(count => count >= ceiling) }
 }

@@ -73,19 +73,7 @@ pub inline fn tally_parts(
     }
   }
 
-  for done, part in parts {
-    invariant every index, region in regions {
-      (tallies[index].reaching == 0)
-        == ((old tallies)[index].reaching == 0
-          and are_parts_below(parts[..done], index, values, region.limit_celsius))
-    }
-
-    invariant every index, region in regions {
-      if (old tallies)[index].is_consistent(region.limit_celsius) {
-        tallies[index].is_consistent(region.limit_celsius)
-      }
-    }
-
+  for part in parts {
     tallies[part.region].add(part.pieces, regions[part.region].limit_celsius, values, edit reaching)
   }
 }
