@@ -103,3 +103,23 @@ test "the ranking has each region that could exceed its limit, worst first" (_ru
 }
 
 fn excess(finding: Finding) -> F64 { F64(finding.peak.high) - F64(finding.limit_celsius) }
+
+// A block's number no longer fits in 16 bits there.
+test "a saturated pixel counts in the far corner of a large frame" {
+  set_time_limit(120s)
+  var frame = List.filled(1280 * 1024, u16(3000))
+  frame[frame.size - 1] = 60_000
+  corner = Region { ..spot("corner", 0, paint, 250.0), shape: rectangle(1270, 1014, 10, 10) }
+  finding = Scene(sample_camera(1280, 1024), hazy_air, paint, [corner]).measure(frame).findings[0]
+  expect finding.verdict == :over and not finding.peak.has_upper_bound()
+  expect (finding.pixels, finding.pixels_at_risk, finding.saturated_pixels) == (100, 1, 1)
+}
+
+test "the last of many regions is judged like the first" {
+  count = each(70, 300)
+  regions = List.filled_by(count, x => spot("spot {x}", x, paint, 250.0))
+  reading =
+    reading_of(regions, List.filled_by(count, x => if x == count - 1 { 60_000 } else { 3000 }))
+  expect reading.ranking().map(finding => finding.region) == [count - 1]
+  for finding in reading.findings[..count - 1] { expect finding.peak == reading.findings[0].peak }
+}

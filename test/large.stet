@@ -1,0 +1,76 @@
+// Reviews frames of the greatest width and the greatest height, and checks every pixel.
+import thermal { Air, Camera, Range, Rectangle, Region, Scene, Shape, Surface }
+
+const air = Air { transmission: Range(0.85, 0.95), celsius: Range(10.0, 30.0) }
+const paint = Surface { emissivity: Range(0.88, 0.95), reflected_celsius: Range(0.0, 40.0) }
+const polished = Surface { emissivity: Range(0.04, 0.12), reflected_celsius: Range(0.0, 40.0) }
+
+// This count is below 250 °C on paint, and may be over that on polished metal.
+const warm: u16 = 3900
+const saturated: u16 = 60_000
+
+const clear: u32 = 0
+const amber: u32 = 0xc0_00_b0_ff
+const magenta: u32 = 0xff_ff_00_ff
+
+data Mismatch { what: Text }
+
+fn check(is_right: Bool, what: Str) {
+  if not is_right { fail Mismatch { what } }
+}
+
+fn camera_of(width: u16, height: u16) -> Camera {
+  Camera {
+    width,
+    height,
+    wavelength_microns: 10.0,
+    gain: 220_000.0,
+    dark_count: 1000,
+    noise_counts: 4,
+    saturation_count: saturated,
+  }
+}
+
+// Each kind of shape marks the last 10 by 10 pixels, and the very last is saturated.
+fn review(width: u16, height: u16) {
+  (right, bottom) = (Int(width), Int(height))
+  (left, top, last) = (right - 10, bottom - 10, right * bottom - 1)
+  is_marked = List.filled_by(last + 1, at => at % right >= left and at / right >= top)
+  shapes: List<Shape> = [
+    :rectangle(Rectangle { x: left, y: top, width: 10, height: 10 }),
+    :polygon([(left, top), (right, top), (right, bottom), (left, bottom)]),
+    :mask(is_marked),
+  ]
+
+  regions =
+    shapes.map(shape => Region { name: "corner", shape, surface: polished, limit_celsius: 250.0 })
+  frame = List.filled_by(last + 1, at => if at == last { saturated } else { warm })
+  reading = Scene(camera_of(width, height), air, paint, regions).measure(frame)
+  check(reading.saturated_pixels() == 1 and reading.ranking().size == 3, "the totals")
+  for finding in reading.findings {
+    counts = (finding.pixels, finding.pixels_at_risk, finding.saturated_pixels)
+    check(finding.verdict is :over and counts == (100, 100, 1), "region {finding.region}")
+  }
+
+  on_paint = Scene(camera_of(1, 1), air, paint, []).measure([warm])
+  on_metal = Scene(camera_of(1, 1), air, polished, []).measure([warm])
+  risk = reading.risk_overlay().rgba
+  for at in 0..last {
+    (alone, color) = if is_marked[at] {
+      (on_metal.at(0, 0), amber)
+    } else {
+      (on_paint.at(0, 0), clear)
+    }
+
+    check(reading.at(at % right, at / right) == alone, "a pixel's range")
+    check(risk.load_le32(4 * at) == color, "a pixel's color")
+  }
+
+  heat = reading.heat_overlay(:low, 0.0, 600.0).rgba
+  check(risk.le32(4 * last) == magenta and heat.le32(4 * last) == magenta, "the saturated pixel")
+}
+
+fn main() {
+  review(65_535, 300)
+  review(300, 65_535)
+}
