@@ -23,22 +23,85 @@ pub inline fn block_at<T: Plain>(items: [T], block: u16) -> [T; lanes] {
   row
 }
 
-// Adds the pixels from `start` up to `end`, which must come after all that `patches` has.
+pub spec fn Patch.has(self, at: Int) -> Bool {
+  @block * lanes <= at < (@block + 1) * lanes and has_lane(@mask, at - @block * lanes)
+}
+
+pub spec fn has_pixel(patches: [Patch], at: Int) -> Bool {
+  any patch in patches { patch.has(at) }
+}
+
+// Whether each patch has a pixel, and is in a later block than the ones before it.
+pub spec fn are_in_order(patches: [Patch]) -> Bool {
+  every j, patch in patches {
+    patch.mask != 0 and every i in 0..j { patches[i].block < patch.block }
+  }
+}
+
+// Whether each patch's block starts before this pixel.
+pub spec fn all_start_before(patches: [Patch], end: Int) -> Bool {
+  every patch in patches { patch.block * lanes < end }
+}
+
+pub const max_pixels = 65_535 * 65_535
+
+// Adds the pixels from `start` up to `end`.
 pub fn add_run(edit patches: List<Patch>, start: Int, end: Int) {
+  require 0 <= start <= end <= max_pixels
+  proved require are_in_order(patches), all_start_before(patches, start)
+
+  claim never panics
+  claim are_in_order(patches) and all_start_before(patches, end)
+  claim every pixel: Int {
+    has_pixel(patches, pixel) == (has_pixel(old patches, pixel) or start <= pixel < end)
+  }
+
   var at = start
   while at < end {
-    decreases end - at
-
-    (block, lane) = (u32(at / lanes), at % lanes)
-    size = min(end - at, lanes - lane)
-    mask = u16(((1 << size) - 1) << lane)
-    if edit patches.last() is some(last) and last.block == block {
-      last.mask |= mask
-    } else {
-      patches.push(Patch { block, mask })
+    invariant start <= at <= end and are_in_order(patches) and all_start_before(patches, at)
+    invariant every pixel: Int {
+      has_pixel(patches, pixel) == (has_pixel(old patches, pixel) or start <= pixel < at)
     }
 
+    decreases end - at
+
+    size = min(end - at, lanes - at % lanes)
+    add_patch(edit patches, patch_of_run(at, size))
     at += size
+  }
+}
+
+inline fn patch_of_run(start: Int, size: Int) -> Patch {
+  require 0 <= start < max_pixels, 1 <= size <= lanes - start % lanes
+
+  claim result.block == start / lanes and result.mask != 0
+  claim every at: Int { result.has(at) == (start <= at < start + size) }
+
+  Patch { block: u32(start / lanes), mask: lanes_from(start % lanes, size) }
+}
+
+inline fn lanes_from(first: Int, size: Int) -> u16 {
+  require 0 <= first < lanes, 1 <= size <= lanes - first
+
+  claim result != 0
+  claim every k in 0..lanes { has_lane(result, k) == (first <= k < first + size) }
+
+  u16.wrap(((u32(1) << size) -% 1) <<% first)
+}
+
+pub inline fn add_patch(edit patches: List<Patch>, added: Patch) {
+  proved require are_in_order(patches), added.mask != 0
+  proved require every patch in patches { patch.block <= added.block }
+
+  claim are_in_order(patches) and every patch in patches { patch.block <= added.block }
+  claim every at: Int {
+    has_pixel(patches, at) == (has_pixel(old patches, at) or added.has(at))
+  }
+
+  if edit patches.last() is some(last) and last.block == added.block {
+    last.mask |= added.mask
+  } else {
+    patches.push(added)
   }
 }
 
