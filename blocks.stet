@@ -105,7 +105,36 @@ pub inline fn add_patch(edit patches: List<Patch>, added: Patch) {
   }
 }
 
-// Sets the bit of each pixel that the patches have, in a list with a mask for each block.
+// Whether a pixel's bit is set, in a list with a mask for each block.
+pub spec fn is_set(masks: [u16], at: Int) -> Bool {
+  0 <= at < masks.size * lanes and has_lane(masks[at / lanes], at % lanes)
+}
+
+// Sets the bit of each pixel that the patches have.
 pub fn mark(edit masks: [u16], patches: [Patch]) {
-  for patch in patches { masks[patch.block] |= patch.mask }
+  proved require all_start_before(patches, masks.size * lanes)
+
+  claim never panics
+  claim every at: Int {
+    is_set(masks, at) == (is_set(old masks, at) or has_pixel(patches, at))
+  }
+
+  for done, patch in patches {
+    invariant every at: Int {
+      is_set(masks, at) == (is_set(old masks, at) or has_pixel(patches[..done], at))
+    }
+
+    add_lanes(edit masks, patch.block, patch.mask)
+  }
+}
+
+pub inline fn add_lanes(edit masks: [u16], block: Size, mask: u16) {
+  require block < masks.size
+
+  claim every at: Int {
+    is_set(masks, at)
+      == (is_set(old masks, at) or (at >= 0 and at / lanes == block and has_lane(mask, at % lanes)))
+  }
+
+  masks[block] |= mask
 }

@@ -5,7 +5,7 @@
 
 pub module
 
-import ./blocks { Patch, lanes, mark }
+import ./blocks { Patch, all_start_before, are_in_order, has_pixel, is_set, lanes, mark }
 import ./convert { Plan }
 import ./estimate
 import ./findings { judge, rank }
@@ -13,7 +13,9 @@ import ./overlays { paint_heat, paint_risk }
 import ./planck { Curve }
 import ./planes { Plane, are_all_below, both_planes }
 import ./tallies { Watched }
-import ./tiles { Tile, add_region, tile_blocks }
+import ./tiles {
+  Tile, add_background, add_region, all_parts_fit, are_ready, regions_at, tile_blocks,
+}
 import ./response { Response }
 import ./setup
 import ./shapes
@@ -69,11 +71,41 @@ pub type Scene {
 
   // A mask for each block, of the pixels that are in some region.
   marked: Frozen<List<u16>>,
+  given: ProofOnly<Given>,
+}
+  claim @width == @given.camera.width and @height == @given.camera.height
+  claim @marked.size == @given.pixel_count().ceil_div(lanes)
+  claim are_ready(@tiles, @marked.size, @regions.size)
+
+  // The tiles and the masks have just the pixels of the shapes that the caller marked.
+  claim every at: Int { regions_at(@tiles, at) == @given.regions_at(at) }
+  claim every at: Int { is_set(@marked, at) == not @given.regions_at(at).is_empty() }
+
+// What the caller gave `Scene.new`. The claims are all in terms of this.
+spec data Given { camera: Camera, air: Air, background: Surface, regions: List<Region> }
+
+spec fn Given.pixel_count(self) -> Int { @camera.width * @camera.height }
+
+spec fn Given.regions_at(self, at: Int) -> [Int] { regions_on(@regions, @camera.width, at) }
+
+// The positions of the regions whose shapes cover a pixel.
+spec fn regions_on(regions: [Region], width: Int, at: Int) -> [Int] {
+  claim every index: Int {
+    result.has(index) == (0 <= index < regions.size and regions[index].shape.covers(width, at))
+  }
+
+  last = regions.last() else return []
+  before = regions_on(regions[..regions.size - 1], width, at)
+  if last.shape.covers(width, at) { before + [regions.size - 1] } else { before }
 }
 
 // `background` is the surface of every pixel that's in no region.
 pub fn Scene.new(camera: Camera, air: Air, background: Surface, regions: [Region]) -> Scene
     fails BadScene {
+  claim if succeeds {
+    identical(result.given, Given { camera, air, background, regions })
+  }
+
   claim if succeeds { result.plan.saturation_count == camera.saturation_count }
   claim if succeeds {
     result.regions.size == regions.size and every index, region in regions {
@@ -88,14 +120,21 @@ pub fn Scene.new(camera: Camera, air: Air, background: Surface, regions: [Region
   var marked = List.filled((Int(camera.width) * camera.height).ceil_div(lanes), u16(0))
   var tiles = List.filled(marked.size.ceil_div(tile_blocks), Tile {}), watched = List<Watched>()
   for index, region in regions {
+    invariant watched.size == index and all_parts_fit(tiles, marked.size, index)
+    invariant every at: Int {
+      regions_at(tiles, at) == regions_on(regions[..index], camera.width, at)
+    }
+
+    invariant every at: Int { is_set(marked, at) == not regions_at(tiles, at).is_empty() }
+
     patches = region.patches(camera) catch flaw { fail BadScene { part: :region(index), flaw } }
     mark(edit marked, patches)
-    add_region(edit tiles, index, patches)
+    add_region(edit tiles, index, patches, proof_only(marked.size))
     pixels = patches.sum(patch => patch.mask.count_ones())
     watched.push(Watched { name: region.name, limit_celsius: region.limit_celsius, pixels })
   }
 
-  for index, edit tile in tiles { tile.add_background(marked.chunk_up_to(index, tile_blocks)) }
+  add_background(edit tiles, marked, proof_only(regions.size))
   response = Response(camera, air, background)
   plan = Plan {
     curve: Curve(camera.wavelength_microns),
@@ -112,11 +151,20 @@ pub fn Scene.new(camera: Camera, air: Air, background: Surface, regions: [Region
     regions: watched,
     tiles,
     marked: Frozen.of(marked),
+    given: proof_only(Given { camera, air, background, regions }),
   }
 }
 
 // Checks a region, and finds its pixels.
 fn Region.patches(self, camera: Camera) -> List<Patch> fails Flaw {
+  require camera.width > 0
+
+  claim if succeeds {
+    are_in_order(result)
+      and all_start_before(result, camera.width * camera.height)
+      and every at: Int { has_pixel(result, at) == @shape.covers(camera.width, at) }
+  }
+
   if @surface.flaw() is some(flaw) { fail flaw }
   if not @limit_celsius.is_finite() { fail Flaw.limit }
   @shape.patches(camera.width, camera.height)
