@@ -62,7 +62,28 @@ pub table Flaw          | rule: Str {
   no_pixels             | "the shape must cover at least one pixel"
 }
 
+// The settings that are accepted, as NOTES.md gives them. These share no constant with the checks.
+internal spec fn Camera.is_valid(self) -> Bool {
+  @width > 0
+    and @height > 0
+    and 0.5 <= @wavelength_microns <= 100.0
+    and 1.0 <= @gain <= 1e12
+    and @dark_count < @saturation_count
+}
+
+internal spec fn Air.is_valid(self) -> Bool { is_fraction(@transmission) and is_celsius(@celsius) }
+
+internal spec fn Surface.is_valid(self) -> Bool {
+  is_fraction(@emissivity) and is_celsius(@reflected_celsius)
+}
+
+spec fn is_fraction(range: Range) -> Bool { 0.001 <= range.low <= range.high <= 1.0 }
+
+spec fn is_celsius(range: Range) -> Bool { -273.15 <= range.low <= range.high <= 10_000.0 }
+
 internal fn Camera.flaw(self) -> Flaw? {
+  claim (result is none) == @is_valid()
+
   if @width == 0 or @height == 0 { return :frame_size }
   if not (min_microns <= @wavelength_microns <= max_microns) { return :wavelength }
   if not (min_gain <= @gain <= max_gain) { return :gain }
@@ -71,12 +92,16 @@ internal fn Camera.flaw(self) -> Flaw? {
 }
 
 internal fn Air.flaw(self) -> Flaw? {
+  claim (result is none) == @is_valid()
+
   if not @transmission.is_within(min_fraction, 1.0) { return :transmission }
   if not @celsius.is_within(absolute_zero, max_celsius) { return :air_temperature }
   none
 }
 
 internal fn Surface.flaw(self) -> Flaw? {
+  claim (result is none) == @is_valid()
+
   if not @emissivity.is_within(min_fraction, 1.0) { return :emissivity }
   if not @reflected_celsius.is_within(absolute_zero, max_celsius) { return :reflected_temperature }
   none

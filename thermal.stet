@@ -102,6 +102,13 @@ spec fn regions_on(regions: [Region], width: Int, at: Int) -> [Int] {
 // `background` is the surface of every pixel that's in no region.
 pub fn Scene.new(camera: Camera, air: Air, background: Surface, regions: [Region]) -> Scene
     fails BadScene {
+  // Every valid scene is accepted, and no other.
+  claim succeeds
+    == (camera.is_valid()
+      and air.is_valid()
+      and background.is_valid()
+      and every region in regions { region.is_valid(camera) })
+  claim never panics
   claim if succeeds {
     identical(result.given, Given { camera, air, background, regions })
   }
@@ -120,6 +127,7 @@ pub fn Scene.new(camera: Camera, air: Air, background: Surface, regions: [Region
   var marked = List.filled((Int(camera.width) * camera.height).ceil_div(lanes), u16(0))
   var tiles = List.filled(marked.size.ceil_div(tile_blocks), Tile {}), watched = List<Watched>()
   for index, region in regions {
+    invariant every earlier in regions[..index] { earlier.is_valid(camera) }
     invariant watched.size == index and all_parts_fit(tiles, marked.size, index)
     invariant every at: Int {
       regions_at(tiles, at) == regions_on(regions[..index], camera.width, at)
@@ -155,10 +163,17 @@ pub fn Scene.new(camera: Camera, air: Air, background: Surface, regions: [Region
   }
 }
 
+spec fn Region.is_valid(self, camera: Camera) -> Bool {
+  @surface.is_valid()
+    and @limit_celsius.is_finite()
+    and @shape.is_valid(camera.width, camera.height)
+}
+
 // Checks a region, and finds its pixels.
 fn Region.patches(self, camera: Camera) -> List<Patch> fails Flaw {
   require camera.width > 0
 
+  claim succeeds == @is_valid(camera)
   claim if succeeds {
     are_in_order(result)
       and all_start_before(result, camera.width * camera.height)
