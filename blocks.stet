@@ -14,7 +14,8 @@ pub inline fn has_lane(mask: u16, lane: Int) -> Bool {
 }
 
 pub inline fn block_at<T: Plain>(items: [T], block: u16) -> [T; lanes] {
-  claim (block + 1) * lanes <= items.size
+  require (block + 1) * lanes <= items.size
+
   claim every k in 0..lanes { identical(result[k], items[block * lanes + k]) }
 
   part = items.chunk(block, lanes)

@@ -1,13 +1,16 @@
 // Works out one bound for a whole frame. The two bounds share no work, so each can have a core.
 import parallel
 import cpu/simd512
-import ./blocks { lanes }
+import ./blocks { is_set, lanes }
 import ./convert { Plan, convert, no_radiance }
 import ./estimate { Bound }
+import ./model { pixel_celsius }
 import ./saturation { count_in_pieces, count_saturated, remove_upper_bounds }
 import ./second_core { is_worth_two_cores }
 import ./tallies { Tally, Watched, are_parts_below, tally_parts }
-import ./tiles { Tile, tile_blocks, tile_pixels }
+import ./tiles {
+  Tile, are_ready, blocks_in, parts_fit, regions_at, regions_in, tile_blocks, tile_pixels,
+}
 
 // One bound's temperatures in °C, padded to a whole number of blocks, and a tally for each region.
 pub data Plane {
@@ -33,11 +36,28 @@ spec fn tile_of(celsius: [F32], index: Size) -> [F32] {
   celsius[min(index * tile_pixels, celsius.size)..min((index + 1) * tile_pixels, celsius.size)]
 }
 
-// Whether a high plane counts each saturated pixel of these, and gives it no upper bound.
-pub spec fn Plane.has_saturation_of(self, counts: [u16], ceiling: u16) -> Bool {
-  @saturated_pixels == counts.count(count => count >= ceiling)
-    and @celsius.size == counts.size.round_up(lanes)
-    and every at in 0..counts.size { counts[at] < ceiling or @celsius[at] == F32.infinity() }
+// Whether a plane has the model's estimate for each pixel before `end`, and counts the saturated
+// ones.
+pub spec fn Plane.has_estimates(
+  self,
+  bound: Bound,
+  plan: Plan,
+  tiles: [Tile],
+  frame: [u16],
+  end: Int,
+) -> Bool {
+  0 <= end <= frame.size
+    and @celsius.size == end.round_up(lanes)
+    and @saturated_pixels == frame[..end].count(count => count >= plan.saturation_count)
+    and every at in 0..end {
+      identical(@celsius[at], pixel_celsius(bound, plan, regions_at(tiles, at), frame[at]))
+    }
+}
+
+// Whether the masks have just the pixels with no upper bound.
+pub spec fn has_unbounded(masks: [u16], highs: [F32]) -> Bool {
+  (every at, high in highs { is_set(masks, at) == not (high < F32.infinity()) })
+    and every block, mask in masks { block * lanes < highs.size or mask == 0 }
 }
 
 // Whether each region's tally has found a pixel at its limit exactly if these tiles have one.
@@ -49,12 +69,40 @@ pub spec fn Plane.has_tallies_of(self, tiles: [Tile], regions: [Watched]) -> Boo
   }
 }
 
+// Whether a scene's parts agree with each other, and with the size of a frame.
+pub spec fn all_fit(plan: Plan, tiles: [Tile], regions: [Watched], pixels: Int) -> Bool {
+  are_ready(tiles, pixels.ceil_div(lanes), regions.size) and plan.responses.size == regions.size
+}
+
+spec fn Plane.is_blank(self, regions: Int) -> Bool {
+  @celsius.is_empty()
+    and @reaching.is_empty()
+    and @unbounded.is_empty()
+    and @saturated_pixels == 0
+    and @tallies.size == regions
+    and every tally in @tallies { identical(tally, Tally {}) }
+}
+
+pub spec fn Plane.is_filled(
+  self,
+  bound: Bound,
+  plan: Plan,
+  tiles: [Tile],
+  regions: [Watched],
+  frame: [u16],
+) -> Bool {
+  @has_estimates(bound, plan, tiles, frame, frame.size)
+    and @has_tallies_of(tiles, regions)
+    and (bound is :low
+      or (@unbounded.size * lanes == @celsius.size and has_unbounded(@unbounded, @celsius)))
+}
+
 // Returns the high plane and the low one.
 pub fn both_planes(plan: Plan, tiles: [Tile], regions: [Watched], frame: [u16]) -> (Plane, Plane) {
-  require tiles.size == frame.size.ceil_div(tile_pixels)
+  proved require all_fit(plan, tiles, regions, frame.size)
 
-  claim result.0.has_saturation_of(frame, plan.saturation_count)
-  claim result.0.has_tallies_of(tiles, regions)
+  claim result.0.is_filled(:high, plan, tiles, regions, frame)
+  claim result.1.is_filled(:low, plan, tiles, regions, frame)
 
   var high = Plane.with_room(:high, frame.size, regions.size)
   var low = Plane.with_room(:low, frame.size, regions.size)
@@ -84,32 +132,53 @@ fn Plane.with_room(bound: Bound, pixel_count: Size, region_count: Size) -> Plane
 }
 
 simd fn Plane.fill_low(edit self, plan: Plan, tiles: [Tile], regions: [Watched], frame: [u16]) {
+  proved require all_fit(plan, tiles, regions, frame.size), @is_blank(regions.size)
+
+  claim @is_filled(:low, plan, tiles, regions, frame)
+
   simd512.enable()
-  @reaching.grow_to(frame.size.ceil_div(lanes), 0)
-  var pending = List<u16>()
-  for index, tile in tiles {
-    @add_tile(:low, plan, tile, regions, frame.chunk_up_to(index, tile_pixels), edit pending)
-  }
+  @fill(:low, plan, tiles, regions, frame)
 }
 
 simd fn Plane.fill_high(edit self, plan: Plan, tiles: [Tile], regions: [Watched], frame: [u16]) {
-  require tiles.size == frame.size.ceil_div(tile_pixels)
-  proved require @has_saturation_of([], plan.saturation_count), @has_tallies_of([], regions)
+  proved require all_fit(plan, tiles, regions, frame.size), @is_blank(regions.size)
 
-  claim @has_saturation_of(frame, plan.saturation_count) and @has_tallies_of(tiles, regions)
+  claim @is_filled(:high, plan, tiles, regions, frame)
 
   simd512.enable()
+  @fill(:high, plan, tiles, regions, frame)
+}
+
+inline fn Plane.fill(
+  edit self,
+  bound: Bound,
+  plan: Plan,
+  tiles: [Tile],
+  regions: [Watched],
+  frame: [u16],
+) {
+  proved require all_fit(plan, tiles, regions, frame.size), @is_blank(regions.size)
+
+  claim @is_filled(bound, plan, tiles, regions, frame)
+
   @reaching.grow_to(frame.size.ceil_div(lanes), 0)
-  @unbounded.grow_to(@reaching.size, 0)
+  if bound is :high { @unbounded.grow_to(@reaching.size, 0) }
   var pending = List<u16>()
   for index, tile in tiles {
-    invariant @has_saturation_of(
-      frame[..min(index * tile_pixels, frame.size)],
-      plan.saturation_count,
-    )
-    invariant @has_tallies_of(tiles[..index], regions)
+    spec start = min(index * tile_pixels, frame.size)
 
-    @add_tile(:high, plan, tile, regions, frame.chunk_up_to(index, tile_pixels), edit pending)
+    invariant @has_estimates(bound, plan, tiles, frame, start)
+    invariant @has_tallies_of(tiles[..index], regions)
+    invariant if bound is :high {
+      @unbounded.size == frame.size.ceil_div(lanes) and has_unbounded(@unbounded, @celsius)
+    }
+
+    given = frame.chunk_up_to(index, tile_pixels)
+    prove every at in start..start + given.size {
+      regions_at(tiles, at) == regions_in(tile.parts, at - start)
+    }
+
+    @add_tile(bound, plan, tile, regions, given, edit pending)
   }
 }
 
@@ -124,23 +193,32 @@ inline fn Plane.add_tile(
   edit pending: List<u16>,
 ) {
   spec start = old @celsius.size
-  claim @celsius.size == start + given.size.round_up(lanes)
-    and identical(@celsius[..start], old @celsius)
+  spec blocks = given.size.ceil_div(lanes)
+  proved require start % lanes == 0, blocks <= tile_blocks, plan.responses.size == regions.size
+  proved require tile.has_background(blocks), parts_fit(tile.parts, blocks, regions.size)
+  proved require if bound is :high {
+    start / lanes + blocks <= @unbounded.size and has_unbounded(@unbounded, @celsius)
+  }
+
+  claim @celsius.size == start + blocks * lanes and identical(@celsius[..start], old @celsius)
   claim @saturated_pixels
     == old @saturated_pixels + given.count(count => count >= plan.saturation_count)
-  claim if bound is :high {
-    every at in 0..given.size {
-      given[at] < plan.saturation_count or @celsius[start + at] == F32.infinity()
-    }
+  claim every at in start..start + given.size {
+    identical(
+      @celsius[at],
+      pixel_celsius(bound, plan, regions_in(tile.parts, at - start), given[at - start]),
+    )
   }
 
   claim if bound is :high {
-    @tallies.size == regions.size and every index, region in regions {
-      (before, after, limit) = ((old @tallies)[index], @tallies[index], region.limit_celsius)
-      (after.reaching == 0)
-          == (before.reaching == 0 and are_parts_below(tile.parts, index, @celsius[start..], limit))
-        and (after.is_consistent(limit) or not before.is_consistent(limit))
-    }
+    @unbounded.size == old @unbounded.size and has_unbounded(@unbounded, @celsius)
+  }
+
+  claim @tallies.size == regions.size and every index, region in regions {
+    (before, after, limit) = ((old @tallies)[index], @tallies[index], region.limit_celsius)
+    (after.reaching == 0)
+        == (before.reaching == 0 and are_parts_below(tile.parts, index, @celsius[start..], limit))
+      and (after.is_consistent(limit) or not before.is_consistent(limit))
   }
 
   ceiling = plan.saturation_count
@@ -155,20 +233,76 @@ inline fn Plane.add_tile(
   }
 
   counts = if given.size % lanes != 0 { padded[..] } else { given }
-  first_block = @celsius.size / lanes
-  @celsius.grow_by(counts.size, no_radiance(bound))
-  edit values = @celsius[@celsius.size - counts.size..]
-  edit unbounded = @unbounded[if bound is :high { first_block } else { 0 }..]
-  convert(bound, plan, tile, counts, edit values, edit unbounded, edit pending)
-  if bound is :high and saturated > 0 {
-    remove_upper_bounds(counts, ceiling, edit values, edit unbounded)
-  }
-
-  edit reaching = @reaching[first_block..]
-  tally_parts(edit @tallies, tile.parts, regions, values, edit reaching)
+  first = @celsius.size
+  add_estimates(
+    bound,
+    plan,
+    tile,
+    counts,
+    saturated > 0,
+    edit @celsius,
+    edit @unbounded,
+    edit pending,
+  )
+  tally_parts(
+    edit @tallies,
+    tile.parts,
+    regions,
+    @celsius[first..],
+    edit @reaching[first / lanes..],
+  )
   if bound is :low and saturated > 0 {
     for part in tile.parts {
       @tallies[part.region].saturated += count_in_pieces(part.pieces, counts, ceiling)
+    }
+  }
+}
+
+inline fn add_estimates(
+  bound: Bound,
+  plan: Plan,
+  tile: Tile,
+  counts: [u16],
+  has_saturated: Bool,
+  edit celsius: List<F32>,
+  edit unbounded: [u16],
+  edit pending: List<u16>,
+) {
+  spec start = old celsius.size
+  spec blocks = counts.size / lanes
+  proved require start % lanes == 0, counts.size % lanes == 0, blocks <= tile_blocks
+  proved require tile.has_background(blocks), parts_fit(tile.parts, blocks, plan.responses.size)
+  proved require has_saturated or every count in counts { count < plan.saturation_count }
+  proved require if bound is :high {
+    start / lanes + blocks <= unbounded.size and has_unbounded(unbounded, celsius)
+  }
+
+  claim celsius.size == start + counts.size and identical(celsius[..start], old celsius)
+  claim every at in start..celsius.size {
+    identical(
+      celsius[at],
+      pixel_celsius(bound, plan, regions_in(tile.parts, at - start), counts[at - start]),
+    )
+  }
+
+  claim if bound is :high { has_unbounded(unbounded, celsius) }
+
+  first = celsius.size
+  celsius.grow_by(counts.size, no_radiance(bound))
+  (from, to) = if bound is :high { (first / lanes, celsius.size / lanes) } else { (0, 0) }
+  convert(bound, plan, tile, counts, edit celsius[first..], edit unbounded[from..to], edit pending)
+  if bound is :high and has_saturated {
+    remove_upper_bounds(
+      counts,
+      plan.saturation_count,
+      edit celsius[first..],
+      edit unbounded[from..to],
+    )
+  }
+
+  prove if bound is :high {
+    every at in first..celsius.size {
+      is_set(unbounded, at) == is_set(unbounded[from..to], at - first)
     }
   }
 }

@@ -1,7 +1,7 @@
 // Finds saturated pixels. Most tiles have none, so the other loops don't look for them.
 import masks { bitmask_x16 }
-import ./blocks { block_at, lanes }
-import ./tiles { Piece }
+import ./blocks { add_lanes, block_at, has_lane, is_set, lanes }
+import ./tiles { Piece, tile_blocks }
 
 pub inline fn count_saturated(counts: [u16], ceiling: u16) -> Int {
   claim result == counts.count(count => count >= ceiling)
@@ -14,6 +14,8 @@ pub inline fn count_saturated(counts: [u16], ceiling: u16) -> Int {
 }
 
 inline fn saturated_lanes(counts: [u16; lanes], ceiling: u16) -> u16 {
+  claim every k in 0..lanes { has_lane(result, k) == (counts[k] >= ceiling) }
+
   bitmask_x16(k => counts[k] >= ceiling)
 }
 
@@ -34,9 +36,15 @@ pub inline fn remove_upper_bounds(
   edit unbounded: [u16],
 ) {
   require highs.size == counts.size
+  proved require counts.size == unbounded.size * lanes, unbounded.size <= tile_blocks
 
-  claim every at in 0..counts.size {
-    if counts[at] >= ceiling { highs[at] == F32.infinity() }
+  claim never panics
+  claim every at, count in counts {
+    identical(highs[at], if count >= ceiling { F32.infinity() } else { (old highs)[at] })
+  }
+
+  claim every at, count in counts {
+    is_set(unbounded, at) == (is_set(old unbounded, at) or count >= ceiling)
   }
 
   for at in 0..counts.size {
@@ -44,6 +52,11 @@ pub inline fn remove_upper_bounds(
   }
 
   for block in 0..u16(counts.size / lanes) {
-    unbounded[block] |= saturated_lanes(block_at(counts, block), ceiling)
+    invariant every at, count in counts {
+      is_set(unbounded, at)
+        == (is_set(old unbounded, at) or (at / lanes < block and count >= ceiling))
+    }
+
+    add_lanes(edit unbounded, block, saturated_lanes(block_at(counts, block), ceiling))
   }
 }

@@ -9,6 +9,7 @@ import ./blocks { Patch, all_start_before, are_in_order, has_pixel, is_set, lane
 import ./convert { Plan }
 import ./estimate
 import ./findings { judge, rank }
+import ./model { pixel_celsius }
 import ./overlays { paint_heat, paint_risk }
 import ./planck { Curve }
 import ./planes { Plane, are_all_below, both_planes }
@@ -19,7 +20,6 @@ import ./tiles {
 import ./response { Response }
 import ./setup
 import ./shapes
-import ./tables { Tables }
 
 pub type Range = setup.Range
 pub type Camera = setup.Camera
@@ -77,6 +77,15 @@ pub type Scene {
   claim @marked.size == @given.pixel_count().ceil_div(lanes)
   claim are_ready(@tiles, @marked.size, @regions.size)
 
+  // Each surface is converted as the camera and the air say.
+  claim @plan.saturation_count == @given.camera.saturation_count
+  claim identical(@plan.curve, Curve(@given.camera.wavelength_microns))
+  claim identical(@plan.background, Response(@given.camera, @given.air, @given.background))
+  claim @plan.responses.size == @given.regions.size and every index, region in @given.regions {
+    identical(@plan.responses[index], Response(@given.camera, @given.air, region.surface))
+  }
+  claim @regions.size == @given.regions.size
+
   // The tiles and the masks have just the pixels of the shapes that the caller marked.
   claim every at: Int { regions_at(@tiles, at) == @given.regions_at(at) }
   claim every at: Int { is_set(@marked, at) == not @given.regions_at(at).is_empty() }
@@ -113,7 +122,6 @@ pub fn Scene.new(camera: Camera, air: Air, background: Surface, regions: [Region
     identical(result.given, Given { camera, air, background, regions })
   }
 
-  claim if succeeds { result.plan.saturation_count == camera.saturation_count }
   claim if succeeds {
     result.regions.size == regions.size and every index, region in regions {
       result.regions[index].limit_celsius == region.limit_celsius
@@ -143,15 +151,8 @@ pub fn Scene.new(camera: Camera, air: Air, background: Surface, regions: [Region
   }
 
   add_background(edit tiles, marked, proof_only(regions.size))
-  response = Response(camera, air, background)
-  plan = Plan {
-    curve: Curve(camera.wavelength_microns),
-    saturation_count: camera.saturation_count,
-    background: response,
-    responses: regions.map(region => Response(camera, air, region.surface)),
-    tables: Tables(camera, response),
-  }
-
+  responses = regions.map(region => Response(camera, air, region.surface))
+  plan = Plan(camera, Response(camera, air, background), responses)
   Scene {
     width: camera.width,
     height: camera.height,
@@ -188,6 +189,15 @@ fn Region.patches(self, camera: Camera) -> List<Patch> fails Flaw {
 // `frame` has a raw count for each pixel, row by row from the top left.
 pub fn Scene.measure(self, frame: [u16]) -> Reading fails WrongFrameSize {
   claim fails == (frame.size != @width * @height)
+
+  // Each pixel's range is that of the surfaces that are marked on it, or else the background's.
+  claim if succeeds {
+    every at, count in frame {
+      identical(result.lows()[at], pixel_celsius(:low, @plan, @given.regions_at(at), count))
+        and identical(result.highs()[at], pixel_celsius(:high, @plan, @given.regions_at(at), count))
+    }
+  }
+
   claim if succeeds {
     result.saturated_pixels() == frame.count(count => count >= @plan.saturation_count)
   }

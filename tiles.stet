@@ -70,6 +70,8 @@ pub spec fn Tile.has_background(self, blocks: Int) -> Bool {
   (every block: Int {
     times_in(@open, block) + times_listed(@closed, block) == Int(0 <= block < blocks)
   })
+    and @open.size <= blocks
+    and @closed.size <= blocks
     and (every piece in @edges { piece.block < blocks })
     and every at in 0..blocks * lanes {
       is_bare = regions_in(@parts, at).is_empty()
@@ -262,7 +264,9 @@ fn Tile.add_background(edit self, marked: [u16]) {
 
     invariant every each in 0..block { (times_listed(closed, each) > 0) == (marked[each] != 0) }
     invariant if waiting is some(first) { first < block and marked[first] == 0 }
-    invariant open.size <= block and closed.size <= block and edges.size <= block
+    invariant open.size <= block
+      and closed.size + Int(waiting is not none) <= block
+      and edges.size <= block
     invariant every piece in edges { piece.block < block }
     invariant every at: Int {
       is_in(edges, at)
