@@ -1,6 +1,6 @@
 // Judges each region against its limit, and ranks the regions.
 import ./estimate { Estimate }
-import ./tallies { Tally, Watched }
+import ./tallies { Tally, Watched, is_peak, reaching_among }
 
 // A temperature that's exactly at the limit isn't below it.
 pub table Verdict | words: Str {
@@ -32,14 +32,42 @@ pub Finding is Shown {
   }
 }
 
-pub fn judge(index: Int, region: Watched, low: Tally, high: Tally) -> Finding {
-  claim result.region == index and identical(result.limit_celsius, region.limit_celsius)
-  claim (result.verdict is :below) == (high.reaching == 0)
-  claim if result.verdict is :below and high.is_consistent(region.limit_celsius) {
-    result.peak.high < region.limit_celsius
-  }
+// A frame's estimates, and which of its pixels are in one region. Each list has an item for each
+// pixel.
+pub spec data Seen { members: List<Bool>, lows: List<F32>, highs: List<F32> }
+
+// Whether a finding says just what the estimates of its region's pixels do.
+internal spec fn Finding.sums_up(self, seen: Seen) -> Bool {
+  Seen { members, lows, highs } = seen
+  limit = @limit_celsius
+  members.size == lows.size
+    and members.size == highs.size
+    and (@verdict is :below) == (every at, high in highs { not members[at] or high < limit })
+    and if @verdict is :below {
+      @peak.high < limit
+    } else {
+      (@verdict is :over) == any at, low in lows { members[at] and low >= limit }
+    }
+    and is_peak(@peak.low, members, lows)
+    and is_peak(@peak.high, members, highs)
+    and @pixels_at_risk == reaching_among(members, highs, limit)
+}
+
+pub fn judge(
+  index: Int,
+  region: Watched,
+  low: Tally,
+  high: Tally,
+  seen: ProofOnly<Seen>,
+) -> Finding {
+  proved require low.adds(Tally {}, seen.members, seen.lows, region.limit_celsius)
+  proved require high.adds(Tally {}, seen.members, seen.highs, region.limit_celsius)
+
+  claim result.region == index and result.name == region.name
+  claim identical(result.limit_celsius, region.limit_celsius) and result.sums_up(seen)
 
   peak = Estimate { low: low.peak(), high: high.peak() }
+  prove is_peak(peak.low, seen.members, seen.lows) and is_peak(peak.high, seen.members, seen.highs)
   verdict: Verdict = if high.reaching == 0 {
     :below
   } else if peak.low >= region.limit_celsius {

@@ -1,15 +1,16 @@
 // Works out one bound for a whole frame. The two bounds share no work, so each can have a core.
 import parallel
 import cpu/simd512
-import ./blocks { is_set, lanes }
+import ./blocks { is_set, lanes, max_pixels }
 import ./convert { Plan, convert, no_radiance }
 import ./estimate { Bound }
 import ./model { pixel_celsius }
 import ./saturation { count_in_pieces, count_saturated, remove_upper_bounds }
 import ./second_core { is_worth_two_cores }
-import ./tallies { Tally, Watched, are_parts_below, tally_parts }
+import ./tallies { Tally, Watched, reaches_any, tallies_join, tally_parts }
 import ./tiles {
-  Tile, are_ready, blocks_in, parts_fit, regions_at, regions_in, tile_blocks, tile_pixels,
+  Tile, are_ready, members_at, members_in, parts_fit, regions_at, regions_in, tile_blocks,
+  tile_pixels,
 }
 
 // One bound's temperatures in °C, padded to a whole number of blocks, and a tally for each region.
@@ -23,17 +24,6 @@ pub data Plane {
 
   // In a high plane, a mask for each block, of the pixels with no upper bound.
   unbounded: List<u16> = [],
-}
-
-// Whether every pixel of a region is below the limit, in a plane that has all of these tiles.
-pub spec fn are_all_below(tiles: [Tile], region: Int, celsius: [F32], limit: F32) -> Bool {
-  every index, tile in tiles {
-    are_parts_below(tile.parts, region, tile_of(celsius, index), limit)
-  }
-}
-
-spec fn tile_of(celsius: [F32], index: Size) -> [F32] {
-  celsius[min(index * tile_pixels, celsius.size)..min((index + 1) * tile_pixels, celsius.size)]
 }
 
 // Whether a plane has the model's estimate for each pixel before `end`, and counts the saturated
@@ -60,18 +50,35 @@ pub spec fn has_unbounded(masks: [u16], highs: [F32]) -> Bool {
     and every block, mask in masks { block * lanes < highs.size or mask == 0 }
 }
 
-// Whether each region's tally has found a pixel at its limit exactly if these tiles have one.
-pub spec fn Plane.has_tallies_of(self, tiles: [Tile], regions: [Watched]) -> Bool {
-  @tallies.size == regions.size and every index, region in regions {
-    (tally, limit) = (@tallies[index], region.limit_celsius)
-    (tally.reaching == 0) == are_all_below(tiles, index, @celsius, limit)
-      and tally.is_consistent(limit)
+// Whether each region's tally sums up its pixels among these.
+pub spec fn are_tallies_of(
+  tallies: [Tally],
+  celsius: [F32],
+  tiles: [Tile],
+  regions: [Watched],
+) -> Bool {
+  tallies.size == regions.size and every index, region in regions {
+    tallies[index].adds(
+      Tally {},
+      members_at(tiles, index, celsius.size),
+      celsius,
+      region.limit_celsius,
+    )
   }
+}
+
+// Whether the masks have just the pixels that aren't below the limit of one of their regions.
+pub spec fn has_reaching(masks: [u16], celsius: [F32], tiles: [Tile], regions: [Watched]) -> Bool {
+  (every at, value in celsius {
+    is_set(masks, at) == reaches_any(value, regions_at(tiles, at), regions)
+  }) and every block, mask in masks { block * lanes < celsius.size or mask == 0 }
 }
 
 // Whether a scene's parts agree with each other, and with the size of a frame.
 pub spec fn all_fit(plan: Plan, tiles: [Tile], regions: [Watched], pixels: Int) -> Bool {
-  are_ready(tiles, pixels.ceil_div(lanes), regions.size) and plan.responses.size == regions.size
+  pixels <= max_pixels
+    and are_ready(tiles, pixels.ceil_div(lanes), regions.size)
+    and plan.responses.size == regions.size
 }
 
 spec fn Plane.is_blank(self, regions: Int) -> Bool {
@@ -83,6 +90,7 @@ spec fn Plane.is_blank(self, regions: Int) -> Bool {
     and every tally in @tallies { identical(tally, Tally {}) }
 }
 
+// Whether a plane has all that it should, for the pixels before `end`.
 pub spec fn Plane.is_filled(
   self,
   bound: Bound,
@@ -90,19 +98,22 @@ pub spec fn Plane.is_filled(
   tiles: [Tile],
   regions: [Watched],
   frame: [u16],
+  end: Int,
 ) -> Bool {
-  @has_estimates(bound, plan, tiles, frame, frame.size)
-    and @has_tallies_of(tiles, regions)
+  @has_estimates(bound, plan, tiles, frame, end)
+    and are_tallies_of(@tallies, @celsius, tiles, regions)
+    and @reaching.size == frame.size.ceil_div(lanes)
+    and has_reaching(@reaching, @celsius, tiles, regions)
     and (bound is :low
-      or (@unbounded.size * lanes == @celsius.size and has_unbounded(@unbounded, @celsius)))
+      or (@unbounded.size == @reaching.size and has_unbounded(@unbounded, @celsius)))
 }
 
 // Returns the high plane and the low one.
 pub fn both_planes(plan: Plan, tiles: [Tile], regions: [Watched], frame: [u16]) -> (Plane, Plane) {
   proved require all_fit(plan, tiles, regions, frame.size)
 
-  claim result.0.is_filled(:high, plan, tiles, regions, frame)
-  claim result.1.is_filled(:low, plan, tiles, regions, frame)
+  claim result.0.is_filled(:high, plan, tiles, regions, frame, frame.size)
+  claim result.1.is_filled(:low, plan, tiles, regions, frame, frame.size)
 
   var high = Plane.with_room(:high, frame.size, regions.size)
   var low = Plane.with_room(:low, frame.size, regions.size)
@@ -134,7 +145,7 @@ fn Plane.with_room(bound: Bound, pixel_count: Size, region_count: Size) -> Plane
 simd fn Plane.fill_low(edit self, plan: Plan, tiles: [Tile], regions: [Watched], frame: [u16]) {
   proved require all_fit(plan, tiles, regions, frame.size), @is_blank(regions.size)
 
-  claim @is_filled(:low, plan, tiles, regions, frame)
+  claim @is_filled(:low, plan, tiles, regions, frame, frame.size)
 
   simd512.enable()
   @fill(:low, plan, tiles, regions, frame)
@@ -143,7 +154,7 @@ simd fn Plane.fill_low(edit self, plan: Plan, tiles: [Tile], regions: [Watched],
 simd fn Plane.fill_high(edit self, plan: Plan, tiles: [Tile], regions: [Watched], frame: [u16]) {
   proved require all_fit(plan, tiles, regions, frame.size), @is_blank(regions.size)
 
-  claim @is_filled(:high, plan, tiles, regions, frame)
+  claim @is_filled(:high, plan, tiles, regions, frame, frame.size)
 
   simd512.enable()
   @fill(:high, plan, tiles, regions, frame)
@@ -159,26 +170,15 @@ inline fn Plane.fill(
 ) {
   proved require all_fit(plan, tiles, regions, frame.size), @is_blank(regions.size)
 
-  claim @is_filled(bound, plan, tiles, regions, frame)
+  claim @is_filled(bound, plan, tiles, regions, frame, frame.size)
 
   @reaching.grow_to(frame.size.ceil_div(lanes), 0)
   if bound is :high { @unbounded.grow_to(@reaching.size, 0) }
   var pending = List<u16>()
-  for index, tile in tiles {
-    spec start = min(index * tile_pixels, frame.size)
+  for index in 0..tiles.size {
+    invariant @is_filled(bound, plan, tiles, regions, frame, min(index * tile_pixels, frame.size))
 
-    invariant @has_estimates(bound, plan, tiles, frame, start)
-    invariant @has_tallies_of(tiles[..index], regions)
-    invariant if bound is :high {
-      @unbounded.size == frame.size.ceil_div(lanes) and has_unbounded(@unbounded, @celsius)
-    }
-
-    given = frame.chunk_up_to(index, tile_pixels)
-    prove every at in start..start + given.size {
-      regions_at(tiles, at) == regions_in(tile.parts, at - start)
-    }
-
-    @add_tile(bound, plan, tile, regions, given, edit pending)
+    @add_tile(bound, plan, tiles, regions, frame, index, edit pending)
   }
 }
 
@@ -187,40 +187,20 @@ inline fn Plane.add_tile(
   edit self,
   bound: Bound,
   plan: Plan,
-  tile: Tile,
+  tiles: [Tile],
   regions: [Watched],
-  given: [u16],
+  frame: [u16],
+  index: Size,
   edit pending: List<u16>,
 ) {
-  spec start = old @celsius.size
-  spec blocks = given.size.ceil_div(lanes)
-  proved require start % lanes == 0, blocks <= tile_blocks, plan.responses.size == regions.size
-  proved require tile.has_background(blocks), parts_fit(tile.parts, blocks, regions.size)
-  proved require if bound is :high {
-    start / lanes + blocks <= @unbounded.size and has_unbounded(@unbounded, @celsius)
-  }
+  spec start = index * tile_pixels
+  proved require all_fit(plan, tiles, regions, frame.size), index < tiles.size
+  proved require @is_filled(bound, plan, tiles, regions, frame, start)
 
-  claim @celsius.size == start + blocks * lanes and identical(@celsius[..start], old @celsius)
-  claim @saturated_pixels
-    == old @saturated_pixels + given.count(count => count >= plan.saturation_count)
-  claim every at in start..start + given.size {
-    identical(
-      @celsius[at],
-      pixel_celsius(bound, plan, regions_in(tile.parts, at - start), given[at - start]),
-    )
-  }
+  claim @is_filled(bound, plan, tiles, regions, frame, min(start + tile_pixels, frame.size))
 
-  claim if bound is :high {
-    @unbounded.size == old @unbounded.size and has_unbounded(@unbounded, @celsius)
-  }
-
-  claim @tallies.size == regions.size and every index, region in regions {
-    (before, after, limit) = ((old @tallies)[index], @tallies[index], region.limit_celsius)
-    (after.reaching == 0)
-        == (before.reaching == 0 and are_parts_below(tile.parts, index, @celsius[start..], limit))
-      and (after.is_consistent(limit) or not before.is_consistent(limit))
-  }
-
+  tile = tiles[index]
+  given = frame.chunk_up_to(index, tile_pixels)
   ceiling = plan.saturation_count
   saturated = count_saturated(given, ceiling)
   @saturated_pixels += saturated
@@ -233,7 +213,6 @@ inline fn Plane.add_tile(
   }
 
   counts = if given.size % lanes != 0 { padded[..] } else { given }
-  first = @celsius.size
   add_estimates(
     bound,
     plan,
@@ -244,13 +223,12 @@ inline fn Plane.add_tile(
     edit @unbounded,
     edit pending,
   )
-  tally_parts(
-    edit @tallies,
-    tile.parts,
-    regions,
-    @celsius[first..],
-    edit @reaching[first / lanes..],
-  )
+  prove every at in start..start + given.size {
+    regions_at(tiles, at) == regions_in(tile.parts, at - start)
+  }
+
+  prove @has_estimates(bound, plan, tiles, frame, start + given.size)
+  add_tallies(edit @tallies, edit @reaching, @celsius, tiles, regions, index)
   if bound is :low and saturated > 0 {
     for part in tile.parts {
       @tallies[part.region].saturated += count_in_pieces(part.pieces, counts, ceiling)
@@ -304,5 +282,52 @@ inline fn add_estimates(
     every at in first..celsius.size {
       is_set(unbounded, at) == is_set(unbounded[from..to], at - first)
     }
+  }
+}
+
+// Tallies the last tile that `celsius` has.
+inline fn add_tallies(
+  edit tallies: [Tally],
+  edit reaching: [u16],
+  celsius: [F32],
+  tiles: [Tile],
+  regions: [Watched],
+  index: Size,
+) {
+  spec start = index * tile_pixels
+  proved require index < tiles.size,
+    start <= celsius.size <= start + tile_pixels,
+    start <= max_pixels
+  proved require celsius.size % lanes == 0, celsius.size <= reaching.size * lanes
+  proved require parts_fit(tiles[index].parts, (celsius.size - start) / lanes, regions.size)
+  proved require are_tallies_of(tallies, celsius[..start], tiles, regions)
+  proved require has_reaching(reaching, celsius[..start], tiles, regions)
+
+  claim never panics
+  claim are_tallies_of(tallies, celsius, tiles, regions)
+    and has_reaching(reaching, celsius, tiles, regions)
+  claim every region, tally in tallies { tally.saturated == (old tallies)[region].saturated }
+
+  spec before = tallies
+  parts = tiles[index].parts
+  (from, to) = (index * tile_blocks, celsius.size / lanes)
+  tally_parts(edit tallies, parts, regions, celsius[index * tile_pixels..], edit reaching[from..to])
+  prove every at in start..celsius.size {
+    regions_at(tiles, at) == regions_in(parts, at - start)
+      and is_set(reaching, at) == is_set(reaching[from..to], at - start)
+  }
+
+  prove every region, watched in regions {
+    tallies[region].adds(
+      Tally {},
+      members_at(tiles, region, celsius.size),
+      celsius,
+      watched.limit_celsius,
+    )
+  } by {
+    members = members_at(tiles, region, celsius.size)
+    prove members[..start] == members_at(tiles, region, start)
+    prove members[start..] == members_in(parts, region, celsius.size - start)
+    tallies_join(before[region], tallies[region], members, celsius, start, watched.limit_celsius)
   }
 }

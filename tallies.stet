@@ -1,8 +1,11 @@
 // Sums up what one bound's plane shows of one region, a tile at a time.
 import masks { bitmask_x16 }
-import ./blocks { block_at, has_lane, lanes }
+import ./blocks { add_lanes, block_at, has_lane, is_set, lanes, max_pixels }
+import ./counting { count_gains, count_true }
 import ./response { greater }
-import ./tiles { Part, Piece }
+import ./tiles {
+  Part, Piece, are_apart, is_in, members_in, members_of, part_adds_members, parts_fit, regions_in,
+}
 
 // A region as a scene keeps it. Its pixels are in the scene's tiles.
 pub data Watched { name: Text, limit_celsius: F32, pixels: Int } where limit_celsius.is_finite()
@@ -19,35 +22,110 @@ pub data Tally {
 }
 
 pub fn Tally.peak(self) -> F32 {
-  claim result == -F32.infinity() or any k in 0..lanes { result == @peaks[k] }
+  claim result == -F32.infinity() or any k in 0..lanes { identical(result, @peaks[k]) }
+  claim every k in 0..lanes { not (@peaks[k] > result) }
+  claim not result.is_nan()
 
   var peak = -F32.infinity()
   for k in 0..lanes { peak = greater(@peaks[k], peak) }
   peak
 }
 
-// A tally that has found no pixel at the limit has no peak at it either.
-pub spec fn Tally.is_consistent(self, limit: F32) -> Bool {
-  @reaching > 0 or every k in 0..lanes { @peaks[k] < limit }
+// For each value, whether it's a member that isn't below the limit.
+spec fn which_reach(members: [Bool], values: [F32], limit: F32) -> [Bool] {
+  range_list(0, min(members.size, values.size)).map(at => members[at] and not (values[at] < limit))
 }
 
-// Whether all of a region's pixels in one tile are below the limit.
-pub spec fn are_parts_below(parts: [Part], region: Int, values: [F32], limit: F32) -> Bool {
-  every part in parts {
-    part.region != region or are_pieces_below(part.pieces, values, limit)
-  }
+pub spec fn reaching_among(members: [Bool], values: [F32], limit: F32) -> Int {
+  count_true(which_reach(members, values, limit))
 }
 
-spec fn are_pieces_below(pieces: [Piece], values: [F32], limit: F32) -> Bool {
-  every piece in pieces { is_piece_below(piece, values, limit) }
-}
-
-spec fn is_piece_below(piece: Piece, values: [F32], limit: F32) -> Bool {
-  every k in 0..lanes {
-    if has_lane(piece.mask, k) {
-      values.get(piece.block * lanes + k) is some(value) and value < limit
+// Whether each lane's peak is the highest of what it was before and the members in that lane.
+pub spec fn are_raised(
+  peaks: [F32; lanes],
+  before: [F32; lanes],
+  members: [Bool],
+  values: [F32],
+) -> Bool {
+  members.size == values.size
+    and (every at, value in values { not (members[at] and value > peaks[at % lanes]) })
+    and every k in 0..lanes {
+      peaks[k] >= before[k]
+        and (identical(peaks[k], before[k])
+          or any at, value in values { members[at] and identical(peaks[k], value) })
     }
+}
+
+// Whether this is the highest of the values that are members.
+pub spec fn is_peak(peak: F32, members: [Bool], values: [F32]) -> Bool {
+  members.size == values.size
+    and not peak.is_nan()
+    and (every at, value in values { not (members[at] and value > peak) })
+    and (peak == -F32.infinity()
+      or any at, value in values { members[at] and identical(value, peak) })
+}
+
+// Whether this tally is an earlier one, plus the values that are members.
+pub spec fn Tally.adds(self, before: Tally, members: [Bool], values: [F32], limit: F32) -> Bool {
+  @reaching == before.reaching + reaching_among(members, values, limit)
+    and are_raised(@peaks, before.peaks, members, values)
+}
+
+// Tallying two runs of blocks in turn is the same as tallying both.
+pub proof fn tallies_join(
+  before: Tally,
+  after: Tally,
+  members: [Bool],
+  values: [F32],
+  start: Int,
+  limit: F32,
+) {
+  require 0 <= start <= values.size, start % lanes == 0, members.size == values.size
+  require before.adds(Tally {}, members[..start], values[..start], limit)
+  require after.adds(before, members[start..], values[start..], limit)
+
+  claim after.adds(Tally {}, members, values, limit)
+
+  reaching_splits(members, values, start, limit)
+}
+
+proof fn reaching_splits(members: [Bool], values: [F32], start: Int, limit: F32) {
+  require 0 <= start <= values.size, members.size == values.size
+
+  claim reaching_among(members, values, limit)
+    == reaching_among(members[..start], values[..start], limit)
+      + reaching_among(members[start..], values[start..], limit)
+
+  prove which_reach(members, values, limit)
+    == which_reach(members[..start], values[..start], limit)
+      + which_reach(members[start..], values[start..], limit)
+}
+
+// A tally is the same without the padding, which has no members.
+pub proof fn padding_is_ignored(
+  tally: Tally,
+  members: [Bool],
+  values: [F32],
+  size: Int,
+  limit: F32,
+) {
+  require 0 <= size <= values.size, tally.adds(Tally {}, members, values, limit)
+  require every at in size..members.size { not members[at] }
+
+  claim tally.adds(Tally {}, members[..size], values[..size], limit)
+
+  reaching_splits(members, values, size, limit)
+}
+
+// Whether a value isn't below the limit of one of the regions with these indexes.
+pub spec fn reaches_any(value: F32, indexes: [Int], regions: [Watched]) -> Bool {
+  any index in indexes {
+    0 <= index < regions.size and not (value < regions[index].limit_celsius)
   }
+}
+
+pub spec fn Tally.has_room(self) -> Bool {
+  @reaching <= max_pixels and every k in 0..lanes { not @peaks[k].is_nan() }
 }
 
 // Adds a tile to each region's tally, and adds the pixels that aren't below a limit to their
@@ -60,39 +138,71 @@ pub inline fn tally_parts(
   edit reaching: [u16],
 ) {
   require tallies.size == regions.size
+  proved require values.size == reaching.size * lanes, parts_fit(parts, reaching.size, regions.size)
+  proved require every tally in tallies { tally.has_room() }
 
+  claim never panics
   claim every index, region in regions {
-    (tallies[index].reaching == 0)
-      == ((old tallies)[index].reaching == 0
-        and are_parts_below(parts, index, values, region.limit_celsius))
+    (before, members) = ((old tallies)[index], members_in(parts, index, values.size))
+    tallies[index].adds(before, members, values, region.limit_celsius)
+      and tallies[index].saturated == before.saturated
   }
 
-  claim every index, region in regions {
-    if (old tallies)[index].is_consistent(region.limit_celsius) {
-      tallies[index].is_consistent(region.limit_celsius)
+  claim every at, value in values {
+    is_set(reaching, at)
+      == (is_set(old reaching, at) or reaches_any(value, regions_in(parts, at), regions))
+  }
+
+  for done, part in parts {
+    invariant every index, region in regions {
+      (before, members) = ((old tallies)[index], members_in(parts[..done], index, values.size))
+      tallies[index].adds(before, members, values, region.limit_celsius)
+        and tallies[index].saturated == before.saturated
     }
-  }
 
-  for part in parts {
+    invariant every later in parts[done..] {
+      identical(tallies[later.region], (old tallies)[later.region])
+    }
+
+    invariant every at, value in values {
+      is_set(reaching, at)
+        == (is_set(old reaching, at) or reaches_any(value, regions_in(parts[..done], at), regions))
+    }
+
+    proof part_adds_members(parts, done, regions.size, values.size)
     tallies[part.region].add(part.pieces, regions[part.region].limit_celsius, values, edit reaching)
   }
 }
 
 inline fn Tally.add(edit self, pieces: [Piece], limit: F32, values: [F32], edit reaching: [u16]) {
-  claim (@reaching == 0) == (old @reaching == 0 and are_pieces_below(pieces, values, limit))
-  claim if (old self).is_consistent(limit) { @is_consistent(limit) }
+  proved require values.size == reaching.size * lanes, are_apart(pieces, reaching.size), @has_room()
+
+  claim never panics
+  claim @adds(old self, members_of(pieces, values.size), values, limit)
+    and @saturated == old @saturated
+  claim every at, value in values {
+    is_set(reaching, at)
+      == (is_set(old reaching, at) or (is_in(pieces, at) and not (value < limit)))
+  }
 
   var peaks = @peaks, count = 0
   for done, piece in pieces {
-    invariant count >= 0 and (count == 0) == are_pieces_below(pieces[..done], values, limit)
-    invariant if count == 0 and @reaching == 0 and @is_consistent(limit) {
-      every k in 0..lanes { peaks[k] < limit }
+    spec members = members_of(pieces[..done], values.size)
+
+    invariant count == reaching_among(members, values, limit)
+    invariant are_raised(peaks, @peaks, members, values)
+    invariant every at, value in values {
+      is_set(reaching, at)
+        == (is_set(old reaching, at) or (is_in(pieces[..done], at) and not (value < limit)))
     }
 
     row = block_at(values, piece.block)
+    spec before = peaks
     raise(edit peaks, row, piece.mask)
+    proof piece_raises(peaks, before, @peaks, pieces, done, values)
     mask = lanes_not_below(row, piece.mask, limit)
-    reaching[piece.block] |= mask
+    add_lanes(edit reaching, piece.block, mask)
+    proof piece_reaches(pieces, done, values, limit, mask)
     count += mask.count_ones()
   }
 
@@ -100,10 +210,54 @@ inline fn Tally.add(edit self, pieces: [Piece], limit: F32, values: [F32], edit 
   @reaching += count
 }
 
+proof fn piece_raises(
+  peaks: [F32; lanes],
+  before: [F32; lanes],
+  first: [F32; lanes],
+  pieces: [Piece],
+  done: Int,
+  values: [F32],
+) {
+  require 0 <= done < pieces.size, are_apart(pieces, values.size / lanes)
+  require are_raised(before, first, members_of(pieces[..done], values.size), values)
+  require every k in 0..lanes {
+    value = values[pieces[done].block * lanes + k]
+    identical(
+      peaks[k],
+      if has_lane(pieces[done].mask, k) and value > before[k] { value } else { before[k] },
+    )
+  }
+
+  claim are_raised(peaks, first, members_of(pieces[..done + 1], values.size), values)
+}
+
+proof fn piece_reaches(pieces: [Piece], done: Int, values: [F32], limit: F32, mask: u16) {
+  require 0 <= done < pieces.size, are_apart(pieces, values.size / lanes)
+  require every k in 0..lanes {
+    has_lane(mask, k)
+      == (has_lane(pieces[done].mask, k) and not (values[pieces[done].block * lanes + k] < limit))
+  }
+
+  spec before = members_of(pieces[..done], values.size)
+  spec after = members_of(pieces[..done + 1], values.size)
+  claim reaching_among(after, values, limit)
+    == reaching_among(before, values, limit) + mask.count_ones()
+
+  count_gains(
+    which_reach(before, values, limit),
+    which_reach(after, values, limit),
+    pieces[done].block,
+    mask,
+  )
+}
+
 // Raises each masked lane's peak to its value, if that's higher.
 inline fn raise(edit peaks: [F32; lanes], values: [F32; lanes], mask: u16) {
   claim every k in 0..lanes {
-    identical(peaks[k], (old peaks)[k]) or (has_lane(mask, k) and identical(peaks[k], values[k]))
+    identical(
+      peaks[k],
+      if has_lane(mask, k) and values[k] > (old peaks)[k] { values[k] } else { (old peaks)[k] },
+    )
   }
 
   for k in 0..lanes {
@@ -115,8 +269,6 @@ inline fn lanes_not_below(values: [F32; lanes], mask: u16, limit: F32) -> u16 {
   claim every k in 0..lanes {
     has_lane(result, k) == (has_lane(mask, k) and not (values[k] < limit))
   }
-
-  claim (result == 0) == every k in 0..lanes { not has_lane(mask, k) or values[k] < limit }
 
   mask & ~bitmask_x16(k => values[k] < limit)
 }

@@ -8,14 +8,15 @@ pub module
 import ./blocks { Patch, all_start_before, are_in_order, has_pixel, is_set, lanes, mark }
 import ./convert { Plan }
 import ./estimate
-import ./findings { judge, rank }
+import ./findings { Seen, judge, rank }
+import ./given { Given, regions_on }
 import ./model { pixel_celsius }
 import ./overlays { paint_heat, paint_risk }
 import ./planck { Curve }
-import ./planes { Plane, are_all_below, both_planes }
-import ./tallies { Watched }
+import ./planes { Plane, are_tallies_of, both_planes }
+import ./tallies { Watched, padding_is_ignored }
 import ./tiles {
-  Tile, add_background, add_region, all_parts_fit, are_ready, regions_at, tile_blocks,
+  Tile, add_background, add_region, all_parts_fit, are_ready, members_at, regions_at, tile_blocks,
 }
 import ./response { Response }
 import ./setup
@@ -85,28 +86,14 @@ pub type Scene {
     identical(@plan.responses[index], Response(@given.camera, @given.air, region.surface))
   }
   claim @regions.size == @given.regions.size
+    and every index, region in @given.regions { region.is_kept_as(@regions[index]) }
 
   // The tiles and the masks have just the pixels of the shapes that the caller marked.
   claim every at: Int { regions_at(@tiles, at) == @given.regions_at(at) }
-  claim every at: Int { is_set(@marked, at) == not @given.regions_at(at).is_empty() }
-
-// What the caller gave `Scene.new`. The claims are all in terms of this.
-spec data Given { camera: Camera, air: Air, background: Surface, regions: List<Region> }
-
-spec fn Given.pixel_count(self) -> Int { @camera.width * @camera.height }
-
-spec fn Given.regions_at(self, at: Int) -> [Int] { regions_on(@regions, @camera.width, at) }
-
-// The positions of the regions whose shapes cover a pixel.
-spec fn regions_on(regions: [Region], width: Int, at: Int) -> [Int] {
-  claim every index: Int {
-    result.has(index) == (0 <= index < regions.size and regions[index].shape.covers(width, at))
+  claim every at: Int {
+    at < @given.pixel_count() or @given.regions_at(at).is_empty()
   }
-
-  last = regions.last() else return []
-  before = regions_on(regions[..regions.size - 1], width, at)
-  if last.shape.covers(width, at) { before + [regions.size - 1] } else { before }
-}
+  claim every at: Int { is_set(@marked, at) == not @given.regions_at(at).is_empty() }
 
 // `background` is the surface of every pixel that's in no region.
 pub fn Scene.new(camera: Camera, air: Air, background: Surface, regions: [Region]) -> Scene
@@ -122,12 +109,6 @@ pub fn Scene.new(camera: Camera, air: Air, background: Surface, regions: [Region
     identical(result.given, Given { camera, air, background, regions })
   }
 
-  claim if succeeds {
-    result.regions.size == regions.size and every index, region in regions {
-      result.regions[index].limit_celsius == region.limit_celsius
-    }
-  }
-
   if camera.flaw() is some(flaw) { fail BadScene { part: :camera, flaw } }
   if air.flaw() is some(flaw) { fail BadScene { part: :air, flaw } }
   if background.flaw() is some(flaw) { fail BadScene { part: :background, flaw } }
@@ -136,6 +117,11 @@ pub fn Scene.new(camera: Camera, air: Air, background: Surface, regions: [Region
   var tiles = List.filled(marked.size.ceil_div(tile_blocks), Tile {}), watched = List<Watched>()
   for index, region in regions {
     invariant every earlier in regions[..index] { earlier.is_valid(camera) }
+    invariant every done, each in watched { done < index and regions[done].is_kept_as(each) }
+    invariant every at: Int {
+      at < camera.width * camera.height or regions_at(tiles, at).is_empty()
+    }
+
     invariant watched.size == index and all_parts_fit(tiles, marked.size, index)
     invariant every at: Int {
       regions_at(tiles, at) == regions_on(regions[..index], camera.width, at)
@@ -164,6 +150,10 @@ pub fn Scene.new(camera: Camera, air: Air, background: Surface, regions: [Region
   }
 }
 
+spec fn Region.is_kept_as(self, watched: Watched) -> Bool {
+  watched.name == @name and identical(watched.limit_celsius, @limit_celsius)
+}
+
 spec fn Region.is_valid(self, camera: Camera) -> Bool {
   @surface.is_valid()
     and @limit_celsius.is_finite()
@@ -175,6 +165,12 @@ fn Region.patches(self, camera: Camera) -> List<Patch> fails Flaw {
   require camera.width > 0
 
   claim succeeds == @is_valid(camera)
+  claim if succeeds {
+    every at: Int {
+      if has_pixel(result, at) { at < camera.width * camera.height }
+    }
+  }
+
   claim if succeeds {
     are_in_order(result)
       and all_start_before(result, camera.width * camera.height)
@@ -208,30 +204,46 @@ pub fn Scene.measure(self, frame: [u16]) -> Reading fails WrongFrameSize {
     }
   }
 
-  claim if succeeds {
-    result.findings.size == @regions.size and every index, region in @regions {
-      finding = result.findings[index]
-      (finding.verdict is :below)
-        == are_all_below(@tiles, index, result.high.celsius, region.limit_celsius)
-    }
-  }
-
-  claim if succeeds {
-    every index, region in @regions {
-      finding = result.findings[index]
-      if finding.verdict is :below { finding.peak.high < region.limit_celsius }
-    }
-  }
+  claim if succeeds { identical(result.given, @given) }
 
   expected = Int(@width) * @height
   if frame.size != expected { fail WrongFrameSize { expected, actual: frame.size } }
 
   (high, low) = both_planes(@plan, @tiles, @regions, frame)
-  judged = List.filled_by(@regions.size, index => {
-    judge(index, @regions[index], low.tallies[index], high.tallies[index])
-  })
+  judged = List.filled_by(@regions.size, index => @finding(index, low, high))
+  Reading {
+    width: @width,
+    height: @height,
+    findings: judged,
+    low,
+    high,
+    marked: @marked,
+    given: @given,
+  }
+}
 
-  Reading { width: @width, height: @height, findings: judged, low, high, marked: @marked }
+fn Scene.finding(self, index: Size, low: Plane, high: Plane) -> Finding {
+  spec size = @given.pixel_count()
+  proved require index < @regions.size,
+    size <= low.celsius.size,
+    high.celsius.size == low.celsius.size
+  proved require are_tallies_of(low.tallies, low.celsius, @tiles, @regions)
+  proved require are_tallies_of(high.tallies, high.celsius, @tiles, @regions)
+
+  claim @given.has_finding(index, result, low.celsius[..size], high.celsius[..size])
+
+  (region, low_tally, high_tally) = (@regions[index], low.tallies[index], high.tallies[index])
+  spec members = members_at(@tiles, index, high.celsius.size)
+  prove members[..size] == @given.members(@given.regions[index])
+  proof padding_is_ignored(low_tally, members, low.celsius, size, region.limit_celsius)
+  proof padding_is_ignored(high_tally, members, high.celsius, size, region.limit_celsius)
+  spec seen = Seen {
+    members: members[..size],
+    lows: low.celsius[..size],
+    highs: high.celsius[..size],
+  }
+
+  judge(index, region, low_tally, high_tally, proof_only(seen))
 }
 
 // What one frame shows.
@@ -244,7 +256,17 @@ pub type Reading {
   low: Plane,
   high: Plane,
   marked: Frozen<List<u16>>,
+  given: ProofOnly<Given>,
 }
+  claim @width == @given.camera.width and @height == @given.camera.height
+  claim @low.celsius.size == @given.pixel_count().ceil_div(lanes) * lanes
+    and @high.celsius.size == @low.celsius.size
+
+  // Each region's verdict, peak and counts are those of the pixels that its shape covers.
+  claim @findings.size == @given.regions.size and every index, finding in @findings {
+    pixels = @given.pixel_count()
+    @given.has_finding(index, finding, @low.celsius[..pixels], @high.celsius[..pixels])
+  }
 
 fn Reading.pixel_count(self) -> Size { Int(@width) * @height }
 

@@ -18,6 +18,11 @@ pub spec fn is_in(pieces: [Piece], at: Int) -> Bool {
   any piece in pieces { piece.has(at) }
 }
 
+// For each of a tile's pixels, whether the pieces have it.
+pub spec fn members_of(pieces: [Piece], size: Int) -> [Bool] {
+  range_list(0, size).map(at => is_in(pieces, at))
+}
+
 // Whether each piece is in its own block, of a tile that has this many.
 pub spec fn are_apart(pieces: [Piece], blocks: Int) -> Bool {
   every j, piece in pieces {
@@ -46,6 +51,22 @@ pub spec fn regions_in(parts: [Part], at: Int) -> [Int] {
   last = parts.last() else return []
   before = regions_in(parts[..parts.size - 1], at)
   if is_in(last.pieces, at) { before + [Int(last.region)] } else { before }
+}
+
+pub spec fn members_in(parts: [Part], region: Int, size: Int) -> [Bool] {
+  range_list(0, size).map(at => regions_in(parts, at).has(region))
+}
+
+// Only a region's own part adds to its members.
+pub proof fn part_adds_members(parts: [Part], done: Int, regions: Int, size: Int) {
+  require 0 <= done < parts.size, size >= 0, parts_fit(parts, size / lanes, regions)
+
+  spec part = parts[done]
+  claim members_in(parts[..done + 1], part.region, size) == members_of(part.pieces, size)
+  claim every region in 0..regions {
+    region == part.region
+      or members_in(parts[..done + 1], region, size) == members_in(parts[..done], region, size)
+  }
 }
 
 // Blocks and pixels are counted from the start of the tile here.
@@ -90,6 +111,10 @@ pub spec fn regions_at(tiles: [Tile], at: Int) -> [Int] {
   } else {
     []
   }
+}
+
+pub spec fn members_at(tiles: [Tile], region: Int, size: Int) -> [Bool] {
+  range_list(0, size).map(at => regions_at(tiles, at).has(region))
 }
 
 // How many of a frame's blocks are in one of its tiles.

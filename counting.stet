@@ -1,0 +1,33 @@
+// Counts of pixels, for proofs. Each list here has an item for each pixel.
+import ./blocks { has_lane, lanes }
+
+pub spec fn count_true(flags: [Bool]) -> Int { flags.count(flag => flag) }
+
+// Adding a mask's pixels, in a block that had none, adds its number of bits.
+pub proof fn count_gains(before: [Bool], after: [Bool], block: Int, mask: u16) {
+  require 0 <= block, (block + 1) * lanes <= before.size, after.size == before.size
+  require every at, flag in after {
+    if at / lanes == block {
+      not before[at] and flag == has_lane(mask, at % lanes)
+    } else {
+      flag == before[at]
+    }
+  }
+
+  claim count_true(after) == count_true(before) + mask.count_ones()
+
+  prove every n in 0..=after.size {
+    count_true(after[..n]) == count_true(before[..n]) + lanes_before(mask, n - block * lanes)
+  }
+
+  prove lanes_before(mask, lanes) == mask.count_ones() by { unfold lanes_before(mask, lanes) 17 }
+  prove every n in lanes..=after.size { lanes_before(mask, n) == lanes_before(mask, lanes) }
+}
+
+spec fn lanes_before(mask: u16, end: Int) -> Int {
+  if end <= 0 {
+    0
+  } else {
+    lanes_before(mask, end - 1) + Int(end <= lanes and has_lane(mask, end - 1))
+  }
+}
