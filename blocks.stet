@@ -1,6 +1,8 @@
 // The vector loops see a frame as one long row, cut into blocks of 16 pixels. A part of the frame
 // is a list of blocks with a bit for each pixel, so a ragged edge needs no scalar code.
 
+import ./counting { count_gains, count_ignores_padding, count_true }
+
 pub const lanes = 16
 pub const all_lanes: u16 = 0xffff
 
@@ -104,6 +106,36 @@ pub inline fn add_patch(edit patches: List<Patch>, added: Patch) {
   } else {
     patches.push(added)
   }
+}
+
+// For each pixel of a frame, whether the patches have it.
+pub spec fn flags_of(patches: [Patch], size: Int) -> [Bool] {
+  range_list(0, size).map(at => has_pixel(patches, at))
+}
+
+pub fn count_pixels(patches: [Patch], frame_size: ProofOnly<Size>) -> Int {
+  spec padded = frame_size.ceil_div(lanes) * lanes
+  proved require are_in_order(patches), all_start_before(patches, frame_size)
+  proved require every at: Int { at < frame_size or not has_pixel(patches, at) }
+
+  claim never panics
+  claim result == count_true(flags_of(patches, frame_size))
+
+  var total = 0
+  for done, patch in patches {
+    invariant total == count_true(flags_of(patches[..done], padded))
+
+    proof count_gains(
+      flags_of(patches[..done], padded),
+      flags_of(patches[..done + 1], padded),
+      patch.block,
+      patch.mask,
+    )
+    total += patch.mask.count_ones()
+  }
+
+  proof count_ignores_padding(flags_of(patches, frame_size), flags_of(patches, padded))
+  total
 }
 
 // Whether a pixel's bit is set, in a list with a mask for each block.

@@ -3,6 +3,15 @@ import ./blocks { has_lane, lanes }
 
 pub spec fn count_true(flags: [Bool]) -> Int { flags.count(flag => flag) }
 
+pub proof fn count_ignores_padding(flags: [Bool], padded: [Bool]) {
+  require flags.size <= padded.size,
+    every at, flag in padded { flag == (at < flags.size and flags[at]) }
+
+  claim count_true(padded) == count_true(flags)
+
+  prove padded[..flags.size] == flags and count_true(padded[flags.size..]) == 0
+}
+
 // Adding a mask's pixels, in a block that had none, adds its number of bits.
 pub proof fn count_gains(before: [Bool], after: [Bool], block: Int, mask: u16) {
   require 0 <= block, (block + 1) * lanes <= before.size, after.size == before.size

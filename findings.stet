@@ -1,4 +1,5 @@
 // Judges each region against its limit, and ranks the regions.
+import ./counting { count_true }
 import ./estimate { Estimate }
 import ./tallies { Tally, Watched, is_peak, reaching_among }
 
@@ -50,6 +51,7 @@ internal spec fn Finding.sums_up(self, seen: Seen) -> Bool {
     }
     and is_peak(@peak.low, members, lows)
     and is_peak(@peak.high, members, highs)
+    and @pixels == count_true(members)
     and @pixels_at_risk == reaching_among(members, highs, limit)
 }
 
@@ -60,10 +62,13 @@ pub fn judge(
   high: Tally,
   seen: ProofOnly<Seen>,
 ) -> Finding {
+  proved require region.pixels == count_true(seen.members)
   proved require low.adds(Tally {}, seen.members, seen.lows, region.limit_celsius)
   proved require high.adds(Tally {}, seen.members, seen.highs, region.limit_celsius)
 
-  claim result.region == index and result.name == region.name
+  claim result.region == index
+    and result.name == region.name
+    and result.saturated_pixels == low.saturated
   claim identical(result.limit_celsius, region.limit_celsius) and result.sums_up(seen)
 
   peak = Estimate { low: low.peak(), high: high.peak() }

@@ -21,11 +21,6 @@ pub spec fn regions_on(regions: [Region], width: Int, at: Int) -> [Int] {
   if last.shape.covers(width, at) { before + [regions.size - 1] } else { before }
 }
 
-// For each pixel, whether this region's shape covers it.
-pub spec fn Given.members(self, region: Region) -> [Bool] {
-  range_list(0, @pixel_count()).map(at => region.shape.covers(@camera.width, at))
-}
-
 // Whether this is the right finding for the region at this position, in a frame with these
 // estimates.
 pub spec fn Given.has_finding(
@@ -39,5 +34,5 @@ pub spec fn Given.has_finding(
   finding.region == index
     and finding.name == region.name
     and identical(finding.limit_celsius, region.limit_celsius)
-    and finding.sums_up(Seen { members: @members(region), lows, highs })
+    and finding.sums_up(Seen { members: region.members(@camera), lows, highs })
 }

@@ -5,7 +5,9 @@ import ./blocks { is_set, lanes, max_pixels }
 import ./convert { Plan, convert, no_radiance }
 import ./estimate { Bound }
 import ./model { pixel_celsius }
-import ./saturation { count_in_pieces, count_saturated, remove_upper_bounds }
+import ./saturation {
+  count_in_parts, count_saturated, remove_upper_bounds, saturated_among, saturated_splits,
+}
 import ./second_core { is_worth_two_cores }
 import ./tallies { Tally, Watched, reaches_any, tallies_join, tally_parts }
 import ./tiles {
@@ -67,6 +69,13 @@ pub spec fn are_tallies_of(
   }
 }
 
+// Whether each region's tally counts its saturated pixels among these.
+pub spec fn has_saturation(tallies: [Tally], tiles: [Tile], counts: [u16], ceiling: u16) -> Bool {
+  every index, tally in tallies {
+    tally.saturated == saturated_among(members_at(tiles, index, counts.size), counts, ceiling)
+  }
+}
+
 // Whether the masks have just the pixels that aren't below the limit of one of their regions.
 pub spec fn has_reaching(masks: [u16], celsius: [F32], tiles: [Tile], regions: [Watched]) -> Bool {
   (every at, value in celsius {
@@ -102,6 +111,7 @@ pub spec fn Plane.is_filled(
 ) -> Bool {
   @has_estimates(bound, plan, tiles, frame, end)
     and are_tallies_of(@tallies, @celsius, tiles, regions)
+    and (bound is :high or has_saturation(@tallies, tiles, frame[..end], plan.saturation_count))
     and @reaching.size == frame.size.ceil_div(lanes)
     and has_reaching(@reaching, @celsius, tiles, regions)
     and (bound is :low
@@ -229,10 +239,16 @@ inline fn Plane.add_tile(
 
   prove @has_estimates(bound, plan, tiles, frame, start + given.size)
   add_tallies(edit @tallies, edit @reaching, @celsius, tiles, regions, index)
-  if bound is :low and saturated > 0 {
-    for part in tile.parts {
-      @tallies[part.region].saturated += count_in_pieces(part.pieces, counts, ceiling)
-    }
+  if bound is :low and saturated > 0 { count_in_parts(edit @tallies, tile.parts, counts, ceiling) }
+  spec end = start + given.size
+  prove every region, tally in @tallies {
+    bound is :high
+      or tally.saturated == saturated_among(members_at(tiles, region, end), frame[..end], ceiling)
+  } by {
+    (members, last) = (members_at(tiles, region, end), members_in(tile.parts, region, counts.size))
+    saturated_splits(members, frame[..end], start, last, counts, ceiling)
+    prove members[..start] == members_at(tiles, region, start)
+    prove saturated > 0 or saturated_among(last, counts, ceiling) == 0
   }
 }
 

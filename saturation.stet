@@ -1,7 +1,11 @@
 // Finds saturated pixels. Most tiles have none, so the other loops don't look for them.
 import masks { bitmask_x16 }
-import ./blocks { add_lanes, block_at, has_lane, is_set, lanes }
-import ./tiles { Piece, tile_blocks }
+import ./blocks { add_lanes, block_at, has_lane, is_set, lanes, max_pixels }
+import ./counting { count_gains, count_ignores_padding, count_true }
+import ./tallies { Tally }
+import ./tiles {
+  Part, Piece, are_apart, members_in, members_of, part_adds_members, parts_fit, tile_blocks,
+}
 
 pub inline fn count_saturated(counts: [u16], ceiling: u16) -> Int {
   claim result == counts.count(count => count >= ceiling)
@@ -19,10 +23,91 @@ inline fn saturated_lanes(counts: [u16; lanes], ceiling: u16) -> u16 {
   bitmask_x16(k => counts[k] >= ceiling)
 }
 
-pub inline fn count_in_pieces(pieces: [Piece], counts: [u16], ceiling: u16) -> Int {
+// For each count, whether it's a member that's saturated.
+spec fn which_are_saturated(members: [Bool], counts: [u16], ceiling: u16) -> [Bool] {
+  range_list(0, min(members.size, counts.size)).map(at => members[at] and counts[at] >= ceiling)
+}
+
+pub spec fn saturated_among(members: [Bool], counts: [u16], ceiling: u16) -> Int {
+  count_true(which_are_saturated(members, counts, ceiling))
+}
+
+// The saturated members from `start` on are those of a padded copy of that part.
+pub proof fn saturated_splits(
+  members: [Bool],
+  counts: [u16],
+  start: Int,
+  last_members: [Bool],
+  last_counts: [u16],
+  ceiling: u16,
+) {
+  require 0 <= start <= counts.size <= start + last_counts.size
+  require members.size == counts.size, last_members.size == last_counts.size
+  require every at, count in last_counts {
+    if start + at < counts.size {
+      count == counts[start + at] and last_members[at] == members[start + at]
+    } else {
+      count < ceiling
+    }
+  }
+
+  spec first = which_are_saturated(members[..start], counts[..start], ceiling)
+  spec last = which_are_saturated(last_members, last_counts, ceiling)
+  claim saturated_among(members, counts, ceiling) == count_true(first) + count_true(last)
+
+  count_ignores_padding(which_are_saturated(members, counts, ceiling), first + last)
+}
+
+// Adds a tile's saturated pixels to each region's tally.
+pub inline fn count_in_parts(edit tallies: [Tally], parts: [Part], counts: [u16], ceiling: u16) {
+  proved require parts_fit(parts, counts.size / lanes, tallies.size)
+  proved require every tally in tallies { 0 <= tally.saturated <= max_pixels }
+
+  claim never panics
+  claim every index, before in old tallies {
+    after = tallies[index]
+    after.saturated
+        == before.saturated
+          + saturated_among(members_in(parts, index, counts.size), counts, ceiling)
+      and after.reaching == before.reaching
+      and identical(after.peaks, before.peaks)
+  }
+
+  for done, part in parts {
+    invariant every index, before in old tallies {
+      after = tallies[index]
+      after.saturated
+          == before.saturated
+            + saturated_among(members_in(parts[..done], index, counts.size), counts, ceiling)
+        and after.reaching == before.reaching
+        and identical(after.peaks, before.peaks)
+    }
+
+    invariant every later in parts[done..] {
+      tallies[later.region].saturated == (old tallies)[later.region].saturated
+    }
+
+    proof part_adds_members(parts, done, tallies.size, counts.size)
+    tallies[part.region].saturated += count_in_pieces(part.pieces, counts, ceiling)
+  }
+}
+
+inline fn count_in_pieces(pieces: [Piece], counts: [u16], ceiling: u16) -> Int {
+  proved require are_apart(pieces, counts.size / lanes)
+
+  claim never panics
+  claim result == saturated_among(members_of(pieces, counts.size), counts, ceiling)
+
   var total = 0
-  for piece in pieces {
-    total += (piece.mask & saturated_lanes(block_at(counts, piece.block), ceiling)).count_ones()
+  for done, piece in pieces {
+    spec before = which_are_saturated(members_of(pieces[..done], counts.size), counts, ceiling)
+
+    invariant total == count_true(before)
+
+    mask = piece.mask & saturated_lanes(block_at(counts, piece.block), ceiling)
+    spec after = which_are_saturated(members_of(pieces[..done + 1], counts.size), counts, ceiling)
+    proof count_gains(before, after, piece.block, mask)
+    total += mask.count_ones()
   }
 
   total

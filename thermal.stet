@@ -5,8 +5,11 @@
 
 pub module
 
-import ./blocks { Patch, all_start_before, are_in_order, has_pixel, is_set, lanes, mark }
+import ./blocks {
+  Patch, all_start_before, are_in_order, count_pixels, flags_of, has_pixel, is_set, lanes, mark,
+}
 import ./convert { Plan }
+import ./counting { count_true }
 import ./estimate
 import ./findings { Seen, judge, rank }
 import ./given { Given, regions_on }
@@ -14,6 +17,7 @@ import ./model { pixel_celsius }
 import ./overlays { paint_heat, paint_risk }
 import ./planck { Curve }
 import ./planes { Plane, are_tallies_of, both_planes }
+import ./saturation { saturated_among }
 import ./tallies { Watched, padding_is_ignored }
 import ./tiles {
   Tile, add_background, add_region, all_parts_fit, are_ready, members_at, regions_at, tile_blocks,
@@ -86,7 +90,7 @@ pub type Scene {
     identical(@plan.responses[index], Response(@given.camera, @given.air, region.surface))
   }
   claim @regions.size == @given.regions.size
-    and every index, region in @given.regions { region.is_kept_as(@regions[index]) }
+    and every index, region in @given.regions { region.is_kept_as(@regions[index], @given.camera) }
 
   // The tiles and the masks have just the pixels of the shapes that the caller marked.
   claim every at: Int { regions_at(@tiles, at) == @given.regions_at(at) }
@@ -117,7 +121,10 @@ pub fn Scene.new(camera: Camera, air: Air, background: Surface, regions: [Region
   var tiles = List.filled(marked.size.ceil_div(tile_blocks), Tile {}), watched = List<Watched>()
   for index, region in regions {
     invariant every earlier in regions[..index] { earlier.is_valid(camera) }
-    invariant every done, each in watched { done < index and regions[done].is_kept_as(each) }
+    invariant every done, each in watched {
+      done < index and regions[done].is_kept_as(each, camera)
+    }
+
     invariant every at: Int {
       at < camera.width * camera.height or regions_at(tiles, at).is_empty()
     }
@@ -132,7 +139,8 @@ pub fn Scene.new(camera: Camera, air: Air, background: Surface, regions: [Region
     patches = region.patches(camera) catch flaw { fail BadScene { part: :region(index), flaw } }
     mark(edit marked, patches)
     add_region(edit tiles, index, patches, proof_only(marked.size))
-    pixels = patches.sum(patch => patch.mask.count_ones())
+    pixels = count_pixels(patches, proof_only(camera.width * camera.height))
+    prove flags_of(patches, camera.width * camera.height) == region.members(camera)
     watched.push(Watched { name: region.name, limit_celsius: region.limit_celsius, pixels })
   }
 
@@ -150,8 +158,15 @@ pub fn Scene.new(camera: Camera, air: Air, background: Surface, regions: [Region
   }
 }
 
-spec fn Region.is_kept_as(self, watched: Watched) -> Bool {
-  watched.name == @name and identical(watched.limit_celsius, @limit_celsius)
+// For each pixel, whether the region's shape covers it.
+internal spec fn Region.members(self, camera: Camera) -> [Bool] {
+  range_list(0, camera.width * camera.height).map(at => @shape.covers(camera.width, at))
+}
+
+spec fn Region.is_kept_as(self, watched: Watched, camera: Camera) -> Bool {
+  watched.name == @name
+    and identical(watched.limit_celsius, @limit_celsius)
+    and watched.pixels == count_true(@members(camera))
 }
 
 spec fn Region.is_valid(self, camera: Camera) -> Bool {
@@ -205,11 +220,21 @@ pub fn Scene.measure(self, frame: [u16]) -> Reading fails WrongFrameSize {
   }
 
   claim if succeeds { identical(result.given, @given) }
+  claim if succeeds {
+    every index, region in @given.regions {
+      result.findings[index].saturated_pixels
+        == saturated_among(region.members(@given.camera), frame, @given.camera.saturation_count)
+    }
+  }
 
   expected = Int(@width) * @height
   if frame.size != expected { fail WrongFrameSize { expected, actual: frame.size } }
 
   (high, low) = both_planes(@plan, @tiles, @regions, frame)
+  prove every index, region in @given.regions {
+    members_at(@tiles, index, frame.size) == region.members(@given.camera)
+  }
+
   judged = List.filled_by(@regions.size, index => @finding(index, low, high))
   Reading {
     width: @width,
@@ -230,11 +255,12 @@ fn Scene.finding(self, index: Size, low: Plane, high: Plane) -> Finding {
   proved require are_tallies_of(low.tallies, low.celsius, @tiles, @regions)
   proved require are_tallies_of(high.tallies, high.celsius, @tiles, @regions)
 
+  claim result.saturated_pixels == low.tallies[index].saturated
   claim @given.has_finding(index, result, low.celsius[..size], high.celsius[..size])
 
   (region, low_tally, high_tally) = (@regions[index], low.tallies[index], high.tallies[index])
   spec members = members_at(@tiles, index, high.celsius.size)
-  prove members[..size] == @given.members(@given.regions[index])
+  prove members[..size] == @given.regions[index].members(@given.camera)
   proof padding_is_ignored(low_tally, members, low.celsius, size, region.limit_celsius)
   proof padding_is_ignored(high_tally, members, high.celsius, size, region.limit_celsius)
   spec seen = Seen {
