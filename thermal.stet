@@ -14,9 +14,9 @@ import ./estimate
 import ./findings { Seen, judge, rank }
 import ./given { Given, regions_on }
 import ./model { pixel_celsius }
-import ./overlays { paint_heat, paint_risk }
+import ./overlays { amber, blue, clear, heat_color, magenta, paint_heat, paint_risk, red }
 import ./planck { Curve }
-import ./planes { Plane, are_tallies_of, both_planes }
+import ./planes { Plane, are_tallies_of, both_planes, has_reaching, has_unbounded }
 import ./saturation { saturated_among }
 import ./tallies { Watched, padding_is_ignored }
 import ./tiles {
@@ -235,6 +235,8 @@ pub fn Scene.measure(self, frame: [u16]) -> Reading fails WrongFrameSize {
     members_at(@tiles, index, frame.size) == region.members(@given.camera)
   }
 
+  proof @reaching_is_of_shapes(low)
+  proof @reaching_is_of_shapes(high)
   judged = List.filled_by(@regions.size, index => @finding(index, low, high))
   Reading {
     width: @width,
@@ -245,6 +247,12 @@ pub fn Scene.measure(self, frame: [u16]) -> Reading fails WrongFrameSize {
     marked: @marked,
     given: @given,
   }
+}
+
+proof fn Scene.reaching_is_of_shapes(self, plane: Plane) {
+  require has_reaching(plane.reaching, plane.celsius, @tiles, @regions)
+
+  claim @given.has_reaching(plane)
 }
 
 fn Scene.finding(self, index: Size, low: Plane, high: Plane) -> Finding {
@@ -294,6 +302,13 @@ pub type Reading {
     @given.has_finding(index, finding, @low.celsius[..pixels], @high.celsius[..pixels])
   }
 
+  // The masks that the overlays are painted from say just what the estimates do.
+  claim @marked.size * lanes == @high.celsius.size and @high.unbounded.size == @marked.size
+  claim @high.reaching.size == @marked.size and @low.reaching.size == @marked.size
+  claim every at in 0..@given.pixel_count() { is_set(@marked, at) == @given.is_marked(at) }
+  claim has_unbounded(@high.unbounded, @high.celsius)
+  claim @given.has_reaching(@high) and @given.has_reaching(@low)
+
 fn Reading.pixel_count(self) -> Size { Int(@width) * @height }
 
 // Every pixel's low estimate in °C, in the frame's order.
@@ -317,6 +332,18 @@ pub fn Reading.saturated_pixels(self) -> Int { @high.saturated_pixels }
 // Shows each marked pixel against its lowest limit: blue if it's below, amber if it may be over and
 // red if it's over. The rest are clear. Any pixel with no known upper bound is magenta instead.
 pub fn Reading.risk_overlay(self) -> Overlay {
+  claim @is_size_of(result)
+  claim every at, high in @highs() {
+    result.color(at)
+      == if not (high < F32.infinity()) {
+        magenta
+      } else if @given.reaches_a_limit(at, high) {
+        if @given.reaches_a_limit(at, @lows()[at]) { red } else { amber }
+      } else {
+        if @given.is_marked(at) { blue } else { clear }
+      }
+  }
+
   @overlay_of(paint_risk(@high.unbounded, @marked.value, @high.reaching, @low.reaching))
 }
 
@@ -329,6 +356,20 @@ pub BadScale is Shown {
 // Shows each pixel's low or high estimate, on a scale in °C from `black`, through red and yellow,
 // to `white`. With either bound, a pixel with no known upper bound is magenta.
 pub fn Reading.heat_overlay(self, bound: Bound, black: F32, white: F32) -> Overlay fails BadScale {
+  claim succeeds == (white - black > 0.0 and (white - black).is_finite())
+  claim if succeeds { @is_size_of(result) }
+  claim if succeeds {
+    every at, high in @highs() {
+      celsius = if bound is :low { @lows()[at] } else { high }
+      result.color(at)
+        == if high < F32.infinity() {
+          heat_color((celsius - black) / (white - black))
+        } else {
+          magenta
+        }
+    }
+  }
+
   span = white - black
   if not (span > 0.0 and span.is_finite()) { fail BadScale {} }
 
@@ -338,6 +379,12 @@ pub fn Reading.heat_overlay(self, bound: Bound, black: F32, white: F32) -> Overl
   }
 
   @overlay_of(paint_heat(shown, @high.unbounded, black, span))
+}
+
+spec fn Reading.is_size_of(self, overlay: Overlay) -> Bool {
+  overlay.width == @width
+    and overlay.height == @height
+    and overlay.rgba.size == 4 * @width * @height
 }
 
 // Drops the padding after the last pixel.
