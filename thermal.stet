@@ -11,7 +11,7 @@ import ./blocks {
 import ./convert { Plan }
 import ./counting { count_true }
 import ./estimate
-import ./findings { Seen, judge, rank }
+import ./findings { Seen, is_ahead, judge, rank }
 import ./given { Given, regions_on }
 import ./model { pixel_celsius }
 import ./overlays { amber, blue, clear, heat_color, magenta, paint_heat, paint_risk, red }
@@ -325,7 +325,21 @@ pub fn Reading.at(self, x: Int, y: Int) -> Estimate? {
 }
 
 // The regions that could exceed their limits, with the worst first.
-pub fn Reading.ranking(self) -> List<Finding> { rank(@findings) }
+pub fn Reading.ranking(self) -> List<Finding> {
+  claim every finding in @findings {
+    (finding.verdict is not :below) == any ranked in result { identical(ranked, finding) }
+  }
+
+  claim every ranked in result {
+    any finding in @findings { identical(ranked, finding) }
+  }
+
+  claim every j, ranked in result {
+    every i in 0..j { is_ahead(result[i], ranked) }
+  }
+
+  rank(@findings)
+}
 
 pub fn Reading.saturated_pixels(self) -> Int { @high.saturated_pixels }
 
