@@ -5,6 +5,8 @@
 
 pub module
 
+must not panic
+
 import ./blocks {
   Patch, all_start_before, are_in_order, count_pixels, flags_of, has_pixel, is_set, lanes, mark,
 }
@@ -319,6 +321,12 @@ pub fn Reading.highs(self) -> [F32] { @high.celsius[..@pixel_count()] }
 
 // Returns none for a pixel outside the frame.
 pub fn Reading.at(self, x: Int, y: Int) -> Estimate? {
+  claim (result is not none) == (0 <= x < @width and 0 <= y < @height)
+  claim if result is some(range) {
+    identical(range.low, @lows()[y * @width + x])
+      and identical(range.high, @highs()[y * @width + x])
+  }
+
   if not (0 <= x < @width and 0 <= y < @height) { return none }
   at = y * @width + x
   Estimate { low: @low.celsius[at], high: @high.celsius[at] }
