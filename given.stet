@@ -55,5 +55,6 @@ pub spec fn Given.has_finding(
     and finding.name == region.name
     and identical(finding.limit_celsius, region.limit_celsius)
     and finding.limit_celsius.is_finite()
+    and finding.pixels > 0
     and finding.sums_up(Seen { members: region.members(@camera), lows, highs })
 }

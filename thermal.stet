@@ -143,6 +143,11 @@ pub fn Scene.new(camera: Camera, air: Air, background: Surface, regions: [Region
     add_region(edit tiles, index, patches, proof_only(marked.size))
     pixels = count_pixels(patches, proof_only(camera.width * camera.height))
     prove flags_of(patches, camera.width * camera.height) == region.members(camera)
+    prove every at in 0..camera.width * camera.height {
+      if region.shape.covers(camera.width, at) { region.members(camera)[at] }
+    }
+
+    prove pixels > 0
     watched.push(Watched { name: region.name, limit_celsius: region.limit_celsius, pixels })
   }
 
@@ -169,9 +174,10 @@ spec fn Region.is_kept_as(self, watched: Watched, camera: Camera) -> Bool {
   watched.name == @name
     and identical(watched.limit_celsius, @limit_celsius)
     and watched.pixels == count_true(@members(camera))
+    and watched.pixels > 0
 }
 
-spec fn Region.is_valid(self, camera: Camera) -> Bool {
+internal spec fn Region.is_valid(self, camera: Camera) -> Bool {
   @surface.is_valid()
     and @limit_celsius.is_finite()
     and @shape.is_valid(camera.width, camera.height)

@@ -1,0 +1,101 @@
+// The harms that must never happen, from the settings that a caller gives to the answers that it
+// gets. These name no tile, mask or tally, and each calls the package as a caller would.
+import ./overlays { blue, clear, magenta }
+import ./thermal { Air, Bound, Camera, Reading, Region, Scene, Surface }
+
+pub data Review {
+  camera: Camera,
+  air: Air,
+  background: Surface,
+  regions: List<Region>,
+  frame: List<u16>,
+}
+
+fn Review.reading(self) -> Reading { Scene(@camera, @air, @background, @regions).measure(@frame) }
+
+spec fn Review.covers(self, region: Region, at: Int) -> Bool {
+  region.shape.covers(@camera.width, at)
+}
+
+spec fn Review.is_saturated(self, at: Int) -> Bool {
+  0 <= at < @frame.size and @frame[at] >= @camera.saturation_count
+}
+
+pub proof fn a_valid_review_gets_a_reading(review: Review) {
+  require review.camera.is_valid(), review.air.is_valid(), review.background.is_valid()
+  require every region in review.regions { region.is_valid(review.camera) }
+  require review.frame.size == review.camera.width * review.camera.height
+
+  claim review.reading() succeeds
+}
+
+// Rules 1 and 6: one pixel that's saturated or could be at the limit gets its region ranked.
+pub proof fn no_hot_region_is_cleared(review: Review, index: Size, at: Size) {
+  require index < review.regions.size,
+    at < review.frame.size,
+    review.covers(review.regions[index], at)
+
+  claim if review.reading() returns reading {
+    if review.is_saturated(at) or not (reading.highs()[at] < review.regions[index].limit_celsius) {
+      reading.findings[index].verdict is not :below
+        and any ranked in reading.ranking() { ranked.region == index }
+    }
+  }
+}
+
+// A region is never cleared without having been seen.
+pub proof fn no_region_is_unseen(review: Review) {
+  claim if review.reading() returns reading {
+    reading.findings.size == review.regions.size
+      and every finding in reading.findings { finding.pixels > 0 }
+  }
+}
+
+// Rules 2 and 3.
+pub proof fn no_saturation_is_hidden(
+  review: Review,
+  at: Size,
+  bound: Bound,
+  black: F32,
+  white: F32,
+) {
+  claim if review.reading() returns reading {
+    reading.saturated_pixels()
+      == review.frame.count(count => count >= review.camera.saturation_count)
+  }
+
+  claim if review.is_saturated(at) and review.reading() returns reading {
+    reading.highs()[at] == F32.infinity()
+      and reading.risk_overlay().color(at) == magenta
+      and if reading.heat_overlay(bound, black, white) returns heat { heat.color(at) == magenta }
+  }
+}
+
+// Rule 7.
+pub proof fn no_hot_pixel_looks_safe(review: Review, index: Size, at: Size) {
+  require index < review.regions.size,
+    at < review.frame.size,
+    review.covers(review.regions[index], at)
+
+  claim if review.reading() returns reading {
+    color = reading.risk_overlay().color(at)
+    reading.highs()[at] < review.regions[index].limit_celsius or (color != blue and color != clear)
+  }
+}
+
+// Magenta only ever means that there's no known upper bound.
+pub proof fn magenta_is_unbounded(
+  reading: Reading,
+  at: Size,
+  bound: Bound,
+  black: F32,
+  white: F32,
+) {
+  require at < reading.highs().size
+
+  spec is_unbounded = not (reading.highs()[at] < F32.infinity())
+  claim (reading.risk_overlay().color(at) == magenta) == is_unbounded
+  claim if reading.heat_overlay(bound, black, white) returns heat {
+    (heat.color(at) == magenta) == is_unbounded
+  }
+}
