@@ -7,24 +7,21 @@ pub module
 
 must not panic
 
-import ./blocks {
-  Patch, all_start_before, are_in_order, count_pixels, flags_of, has_pixel, is_set, lanes, mark,
-}
+import ./blocks { count_pixels, flags_of, is_set, lanes, mark }
 import ./convert { Plan }
-import ./counting { count_true }
 import ./estimate
 import ./findings { Seen, is_ahead, judge, rank }
-import ./given { Given, regions_on }
 import ./model { pixel_celsius }
 import ./overlays { amber, blue, clear, heat_color, magenta, paint_heat, paint_risk, red }
 import ./planck { Curve }
 import ./planes { Plane, are_tallies_of, both_planes, has_reaching, has_unbounded }
+import ./regions { Given, regions_on }
+import ./response { Response }
 import ./saturation { saturated_among }
 import ./tallies { Watched, padding_is_ignored }
 import ./tiles {
   Tile, add_background, add_region, all_parts_fit, are_ready, members_at, regions_at, tile_blocks,
 }
-import ./response { Response }
 import ./setup
 import ./shapes
 
@@ -34,15 +31,13 @@ pub type Air = setup.Air
 pub type Surface = setup.Surface
 pub type Shape = shapes.Shape
 pub type Rectangle = shapes.Rectangle
+pub type Region = regions.Region
 pub type Flaw = setup.Flaw
 pub type Estimate = estimate.Estimate
 pub type Bound = estimate.Bound
 pub type Finding = findings.Finding
 pub type Verdict = findings.Verdict
 pub type Overlay = overlays.Overlay
-
-// A marked part of the frame. Where regions overlap, a pixel's range covers each of their surfaces.
-pub data Region { name: Text, shape: Shape, surface: Surface, limit_celsius: F32 }
 
 // `region` is a position in the list that `Scene.new` was given.
 pub type Part = camera | air | background | region(Int)
@@ -110,7 +105,6 @@ pub fn Scene.new(camera: Camera, air: Air, background: Surface, regions: [Region
       and air.is_valid()
       and background.is_valid()
       and every region in regions { region.is_valid(camera) })
-  claim never panics
   claim if succeeds {
     identical(result.given, Given { camera, air, background, regions })
   }
@@ -163,46 +157,6 @@ pub fn Scene.new(camera: Camera, air: Air, background: Surface, regions: [Region
     marked: Frozen.of(marked),
     given: proof_only(Given { camera, air, background, regions }),
   }
-}
-
-// For each pixel, whether the region's shape covers it.
-internal spec fn Region.members(self, camera: Camera) -> [Bool] {
-  range_list(0, camera.width * camera.height).map(at => @shape.covers(camera.width, at))
-}
-
-spec fn Region.is_kept_as(self, watched: Watched, camera: Camera) -> Bool {
-  watched.name == @name
-    and identical(watched.limit_celsius, @limit_celsius)
-    and watched.pixels == count_true(@members(camera))
-    and watched.pixels > 0
-}
-
-internal spec fn Region.is_valid(self, camera: Camera) -> Bool {
-  @surface.is_valid()
-    and @limit_celsius.is_finite()
-    and @shape.is_valid(camera.width, camera.height)
-}
-
-// Checks a region, and finds its pixels.
-fn Region.patches(self, camera: Camera) -> List<Patch> fails Flaw {
-  require camera.width > 0
-
-  claim succeeds == @is_valid(camera)
-  claim if succeeds {
-    every at: Int {
-      if has_pixel(result, at) { at < camera.width * camera.height }
-    }
-  }
-
-  claim if succeeds {
-    are_in_order(result)
-      and all_start_before(result, camera.width * camera.height)
-      and every at: Int { has_pixel(result, at) == @shape.covers(camera.width, at) }
-  }
-
-  if @surface.flaw() is some(flaw) { fail flaw }
-  if not @limit_celsius.is_finite() { fail Flaw.limit }
-  @shape.patches(camera.width, camera.height)
 }
 
 // `frame` has a raw count for each pixel, row by row from the top left.

@@ -1,11 +1,58 @@
-// What a caller gave `Scene.new`. Proofs remember it, so that each claim can be about the caller's
-// own shapes and limits, and not about the tiles that were made from them.
-import ./blocks { is_set }
+// The regions that a caller marks, and what claims say about them.
+import ./blocks { Patch, all_start_before, are_in_order, has_pixel, is_set }
+import ./counting { count_true }
 import ./findings { Finding, Seen }
 import ./planes { Plane }
-import ./setup { Air, Camera, Surface }
-import ./thermal { Region }
+import ./setup { Air, Camera, Flaw, Surface }
+import ./shapes { Shape }
+import ./tallies { Watched }
 
+// A marked part of the frame. Where regions overlap, a pixel's range covers each of their surfaces.
+pub data Region { name: Text, shape: Shape, surface: Surface, limit_celsius: F32 }
+
+// For each pixel, whether the region's shape covers it.
+internal spec fn Region.members(self, camera: Camera) -> [Bool] {
+  range_list(0, camera.width * camera.height).map(at => @shape.covers(camera.width, at))
+}
+
+// Whether a scene keeps the right name, limit and count of pixels for this region.
+internal spec fn Region.is_kept_as(self, watched: Watched, camera: Camera) -> Bool {
+  watched.name == @name
+    and identical(watched.limit_celsius, @limit_celsius)
+    and watched.pixels == count_true(@members(camera))
+    and watched.pixels > 0
+}
+
+internal spec fn Region.is_valid(self, camera: Camera) -> Bool {
+  @surface.is_valid()
+    and @limit_celsius.is_finite()
+    and @shape.is_valid(camera.width, camera.height)
+}
+
+// Checks a region, and finds its pixels.
+internal fn Region.patches(self, camera: Camera) -> List<Patch> fails Flaw {
+  require camera.width > 0
+
+  claim succeeds == @is_valid(camera)
+  claim if succeeds {
+    every at: Int {
+      if has_pixel(result, at) { at < camera.width * camera.height }
+    }
+  }
+
+  claim if succeeds {
+    are_in_order(result)
+      and all_start_before(result, camera.width * camera.height)
+      and every at: Int { has_pixel(result, at) == @shape.covers(camera.width, at) }
+  }
+
+  if @surface.flaw() is some(flaw) { fail flaw }
+  if not @limit_celsius.is_finite() { fail Flaw.limit }
+  @shape.patches(camera.width, camera.height)
+}
+
+// What a caller gave `Scene.new`. Proofs remember it, so that each claim can be about the caller's
+// own shapes and limits, and not about the tiles that were made from them.
 pub spec data Given { camera: Camera, air: Air, background: Surface, regions: List<Region> }
 
 pub spec fn Given.pixel_count(self) -> Int { @camera.width * @camera.height }
