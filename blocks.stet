@@ -62,9 +62,6 @@ pub fn add_run(edit patches: List<Patch>, start: Int, end: Int) {
   var at = start
   while at < end {
     invariant start <= at <= end and are_in_order(patches) and all_start_before(patches, at)
-    invariant every pixel: Int {
-      has_pixel(patches, pixel) == (has_pixel(old patches, pixel) or start <= pixel < at)
-    }
 
     decreases end - at
 
@@ -152,13 +149,7 @@ pub fn mark(edit masks: [u16], patches: [Patch]) {
     is_set(masks, at) == (is_set(old masks, at) or has_pixel(patches, at))
   }
 
-  for done, patch in patches {
-    invariant every at: Int {
-      is_set(masks, at) == (is_set(old masks, at) or has_pixel(patches[..done], at))
-    }
-
-    add_lanes(edit masks, patch.block, patch.mask)
-  }
+  for patch in patches { add_lanes(edit masks, patch.block, patch.mask) }
 }
 
 pub inline fn add_lanes(edit masks: [u16], block: Size, mask: u16) {

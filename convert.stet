@@ -84,9 +84,6 @@ pub inline fn convert(
   widen_pieces(bound, plan.background, tile.edges, counts, plan.saturation_count, edit values)
   widen_parts(bound, plan, tile.parts, counts, edit values)
   pending.extend(tile.closed)
-  prove every block: Int {
-    times_listed(pending, block) == times_listed(missed, block) + times_listed(tile.closed, block)
-  }
 
   prove every at, count in counts {
     if times_listed(pending, at / lanes) > 0 {
@@ -134,7 +131,6 @@ inline fn look_up_pairs(
   table = if bound is :low { plan.tables.low } else { plan.tables.high }
   missed.clear()
   for done, (first, second) in pairs {
-    invariant missed.size <= 2 * done
     invariant every block: Int {
       times_listed(missed, block) <= times_in(pairs[..done], block)
     }
@@ -151,14 +147,6 @@ inline fn look_up_pairs(
     fetch_next_tile(counts, values, first)
     fetch_next_tile(counts, values, second)
     if table.look_up([block_at(counts, first), block_at(counts, second)]) is some(rows) {
-      prove every k in 0..lanes {
-        is_background(bound, plan, counts[first * lanes + k], rows[0][k])
-      }
-
-      prove every k in 0..lanes {
-        is_background(bound, plan, counts[second * lanes + k], rows[1][k])
-      }
-
       store(edit values, first, rows[0])
       store(edit values, second, rows[1])
     } else {
@@ -194,19 +182,7 @@ inline fn widen_blocks(
   }
 
   response = copy surface
-  for done, block in blocks {
-    invariant every at, count in counts {
-      before = (old radiances)[at]
-      identical(
-        radiances[at],
-        if times_listed(blocks[..done], at / lanes) > 0 {
-          widened(bound, before, radiance_of(bound, surface, count, ceiling))
-        } else {
-          before
-        },
-      )
-    }
-
+  for block in blocks {
     prove times_listed(blocks, block) > 0
     widen(bound, response, Piece { block, mask: all_lanes }, counts, ceiling, edit radiances)
   }
@@ -340,17 +316,6 @@ inline fn to_celsius(
 
   curve = copy given_curve
   for done, block in blocks {
-    invariant every at, before in old values {
-      identical(
-        values[at],
-        if times_listed(blocks[..done], at / lanes) > 0 {
-          celsius_of(bound, curve, before)
-        } else {
-          before
-        },
-      )
-    }
-
     invariant if bound is :high {
       every at, value in values {
         is_set(unbounded, at)

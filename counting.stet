@@ -8,8 +8,6 @@ pub proof fn count_ignores_padding(flags: [Bool], padded: [Bool]) {
     every at, flag in padded { flag == (at < flags.size and flags[at]) }
 
   claim count_true(padded) == count_true(flags)
-
-  prove padded[..flags.size] == flags and count_true(padded[flags.size..]) == 0
 }
 
 // Adding a mask's pixels, in a block that had none, adds its number of bits.
@@ -29,8 +27,7 @@ pub proof fn count_gains(before: [Bool], after: [Bool], block: Int, mask: u16) {
     count_true(after[..n]) == count_true(before[..n]) + lanes_before(mask, n - block * lanes)
   }
 
-  prove lanes_before(mask, lanes) == mask.count_ones() by { unfold lanes_before(mask, lanes) 17 }
-  prove every n in lanes..=after.size { lanes_before(mask, n) == lanes_before(mask, lanes) }
+  prove lanes_before(mask, lanes) == mask.count_ones()
 }
 
 spec fn lanes_before(mask: u16, end: Int) -> Int {

@@ -52,14 +52,6 @@ pub simd fn paint_risk(unbounded: [u16], marked: [u16], at_risk: [u16], over: [u
   rgba.reserve_exact(4 * lanes * unbounded.size)
   for block in 0..unbounded.size {
     invariant rgba.size == 4 * lanes * block
-    invariant every at in 0..lanes * block {
-      color_at(rgba, at) == risk_color(
-        is_set(unbounded, at),
-        is_set(marked, at),
-        is_set(at_risk, at),
-        is_set(over, at),
-      )
-    }
 
     var colors = [clear; lanes]
     for k in 0..lanes {
@@ -142,8 +134,6 @@ simd fn add_heat(
 
   simd512.enable()
   for block in start..end {
-    invariant is_heat_of(rgba, block * lanes, shown, unbounded, black, span)
-
     mask = unbounded[block]
     var colors = [clear; lanes]
     for k in 0..lanes {

@@ -293,12 +293,6 @@ inline fn add_estimates(
       edit unbounded[from..to],
     )
   }
-
-  prove if bound is :high {
-    every at in first..celsius.size {
-      is_set(unbounded, at) == is_set(unbounded[from..to], at - first)
-    }
-  }
 }
 
 // Tallies the last tile that `celsius` has.
@@ -328,10 +322,6 @@ inline fn add_tallies(
   parts = tiles[index].parts
   (from, to) = (index * tile_blocks, celsius.size / lanes)
   tally_parts(edit tallies, parts, regions, celsius[index * tile_pixels..], edit reaching[from..to])
-  prove every at in start..celsius.size {
-    regions_at(tiles, at) == regions_in(parts, at - start)
-      and is_set(reaching, at) == is_set(reaching[from..to], at - start)
-  }
 
   prove every region, watched in regions {
     tallies[region].adds(

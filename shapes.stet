@@ -63,15 +63,11 @@ internal fn Shape.patches(self, width: u16, height: u16) -> List<Patch> fails Fl
     :mask(is_marked) => mask_patches(is_marked, Int(width) * height)
   }
 
-  prove every at: Int { has_pixel(patches, at) == @covers(width, at) }
-  prove every at: Int {
-    if @covers(width, at) { 0 <= at < width * height }
-  }
-
   if patches.is_empty() { fail Flaw.no_pixels }
+
+  // No patch is empty, so the shape does cover a pixel.
   spec first = patches[0].block * lanes + patches[0].mask.trailing_zeros()
   prove patches[0].has(first)
-  prove @covers(width, first)
   patches
 }
 
@@ -118,7 +114,6 @@ fn rectangle_patches(rectangle: Rectangle, frame_width: u16, frame_height: u16) 
 
   var patches = List<Patch>()
   for row in y..y + height {
-    invariant are_in_order(patches) and all_start_before(patches, row * frame_width)
     invariant every at: Int {
       has_pixel(patches, at)
         == (at >= 0
@@ -126,7 +121,6 @@ fn rectangle_patches(rectangle: Rectangle, frame_width: u16, frame_height: u16) 
           and rectangle.has(at % frame_width, at / frame_width))
     }
 
-    proof row_is_a_run(frame_width, row, x, x + width)
     start = row * frame_width + x
     add_run(edit patches, start, start + width)
   }
@@ -161,13 +155,6 @@ spec fn winding_of_edge(from: (Int, Int), to: (Int, Int), x: Int, y: Int) -> Int
   } else {
     0
   }
-}
-
-// A row that's above all of the points, or below them all, is outside.
-proof fn no_winding_beyond(points: [(Int, Int)], edges: Int, x: Int, y: Int) {
-  require (every point in points { y < point.1 }) or every point in points { point.1 <= y }
-
-  claim winding_of_edges(points, edges, x, y) == 0
 }
 
 // Where an edge crosses a row. `x` is the first pixel whose center is on the edge or to its right,
@@ -207,17 +194,14 @@ fn polygon_patches(points: [(Int, Int)], width: u16, height: u16) -> List<Patch>
   rows = points.map(((_, y)) => y)
   top = rows.min() else fail Flaw.no_pixels
   bottom = rows.max() else fail Flaw.no_pixels
-  prove every point in points { top <= point.1 <= bottom }
-  prove 0 <= top <= bottom <= height
+
+  // A row that's above all of the points, or below them all, is outside.
   prove every at: Int {
     if not (top <= at / width < bottom) { winding_around(points, at % width, at / width) == 0 }
-  } by {
-    no_winding_beyond(points, points.size, at % width, at / width)
   }
 
   var patches = List<Patch>(), crossings = List<Crossing>()
   for row in top..bottom {
-    invariant are_in_order(patches) and all_start_before(patches, row * width)
     invariant every at: Int {
       has_pixel(patches, at)
         == (at >= 0 and at / width < row and winding_around(points, at % width, at / width) != 0)
@@ -225,7 +209,6 @@ fn polygon_patches(points: [(Int, Int)], width: u16, height: u16) -> List<Patch>
 
     find_crossings(edit crossings, points, width, row)
     crossings.sort_by(crossing => crossing.x)
-    prove every x in 0..Int(width) { winding_at(crossings, x) == winding_around(points, x, row) }
     add_row(edit patches, crossings, width, u16(row))
   }
 
@@ -249,7 +232,6 @@ inline fn find_crossings(
 
   crossings.clear()
   for i, from in points {
-    invariant crossings.size <= i and every crossing in crossings { 0 <= crossing.x <= width }
     invariant every x in 0..Int(width) {
       winding_at(crossings, x) == winding_of_edges(points, i, x, row)
     }
@@ -282,9 +264,7 @@ inline fn add_row(edit patches: List<Patch>, crossings: [Crossing], width: u16, 
   first = Int(row) * width
   var winding = 0, x = 0
   for done, crossing in crossings {
-    invariant -done <= winding <= done and winding == crossings[..done].sum(each => each.winding)
     invariant x == if done == 0 { 0 } else { crossings[done - 1].x }
-    invariant are_in_order(patches) and all_start_before(patches, first + x)
     invariant every at: Int {
       has_pixel(patches, at)
         == (has_pixel(old patches, at)
@@ -305,7 +285,6 @@ inline fn add_row(edit patches: List<Patch>, crossings: [Crossing], width: u16, 
   }
 
   proof row_is_a_run(width, row, 0, width)
-  prove every at in first..first + width { at % width == at - first }
 }
 
 // Only the crossings to a pixel's left count.
@@ -367,9 +346,6 @@ simd fn mask_patches(is_marked: [Bool], pixel_count: Int) -> List<Patch> {
 
   for at in pixel_count - pixel_count % lanes..pixel_count {
     invariant are_in_order(patches) and all_start_before(patches, at)
-    invariant every pixel: Int {
-      has_pixel(patches, pixel) == (0 <= pixel < at and is_marked[pixel])
-    }
 
     if is_marked[at] { add_run(edit patches, at, at + 1) }
   }

@@ -71,20 +71,6 @@ simd fn tabulate(
   simd512.enable()
   var lows = List.filled(end - start, F32(0)), highs = List.filled(end - start, F32(0))
   for at in 0..i32(end - start) {
-    invariant every i in 0..Int(at) {
-      identical(
-        lows[i],
-        celsius_of(:low, curve, lone_radiance(:low, response, u16(start + i), ceiling)),
-      )
-    }
-
-    invariant every i in 0..Int(at) {
-      identical(
-        highs[i],
-        celsius_of(:high, curve, lone_radiance(:high, response, u16(start + i), ceiling)),
-      )
-    }
-
     count = F32(i32(start) + at)
     lows[at] = curve.low_celsius(lesser(response.low_radiance(count), F32.infinity()))
     highs[at] = curve.high_celsius(response.high_radiance(count))

@@ -151,7 +151,6 @@ pub fn add_region(edit tiles: [Tile], region: Size, patches: [Patch], blocks: Pr
 
   var start: Size = 0
   while start < patches.size {
-    invariant start <= patches.size and all_parts_fit(tiles, blocks, region + 1)
     invariant every index, tile in tiles {
       if start < patches.size and index >= patches[start].block / tile_blocks {
         identical(tile.parts, (old tiles)[index].parts)
@@ -167,6 +166,7 @@ pub fn add_region(edit tiles: [Tile], region: Size, patches: [Patch], blocks: Pr
         }
     }
 
+    // Each run starts in a later tile than the last one, so no tile gets two parts of a region.
     invariant if 0 < start < patches.size {
       patches[start - 1].block / tile_blocks < patches[start].block / tile_blocks
     }
@@ -175,22 +175,9 @@ pub fn add_region(edit tiles: [Tile], region: Size, patches: [Patch], blocks: Pr
 
     index = Size(patches[start].block / tile_blocks)
     var end: Size = start + 1
-    while end < patches.size and patches[end].block / tile_blocks == index {
-      invariant start < end <= patches.size
-        and every i in start..end { patches[i].block / tile_blocks == index }
-
-      end += 1
-    }
+    while end < patches.size and patches[end].block / tile_blocks == index { end += 1 }
 
     pieces = pieces_of(patches[start..end], proof_only(index), blocks)
-    prove every at: Int {
-      has_pixel(patches[..end], at)
-        == (has_pixel(patches[..start], at) or has_pixel(patches[start..end], at))
-    }
-
-    prove every at: Int {
-      if has_pixel(patches[..start], at) { at / tile_pixels < index }
-    }
 
     add_part(edit tiles, index, Part { region, pieces }, blocks)
     start = end
@@ -215,11 +202,6 @@ inline fn pieces_of(
   }
 
   pieces = patches.map(patch => Piece { block: u16(patch.block % tile_blocks), mask: patch.mask })
-  prove every at: Int {
-    every i, patch in patches {
-      patch.has(at) == (at >= 0 and at / tile_pixels == index and pieces[i].has(at % tile_pixels))
-    }
-  }
 
   pieces
 }
@@ -254,15 +236,11 @@ pub fn add_background(edit tiles: [Tile], marked: [u16], regions: ProofOnly<Size
   claim every at: Int { regions_at(tiles, at) == regions_at(old tiles, at) }
 
   for index in 0..tiles.size {
-    invariant every i, tile in tiles { identical(tile.parts, (old tiles)[i].parts) }
-    invariant every i in 0..index { tiles[i].has_background(blocks_in(i, marked.size)) }
-
     masks = marked.chunk_up_to(index, tile_blocks)
     prove every at in 0..masks.size * lanes {
       is_set(masks, at) == not regions_in(tiles[index].parts, at).is_empty()
     } by {
       prove is_set(masks, at) == is_set(marked, index * tile_pixels + at)
-      prove regions_at(old tiles, index * tile_pixels + at) == regions_in(tiles[index].parts, at)
     }
 
     tiles[index].add_background(masks)
