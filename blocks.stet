@@ -89,7 +89,8 @@ inline fn lanes_from(first: Int, size: Int) -> u16 {
   u16.wrap(((u32(1) << size) -% 1) <<% first)
 }
 
-pub inline fn add_patch(edit patches: List<Patch>, added: Patch) {
+// Merges a patch into the last one, if they're in the same block.
+inline fn add_patch(edit patches: List<Patch>, added: Patch) {
   proved require are_in_order(patches), added.mask != 0
   proved require every patch in patches { patch.block <= added.block }
 

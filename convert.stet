@@ -79,12 +79,13 @@ pub inline fn convert(
   }
 
   look_up_pairs(bound, plan, tile.open, counts, edit values, edit pending)
-  spec (looked_up, missed) = (values, pending)
+  spec looked_up = values
   widen_blocks(bound, plan.background, pending, counts, plan.saturation_count, edit values)
   widen_pieces(bound, plan.background, tile.edges, counts, plan.saturation_count, edit values)
   widen_parts(bound, plan, tile.parts, counts, edit values)
   pending.extend(tile.closed)
 
+  // Each pending block now holds radiances, and the rest still hold what was looked up.
   prove every at, count in counts {
     if times_listed(pending, at / lanes) > 0 {
       identical(values[at], pixel_radiance(bound, plan, regions_in(tile.parts, at), count))
@@ -96,6 +97,7 @@ pub inline fn convert(
   to_celsius(bound, plan.curve, pending, counts, edit values, edit unbounded)
 }
 
+// Whether this is the right temperature for an unmarked pixel, and a high one is an upper bound.
 spec fn is_background(bound: Bound, plan: Plan, count: u16, celsius: F32) -> Bool {
   identical(celsius, celsius_of(bound, plan.curve, pixel_radiance(bound, plan, [], count)))
     and (bound is :low or celsius < F32.infinity())

@@ -55,6 +55,7 @@ pub spec fn widest(bound: Bound, plan: Plan, regions: [Int], count: u16) -> F32 
   )
 }
 
+// One bound on the radiance of the surface of the region at this position.
 pub spec fn radiance_in(bound: Bound, plan: Plan, region: Int, count: u16) -> F32 {
   surface = plan.responses.get(region) else return narrowest(bound)
   radiance_of(bound, surface, count, plan.saturation_count)

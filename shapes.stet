@@ -215,6 +215,7 @@ fn polygon_patches(points: [(Int, Int)], width: u16, height: u16) -> List<Patch>
   patches
 }
 
+// Replaces `crossings` with those of this row, in the order of the edges.
 inline fn find_crossings(
   edit crossings: List<Crossing>,
   points: [(Int, Int)],

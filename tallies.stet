@@ -124,7 +124,8 @@ pub spec fn reaches_any(value: F32, indexes: [Int], regions: [Watched]) -> Bool 
   }
 }
 
-pub spec fn Tally.has_room(self) -> Bool {
+// Whether another tile can be added: its count can't overflow, and its peaks can be compared.
+spec fn Tally.has_room(self) -> Bool {
   @reaching <= max_pixels and every k in 0..lanes { not @peaks[k].is_nan() }
 }
 

@@ -53,6 +53,7 @@ pub spec fn regions_in(parts: [Part], at: Int) -> [Int] {
   if is_in(last.pieces, at) { before + [Int(last.region)] } else { before }
 }
 
+// For each of a tile's pixels, whether this region has it.
 pub spec fn members_in(parts: [Part], region: Int, size: Int) -> [Bool] {
   range_list(0, size).map(at => regions_in(parts, at).has(region))
 }
@@ -80,6 +81,7 @@ pub data Tile {
   parts: List<Part> = [],
 }
 
+// How many times a block is in these pairs.
 pub spec fn times_in(pairs: [(u16, u16)], block: Int) -> Int {
   pairs.count(pair => pair.0 == block) + pairs.count(pair => pair.1 == block)
 }
@@ -113,6 +115,7 @@ pub spec fn regions_at(tiles: [Tile], at: Int) -> [Int] {
   }
 }
 
+// For each of a frame's pixels, whether this region has it.
 pub spec fn members_at(tiles: [Tile], region: Int, size: Int) -> [Bool] {
   range_list(0, size).map(at => regions_at(tiles, at).has(region))
 }
@@ -178,7 +181,6 @@ pub fn add_region(edit tiles: [Tile], region: Size, patches: [Patch], blocks: Pr
     while end < patches.size and patches[end].block / tile_blocks == index { end += 1 }
 
     pieces = pieces_of(patches[start..end], proof_only(index), blocks)
-
     add_part(edit tiles, index, Part { region, pieces }, blocks)
     start = end
   }
@@ -201,9 +203,7 @@ inline fn pieces_of(
       == (at >= 0 and at / tile_pixels == index and is_in(result, at % tile_pixels))
   }
 
-  pieces = patches.map(patch => Piece { block: u16(patch.block % tile_blocks), mask: patch.mask })
-
-  pieces
+  patches.map(patch => Piece { block: u16(patch.block % tile_blocks), mask: patch.mask })
 }
 
 inline fn add_part(edit tiles: [Tile], index: Size, take part: Part, blocks: ProofOnly<Size>) {
