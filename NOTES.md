@@ -35,5 +35,6 @@
 - A count above the saturation count is read as the saturation count.
 - Settings outside these ranges are refused, so that the F32 arithmetic can't overflow: emissivity
   and transmission from 0.001 to 1, temperatures of air and reflections from -273.15 to 10,000 °C,
-  wavelength from 0.5 to 100 microns, and gain from 1 to 1e12. A limit has to be finite.
+  wavelength from 0.5 to 100 microns, and gain from 1 to 1e12. A limit has to be finite. A frame has
+  to be at least 1 by 1, and the saturation count has to be above the dark count.
 - As text, a range is rounded outward to whole degrees.

@@ -83,26 +83,50 @@ a surface could be reflecting a fire, include that in its `reflected_celsius`.
   described wrongly. It gets neither bound, so its region can't be called below its limit.
 
 ## What's proved
-- A region is called below its limit exactly when the high estimate of each of its pixels is below
-  it. Finding which pixels a shape covers, and listing them by tile, are only tested.
-- The high estimate that's reported for such a region is below its limit. That it's the highest of
-  its pixels' is only tested.
-- Every saturated pixel has no known upper bound, and their count for the frame is exact.
-- The ranking has every region that isn't called below its limit, and no other. Its order is only tested.
-- The risk overlay's choice of color is magenta exactly for a pixel that's flagged as having no upper
-  bound, and never blue or clear for one that's flagged as at risk. That each pixel gets the right
-  flags, and writing the picture, are only tested.
+These hold for every frame size and any number of regions, and are about the shapes and limits that
+you gave. proved.stet states the main ones as a caller sees them.
+
+- **Settings.** A scene is accepted exactly when its settings are in the ranges that NOTES.md gives,
+  and each shape is inside the frame and covers a pixel. A frame is accepted exactly when it's the
+  right size. No call panics, unless it runs out of memory.
+- **Shapes.** A region has exactly the pixels of its rectangle or mask, or those whose centers its
+  polygon winds around.
+- **Ranges.** Each pixel's low and high estimates are the temperatures of the least and the most
+  radiance that any surface marked on it allows, or the background if there's none. The vector
+  loops and their tables give exactly what the F32 arithmetic gives a pixel at a time (model.stet).
+  That arithmetic is only tested.
+- **Saturation.** Every saturated pixel has no known upper bound, so a region that has one is never
+  called below its limit. Their counts for the frame and for each region are exact.
+- **Verdicts.** A region is called below its limit exactly when the high estimate of each of its
+  pixels is below it. Otherwise it's over exactly when some pixel's low estimate is at or above the
+  limit. Its peak has the highest of its low estimates and of its high ones, and its counts of pixels
+  and of pixels at risk are exact.
+- **The ranking** has the finding of every region that isn't called below its limit, once, and no
+  other. Those that are over come first, then those whose high estimate is further past the limit,
+  and ties go as NOTES.md says.
+- **The risk overlay** is magenta exactly where the high estimate has no upper bound. Elsewhere, a
+  pixel is clear if it's in no region, and blue if its high estimate is below all of its regions'
+  limits. Any other is red if its low estimate reaches one of those limits, and amber if not.
+- **The heat overlay** is magenta exactly where the high estimate has no upper bound. Elsewhere it
+  shows that pixel's estimate for the bound that you chose. The scale's colors are only tested.
 
 ## What's only tested
-- Temperatures agree with a plain F64 version (tests/plain.tests) within 0.01 °C plus 10 parts in a
-  million of the temperature in kelvin, and a range is never narrower than the plain one.
-- The vector loops and their tables give exactly the temperatures of the same F32 arithmetic done a
-  pixel at a time (tests/scalar.tests). test/drill.sh checks that a built program's answers are the
-  same on one core and on two, and with or without AVX-512.
-- When a simulated camera looks at a known temperature, that temperature is in the range.
-- The choice between over and possibly over, each region's counts of pixels, and the heat overlay.
+The proofs stop at one pixel's arithmetic (response.stet and planck.stet), which turns a count into
+a radiance, and that into a temperature. So these are only tested:
 
-Settings and frame sizes are checked as they come in. Some indexes and sums are checked at run time.
+- Temperatures agree with a plain F64 version (tests/plain.tests) within 0.01 °C plus 10 parts in a
+  million of the temperature in kelvin, and a range is never narrower than the plain one, even where
+  regions overlap. No estimate is NaN. (A high one would count as having no upper bound.)
+- When a simulated camera looks at a known temperature, that temperature is in the range.
+- A count that's too low to explain gets no bounds.
+
+So are which setting a `BadScene` names, the text of a finding or a range, the bytes of each color,
+and that each call ends. Scripts check the built program: test/drill.sh that its answers are the same
+on one core and on two, and with or without AVX-512, and test/large.stet that they're right on frames
+of the greatest width and height.
+
+Settings, frame sizes and heat scales are checked as they come in. No rule rests on any other check
+at run time.
 
 ## Speed
 bench/drill reviews a ten-minute drill: 18,000 frames of 640 × 512 with 40 regions, a new scene every
