@@ -1,5 +1,5 @@
 import ./tests/drills { any_drill, each_drill }
-import ./tests/plain { agrees, plain_frame }
+import ./tests/plain { agrees, plain_bounds, plain_frame }
 import ./tests/samples { any_air, any_between, any_camera, any_surface }
 import ./tests/samples { hazy_air, paint, polished, rectangle, sample_camera }
 import ./tests/scalar { scalar_frame }
@@ -39,6 +39,33 @@ test "a count that's too low to explain has no bounds, and isn't saturated" {
   reading = Scene(sample_camera(2, 1), hazy_air, near_fire, []).measure([3900, 0])
   expect reading.lows() == [-273.15; 2] and reading.highs() == [F32.infinity(); 2]
   expect reading.saturated_pixels() == 0
+}
+
+// With this gain, a perfect radiator at 20 °C reads 1001 above the dark count. So reflections come
+// to 500.5, which could be rounded either way.
+test "a count that reflections explain exactly agrees with the plain version" {
+  camera = Camera { ..sample_camera(1, 1), gain: 134_501.295_944_997_63, noise_counts: 0 }
+  steel = Surface { ..black, emissivity: Range.exactly(0.5) }
+  count = each(u16(1500), 1501)
+  reading = Scene(camera, clear_air, steel, []).measure([count])
+  plain = plain_bounds(camera, clear_air, steel, count)
+  expect agrees(reading.lows()[0], reading.highs()[0], plain)
+}
+
+// The fire's reflection comes to 2080.5 above the dark count. In exact arithmetic, anything from
+// 75.05 to 653.46 °C then reads 3081.
+test "metal that's lost in a fire's reflection isn't called hotter than it is" {
+  camera = Camera {
+    ..sample_camera(1, 1),
+    wavelength_microns: 0.9,
+    gain: 621_865_450.490_512,
+    noise_counts: 0,
+  }
+
+  mirror = Surface { emissivity: Range.exactly(0.05), reflected_celsius: Range.exactly(1000.0) }
+  reading = Scene(camera, clear_air, mirror, []).measure([3081])
+  expect reading.lows()[0] <= 75.05
+  expect reading.highs()[0] >= 653.46
 }
 
 test "a frame agrees with the plain version" (_run: u64) {
