@@ -81,6 +81,8 @@ a surface could be reflecting a fire, include that in its `reflected_celsius`.
 - If reflections and air alone could explain a count, its low estimate is absolute zero.
 - If a count is too low for even the coldest reflections and air, the pixel is dead or the scene is
   described wrongly. It gets neither bound, so its region can't be called below its limit.
+- In those two rules, a surface's glow counts as none if it would add less than 1/8192 of a count at
+  the lowest `t` and `e`. Its temperature would depend on rounding.
 
 ## What's proved
 These hold for every frame size and any number of regions, and are about the shapes and limits that

@@ -16,12 +16,25 @@ import ./setup { Air, Camera, Range, Surface }
 // It's measured from a pivot near the count where it crosses zero. With a plain slope and
 // intercept, a faint surface's radiance would be the difference of two large F32s, and mostly
 // noise.
-type Line { pivot: F32, slope: F32, at_pivot: F32 }
+type Line {
+  pivot: F32,
+  slope: F32,
+  at_pivot: F32,
+
+  // The first whole count whose radiance isn't too faint to tell from none.
+  first_count: F32,
+}
 
 inline fn Line.at(self, count: F32) -> F32 { (count - @pivot).mul_add(@slope, @at_pivot) }
 
-// How one surface's radiance depends on the count.
-pub type Response { low: [Line; 4], high: [Line; 4] }
+// A radiance counts as none if it adds less than this to a count, at the lowest transmission and
+// emissivity. F64 rounding can add 1e-9, which Planck's law would turn into tens or hundreds of
+// kelvin. It's a power of two so that round settings don't land on it, as they do on zero.
+const faintest_counts = 1.0 / 8192.0
+
+// How one surface's radiance depends on the count. Each bound counts as none before its first
+// count.
+pub type Response { low: [Line; 4], high: [Line; 4], first_low: F32, first_high: F32 }
 
 pub fn Response.new(camera: Camera, air: Air, surface: Surface) -> Response {
   curve = Curve(camera.wavelength_microns)
@@ -38,36 +51,47 @@ pub fn Response.new(camera: Camera, air: Air, surface: Surface) -> Response {
     reflected: curve.radiance(surface.reflected_celsius.low),
   }
 
-  Response {
-    low: corner_lines(most, camera.gain, air.transmission, surface.emissivity),
-    high: corner_lines(least, camera.gain, air.transmission, surface.emissivity),
-  }
+  low = corner_lines(most, camera.gain, air.transmission, surface.emissivity)
+  high = corner_lines(least, camera.gain, air.transmission, surface.emissivity)
+  var first_low = -F32.infinity(), first_high = F32.infinity()
+  for line in low { first_low = max(first_low, line.first_count) }
+  for line in high { first_high = min(first_high, line.first_count) }
+  Response { low, high, first_low, first_high }
 }
 
 // The parts of a count that don't come from the surface itself. The last two are radiances.
 type Stray { counts: F64, air: F64, reflected: F64 }
 
 fn corner_lines(stray: Stray, gain: F64, transmission: Range, emissivity: Range) -> [Line; 4] {
+  faintest = faintest_counts / (gain * transmission.low * emissivity.low)
   [
-    line_without(stray, gain, transmission.low, emissivity.low),
-    line_without(stray, gain, transmission.low, emissivity.high),
-    line_without(stray, gain, transmission.high, emissivity.low),
-    line_without(stray, gain, transmission.high, emissivity.high),
+    line_without(stray, gain, faintest, transmission.low, emissivity.low),
+    line_without(stray, gain, faintest, transmission.low, emissivity.high),
+    line_without(stray, gain, faintest, transmission.high, emissivity.low),
+    line_without(stray, gain, faintest, transmission.high, emissivity.high),
   ]
 }
 
-fn line_without(stray: Stray, gain: F64, transmission: F64, emissivity: F64) -> Line {
+fn line_without(
+  stray: Stray,
+  gain: F64,
+  faintest: F64,
+  transmission: F64,
+  emissivity: F64,
+) -> Line {
   reflected = transmission * (1.0 - emissivity) * stray.reflected
   zero = stray.counts + gain * (reflected + (1.0 - transmission) * stray.air)
   slope = 1.0 / (gain * transmission * emissivity)
   pivot = F32(zero)
-  Line { pivot, slope: F32(slope), at_pivot: F32((F64(pivot) - zero) * slope) }
+  first_count = F32((zero + faintest / slope).ceil())
+  Line { pivot, slope: F32(slope), at_pivot: F32((F64(pivot) - zero) * slope), first_count }
 }
 
-// The least radiance that could give this count. It's zero or less if the surface needn't radiate.
+// The least radiance that could give this count. It's zero if the surface needn't radiate.
 pub inline fn Response.low_radiance(self, count: F32) -> F32 {
   first = lesser(@low[0].at(count), @low[1].at(count))
-  lesser(first, lesser(@low[2].at(count), @low[3].at(count)))
+  radiance = lesser(first, lesser(@low[2].at(count), @low[3].at(count)))
+  if count >= @first_low { radiance } else { 0.0 }
 }
 
 // The most radiance that could give this count. If none could, the scene isn't as it was described,
@@ -75,7 +99,7 @@ pub inline fn Response.low_radiance(self, count: F32) -> F32 {
 pub inline fn Response.high_radiance(self, count: F32) -> F32 {
   first = greater(@high[0].at(count), @high[1].at(count))
   radiance = greater(first, greater(@high[2].at(count), @high[3].at(count)))
-  if radiance > 0.0 { radiance } else { F32.infinity() }
+  if count >= @first_high { radiance } else { F32.infinity() }
 }
 
 // Each of these is one vector instruction, where `min` and `max` take several to allow for NaN.

@@ -7,7 +7,7 @@ import ./blocks { lanes }
 import ./estimate { Bound }
 import ./model { celsius_of, lone_radiance }
 import ./planck { Curve }
-import ./response { Response, lesser }
+import ./response { Response, greater, lesser }
 import ./setup { Camera }
 
 // How many counts a window spans, and how many of those one instruction can pick from.
@@ -73,7 +73,7 @@ simd fn tabulate(
   for at in 0..i32(end - start) {
     count = F32(i32(start) + at)
     lows[at] = curve.low_celsius(lesser(response.low_radiance(count), F32.infinity()))
-    highs[at] = curve.high_celsius(response.high_radiance(count))
+    highs[at] = curve.high_celsius(greater(response.high_radiance(count), 0.0))
   }
 
   unbounded = (highs.find_last_where(high => not (high < F32.infinity())) else -1) + 1

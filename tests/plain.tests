@@ -10,7 +10,6 @@ fn glow(camera: Camera, celsius: F64) -> F64 {
 }
 
 fn celsius_of(camera: Camera, counts: F64) -> F64 {
-  if counts <= 0.0 { return -273.15 }
   14_387.77 / (camera.wavelength_microns * (camera.gain / counts).log1p()) - 273.15
 }
 
@@ -36,9 +35,10 @@ pub fn plain_bounds(camera: Camera, air: Air, surface: Surface, count: u16) -> B
     }
   }
 
-  is_unbounded = count >= camera.saturation_count or most <= 0.0
+  faintest = 1.0 / 8192.0 / (air.transmission.low * surface.emissivity.low)
+  is_unbounded = count >= camera.saturation_count or most < faintest
   high = if is_unbounded { F64.infinity() } else { celsius_of(camera, most) }
-  Bounds { low: celsius_of(camera, least), high }
+  Bounds { low: if least < faintest { -273.15 } else { celsius_of(camera, least) }, high }
 }
 
 // Whether a fast range is within the tolerance of the plain one, and no narrower.
