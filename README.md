@@ -90,7 +90,8 @@ you gave. proved.stet states the main ones as a caller sees them.
 
 - **Settings.** A scene is accepted exactly when its settings are in the ranges that NOTES.md gives,
   and each shape is inside the frame and covers a pixel. A frame is accepted exactly when it's the
-  right size. No call panics, unless it runs out of memory.
+  right size. No call panics, unless it runs out of memory. Making a scene, measuring, ranking and
+  drawing an overlay always come to an end.
 - **Shapes.** A region has exactly the pixels of its rectangle or mask, or those whose centers its
   polygon winds around.
 - **Ranges.** Each pixel's low and high estimates are the temperatures of the least and the most
@@ -122,10 +123,10 @@ a radiance, and that into a temperature. So these are only tested:
 - When a simulated camera looks at a known temperature, that temperature is in the range.
 - A count that's too low to explain gets no bounds.
 
-So are which setting a `BadScene` names, the text of a finding or a range, the bytes of each color,
-and that each call ends. Scripts check the built program: test/drill.sh that its answers are the same
-on one core and on two, and with or without AVX-512, and test/large.stet that they're right on frames
-of the greatest width and height.
+So are which setting a `BadScene` names, the text of a finding or a range, and the bytes of each
+color. Scripts check the built program: test/drill.sh that its answers are the same on one core and
+on two, and with or without AVX-512, and test/large.stet that they're right on frames of the greatest
+width and height.
 
 Settings, frame sizes and heat scales are checked as they come in. No rule rests on any other check
 at run time.

@@ -99,6 +99,8 @@ pub type Scene {
 // `background` is the surface of every pixel that's in no region.
 pub fn Scene.new(camera: Camera, air: Air, background: Surface, regions: [Region]) -> Scene
     fails BadScene {
+  claim terminates
+
   // Every valid scene is accepted, and no other.
   claim succeeds
     == (camera.is_valid()
@@ -161,6 +163,7 @@ pub fn Scene.new(camera: Camera, air: Air, background: Surface, regions: [Region
 
 // `frame` has a raw count for each pixel, row by row from the top left.
 pub fn Scene.measure(self, frame: [u16]) -> Reading fails WrongFrameSize {
+  claim terminates
   claim fails == (frame.size != @width * @height)
 
   // Each pixel's range is that of the surfaces that are marked on it, or else the background's.
@@ -294,6 +297,7 @@ pub fn Reading.at(self, x: Int, y: Int) -> Estimate? {
 
 // The regions that could exceed their limits, with the worst first.
 pub fn Reading.ranking(self) -> List<Finding> {
+  claim terminates
   claim every finding in @findings {
     (finding.verdict is not :below) == any ranked in result { identical(ranked, finding) }
   }
@@ -314,6 +318,7 @@ pub fn Reading.saturated_pixels(self) -> Int { @high.saturated_pixels }
 // Shows each marked pixel against its lowest limit: blue if it's below, amber if it may be over and
 // red if it's over. The rest are clear. Any pixel with no known upper bound is magenta instead.
 pub fn Reading.risk_overlay(self) -> Overlay {
+  claim terminates
   claim @is_size_of(result)
   claim every at, high in @highs() {
     result.color(at)
@@ -338,6 +343,7 @@ pub BadScale is Shown {
 // Shows each pixel's low or high estimate, on a scale in °C from `black`, through red and yellow,
 // to `white`. With either bound, a pixel with no known upper bound is magenta.
 pub fn Reading.heat_overlay(self, bound: Bound, black: F32, white: F32) -> Overlay fails BadScale {
+  claim terminates
   claim succeeds == (white - black > 0.0 and (white - black).is_finite())
   claim if succeeds { @is_size_of(result) }
   claim if succeeds {
