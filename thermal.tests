@@ -1,3 +1,4 @@
+import cores
 import ./tests/drills { any_drill, each_drill }
 import ./tests/plain { agrees, plain_bounds, plain_frame }
 import ./tests/samples { any_air, any_between, any_camera, any_surface }
@@ -140,6 +141,20 @@ test "a frame of the wrong size is refused" {
   scene = Scene(sample_camera(3, 2), hazy_air, paint, [])
   frame = List.filled(size, u16(4000))
   expect scene.measure(frame) fails WrongFrameSize { expected: 6, actual: size }
+  expect "{WrongFrameSize { expected: 6, actual: size }}"
+    == "the frame has {size} counts, but the camera has 6 pixels"
+}
+
+test "callers that share a scene each get their own frame's reading" {
+  door = Region { name: "door", shape: rectangle(1, 0, 2, 1), surface: paint, limit_celsius: 65.0 }
+  scene = Scene(sample_camera(3, 1), hazy_air, paint, [door])
+  frames = [u16(3000), 3900, 9000, 60_000].map(count => List.filled(3, count))
+  simulate(only: [], () => {
+    for at, reading in cores.map(frames, frame => scene.measure(frame)) {
+      alone = scene.measure(frames[at])
+      expect reading.findings == alone.findings and reading.risk_overlay() == alone.risk_overlay()
+    }
+  })
 }
 
 test "there's no estimate outside the frame" {

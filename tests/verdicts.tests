@@ -1,4 +1,4 @@
-import thermal { Finding, Reading, Region, Scene, Surface, Verdict }
+import thermal { Finding, Range, Reading, Region, Scene, Surface, Verdict }
 import ./drills { any_drill, each_drill }
 import ./samples { hazy_air, paint, polished, rectangle, sample_camera }
 
@@ -47,6 +47,16 @@ test "a region is judged by any other surface that's marked over it, in either o
   (door, hull) = (spot("door", 0, paint, 200.0), spot("hull", 0, polished, 1000.0))
   ranking = reading_of(each([door, hull], [hull, door]), [3900]).ranking()
   expect ranking.map(finding => finding.name) == ["door"]
+}
+
+test "a pixel has no bounds if its count is too low for any one of its surfaces" {
+  near_fire = Surface { ..polished, reflected_celsius: Range(300.0, 400.0) }
+  (door, hull) = (spot("door", 0, paint, 200.0), spot("hull", 0, near_fire, 200.0))
+  expect reading_of([door], [14_000]).findings[0].verdict == :over
+  for finding in reading_of(each([door, hull], [hull, door]), [14_000]).findings {
+    expect finding.verdict == :possibly_over
+    expect finding.peak.low == -273.15 and not finding.peak.has_upper_bound()
+  }
 }
 
 test "the ranking has what's surely over, then what's unbounded, then the rest" {
