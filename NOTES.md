@@ -5,11 +5,21 @@
   16-bit counts, and follows Planck's law. README.md has its equation.
 - **What is the tolerance?** Here it's 0.01 °C plus 10 parts in a million of the temperature in
   kelvin, and only outward: a fast range may be wider than the plain one, but never narrower.
+  Absolute zero is the F32 -273.15, which is 6 millionths of a degree above the exact one.
 - **Which region is right where two overlap?** Here either may be, so the pixel's range covers both,
   and both regions are judged by it. A door that's marked on top of a shiny hull therefore gets the
   hull's wide range, unless the hull is marked around it.
 - **What if a count is too low for the stated air and reflections to explain?** Then the scene is
   described wrongly, or the pixel is dead. Here it gets no bounds at all, and isn't called cold.
+- **What if only one of two overlapping surfaces can explain a count?** Here the pixel gets no bounds,
+  since the other may be described wrongly. So a painted door at 250 °C, marked on a hull that's said
+  to reflect a fire, is only "possibly over" a limit of 200 °C. Going by the door alone would give it
+  a range, but could clear a hot hull.
+- **Should a count that's only just high enough to explain be believed?** Here it is. If transmission
+  and emissivity may both be 1, a pixel that's stuck at the dark count reads about -140 °C, and is
+  below its limit. To catch that, the caller would have to give the coldest believable temperature.
+- **Should a finding's text show fractions of a degree?** Here its range is rounded outward to whole
+  degrees, so it can read "below its limit of 72 °C, at 60 to 72 °C", or start at -274 °C.
 
 ## Rules that must always hold
 1. A region is called below its limit only if the high estimate of every pixel in it is below it.
@@ -37,4 +47,3 @@
   and transmission from 0.001 to 1, temperatures of air and reflections from -273.15 to 10,000 °C,
   wavelength from 0.5 to 100 microns, and gain from 1 to 1e12. A limit has to be finite. A frame has
   to be at least 1 by 1, and the saturation count has to be above the dark count.
-- As text, a range is rounded outward to whole degrees.

@@ -80,8 +80,9 @@ a surface could be reflecting a fire, include that in its `reflected_celsius`.
 - A saturated pixel has a low estimate, but no upper bound.
 - If reflections and air alone could explain a count, its low estimate is absolute zero.
 - If a count is too low for even the coldest reflections and air, the pixel is dead or the scene is
-  described wrongly. It gets neither bound, so its region can't be called below its limit.
-- In those two rules, a surface's glow counts as none if it would add less than 1/8192 of a count at
+  described wrongly. It gets neither bound, so its region can't be called below its limit. Where
+  regions overlap, that happens if the count is too low for any one of their surfaces.
+- In the last two rules, a surface's glow counts as none if it adds less than 1/8192 of a count at
   the lowest `t` and `e`. Its temperature would depend on rounding.
 
 ## What's proved
@@ -95,9 +96,9 @@ you gave. proved.stet states the main ones as a caller sees them.
 - **Shapes.** A region has exactly the pixels of its rectangle or mask, or those whose centers its
   polygon winds around.
 - **Ranges.** Each pixel's low and high estimates are the temperatures of the least and the most
-  radiance that any surface marked on it allows, or the background if there's none. The vector
-  loops and their tables give exactly what the F32 arithmetic gives a pixel at a time (model.stet).
-  That arithmetic is only tested.
+  radiance that any surface marked on it allows, or the background if there's none. A surface
+  that can't explain the count is taken to allow any. The vector loops and their tables give exactly
+  what the F32 arithmetic gives a pixel at a time (model.stet). That arithmetic is only tested.
 - **Saturation.** Every saturated pixel has no known upper bound, so a region that has one is never
   called below its limit. Their counts for the frame and for each region are exact.
 - **Verdicts.** A region is called below its limit exactly when the high estimate of each of its
@@ -121,7 +122,8 @@ a radiance, and that into a temperature. So these are only tested:
   million of the temperature in kelvin, and a range is never narrower than the plain one, even where
   regions overlap. No estimate is NaN. (A high one would count as having no upper bound.)
 - When a simulated camera looks at a known temperature, that temperature is in the range.
-- A count that's too low to explain gets no bounds.
+- A count that's too low to explain gets no bounds, and F64 rounding doesn't decide a range where air
+  and reflections explain a count exactly.
 
 So are which setting a `BadScene` names, the text of a finding or a range, and the bytes of each
 color. Scripts check the built program: test/drill.sh that its answers are the same on one core and
