@@ -1,5 +1,6 @@
 // The cold end of a range: how it's put into words, and which counts are too low to believe.
-import thermal { Air, Camera, Range, Reading, Region, Scene, Surface }
+import thermal { Air, Camera, Estimate, Range, Reading, Region, Scene, Surface }
+import ./drills { any_drill }
 import ./samples { hazy_air, paint, polished, rectangle, sample_camera }
 
 const clear_air = Air { ..hazy_air, transmission: Range(0.9, 1.0) }
@@ -38,4 +39,28 @@ test "a camera that can't see cool things is believed at its dark count" {
   reading = Scene(camera, clear_air, paint, [row("panel", soot, 600.0)]).measure([1000])
   expect "{reading.findings[0]}"
     == "panel: below its limit of 600 °C, at 484 °C or less, with no known lower bound"
+}
+
+fn numbers_in(text: Str) -> List<F32> { text.words().filter_map(word => word.to_f32()) }
+
+// The bounds that a range really has, in whole degrees.
+fn known_bounds(range: Estimate) -> List<F32> {
+  var bounds = List<F32>()
+  if range.low != -273.15 { bounds.push(range.low.floor()) }
+  if range.high.is_finite() { bounds.push(range.high.ceil()) }
+  bounds
+}
+
+test "a reading's texts give just the known bounds, and none under absolute zero" (_run: u64) {
+  reading = any_drill().reading()
+  for at, low in reading.lows() {
+    range = Estimate { low, high: reading.highs()[at] }
+    numbers = numbers_in("{range}")
+    expect numbers.all(celsius => celsius >= -273.15)
+    expect numbers == known_bounds(range)
+  }
+
+  for finding in reading.findings {
+    expect numbers_in("{finding}") == [finding.limit_celsius] + known_bounds(finding.peak)
+  }
 }
