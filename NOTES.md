@@ -19,7 +19,10 @@
   and emissivity may both be 1, a pixel that's stuck at the dark count reads about -140 °C, and is
   below its limit. To catch that, the caller would have to give the coldest believable temperature.
 - **Should a finding's text show fractions of a degree?** Here its range is rounded outward to whole
-  degrees, so it can read "below its limit of 72 °C, at 60 to 72 °C", or start at -274 °C.
+  degrees, so it can read "below its limit of 72 °C, at 60 to 72 °C".
+- **Should a limit under absolute zero be refused?** Here any finite limit is allowed, and a finding's
+  text repeats it, as in "over its limit of -300 °C". That's the caller's own number, so it's the one
+  exception to rule 8.
 
 ## Rules that must always hold
 1. A region is called below its limit only if the high estimate of every pixel in it is below it.
@@ -31,6 +34,7 @@
    range, however shiny the surface is.
 6. Every region that could exceed its limit is in the ranking, with the worst first.
 7. An overlay never shows a pixel as safe if it could be over a limit.
+8. No text of a reading gives a temperature under absolute zero.
 
 ## Other rules that a user would notice
 - A temperature that's exactly at the limit isn't below it. A region is over if any pixel's low

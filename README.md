@@ -63,6 +63,10 @@ hull: possibly over its limit of 250 °C, at 157 to 597 °C
 Both overlays are magenta wherever there's no known upper bound. A region is a `:rectangle`, a
 `:polygon` of (x, y) points or a `:mask`. Where regions overlap, a pixel's range covers all their surfaces.
 
+A low estimate of absolute zero, -273.15, means that there's no known lower bound. The text of such a
+range is `246 °C or less, with no known lower bound`, or if it has no upper bound either,
+`an unknown temperature, with no known upper bound`.
+
 demo/ reviews a made-up drill, and saves its overlays as a picture:
 
     stet build demo/main.stet -o tmp/demo && tmp/demo tmp/drill.ppm
