@@ -1,6 +1,7 @@
 // The cold end of a range: how it's put into words, and which counts are too low to believe.
-import thermal { Air, Camera, Estimate, Range, Reading, Region, Scene, Surface }
+import thermal { Air, Bound, Camera, Estimate, Range, Reading, Region, Scene, Surface }
 import ./drills { any_drill }
+import ./pictures { blue, color_at, magenta }
 import ./samples { hazy_air, paint, polished, rectangle, sample_camera }
 
 const clear_air = Air { ..hazy_air, transmission: Range(0.9, 1.0) }
@@ -63,4 +64,72 @@ test "a reading's texts give just the known bounds, and none under absolute zero
   for finding in reading.findings {
     expect numbers_in("{finding}") == [finding.limit_celsius] + known_bounds(finding.peak)
   }
+}
+
+const unknown = Estimate { low: -273.15, high: F32.infinity() }
+
+fn text_at(reading: Reading, x: Int) -> Text { "{reading.at(x, 0) else panic("no pixel")}" }
+
+test "a blank frame clears no region" {
+  reading = reading_of(clear_air, [row("panel", soot)], [1000])
+  expect "{reading.findings[0]}"
+    == "panel: possibly over its limit of 150 °C, "
+      + "at an unknown temperature, with no known upper bound"
+  expect reading.ranking() == reading.findings
+  expect color_at(reading.risk_overlay(), 0) == magenta
+  expect color_at(reading.heat_overlay(each(Bound.all), 0.0, 600.0), 0) == magenta
+  expect reading.saturated_pixels() == 0
+}
+
+test "a dead pixel is at risk, and its neighbor keeps its range" {
+  reading = reading_of(clear_air, [row("panel", soot, width: 2)], [2645, 1000])
+  finding = reading.findings[0]
+  expect "{finding}"
+    == "panel: possibly over its limit of 150 °C, at 16 °C or more, with no known upper bound"
+  expect (finding.pixels, finding.pixels_at_risk, finding.saturated_pixels) == (2, 1, 0)
+  expect text_at(reading, 0) == "16 to 24 °C"
+  expect color_at(reading.risk_overlay(), 0) == blue
+}
+
+// The high estimates would be -100.14 and -99.71 °C.
+test "the background is believed from the first count whose high estimate reaches -100 °C" {
+  reading = reading_of(hazy_air, [], [1167, 1168])
+  expect text_at(reading, 0) == "an unknown temperature, with no known upper bound"
+  expect text_at(reading, 1) == "-99 °C or less, with no known lower bound"
+  expect reading.lows() == [-273.15; 2]
+}
+
+// The door's high estimate would be -112.16 °C.
+test "a count that's too cold for one of two surfaces gets no bounds" {
+  (panel, door) = (row("panel", soot), row("door", paint))
+  expect "{reading_of(clear_air, [panel], [1080]).findings[0]}"
+    == "panel: below its limit of 150 °C, at -90 °C or less, with no known lower bound"
+  both = reading_of(clear_air, each([panel, door], [door, panel]), [1080])
+  expect both.at(0, 0) == unknown
+  expect both.findings.map(finding => finding.verdict) == [:possibly_over, :possibly_over]
+}
+
+test "a wing at a winter drill is still cleared" {
+  air = Air { ..hazy_air, celsius: Range(-50.0, -40.0) }
+  wing = row("wing", Surface { ..paint, reflected_celsius: Range(-60.0, -40.0) })
+  expect "{reading_of(air, [wing], [1354]).findings[0]}"
+    == "wing: below its limit of 150 °C, at -54 to -47 °C"
+}
+
+// With nothing reflected and nothing in the way, even a very cold count has a low estimate to lose.
+const vacuum = Air { ..hazy_air, transmission: Range.exactly(1.0) }
+const black = Surface { ..paint, emissivity: Range.exactly(1.0) }
+
+test "a count that's too cold loses its low estimate, and the next keeps one under -100 °C" {
+  reading = reading_of(vacuum, [row("plate", black, width: 2)], [1049, 1050])
+  expect reading.at(0, 0) == unknown
+  expect text_at(reading, 1) == "-104 to -99 °C"
+}
+
+test "a saturated pixel keeps its low estimate, even if the ceiling is colder than -100 °C" {
+  camera = Camera { ..sample_camera(3, 1), gain: 1e12 }
+  reading = Scene(camera, vacuum, black, []).measure([59_999, 60_000, 65_535])
+  expect reading.at(0, 0) == unknown
+  expect text_at(reading, each(1, 2)) == "-187 °C or more, with no known upper bound"
+  expect reading.saturated_pixels() == 2
 }

@@ -6,12 +6,12 @@ import ./samples { hazy_air, paint, rectangle, sample_camera }
 import ./scalar { scalar_heat }
 
 const clear: [u8; 4] = [0, 0, 0, 0]
-const blue: [u8; 4] = [32, 144, 255, 96]
+pub const blue: [u8; 4] = [32, 144, 255, 96]
 const amber: [u8; 4] = [255, 176, 0, 192]
 const red: [u8; 4] = [224, 32, 32, 224]
-const magenta: [u8; 4] = [255, 0, 255, 255]
+pub const magenta: [u8; 4] = [255, 0, 255, 255]
 
-fn color_at(overlay: Overlay, at: Int) -> [u8; 4] {
+pub fn color_at(overlay: Overlay, at: Int) -> [u8; 4] {
   [
     overlay.rgba[4 * at],
     overlay.rgba[4 * at + 1],
