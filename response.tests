@@ -52,10 +52,25 @@ test "counts that leave next to nothing for the surface agree with the plain ver
     (camera, air, surface) = (any_camera(1, 1), any_air(), any_surface())
     count = u16(Sim.below(camera.saturation_count))
     left = sim.one_of([-1.0, 0.0, 1.0]) * F64(10).pow(any_between(-13.0, -1.0))
-    gain = any_gain_explaining(F64(count) - left, camera, air, surface)
+    gain = any_gain_explaining(F64(count) - left, camera, air, surface, -273.15)
     if not (1.0 <= gain <= 1e12) { continue }
 
     expect agrees_whatever_the_rounding(Camera { ..camera, gain }, air, surface, count)
+  }
+}
+
+// This solves for a gain that puts -100 °C on a whole count, or very near one.
+test "counts that put the surface at about -100 °C agree with the plain version" (_run: u64) {
+  for _ in 0..20 {
+    (camera, air, surface) = (any_camera(1, 1), any_air(), any_surface())
+    count = Sim.below(camera.saturation_count)
+    celsius = -100.0 + sim.one_of([-1.0, 0.0, 1.0]) * F64(10).pow(any_between(-13.0, 0.0))
+    gain = any_gain_explaining(F64(count), camera, air, surface, celsius)
+    if not (1.0 <= gain <= 1e12) { continue }
+
+    for near in max(count - 1, 0)..min(count + 2, camera.saturation_count) {
+      expect agrees_at(Camera { ..camera, gain }, air, surface, u16(near))
+    }
   }
 }
 
@@ -82,8 +97,14 @@ test "a faint corner's rounding doesn't decide the high estimate" {
   expect agrees_whatever_the_rounding(camera, air, surface, 52_910)
 }
 
-// The gain at which air and reflections alone come to this count, at some ends of their ranges.
-fn any_gain_explaining(count: F64, camera: Camera, air: Air, surface: Surface) -> F64 {
+// The gain at which a surface at this temperature gives this count, at some ends of the ranges.
+fn any_gain_explaining(
+  count: F64,
+  camera: Camera,
+  air: Air,
+  surface: Surface,
+  celsius: F64,
+) -> F64 {
   slack = F64(camera.noise_counts) + 0.5
   (error, air_celsius, reflected_celsius) = sim.one_of([
     (slack, air.celsius.high, surface.reflected_celsius.high),
@@ -93,7 +114,8 @@ fn any_gain_explaining(count: F64, camera: Camera, air: Air, surface: Surface) -
   curve = Curve(camera.wavelength_microns)
   transmission = sim.one_of([air.transmission.low, air.transmission.high])
   emissivity = sim.one_of([surface.emissivity.low, surface.emissivity.high])
+  own = transmission * emissivity * curve.radiance(celsius)
   reflected = transmission * (1.0 - emissivity) * curve.radiance(reflected_celsius)
   haze = (1.0 - transmission) * curve.radiance(air_celsius)
-  (count - error - F64(camera.dark_count)) / (reflected + haze)
+  (count - error - F64(camera.dark_count)) / (own + reflected + haze)
 }

@@ -15,7 +15,7 @@ test "nearby counts are looked up, and get their own temperatures" {
 
 test "no window has a count that's far off, saturated or too low to explain" {
   highs = Tables(Camera { ..sample_camera(640, 512), saturation_count: 9000 }, painted).high
-  (usual, odd) = each((3000, 3200), (3000, 2800), (8999, 9000), (1100, 1000))
+  (usual, odd) = each((3000, 3200), (3000, 2800), (8999, 9000), (1100, 1000), (1230, 1167))
   var counts = [[u16(usual); lanes]; 2]
   counts[each(0, 1)][each(0..lanes)] = u16(odd)
   expect highs.look_up(counts) is none

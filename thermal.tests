@@ -1,4 +1,5 @@
 import cores
+import sim
 import ./tests/drills { any_drill, each_drill }
 import ./tests/plain { agrees, plain_bounds, plain_frame }
 import ./tests/samples { any_air, any_between, any_camera, any_surface }
@@ -95,7 +96,7 @@ test "the true temperature is always in the range" (_run: u64) {
   (camera, air, surface) = (any_camera(1, 1), any_air(), any_surface())
   scene = Scene(camera, air, surface, [])
   for _ in 0..50 {
-    truth = any_between(-100.0, any_between(50.0, 2000.0))
+    truth = any_between(sim.one_of([-100.0, -273.0]), any_between(50.0, 2000.0))
     (transmission, emissivity) = (any_in(air.transmission), any_in(surface.emissivity))
     reflected = (1.0 - emissivity) * glow(camera, any_in(surface.reflected_celsius))
     haze = (1.0 - transmission) * glow(camera, any_in(air.celsius))

@@ -1,7 +1,9 @@
 // The cold end of a range: how it's put into words, and which counts are too low to believe.
+import sim
 import thermal { Air, Bound, Camera, Estimate, Range, Reading, Region, Scene, Surface }
-import ./drills { any_drill }
+import ./drills { Drill, any_drill, each_drill }
 import ./pictures { blue, color_at, magenta }
+import ./plain { agrees }
 import ./samples { hazy_air, paint, polished, rectangle, sample_camera }
 
 const clear_air = Air { ..hazy_air, transmission: Range(0.9, 1.0) }
@@ -132,4 +134,28 @@ test "a saturated pixel keeps its low estimate, even if the ceiling is colder th
   expect reading.at(0, 0) == unknown
   expect text_at(reading, each(1, 2)) == "-187 °C or more, with no known upper bound"
   expect reading.saturated_pixels() == 2
+}
+
+// This covers the background's tables too.
+test "no high estimate is under -100 °C, and a count that's too low has neither bound" (_run: u64) {
+  drill = each_drill()
+  reading = drill.reading()
+  for at, high in reading.highs() {
+    expect high >= -100.0
+    if not high.is_finite() and drill.frame[at] < drill.camera.saturation_count {
+      expect reading.lows()[at] == -273.15
+    }
+  }
+}
+
+// Other drills' counts are mostly far above the dark count.
+test "a frame that's nearly blank agrees with the plain version" (_run: u64) {
+  usual = any_drill()
+  (dark, spread) = (Int(usual.camera.dark_count), sim.one_of([1, 20, 300, 3000]))
+  frame = usual.frame.map(_ => u16(min(dark + Sim.below(spread), 65_535)))
+  drill = Drill { ..usual, frame }
+  reading = drill.reading()
+  for at, bounds in drill.plain() {
+    expect agrees(reading.lows()[at], reading.highs()[at], bounds)
+  }
 }

@@ -3,7 +3,9 @@ import ../setup { Air, Camera, Surface }
 import ../shapes { Shape }
 import ../thermal { Region }
 
-pub data Bounds { low: F64, high: F64 }
+// A count is borderline if it gives a surface a high estimate within the tolerance of -100 °C. It
+// may then have these bounds, or neither.
+pub data Bounds { low: F64, high: F64, is_borderline: Bool = false }
 
 fn glow(camera: Camera, celsius: F64) -> F64 {
   camera.gain / (14_387.77 / (camera.wavelength_microns * (celsius + 273.15))).expm1()
@@ -38,11 +40,18 @@ pub fn plain_bounds(camera: Camera, air: Air, surface: Surface, count: u16) -> B
   faintest = 1.0 / 8192.0 / (air.transmission.low * surface.emissivity.low)
   is_unbounded = count >= camera.saturation_count or most < faintest
   high = if is_unbounded { F64.infinity() } else { celsius_of(camera, most) }
-  Bounds { low: if least < faintest { -273.15 } else { celsius_of(camera, least) }, high }
+  is_borderline = (high + 100.0).abs() <= tolerance(-100.0)
+  if high < -100.0 and not is_borderline { return Bounds { low: -273.15, high: F64.infinity() } }
+
+  low = if least < faintest { -273.15 } else { celsius_of(camera, least) }
+  Bounds { low, high, is_borderline }
 }
 
 // Whether a fast range is within the tolerance of the plain one, and no narrower.
 pub fn agrees(low: F32, high: F32, plain: Bounds) -> Bool {
+  if high < -100.0 { return false }
+  if plain.is_borderline and low == -273.15 and high == F32.infinity() { return true }
+
   low_agrees = if plain.low == -273.15 {
     low == -273.15
   } else {
@@ -101,7 +110,11 @@ pub fn plain_frame(
     var all = Bounds { low: F64.infinity(), high: -F64.infinity() }
     for surface in surfaces {
       one = plain_bounds(camera, air, surface, frame[at])
-      all = Bounds { low: min(all.low, one.low), high: max(all.high, one.high) }
+      all = Bounds {
+        low: min(all.low, one.low),
+        high: max(all.high, one.high),
+        is_borderline: all.is_borderline or one.is_borderline,
+      }
     }
 
     all
