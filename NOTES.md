@@ -15,9 +15,6 @@
   since the other may be described wrongly. So a painted door at 250 °C, marked on a hull that's said
   to reflect a fire, is only "possibly over" a limit of 200 °C. Going by the door alone would give it
   a range, but could clear a hot hull.
-- **Should a count that's only just high enough to explain be believed?** Here it is. If transmission
-  and emissivity may both be 1, a pixel that's stuck at the dark count reads about -140 °C, and is
-  below its limit. To catch that, the caller would have to give the coldest believable temperature.
 - **Should a finding's text show fractions of a degree?** Here its range is rounded outward to whole
   degrees, so it can read "below its limit of 72 °C, at 60 to 72 °C".
 - **Should a limit under absolute zero be refused?** Here any finite limit is allowed, and a finding's
@@ -35,6 +32,8 @@
 6. Every region that could exceed its limit is in the ranking, with the worst first.
 7. An overlay never shows a pixel as safe if it could be over a limit.
 8. No text of a reading gives a temperature under absolute zero.
+9. No pixel has a high estimate under -100 °C, so no region is cleared on the strength of one. A
+   count that would give one is too low to explain, and gets neither bound.
 
 ## Other rules that a user would notice
 - A temperature that's exactly at the limit isn't below it. A region is over if any pixel's low

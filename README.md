@@ -83,11 +83,21 @@ a surface could be reflecting a fire, include that in its `reflected_celsius`.
 
 - A saturated pixel has a low estimate, but no upper bound.
 - If reflections and air alone could explain a count, its low estimate is absolute zero.
-- If a count is too low for even the coldest reflections and air, the pixel is dead or the scene is
-  described wrongly. It gets neither bound, so its region can't be called below its limit. Where
-  regions overlap, that happens if the count is too low for any one of their surfaces.
+- A count is too low to explain if even the coldest reflections and air leave nothing for the surface,
+  or if its high estimate would be under -100 °C. The pixel is dead or the scene is described wrongly.
+  It gets neither bound, so its region can't be called below its limit, and it isn't counted as
+  saturated. That goes for the background too. Where regions overlap, it happens if the count is too
+  low for any one of their surfaces. A saturated count is never too low.
 - In the last two rules, a surface's glow counts as none if it adds less than 1/8192 of a count at
   the lowest `t` and `e`. Its temperature would depend on rounding.
+
+Counts alone can't tell a dead pixel from a very cold one, so the rule about -100 °C has two limits:
+
+- **A surface that's truly that cold can't be cleared,** unless its ranges also allow it to be warmer
+  than -100 °C.
+- **A dead pixel is still believed if its count could come from a warmer surface.** It may be stuck at
+  an ordinary count, or the camera may be blind to cool things. At 1 micron with a gain of 1e9, soot
+  at the dark count reads "484 °C or less", so a blank frame is below a limit of 600 °C.
 
 ## What's proved
 These hold for every frame size and any number of regions, and are about the shapes and limits that
@@ -102,7 +112,8 @@ you gave. proved.stet states the main ones as a caller sees them.
 - **Ranges.** Each pixel's low and high estimates are the temperatures of the least and the most
   radiance that any surface marked on it allows, or the background if there's none. A surface
   that can't explain the count is taken to allow any. The vector loops and their tables give exactly
-  what the F32 arithmetic gives a pixel at a time (model.stet). That arithmetic is only tested.
+  what the F32 arithmetic gives a pixel at a time (model.stet). That arithmetic is only tested, and
+  so is its choice of which counts are too low to explain.
 - **Saturation.** Every saturated pixel has no known upper bound, so a region that has one is never
   called below its limit. Their counts for the frame and for each region are exact.
 - **Verdicts.** A region is called below its limit exactly when the high estimate of each of its
@@ -126,10 +137,12 @@ a radiance, and that into a temperature. So these are only tested:
   million of the temperature in kelvin, and a range is never narrower than the plain one, even where
   regions overlap. No estimate is NaN. (A high one would count as having no upper bound.)
 - When a simulated camera looks at a known temperature, that temperature is in the range.
-- A count that's too low to explain gets no bounds, and F64 rounding doesn't decide a range where air
-  and reflections explain a count exactly.
+- A count that's too low to explain gets no bounds, and no high estimate is under -100 °C. Within the
+  tolerance of -100 °C, a pixel may get both bounds or neither.
+- F64 rounding doesn't decide a range where air and reflections explain a count exactly.
+- A reading's texts give no estimate under absolute zero.
 
-So are which setting a `BadScene` names, the text of a finding or a range, and the bytes of each
+So are which setting a `BadScene` names, the wording of a finding or a range, and the bytes of each
 color. Scripts check the built program: test/drill.sh that its answers are the same on one core and
 on two, and with or without AVX-512, and test/large.stet that they're right on frames of the greatest
 width and height.
