@@ -1,22 +1,6 @@
 # Notes
 
 ## Open questions about the spec
-- **What is the camera?** The spec only says that it's invented. Here it sees one wavelength, gives
-  16-bit counts, and follows Planck's law. README.md has its equation.
-- **What is the tolerance?** Here it's 0.01 °C plus 10 parts in a million of the temperature in
-  kelvin, and only outward: a fast range may be wider than the plain one, but never narrower.
-  Absolute zero is the F32 -273.15, which is 6 millionths of a degree above the exact one.
-- **Which region is right where two overlap?** Here either may be, so the pixel's range covers both,
-  and both regions are judged by it. A door that's marked on top of a shiny hull therefore gets the
-  hull's wide range, unless the hull is marked around it.
-- **What if a count is too low for the stated air and reflections to explain?** Then the scene is
-  described wrongly, or the pixel is dead. Here it gets no bounds at all, and isn't called cold.
-- **What if only one of two overlapping surfaces can explain a count?** Here the pixel gets no bounds,
-  since the other may be described wrongly. So a painted door at 250 °C, marked on a hull that's said
-  to reflect a fire, is only "possibly over" a limit of 200 °C. Going by the door alone would give it
-  a range, but could clear a hot hull.
-- **Should a finding's text show fractions of a degree?** Here its range is rounded outward to whole
-  degrees, so it can read "below its limit of 72 °C, at 60 to 72 °C".
 - **Should a limit under absolute zero be refused?** Here any finite limit is allowed, and a finding's
   text repeats it, as in "over its limit of -300 °C". That's the caller's own number, so it's the one
   exception to rule 8.
@@ -36,6 +20,22 @@
    count that would give one is too low to explain, and gets neither bound.
 
 ## Other rules that a user would notice
+- The camera sees one wavelength, gives 16-bit counts, and follows Planck's law. README.md has its
+  equation.
+- The tolerance is 0.01 °C plus 10 parts in a million of the temperature in kelvin, and only outward:
+  a fast range may be wider than the plain one, but never narrower.
+- Absolute zero is the F32 -273.15, which is 6 millionths of a degree above the exact one.
+- A surface's glow counts as none if it adds under 1/8192 of a count, at the lowest transmission and
+  emissivity.
+- A count that's too low to explain gets no bounds at all, and isn't called cold. A saturated count
+  is never too low, so it keeps its low estimate even if the camera saturates under -100 °C.
+- Where regions overlap, a pixel's range covers all their surfaces, and each region is judged by it.
+  A door that's marked on top of a shiny hull therefore gets the hull's wide range, unless the hull is
+  marked around it.
+- The pixel has no bounds if any of those surfaces can't explain its count. So a painted door at
+  250 °C, marked on a hull that's said to reflect a fire, is only "possibly over" a limit of 200 °C.
+- A range's text is rounded outward to whole degrees, so a finding can read "below its limit of
+  72 °C, at 60 to 72 °C".
 - A temperature that's exactly at the limit isn't below it. A region is over if any pixel's low
   estimate is at or above the limit.
 - Ties in the ranking go to the region whose low estimate is further past its limit, and then to
