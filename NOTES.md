@@ -1,9 +1,7 @@
 # Notes
 
 ## Open questions about the spec
-- **Should a limit under absolute zero be refused?** Here any finite limit is allowed, and a finding's
-  text repeats it, as in "over its limit of -300 °C". That's the caller's own number, so it's the one
-  exception to rule 8.
+None.
 
 ## Rules that must always hold
 1. A region is called below its limit only if the high estimate of every pixel in it is below it.
@@ -15,9 +13,14 @@
    range, however shiny the surface is.
 6. Every region that could exceed its limit is in the ranking, with the worst first.
 7. An overlay never shows a pixel as safe if it could be over a limit.
-8. No text of a reading gives a temperature under absolute zero.
+8. No text of a reading or a drill gives a temperature under absolute zero.
 9. No pixel has a high estimate under -100 °C, so no region is cleared on the strength of one. A
    count that would give one is too low to explain, and gets neither bound.
+10. A region is called below for a drill only if it was seen, and below, from start to end. Every
+    other region is in the drill's ranking.
+11. A region's four totals add up to exactly the drill's length.
+12. If any of a region's findings had no known upper bound, its peak for the drill has none.
+13. A drill's memory grows only with its names, and a refusal leaves it as it was.
 
 ## Other rules that a user would notice
 - The camera sees one wavelength, gives 16-bit counts, and follows Planck's law. README.md has its
@@ -48,5 +51,12 @@
 - A count above the saturation count is read as the saturation count.
 - Settings outside these ranges are refused, so that the F32 arithmetic can't overflow: emissivity
   and transmission from 0.001 to 1, temperatures of air and reflections from -273.15 to 10,000 °C,
-  wavelength from 0.5 to 100 microns, and gain from 1 to 1e12. A limit has to be finite. A frame has
-  to be at least 1 by 1, and the saturation count has to be above the dark count.
+  wavelength from 0.5 to 100 microns, and gain from 1 to 1e12. A limit has to be finite, and at
+  least -273.15 °C. A frame has to be at least 1 by 1, and the saturation count has to be above the
+  dark count.
+- A report doesn't close a drill, so the next reading may be timed before that report's end.
+- A reading with no regions is allowed. Like any other, it ends the one before it.
+- A reading with several faults is refused for its time, or else for its first region at fault.
+- In a drill, limits of 0 and -0 are the same, and a summary shows the first that it was given.
+- Both rankings work out how far a peak is past its limit in F64, so two peaks may tie if their
+  limits are billions of degrees.
