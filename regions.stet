@@ -2,6 +2,7 @@
 import ./blocks { Patch, all_start_before, are_in_order, has_pixel, is_set }
 import ./counting { count_true }
 import ./findings { Finding, Seen }
+import ./planck { coldest }
 import ./planes { Plane }
 import ./setup { Air, Camera, Flaw, Surface }
 import ./shapes { Shape }
@@ -26,6 +27,7 @@ internal spec fn Region.is_kept_as(self, watched: Watched, camera: Camera) -> Bo
 internal spec fn Region.is_valid(self, camera: Camera) -> Bool {
   @surface.is_valid()
     and @limit_celsius.is_finite()
+    and @limit_celsius >= -273.15
     and @shape.is_valid(camera.width, camera.height)
 }
 
@@ -48,6 +50,7 @@ internal fn Region.patches(self, camera: Camera) -> List<Patch> fails Flaw {
 
   if @surface.flaw() is some(flaw) { fail flaw }
   if not @limit_celsius.is_finite() { fail Flaw.limit }
+  if @limit_celsius < coldest { fail Flaw.limit_too_low }
   @shape.patches(camera.width, camera.height)
 }
 

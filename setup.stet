@@ -57,6 +57,7 @@ pub table Flaw          | rule: Str {
   emissivity            | "the emissivity must be a range within 0.001 to 1"
   reflected_temperature | "the reflected temperature must be a range within -273.15 to 10000 °C"
   limit                 | "the limit must be a finite number"
+  limit_too_low         | "the limit must be at least -273.15 °C, which is absolute zero"
   outside_frame         | "the shape must be inside the frame"
   mask_size             | "the mask must have one item for each pixel of the frame"
   no_pixels             | "the shape must cover at least one pixel"

@@ -132,6 +132,23 @@ test "a bad scene is refused, and the part at fault is named" {
   }
 }
 
+test "a limit under absolute zero is refused, and one at it is accepted" {
+  camera = sample_camera(1, 1)
+  door = Region {
+    name: "door",
+    shape: rectangle(0, 0, 1, 1),
+    surface: paint,
+    limit_celsius: -273.15,
+  }
+
+  expect "{Scene(camera, hazy_air, paint, [door]).measure([3900]).findings[0]}"
+    == "door: over its limit of -273.15 °C, at 60 to 72 °C"
+  for limit_celsius in [F32(-300.0), door.limit_celsius.nextafter(-300.0), -F32.max_value()] {
+    expect refusal(camera, hazy_air, paint, [door, Region { ..door, limit_celsius }])
+      == "region 1: the limit must be at least -273.15 °C, which is absolute zero"
+  }
+}
+
 fn refusal(camera: Camera, air: Air, background: Surface, regions: [Region]) -> Text {
   _ = Scene(camera, air, background, regions) catch e { return "{e}" }
   "accepted"
