@@ -2,6 +2,7 @@
 // reflections and the air in between.
 //
 // Describe what the camera sees once, with `Scene.new`, and then call `measure` on each frame.
+// To review a whole drill, add each reading to a `Drill`, and ask it for a `report`.
 
 pub module
 
@@ -9,6 +10,7 @@ must not panic
 
 import ./blocks { count_pixels, flags_of, is_set, lanes, mark }
 import ./convert { Plan }
+import ./debrief
 import ./estimate
 import ./findings { Seen, is_ahead, judge, rank }
 import ./model { pixel_celsius }
@@ -24,6 +26,8 @@ import ./tiles {
 }
 import ./setup
 import ./shapes
+import ./summaries
+import ./timelines
 
 pub type Range = setup.Range
 pub type Camera = setup.Camera
@@ -38,6 +42,14 @@ pub type Bound = estimate.Bound
 pub type Finding = findings.Finding
 pub type Verdict = findings.Verdict
 pub type Overlay = overlays.Overlay
+pub type Drill = debrief.Drill
+pub type BadDrill = debrief.BadDrill
+pub type Early = debrief.Early
+pub type ChangedLimit = debrief.ChangedLimit
+pub type Report = debrief.Report
+pub type Summary = summaries.Summary
+pub type DrillVerdict = summaries.DrillVerdict
+pub type StateTime = timelines.StateTime
 
 // `region` is a position in the list that `Scene.new` was given.
 pub type Part = camera | air | background | region(Int)

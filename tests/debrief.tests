@@ -1,0 +1,138 @@
+// Whole drills, whose regions have a pixel each.
+import thermal { Drill, Reading, Region, Report, Scene, StateTime, Summary }
+import ./samples { hazy_air, paint, polished, rectangle, sample_camera }
+
+// Each spot is a region's name and its count. The hull is polished, and has a limit of its own.
+pub fn reading_of(spots: [(Str, u16)], limit_celsius: F32 = 150.0) -> Reading {
+  regions = List.filled_by(spots.size, x => {
+    painted = Region {
+      name: spots[x].0,
+      shape: rectangle(x, 0, 1, 1),
+      surface: paint,
+      limit_celsius,
+    }
+
+    if painted.name != "hull" { return painted }
+    Region { ..painted, surface: polished, limit_celsius: 250.0 }
+  })
+
+  // A frame can't be empty, so there's a pixel of background too.
+  frame = spots.map(spot => spot.1) + [2645]
+  Scene(sample_camera(u16(frame.size), 1), hazy_air, paint, regions).measure(frame)
+}
+
+// Each step is a time, and the engine's count.
+fn engine_drill(hold_ms: Int, steps: [(Int, u16)]) -> Drill {
+  var drill = Drill(hold_ms)
+  for (time_ms, count) in steps { drill.add(time_ms, reading_of([("engine", count)])) }
+  drill
+}
+
+fn only_summary(report: Report) -> Summary {
+  expect report.summaries.size == 1
+  report.summaries[0]
+}
+
+fn spells(summary: Summary) -> (Int, Int) {
+  (summary.longest_over_ms, summary.longest_not_below_ms)
+}
+
+test "an engine heats and cools" {
+  drill = engine_drill(1000, [(0, 2645), (1000, 7600), (2000, 9000), (3000, 12_000), (4000, 3900)])
+  engine = only_summary(drill.report(5000))
+  expect engine.below.total_ms == 2000 and spells(engine) == (2000, 3000)
+  expect engine.worst_ms == 3000 and engine.worst == reading_of([("engine", 12_000)]).findings[0]
+  expect engine.verdict == :over and engine.below_since_ms == 4000
+  expect only_summary(drill.report(5001)).below_since_ms is none
+}
+
+test "a gap in the recording isn't cleared, unless the hold covers it" {
+  gap = engine_drill(1000, [(0, 2645), (3000, 3900)]).report(4000)
+  expect only_summary(gap).verdict == :not_shown_to_be_below
+  expect spells(only_summary(gap)) == (0, 2000)
+
+  held = engine_drill(3000, [(0, 2645), (3000, 3900)]).report(4000)
+  expect only_summary(held).verdict == :below and only_summary(held).below_since_ms == 0
+}
+
+test "regions are matched by name as the camera pans" {
+  var drill = Drill(1000)
+  drill.add(0, reading_of([("engine", 2645), ("tail", 2645)]))
+  drill.add(400, reading_of([("tail", 3900), ("hull", 3900)]))
+  drill.add(900, reading_of([("hull", 2630), ("engine", 2645), ("tail", 2645)]))
+  report = drill.report(1500)
+  expect report.summaries.map(summary => summary.name) == ["engine", "tail", "hull"]
+  expect report.summaries[1].worst_ms == 400 and spells(report.summaries[2]) == (0, 900)
+}
+
+test "dropped frames break a spell over" {
+  drill =
+    engine_drill(100, [(0, 9000), (33, 9000), (400, 9000), (433, 7600), (467, 3900), (500, 9000)])
+  engine = only_summary(drill.report(533))
+  expect engine.below == StateTime { total_ms: 33, first_ms: 467 }
+  expect spells(engine) == (133, 467) and engine.worst_ms == 0
+}
+
+test "a finding that's over is worse than one with no upper bound, which the peak keeps" {
+  engine = only_summary(engine_drill(1000, [(0, 1000), (40, 9000), (80, 2645)]).report(120))
+  expect engine.worst_ms == 40
+  expect engine.peak.low == engine.worst.peak.low and not engine.peak.has_upper_bound()
+}
+
+test "names that differ at all are different regions" {
+  var drill = Drill(10)
+  names = ["door", "Door", "door ", ""]
+  for time_ms, name in names {
+    drill.add(time_ms, reading_of([(name, 2645)], F32(100 + time_ms)))
+  }
+
+  expect drill.report(4).summaries.map(summary => summary.name[..]) == names
+}
+
+test "a reading with no regions ends the one before it" {
+  var drill = Drill(1000)
+  drill.add(0, reading_of([]))
+  expect drill.report(1).summaries.is_empty()
+  drill.add(1, reading_of([("engine", 2645)]))
+  drill.add(5, reading_of([]))
+  expect only_summary(drill.report(100)).below == StateTime { total_ms: 4, first_ms: 1 }
+}
+
+test "a reading may come before the end of an earlier report" {
+  var drill = engine_drill(100, [(0, 2645)])
+  expect only_summary(drill.report(5000)).unseen.total_ms == 4900
+  drill.add(100, reading_of([("engine", 2645)]))
+  expect only_summary(drill.report(200)).verdict == :below
+}
+
+test "the longest hold and the latest times don't overflow" {
+  most = Int.max_value()
+  engine = only_summary(engine_drill(most, [(1, 9000), (most - 1, 2645)]).report(most))
+  expect engine.over == StateTime { total_ms: most - 2, first_ms: 1 }
+  expect engine.below == StateTime { total_ms: 1, first_ms: most - 1 }
+}
+
+fn refusal<E: Shown>(call: fn() fails E) -> Text {
+  call() catch e { return "{e}" }
+  "accepted"
+}
+
+test "each refusal says what's wrong, and leaves the drill as it was" {
+  expect refusal(() => { _ = Drill(0) }) == "the hold must be at least 1 ms, but it's 0 ms"
+  var drill = Drill(1000)
+  cool = reading_of([("engine", 2645)])
+  expect refusal(() => { _ = drill.report(1000) }) == "a report needs at least one reading"
+  expect refusal(() => drill.add(-1, cool)) == "a reading's time can't be negative, but it's -1 ms"
+  drill.add(0, cool)
+  expect refusal(() => drill.add(0, cool))
+    == "a reading's time must be after the last reading's time of 0 ms, but it's 0 ms"
+  expect refusal(() => { _ = drill.report(0) })
+    == "a report's end must be after the last reading's time of 0 ms, but it's 0 ms"
+  expect refusal(() => drill.add(500, reading_of([("tail", 2645), ("tail", 2645)])))
+    == "two regions of the reading are both called \"tail\""
+  expect refusal(() => drill.add(500, reading_of([("door", 9000), ("engine", 2645)], 200.0)))
+    == "the limit of \"engine\" must stay 150 °C, but it's 200 °C"
+
+  drill.add(500, reading_of([("engine", 3900)]))
+  expect only_summary(drill.report(1000)).verdict == :below
+}
