@@ -34,6 +34,26 @@ pub data Summary {
   worst_ms: Int,
 }
 
+pub Summary is Shown {
+  fn text(self) -> Text {
+    var text = "{@name}: {@verdict.words} its limit of {@limit_celsius} °C, at {@peak}"
+    text += clause(:over, @over) + clause(:possibly_over, @possibly_over) + clause(:unseen, @unseen)
+    if @below_since_ms is some(since_ms) and since_ms != 0 {
+      text += "; below since {seconds(since_ms)}"
+    }
+
+    text
+  }
+}
+
+fn clause(state: State, time: StateTime) -> Text {
+  first_ms = time.first_ms else return ""
+  "; {state.words} for {seconds(time.total_ms)}, first at {seconds(first_ms)}"
+}
+
+// A float would lose the last digits of a long time.
+fn seconds(ms: Int) -> Text { "{ms / 1000}.{(ms % 1000).zero_pad(3)} s" }
+
 // All that a drill keeps of one region.
 pub type Track {
   pub readonly limit_celsius: F32,

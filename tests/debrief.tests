@@ -43,16 +43,26 @@ test "an engine heats and cools" {
   expect engine.below.total_ms == 2000 and spells(engine) == (2000, 3000)
   expect engine.worst_ms == 3000 and engine.worst == reading_of([("engine", 12_000)]).findings[0]
   expect engine.verdict == :over and engine.below_since_ms == 4000
-  expect only_summary(drill.report(5001)).below_since_ms is none
+  start = "engine: over its limit of 150 °C, at 212 to 242 °C; over for 2.000 s, first at 2.000 s; "
+    + "possibly over for 1.000 s, first at 1.000 s"
+  expect "{engine}" == "{start}; below since 4.000 s"
+
+  later = only_summary(drill.report(5001))
+  expect later.below_since_ms is none
+  expect "{later}" == "{start}; unseen for 0.001 s, first at 5.000 s"
 }
 
 test "a gap in the recording isn't cleared, unless the hold covers it" {
   gap = engine_drill(1000, [(0, 2645), (3000, 3900)]).report(4000)
   expect only_summary(gap).verdict == :not_shown_to_be_below
   expect spells(only_summary(gap)) == (0, 2000)
+  expect "{only_summary(gap)}"
+    == "engine: not shown to be below its limit of 150 °C, at 60 to 72 °C; "
+      + "unseen for 2.000 s, first at 1.000 s; below since 3.000 s"
 
   held = engine_drill(3000, [(0, 2645), (3000, 3900)]).report(4000)
   expect only_summary(held).verdict == :below and only_summary(held).below_since_ms == 0
+  expect "{only_summary(held)}" == "engine: below its limit of 150 °C, at 60 to 72 °C"
 }
 
 test "regions are matched by name as the camera pans" {
@@ -63,6 +73,14 @@ test "regions are matched by name as the camera pans" {
   report = drill.report(1500)
   expect report.summaries.map(summary => summary.name) == ["engine", "tail", "hull"]
   expect report.summaries[1].worst_ms == 400 and spells(report.summaries[2]) == (0, 900)
+  expect report.summaries.map(summary => "{summary}") == [
+    "engine: not shown to be below its limit of 150 °C, at 14 to 25 °C; "
+      + "unseen for 0.500 s, first at 0.400 s; below since 0.900 s",
+    "tail: below its limit of 150 °C, at 60 to 72 °C",
+    "hull: possibly over its limit of 250 °C, at 157 to 597 °C; "
+      + "possibly over for 0.500 s, first at 0.400 s; unseen for 0.400 s, first at 0.000 s; "
+      + "below since 0.900 s",
+  ]
 }
 
 test "dropped frames break a spell over" {
@@ -71,6 +89,21 @@ test "dropped frames break a spell over" {
   engine = only_summary(drill.report(533))
   expect engine.below == StateTime { total_ms: 33, first_ms: 467 }
   expect spells(engine) == (133, 467) and engine.worst_ms == 0
+  expect "{engine}"
+    == "engine: over its limit of 150 °C, at 165 to 190 °C; over for 0.199 s, first at 0.000 s; "
+      + "possibly over for 0.034 s, first at 0.433 s; unseen for 0.267 s, first at 0.133 s"
+}
+
+test "ten minutes of readings come to one line" {
+  (cool, hot) = (reading_of([("engine", 2645)]), reading_of([("engine", 9000)]))
+  var drill = Drill(100)
+  for i in 0..18_000 {
+    drill.add(i * 100 / 3, if 3600 <= i <= 6299 { hot } else { cool })
+  }
+
+  expect "{only_summary(drill.report(600_000))}"
+    == "engine: over its limit of 150 °C, at 165 to 190 °C; "
+      + "over for 90.000 s, first at 120.000 s; below since 210.000 s"
 }
 
 test "a finding that's over is worse than one with no upper bound, which the peak keeps" {
@@ -110,6 +143,7 @@ test "the longest hold and the latest times don't overflow" {
   engine = only_summary(engine_drill(most, [(1, 9000), (most - 1, 2645)]).report(most))
   expect engine.over == StateTime { total_ms: most - 2, first_ms: 1 }
   expect engine.below == StateTime { total_ms: 1, first_ms: most - 1 }
+  expect "{engine}".ends_with("; below since 9223372036854775.806 s")
 }
 
 fn refusal<E: Shown>(call: fn() fails E) -> Text {
@@ -134,5 +168,5 @@ test "each refusal says what's wrong, and leaves the drill as it was" {
     == "the limit of \"engine\" must stay 150 °C, but it's 200 °C"
 
   drill.add(500, reading_of([("engine", 3900)]))
-  expect only_summary(drill.report(1000)).verdict == :below
+  expect "{only_summary(drill.report(1000))}" == "engine: below its limit of 150 °C, at 60 to 72 °C"
 }
