@@ -1,6 +1,6 @@
 // Takes a drill's readings in order, and reports on each region from start to end.
 import ./findings { Finding }
-import ./summaries { Summary, Track }
+import ./summaries { Summary, Track, rank }
 import ./thermal { Reading }
 
 // Why a drill refused a call.
@@ -114,3 +114,6 @@ pub type Report {
   // One for each name, in order of first appearance.
   pub readonly summaries: List<Summary>,
 }
+
+// The regions that weren't shown to be below their limits throughout, with the worst first.
+pub fn Report.ranking(self) -> List<Summary> { rank(@summaries) }

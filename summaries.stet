@@ -139,3 +139,18 @@ fn verdict_of(timeline: Timeline) -> DrillVerdict {
   if timeline.time(:unseen).total_ms > 0 { return :not_shown_to_be_below }
   :below
 }
+
+// Returns the summaries that aren't below, with the worst first. The sort is stable, so the last
+// ties go to the first to appear.
+pub fn rank(summaries: [Summary]) -> List<Summary> {
+  summaries.filter(summary => summary.verdict is not :below).sorted_by(summary => {
+    limit = F64(summary.limit_celsius)
+    (
+      -summary.over.total_ms,
+      -summary.possibly_over.total_ms,
+      -summary.unseen.total_ms,
+      limit - F64(summary.peak.high),
+      limit - F64(summary.peak.low),
+    )
+  })
+}

@@ -33,6 +33,8 @@ fn only_summary(report: Report) -> Summary {
   report.summaries[0]
 }
 
+fn ranked_names(report: Report) -> List<Text> { report.ranking().map(summary => summary.name) }
+
 fn spells(summary: Summary) -> (Int, Int) {
   (summary.longest_over_ms, summary.longest_not_below_ms)
 }
@@ -55,13 +57,14 @@ test "an engine heats and cools" {
 test "a gap in the recording isn't cleared, unless the hold covers it" {
   gap = engine_drill(1000, [(0, 2645), (3000, 3900)]).report(4000)
   expect only_summary(gap).verdict == :not_shown_to_be_below
-  expect spells(only_summary(gap)) == (0, 2000)
+  expect spells(only_summary(gap)) == (0, 2000) and gap.ranking() == gap.summaries
   expect "{only_summary(gap)}"
     == "engine: not shown to be below its limit of 150 °C, at 60 to 72 °C; "
       + "unseen for 2.000 s, first at 1.000 s; below since 3.000 s"
 
   held = engine_drill(3000, [(0, 2645), (3000, 3900)]).report(4000)
   expect only_summary(held).verdict == :below and only_summary(held).below_since_ms == 0
+  expect held.ranking().is_empty()
   expect "{only_summary(held)}" == "engine: below its limit of 150 °C, at 60 to 72 °C"
 }
 
@@ -73,6 +76,7 @@ test "regions are matched by name as the camera pans" {
   report = drill.report(1500)
   expect report.summaries.map(summary => summary.name) == ["engine", "tail", "hull"]
   expect report.summaries[1].worst_ms == 400 and spells(report.summaries[2]) == (0, 900)
+  expect ranked_names(report) == ["hull", "engine"]
   expect report.summaries.map(summary => "{summary}") == [
     "engine: not shown to be below its limit of 150 °C, at 14 to 25 °C; "
       + "unseen for 0.500 s, first at 0.400 s; below since 0.900 s",
@@ -92,6 +96,32 @@ test "dropped frames break a spell over" {
   expect "{engine}"
     == "engine: over its limit of 150 °C, at 165 to 190 °C; over for 0.199 s, first at 0.000 s; "
       + "possibly over for 0.034 s, first at 0.433 s; unseen for 0.267 s, first at 0.133 s"
+}
+
+test "the ranking goes by time, and then by the peak" {
+  var drill = Drill(1000)
+  drill.add(0, reading_of([("tail", 60_000), ("engine", 9000), ("gear", 1000), ("door", 12_000)]))
+  drill.add(40, reading_of([("tail", 2645), ("engine", 9000), ("gear", 9000), ("door", 12_000)]))
+  drill.add(80, reading_of([("tail", 2645), ("engine", 2645), ("gear", 2645), ("door", 2645)]))
+  report = drill.report(120)
+  expect ranked_names(report) == ["door", "engine", "gear", "tail"]
+  gear = report.summaries[2]
+  expect gear.worst_ms == 40
+  expect "{gear}"
+    == "gear: over its limit of 150 °C, at 165 °C or more, with no known upper bound; "
+      + "over for 0.040 s, first at 0.040 s; possibly over for 0.040 s, first at 0.000 s; "
+      + "below since 0.080 s"
+}
+
+// The hull has the higher estimate, but the door's is closer to its limit.
+test "ties go to the high that's further past its own limit, then the low, then the first" {
+  var cool = Drill(10)
+  cool.add(0, reading_of([("hull", 2630), ("door", 3900)], 73.0))
+  expect ranked_names(cool.report(20)) == ["door", "hull"]
+
+  var unbounded = Drill(10)
+  unbounded.add(0, reading_of([("z", 1000), ("saturated", 60_000), ("a", 1000)], 1000.0))
+  expect ranked_names(unbounded.report(10)) == ["saturated", "z", "a"]
 }
 
 test "ten minutes of readings come to one line" {
