@@ -1,0 +1,139 @@
+// A plain version of a drill, which keeps every reading and looks at each millisecond.
+import sim
+import thermal { Drill, DrillVerdict, Estimate, Finding, Reading, StateTime, Summary }
+import ./debrief { reading_of }
+
+data Timed { time_ms: Int, finding: Finding }
+
+data PlainDrill { hold_ms: Int, times: List<Int> = [], findings: List<Timed> = [] }
+
+fn PlainDrill.accepts(self, time_ms: Int, reading: Reading) -> Bool {
+  time_ms >= 0 and @times.all(earlier => earlier < time_ms) and reading.findings.all(finding => {
+    reading.findings.count(other => other.name == finding.name) == 1
+      and @findings_of(finding.name)
+        .all(known => { known.finding.limit_celsius == finding.limit_celsius })
+  })
+}
+
+fn PlainDrill.add(edit self, time_ms: Int, reading: Reading) {
+  @times.push(time_ms)
+  for finding in reading.findings { @findings.push(Timed { time_ms, finding }) }
+}
+
+fn PlainDrill.findings_of(self, name: Str) -> List<Timed> {
+  @findings.filter(timed => timed.finding.name == name)
+}
+
+fn PlainDrill.state_at(self, name: Str, ms: Int) -> Text {
+  latest = @times.last_where(time_ms => time_ms <= ms) else return "unseen"
+  own = @findings_of(name)
+  timed = own.first_where(each => each.time_ms == latest) else return "unseen"
+  if ms - latest < @hold_ms { timed.finding.verdict.name } else { "unseen" }
+}
+
+fn PlainDrill.summaries(self, end_ms: Int) -> List<Summary> {
+  Set.of(@findings.map(timed => timed.finding.name)).keys().map(name => @summary(name, end_ms))
+}
+
+fn PlainDrill.summary(self, name: Str, end_ms: Int) -> Summary {
+  (own, states) = (@findings_of(name), List.filled_by(end_ms, ms => @state_at(name, ms)))
+  worst = own.sorted_by(timed => {
+    Finding { verdict, peak, .. } = timed.finding
+    (verdict is not :over, verdict is not :possibly_over, -peak.high, -peak.low, timed.time_ms)
+  })[0]
+
+  below_from = 1 + (states.find_last_where(state => state != "below") else -1)
+  Summary {
+    name,
+    limit_celsius: own[0].finding.limit_celsius,
+    verdict: verdict_of(states),
+    peak: Estimate {
+      low: own.map(timed => timed.finding.peak.low).max() else panic("no finding"),
+      high: own.map(timed => timed.finding.peak.high).max() else panic("no finding"),
+    },
+    over: time_in(states, "over"),
+    possibly_over: time_in(states, "possibly_over"),
+    below: time_in(states, "below"),
+    unseen: time_in(states, "unseen"),
+    longest_over_ms: longest_spell(states.map(state => state == "over")),
+    longest_not_below_ms: longest_spell(states.map(state => state != "below")),
+    below_since_ms: if below_from < end_ms { below_from } else { none },
+    worst: worst.finding,
+    worst_ms: worst.time_ms,
+  }
+}
+
+fn verdict_of(states: [Text]) -> DrillVerdict {
+  if states.all(state => state == "below") { return :below }
+  if states.has("over") { return :over }
+  if states.has("possibly_over") { :possibly_over } else { :not_shown_to_be_below }
+}
+
+fn time_in(states: [Text], state: Str) -> StateTime {
+  StateTime {
+    total_ms: states.count(each => each == state),
+    first_ms: states.find_where(each => each == state),
+  }
+}
+
+fn longest_spell(holds: [Bool]) -> Int {
+  holds.split_where(each => not each).map(spell => spell.size).max() else 0
+}
+
+// Takes out the worst that's left, again and again.
+fn plain_ranking(summaries: [Summary]) -> List<Summary> {
+  var left = summaries.filter(summary => summary.verdict != :below), ranking = List<Summary>()
+  while left.find_where(one => left.all(other => badness(one) >= badness(other))) is some(at) {
+    ranking.push(left.remove(at))
+  }
+
+  ranking
+}
+
+fn badness(summary: Summary) -> List<F64> {
+  totals = [summary.over, summary.possibly_over, summary.unseen].map(time => F64(time.total_ms))
+  past = [summary.peak.high, summary.peak.low].map(peak => F64(peak) - F64(summary.limit_celsius))
+  totals + past
+}
+
+// A calm reading clears the same regions every time. Others have any regions in any order, and now
+// and then a repeated name or another limit.
+fn any_reading(is_calm: Bool) -> Reading {
+  var names: List<Str> = ["engine", "tail", "hull", "door"]
+  if is_calm {
+    return reading_of(names.map(name => (name, sim.one_of([u16(2600), 2630]))))
+  }
+
+  var spots = List<(Str, u16)>()
+  for _ in 0..Sim.below(5) {
+    name = if Sim.below(20) == 0 { "tail" } else { names.remove(Sim.below(names.size)) }
+    spots.push((name, sim.one_of([u16(1000), 2630, 2645, 3900, 7600, 9000, 12_000, 60_000])))
+  }
+
+  reading_of(spots, if Sim.below(12) == 0 { 800.0 } else { 150.0 })
+}
+
+test "every report agrees with the plain version, whatever is refused along the way" (_run: u64) {
+  (hold_ms, calmness) = (sim.one_of([1, 2, 3, 5, Int.max_value()]), sim.one_of([0, 5, 9]))
+  var drill = Drill(hold_ms), plain = PlainDrill { hold_ms }
+  for _ in 0..12 {
+    last_ms = plain.times.last() else -1
+    time_ms = last_ms + sim.one_of([-1, 0, 1, 1, 1, 2, 3, 6])
+    reading = any_reading(Sim.below(10) < calmness)
+    if plain.accepts(time_ms, reading) {
+      drill.add(time_ms, reading)
+      plain.add(time_ms, reading)
+    } else {
+      expect drill.add(time_ms, reading) fails _
+    }
+
+    end_ms = time_ms + Sim.below(7)
+    if plain.times.last() is some(latest) and end_ms > latest {
+      (report, expected) = (drill.report(end_ms), plain.summaries(end_ms))
+      expect report.summaries == expected
+      expect report.ranking() == plain_ranking(expected)
+    } else {
+      expect drill.report(end_ms) fails _
+    }
+  }
+}
