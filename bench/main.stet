@@ -2,7 +2,7 @@
 // Usage: bench [WIDTH HEIGHT]
 import math { tau }
 import random
-import thermal { Air, Camera, Range, Region, Scene, Surface }
+import thermal { Air, Camera, Drill, Range, Region, Scene, Surface }
 import extra/timing
 
 const air = Air { transmission: Range(0.85, 0.95), celsius: Range(10.0, 30.0) }
@@ -36,12 +36,18 @@ fn time_frames(width: u16, height: u16) {
   frame = List.filled_by(Int(width) * height, _ => u16(2500 + rng.below(58_000)))
   scene = Scene(camera, air, ground, regions)
   reading = scene.measure(frame)
+  var drill = Drill(100), time_ms = 0
   once = timing.inputs([0])
   report = timing.run((edit bench) => {
     bench.time("Scene.new", once, _ => Scene(camera, air, ground, regions).width)
     bench.time("measure", once, _ => scene.measure(frame).saturated_pixels())
     bench.time("risk_overlay", once, _ => reading.risk_overlay())
     bench.time("heat_overlay", once, _ => reading.heat_overlay(:high, 0.0, 900.0))
+    bench.time("Drill.add", once, _ => {
+      time_ms += 33
+      drill.add(time_ms, reading)
+      time_ms
+    })
   })
 
   Console.print("{width} by {height} pixels\n{report.text()}")

@@ -1,0 +1,56 @@
+// Reviews two ten-minute drills of 18,000 readings with 40 regions each. One keeps its names, and
+// the other has new ones in every reading, which would take minutes if adding visited each known
+// name.
+import thermal { Air, Camera, Drill, Range, Reading, Rectangle, Region, Scene, Surface }
+
+const air = Air { transmission: Range(0.85, 0.95), celsius: Range(10.0, 30.0) }
+const paint = Surface { emissivity: Range(0.88, 0.95), reflected_celsius: Range(0.0, 40.0) }
+
+const camera = Camera {
+  width: 40,
+  height: 1,
+  wavelength_microns: 10.0,
+  gain: 220_000.0,
+  dark_count: 1000,
+  noise_counts: 4,
+  saturation_count: 60_000,
+}
+
+data Mismatch { what: Text }
+
+fn check(is_right: Bool, what: Str) {
+  if not is_right { fail Mismatch { what } }
+}
+
+// Only the last region ever gets hot.
+fn reading_of(index: Int, first_name: Int) -> Reading {
+  regions = List.filled_by(40, x => Region {
+    name: "region {first_name + x}",
+    shape: :rectangle(Rectangle { x, y: 0, width: 1, height: 1 }),
+    surface: paint,
+    limit_celsius: 150.0,
+  })
+
+  frame = List.filled_by(40, x => if x == 39 and 3600 <= index < 6300 { u16(9000) } else { 2645 })
+  Scene(camera, air, paint, regions).measure(frame)
+}
+
+fn main() {
+  var steady = Drill(100), panning = Drill(100)
+  for index in 0..18_000 {
+    steady.add(index * 100 / 3, reading_of(index, 0))
+    panning.add(index * 100 / 3, reading_of(index, 40 * index))
+  }
+
+  line = "region 39: over its limit of 150 °C, at 165 to 190 °C; "
+    + "over for 90.000 s, first at 120.000 s; below since 210.000 s"
+  check(steady.report(600_000).ranking().map(summary => "{summary}") == [line], "the steady drill")
+
+  ranking = panning.report(600_000).ranking()
+  check(ranking.size == 720_000, "the ranking's size")
+  check(ranking.find_where(summary => summary.verdict is not :over) == 2700, "those that were over")
+  for summary in ranking {
+    seen_ms = summary.over.total_ms + summary.below.total_ms
+    check(33 <= seen_ms <= 34 and seen_ms + summary.unseen.total_ms == 600_000, summary.name)
+  }
+}
