@@ -1,7 +1,8 @@
-// Reviews one frame of a drill. With a file's name, it also saves the overlays as a PPM picture.
+// Reviews one frame of a drill, and then the whole drill. With a file's name, it also saves that
+// frame's overlays as a PPM picture.
 // Usage: demo [PICTURE.ppm]
 import io
-import thermal { Air, Overlay, Range, Reading, Rectangle, Region, Scene, Surface }
+import thermal { Air, Drill, Overlay, Range, Reading, Rectangle, Region, Scene, Surface }
 import ./sample
 
 const air = Air { transmission: Range(0.85, 0.95), celsius: Range(10.0, 30.0) }
@@ -47,7 +48,27 @@ fn main() {
   }
 
   Console.print("{reading.saturated_pixels()} pixels are saturated.")
+  review_drill(scene)
   if Env.args().first() is some(name) { io.save("{name}", picture(reading)) }
+}
+
+// A frame each second, as the fire grows and is put out. The one at 5 s was lost.
+const fire = [
+  (0, 0.0),
+  (1000, 0.3),
+  (2000, 0.7),
+  (3000, 1.0),
+  (4000, 0.8),
+  (6000, 0.2),
+  (7000, 0.0),
+]
+
+fn review_drill(scene: Scene) {
+  var drill = Drill(hold_ms: 1000)
+  for (time_ms, strength) in fire { drill.add(time_ms, scene.measure(sample.frame(strength))) }
+
+  Console.print("\nThe whole drill:")
+  for place, summary in drill.report(8000).ranking() { Console.print("{place + 1}. {summary}") }
 }
 
 // From the top: the low estimates, the high ones, and the risk overlay on a gray picture.

@@ -1,5 +1,5 @@
-// Stands in for the station's training software, by making up one frame of a drill: a fuel fire
-// under an aircraft's engine, which has heated the polished skin above it.
+// Stands in for the station's training software, by making up the frames of a drill: a fuel fire
+// under an aircraft's engine, which heats the polished skin above it.
 import thermal { Camera }
 
 pub const camera = Camera {
@@ -12,9 +12,11 @@ pub const camera = Camera {
   saturation_count: 60_000,
 }
 
-pub fn frame() -> List<u16> {
+// `strength` goes from 0, with no fire, to 1 at its height.
+pub fn frame(strength: F64 = 1.0) -> List<u16> {
   List.filled_by(Int(camera.width) * camera.height, at => {
-    (celsius, emissivity) = truth_at(F64(at % camera.width) + 0.5, F64(at / camera.width) + 0.5)
+    (x, y) = (F64(at % camera.width) + 0.5, F64(at / camera.width) + 0.5)
+    (celsius, emissivity) = truth_at(x, y, strength)
     leaving = emissivity * glow(celsius) + (1.0 - emissivity) * glow(20.0)
     signal = F64(camera.dark_count) + 0.9 * leaving + 0.1 * glow(20.0)
     u16(signal.round().to_int_clamped(0, camera.saturation_count))
@@ -26,9 +28,9 @@ fn glow(celsius: F64) -> F64 {
 }
 
 // The true temperature and emissivity at a point.
-fn truth_at(x: F64, y: F64) -> (F64, F64) {
-  warmth = 20.0 + 330.0 * fading((x - 170.0) / 55.0, (y - 100.0) / 45.0)
-  flames = 900.0 * fading((x - 172.0 - 3.0 * (y / 3.0).sin()) / 20.0, (y - 124.0) / 16.0)
+fn truth_at(x: F64, y: F64, strength: F64) -> (F64, F64) {
+  warmth = 20.0 + strength * 330.0 * fading((x - 170.0) / 55.0, (y - 100.0) / 45.0)
+  flames = strength * 900.0 * fading((x - 172.0 - 3.0 * (y / 3.0).sin()) / 20.0, (y - 124.0) / 16.0)
   is_fuselage = 60.0 <= y < 90.0 and 60.0 - 4.0 * (y - 60.0) / 3.0 <= x < 300.0 - (y - 60.0)
   is_tail = 15.0 <= y < 60.0 and 285.0 - (y - 15.0) <= x < 300.0
   is_engine = 94.0 <= y < 112.0 and 145.0 <= x < 195.0
