@@ -4,6 +4,7 @@ Converts a thermal camera's raw counts to temperature ranges, for reviewing airp
 Polished metal mostly shows the camera its surroundings, so it can look cool while it's dangerously
 hot. This package takes out reflected heat and the air's effects, and gives every pixel a low and a
 high temperature. It then ranks the marked regions that could exceed their limits, and draws overlays.
+Over a whole drill, it sums up each region in a line.
 
 ## Using it
 Add this folder to your project with `stet add PATH station/thermal`.
@@ -67,9 +68,57 @@ A low estimate of absolute zero, -273.15, means that there's no known lower boun
 range is `246 °C or less, with no known lower bound`, or if it has no upper bound either,
 `an unknown temperature, with no known upper bound`.
 
-demo/ reviews a made-up drill, and saves its overlays as a picture:
+demo/ reviews one frame of a made-up drill and then the whole drill, and saves that frame's overlays
+as a picture:
 
     stet build demo/main.stet -o tmp/demo && tmp/demo tmp/drill.ppm
+
+## Reviewing a whole drill
+Import `Drill` too, and add this to the end of `main` above. Times are whole milliseconds from the
+drill's start, 0.
+
+```stet
+  var drill = Drill(hold_ms: 1000)
+  drill.add(0, scene.measure([2645, 2630, 2645]))
+  drill.add(1000, scene.measure([2645, 9000, 2645]))
+  drill.add(2500, scene.measure([2645, 2630, 2645]))
+  for summary in drill.report(3000).ranking() { Console.print("{summary}") }
+```
+```text
+hull: over its limit of 250 °C, at 603 to 1680 °C; over for 1.000 s, first at 1.000 s; unseen for 0.500 s, first at 2.000 s; below since 2.500 s
+```
+
+A reading stands from its time until the next reading, the end, or the end of its hold, whichever
+comes first. While it stands, each of its regions is over, possibly over or below, as its finding says.
+At all other times a region is unseen. **Changes between readings are missed,** so a region that
+flares up and cools again within one hold can be called below. Choose a hold that's short enough.
+
+| Call | What it gives |
+|-|-|
+| `Drill(hold_ms)` | An empty drill, in which one reading stands for at most `hold_ms` |
+| `drill.add(time_ms, reading)` | Nothing. Readings may come from any scenes and cameras, since regions are matched by exact name |
+| `drill.report(end_ms)` | A `Report` on the time from 0 to `end_ms`. You can keep adding afterward |
+| `report.summaries` | A `Summary` for each name, in order of first appearance |
+| `report.ranking()` | The summaries that aren't `:below`: by the longest total over, then possibly over, then unseen. Ties go to the peak whose high is further past its limit, then whose low is, then to the first to appear |
+
+| A summary's | What it is |
+|-|-|
+| `name`, `limit_celsius` | The region's |
+| `verdict` | `:over` if it ever was, else `:possibly_over` if it ever was, else `:not_shown_to_be_below` if it was ever unseen, else `:below` |
+| `peak` | The highest low and the highest high of all its findings |
+| `over`, `possibly_over`, `below`, `unseen` | That state's `total_ms`, and its `first_ms`, which is none if it never began |
+| `longest_over_ms`, `longest_not_below_ms` | Its longest unbroken spell over, and of anything but below, or 0 if there's none |
+| `below_since_ms` | Since when it has been below without a break, or none if it doesn't end below |
+| `worst`, `worst_ms` | Its worst finding, and that reading's time. The worse verdict wins, then the higher high, then the higher low, then the earliest |
+
+These fail with a `BadDrill`, which says what's wrong and names any region at fault, and they leave
+the drill as it was:
+
+- a hold under 1;
+- a time that's negative, or not after the last reading's;
+- a reading in which two regions share a name, which a scene allows;
+- a reading that gives a known name a different limit;
+- a report with no readings, or whose end isn't after the last reading's time.
 
 ## The camera
 With transmission `t` and emissivity `e`, a surface at `T` kelvin reads
