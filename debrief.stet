@@ -1,6 +1,6 @@
 // Takes a drill's readings in order, and reports on each region from start to end.
 import ./findings { Finding }
-import ./summaries { Summary, Track, rank }
+import ./summaries { Summary, Track, is_ahead, rank }
 import ./thermal { Reading }
 
 // Why a drill refused a call.
@@ -50,9 +50,16 @@ pub type Drill {
   // needed, so that a reading costs nothing for the names that it doesn't have.
   in_view: List<Int>,
 }
+  claim @hold_ms >= 1
+  claim every position in @in_view { 0 <= position < @tracks.size }
+  claim every _, track in @tracks {
+    @last_ms is some(last_ms) and track.timeline.end_ms <= last_ms
+  }
 
 // `hold_ms` is the longest that one reading may stand for.
 pub fn Drill.new(hold_ms: Int) -> Drill fails BadDrill {
+  claim succeeds == (hold_ms >= 1)
+
   if hold_ms < 1 { fail :short_hold(hold_ms) }
   Drill { hold_ms, last_ms: none, tracks: Map(), in_view: [] }
 }
@@ -60,6 +67,9 @@ pub fn Drill.new(hold_ms: Int) -> Drill fails BadDrill {
 // Readings may come from any scenes, since regions are matched by their exact names. One that's
 // refused leaves the drill as it was.
 pub fn Drill.add(edit self, time_ms: Int, reading: Reading) fails BadDrill {
+  claim terminates
+  claim if fails { identical(self, old self) }
+
   if time_ms < 0 { fail :negative_time(time_ms) }
   if @last_ms is some(last_ms) and time_ms <= last_ms {
     fail :early_time(Early { time_ms, last_ms })
@@ -67,9 +77,18 @@ pub fn Drill.add(edit self, time_ms: Int, reading: Reading) fails BadDrill {
 
   check_regions(reading.findings, @tracks)
 
-  for position in @in_view { @tracks.value_at(position).advance(time_ms, @hold_ms) }
+  for position in @in_view {
+    invariant @tracks.size == old @tracks.size
+    invariant every _, track in @tracks { track.timeline.end_ms <= time_ms }
+
+    @tracks.value_at(position).advance(time_ms, @hold_ms)
+  }
+
   @in_view.clear()
   for finding in reading.findings {
+    invariant every position in @in_view { 0 <= position < @tracks.size }
+    invariant every _, track in @tracks { track.timeline.end_ms <= time_ms }
+
     if @tracks.position(finding.name) is some(position) {
       edit track = @tracks.value_at(position)
       track.advance(time_ms, @hold_ms)
@@ -97,11 +116,18 @@ fn check_regions(findings: [Finding], tracks: Map<Text, Track>) fails BadDrill {
 
 // Reports on the time from 0 to `end_ms`. More readings can be added afterward.
 pub fn Drill.report(self, end_ms: Int) -> Report fails BadDrill {
+  claim terminates
+  claim if succeeds {
+    every summary in result.summaries { summary.total_ms() == end_ms }
+  }
+
   last_ms = @last_ms else fail :no_readings
   if end_ms <= last_ms { fail :early_end(Early { time_ms: end_ms, last_ms }) }
 
   var summaries = List<Summary>()
   for _, kept in @tracks {
+    invariant every summary in summaries { summary.is_sound() and summary.total_ms() == end_ms }
+
     var track = copy kept
     track.advance(end_ms, @hold_ms)
     summaries.push(track.summary())
@@ -114,6 +140,15 @@ pub type Report {
   // One for each name, in order of first appearance.
   pub readonly summaries: List<Summary>,
 }
+  claim every summary in @summaries { summary.is_sound() }
 
 // The regions that weren't shown to be below their limits throughout, with the worst first.
-pub fn Report.ranking(self) -> List<Summary> { rank(@summaries) }
+pub fn Report.ranking(self) -> List<Summary> {
+  claim terminates
+  claim is_permutation(result, @summaries.filter(summary => summary.verdict is not :below))
+  claim every j, ranked in result {
+    every i in 0..j { not is_ahead(ranked, result[i]) }
+  }
+
+  rank(@summaries)
+}

@@ -33,6 +33,11 @@ pub Finding is Shown {
   }
 }
 
+// A caller can build any finding, but a reading's are all like this.
+internal spec fn Finding.is_sound(self) -> Bool {
+  @limit_celsius.is_finite() and not @peak.low.is_nan() and not @peak.high.is_nan()
+}
+
 // A frame's estimates, and which of its pixels are in one region. Each list has an item for each
 // pixel.
 pub spec data Seen { members: List<Bool>, lows: List<F32>, highs: List<F32> }

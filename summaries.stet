@@ -34,6 +34,21 @@ pub data Summary {
   worst_ms: Int,
 }
 
+// What the ranking relies on.
+internal spec fn Summary.is_sound(self) -> Bool {
+  @limit_celsius.is_finite()
+    and not @peak.low.is_nan()
+    and not @peak.high.is_nan()
+    and @over.total_ms >= 0
+    and @possibly_over.total_ms >= 0
+    and @below.total_ms >= 0
+    and @unseen.total_ms >= 0
+}
+
+internal spec fn Summary.total_ms(self) -> Int {
+  @over.total_ms + @possibly_over.total_ms + @below.total_ms + @unseen.total_ms
+}
+
 pub Summary is Shown {
   fn text(self) -> Text {
     var text = "{@name}: {@verdict.words} its limit of {@limit_celsius} °C, at {@peak}"
@@ -60,14 +75,18 @@ pub type Track {
   peak: Estimate,
   worst: Finding,
   worst_ms: Int,
-  timeline: Timeline,
+  pub readonly timeline: Timeline,
 
   // The state that begins where the timeline ends. How long it lasts isn't known yet.
   state: State,
 }
+  claim @limit_celsius.is_finite() and not @peak.low.is_nan() and not @peak.high.is_nan()
 
 // Starts with a region's first finding. Until then, it was unseen.
 pub fn Track.new(finding: Finding, time_ms: Int) -> Track {
+  require time_ms >= 0
+  proved require finding.is_sound()
+
   var timeline = Timeline()
   timeline.extend(:unseen, time_ms)
   Track {
@@ -88,6 +107,10 @@ table state_of(verdict: Verdict) -> State {
 
 // Ends the region's last finding, at this time or when its hold runs out. It's then unseen.
 pub fn Track.advance(edit self, time_ms: Int, hold_ms: Int) {
+  require time_ms >= @timeline.end_ms, hold_ms >= 1
+
+  claim @timeline.end_ms == time_ms
+
   start_ms = @timeline.end_ms
   @timeline.extend(@state, start_ms + min(hold_ms, time_ms - start_ms))
   @timeline.extend(:unseen, time_ms)
@@ -116,15 +139,17 @@ fn is_worse(finding: Finding, other: Finding) -> Bool {
 
 // Sums up the time that the track has advanced to.
 pub fn Track.summary(self) -> Summary {
+  claim result.is_sound() and result.total_ms() == @timeline.end_ms
+
   Summary {
     name: @worst.name,
     limit_celsius: @limit_celsius,
     verdict: verdict_of(@timeline),
     peak: @peak,
-    over: @timeline.time(:over),
-    possibly_over: @timeline.time(:possibly_over),
-    below: @timeline.time(:below),
-    unseen: @timeline.time(:unseen),
+    over: @timeline.over,
+    possibly_over: @timeline.possibly_over,
+    below: @timeline.below,
+    unseen: @timeline.unseen,
     longest_over_ms: @timeline.over_spell.longest_ms,
     longest_not_below_ms: @timeline.not_below_spell.longest_ms,
     below_since_ms: @timeline.below_since_ms,
@@ -134,16 +159,50 @@ pub fn Track.summary(self) -> Summary {
 }
 
 fn verdict_of(timeline: Timeline) -> DrillVerdict {
-  if timeline.time(:over).total_ms > 0 { return :over }
-  if timeline.time(:possibly_over).total_ms > 0 { return :possibly_over }
-  if timeline.time(:unseen).total_ms > 0 { return :not_shown_to_be_below }
+  if timeline.over.total_ms > 0 { return :over }
+  if timeline.possibly_over.total_ms > 0 { return :possibly_over }
+  if timeline.unseen.total_ms > 0 { return :not_shown_to_be_below }
   :below
 }
+
+// Whether one summary belongs ahead of another, whichever appeared first.
+pub spec fn is_ahead(first: Summary, second: Summary) -> Bool {
+  if first.over.total_ms != second.over.total_ms {
+    return first.over.total_ms > second.over.total_ms
+  }
+
+  if first.possibly_over.total_ms != second.possibly_over.total_ms {
+    return first.possibly_over.total_ms > second.possibly_over.total_ms
+  }
+
+  if first.unseen.total_ms != second.unseen.total_ms {
+    return first.unseen.total_ms > second.unseen.total_ms
+  }
+
+  (high, other_high) = (room(first, first.peak.high), room(second, second.peak.high))
+  (low, other_low) = (room(first, first.peak.low), room(second, second.peak.low))
+  high < other_high or (high == other_high and low < other_low)
+}
+
+// How far a temperature is under the limit, which is negative if it's past it.
+spec fn room(summary: Summary, celsius: F32) -> F64 { F64(summary.limit_celsius) - F64(celsius) }
 
 // Returns the summaries that aren't below, with the worst first. The sort is stable, so the last
 // ties go to the first to appear.
 pub fn rank(summaries: [Summary]) -> List<Summary> {
-  summaries.filter(summary => summary.verdict is not :below).sorted_by(summary => {
+  proved require every summary in summaries { summary.is_sound() }
+
+  claim is_permutation(result, summaries.filter(summary => summary.verdict is not :below))
+  claim every j, ranked in result {
+    every i in 0..j { not is_ahead(ranked, result[i]) }
+  }
+
+  at_risk = summaries.filter(summary => summary.verdict is not :below)
+  prove every summary in at_risk {
+    not room(summary, summary.peak.high).is_nan() and not room(summary, summary.peak.low).is_nan()
+  }
+
+  at_risk.sorted_by(summary => {
     limit = F64(summary.limit_celsius)
     (
       -summary.over.total_ms,

@@ -6,10 +6,10 @@ fn timeline_of(steps: [(State, Int)]) -> Timeline {
 
 test "each state has its total, and the time that it first began" {
   timeline = timeline_of([(:unseen, 10), (:over, 30), (:below, 35), (:over, 36)])
-  expect timeline.time(:unseen) == StateTime { total_ms: 10, first_ms: 0 }
-  expect timeline.time(:over) == StateTime { total_ms: 21, first_ms: 10 }
-  expect timeline.time(:below) == StateTime { total_ms: 5, first_ms: 30 }
-  expect timeline.time(:possibly_over) == StateTime { total_ms: 0, first_ms: none }
+  expect timeline.unseen == StateTime { total_ms: 10, first_ms: 0 }
+  expect timeline.over == StateTime { total_ms: 21, first_ms: 10 }
+  expect timeline.below == StateTime { total_ms: 5, first_ms: 30 }
+  expect timeline.possibly_over == StateTime { total_ms: 0, first_ms: none }
 }
 
 test "any other state breaks a spell over, and only below breaks the other kind" {
