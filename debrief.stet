@@ -1,5 +1,6 @@
 // Takes a drill's readings in order, and reports on each region from start to end.
 import ./findings { Finding }
+import ./histories { History, a_new_name_has_no_time, are_before, has_distinct_names, state_in }
 import ./summaries { Summary, Track, is_ahead, rank }
 import ./thermal { Reading }
 
@@ -49,26 +50,54 @@ pub type Drill {
   // The positions of the last reading's tracks. The rest are unseen, and catch up when they're next
   // needed, so that a reading costs nothing for the names that it doesn't have.
   in_view: List<Int>,
+  internal readonly history: ProofOnly<History>,
 }
-  claim @hold_ms >= 1
+  claim @hold_ms >= 1 and @history.hold_ms == @hold_ms
+  claim @last_ms == @history.entries.last()?.time_ms
+  claim if @last_ms is some(last_ms) { are_before(@history.entries, last_ms + 1) }
+  claim every entry in @history.entries { has_distinct_names(entry.findings) }
+  claim every name, _ in @tracks { @history.has(name) }
+  claim every entry in @history.entries {
+    every finding in entry.findings { is_covered(finding, @tracks) }
+  }
   claim every position in @in_view { 0 <= position < @tracks.size }
-  claim every _, track in @tracks {
-    @last_ms is some(last_ms) and track.timeline.end_ms <= last_ms
+  claim every position in 0..@tracks.size {
+    @tracks.value_at(position).state is :unseen or @in_view.has(position)
+  }
+  claim every name, track in @tracks {
+    @history.entries.last() is some(last)
+      and track.worst.name == name
+      and track.adds_up(@history, last.time_ms)
+      and track.state == state_in(last.findings, name)
+      and (track.state is :unseen or track.timeline.end_ms == last.time_ms)
   }
 
 // `hold_ms` is the longest that one reading may stand for.
 pub fn Drill.new(hold_ms: Int) -> Drill fails BadDrill {
   claim succeeds == (hold_ms >= 1)
+  claim if succeeds {
+    result.history.hold_ms == hold_ms and result.history.entries.is_empty()
+  }
 
   if hold_ms < 1 { fail :short_hold(hold_ms) }
-  Drill { hold_ms, last_ms: none, tracks: Map(), in_view: [] }
+  Drill {
+    hold_ms,
+    last_ms: none,
+    tracks: Map(),
+    in_view: [],
+    history: proof_only(History { hold_ms, entries: [] }),
+  }
 }
 
 // Readings may come from any scenes, since regions are matched by their exact names. One that's
 // refused leaves the drill as it was.
 pub fn Drill.add(edit self, time_ms: Int, reading: Reading) fails BadDrill {
   claim terminates
+  claim succeeds == (old @history).allows(time_ms, reading.findings)
   claim if fails { identical(self, old self) }
+  claim if succeeds {
+    identical(@history, (old @history).then(time_ms, reading.findings))
+  }
 
   if time_ms < 0 { fail :negative_time(time_ms) }
   if @last_ms is some(last_ms) and time_ms <= last_ms {
@@ -77,35 +106,135 @@ pub fn Drill.add(edit self, time_ms: Int, reading: Reading) fails BadDrill {
 
   check_regions(reading.findings, @tracks)
 
-  for position in @in_view {
-    invariant @tracks.size == old @tracks.size
-    invariant every _, track in @tracks { track.timeline.end_ms <= time_ms }
+  prove every _, track in @tracks { track.adds_up(@history, time_ms) }
+  end_reading(edit @tracks, @in_view, time_ms, @hold_ms, @history)
+  begin_reading(edit @tracks, edit @in_view, reading.findings, time_ms, @hold_ms, @history)
+  @last_ms = time_ms
+  @history = proof_only(@history.then(time_ms, reading.findings))
+}
 
-    @tracks.value_at(position).advance(time_ms, @hold_ms)
+fn end_reading(
+  edit tracks: Map<Text, Track>,
+  in_view: [Int],
+  time_ms: Int,
+  hold_ms: Int,
+  history: ProofOnly<History>,
+) {
+  proved require hold_ms >= 1, history.hold_ms == hold_ms
+  proved require every position in in_view { 0 <= position < tracks.size }
+  proved require every position in 0..tracks.size {
+    tracks.value_at(position).state is :unseen or in_view.has(position)
   }
 
-  @in_view.clear()
-  for finding in reading.findings {
-    invariant every position in @in_view { 0 <= position < @tracks.size }
-    invariant every _, track in @tracks { track.timeline.end_ms <= time_ms }
+  proved require every name, track in tracks {
+    track.worst.name == name and track.adds_up(history, time_ms)
+  }
 
-    if @tracks.position(finding.name) is some(position) {
-      edit track = @tracks.value_at(position)
-      track.advance(time_ms, @hold_ms)
+  claim are_alike(tracks, old tracks)
+  claim every name, track in tracks {
+    track.worst.name == name and track.adds_up(history, time_ms) and track.state is :unseen
+  }
+
+  for done, position in in_view {
+    invariant are_alike(tracks, old tracks)
+    invariant every name, track in tracks {
+      track.worst.name == name and track.adds_up(history, time_ms)
+    }
+
+    invariant every other in 0..tracks.size {
+      tracks.value_at(other).state is :unseen or in_view[done..].has(other)
+    }
+
+    tracks.value_at(position).advance(time_ms, hold_ms)
+  }
+}
+
+// Whether these have the same names, limits and peaks.
+spec fn are_alike(tracks: Map<Text, Track>, others: Map<Text, Track>) -> Bool {
+  tracks.keys() == others.keys() and every name, track in tracks {
+    others.get(name) is some(other)
+      and identical(track.limit_celsius, other.limit_celsius)
+      and identical(track.peak, other.peak)
+  }
+}
+
+fn begin_reading(
+  edit tracks: Map<Text, Track>,
+  edit in_view: List<Int>,
+  findings: [Finding],
+  time_ms: Int,
+  hold_ms: Int,
+  history: ProofOnly<History>,
+) {
+  proved require time_ms >= 0, hold_ms >= 1, history.hold_ms == hold_ms
+  proved require every finding in findings { finding.is_sound() }
+  proved require has_distinct_names(findings), keep_limits(findings, tracks)
+  proved require are_tracking(tracks, [], [], time_ms, history)
+
+  claim are_tracking(tracks, in_view, findings, time_ms, history)
+
+  in_view.clear()
+  for done, finding in findings {
+    invariant are_tracking(tracks, in_view, findings[..done], time_ms, history)
+    invariant keep_limits(findings[done..], tracks)
+
+    if tracks.position(finding.name) is some(position) {
+      edit track = tracks.value_at(position)
+      track.advance(time_ms, hold_ms)
       track.see(finding)
-      @in_view.push(position)
+      in_view.push(position)
     } else {
-      @in_view.push(@tracks.size)
-      @tracks[finding.name] = Track(finding, time_ms)
+      proof a_new_name_has_no_time(history.entries, hold_ms, finding.name, time_ms)
+      in_view.push(tracks.size)
+      tracks[finding.name] = Track(finding, time_ms)
     }
   }
+}
 
-  @last_ms = time_ms
+spec fn are_tracking(
+  tracks: Map<Text, Track>,
+  in_view: [Int],
+  findings: [Finding],
+  time_ms: Int,
+  history: History,
+) -> Bool {
+  (every entry in history.entries {
+    every finding in entry.findings { is_covered(finding, tracks) }
+  })
+    and (every finding in findings { is_covered(finding, tracks) })
+    and (every position in in_view { 0 <= position < tracks.size })
+    and (every position in 0..tracks.size {
+      tracks.value_at(position).state is :unseen or in_view.has(position)
+    })
+    and every name, track in tracks {
+      track.worst.name == name
+        and (history.has(name) or track.state is not :unseen)
+        and track.adds_up(history, time_ms)
+        and track.state == state_in(findings, name)
+        and (track.state is :unseen or track.timeline.end_ms == time_ms)
+    }
+}
+
+spec fn is_covered(finding: Finding, tracks: Map<Text, Track>) -> Bool {
+  tracks.get(finding.name) is some(track) and track.covers(finding)
+}
+
+spec fn keep_limits(findings: [Finding], tracks: Map<Text, Track>) -> Bool {
+  every finding in findings {
+    if tracks.get(finding.name) is some(track) { track.limit_celsius == finding.limit_celsius }
+  }
 }
 
 fn check_regions(findings: [Finding], tracks: Map<Text, Track>) fails BadDrill {
+  claim succeeds == (has_distinct_names(findings) and keep_limits(findings, tracks))
+
   var names = Set<Str>()
-  for finding in findings {
+  for done, finding in findings {
+    invariant has_distinct_names(findings[..done]) and keep_limits(findings[..done], tracks)
+    invariant every each in findings {
+      names.has(each.name) == any earlier in findings[..done] { earlier.name == each.name }
+    }
+
     (name, given_celsius) = (finding.name[..], finding.limit_celsius)
     if not names.add(name) { fail :repeated_name(name) }
     if tracks.get(name) is some(track) and track.limit_celsius != given_celsius {
@@ -117,18 +246,48 @@ fn check_regions(findings: [Finding], tracks: Map<Text, Track>) fails BadDrill {
 // Reports on the time from 0 to `end_ms`. More readings can be added afterward.
 pub fn Drill.report(self, end_ms: Int) -> Report fails BadDrill {
   claim terminates
+  claim succeeds == (@history.entries.last() is some(last) and end_ms > last.time_ms)
   claim if succeeds {
-    every summary in result.summaries { summary.total_ms() == end_ms }
+    every summary in result.summaries {
+      @history.has(summary.name) and summary.sums_up(@history, end_ms)
+    }
+  }
+
+  // Each name has one summary, which has its limit and a peak that no finding exceeds.
+  claim if succeeds {
+    every j, later in result.summaries {
+      every i in 0..j { result.summaries[i].name != later.name }
+    }
+  }
+
+  claim if succeeds {
+    every entry in @history.entries {
+      every finding in entry.findings {
+        any summary in result.summaries {
+          summary.name == finding.name
+            and summary.limit_celsius == finding.limit_celsius
+            and summary.peak.low >= finding.peak.low
+            and summary.peak.high >= finding.peak.high
+        }
+      }
+    }
   }
 
   last_ms = @last_ms else fail :no_readings
   if end_ms <= last_ms { fail :early_end(Early { time_ms: end_ms, last_ms }) }
 
   var summaries = List<Summary>()
-  for _, kept in @tracks {
-    invariant every summary in summaries { summary.is_sound() and summary.total_ms() == end_ms }
+  for position in 0..@tracks.size {
+    invariant summaries.size == position
+    invariant every done, summary in summaries {
+      summary.is_sound()
+        and summary.sums_up(@history, end_ms)
+        and summary.name == @tracks.key_at(done)
+        and identical(summary.limit_celsius, @tracks.value_at(done).limit_celsius)
+        and identical(summary.peak, @tracks.value_at(done).peak)
+    }
 
-    var track = copy kept
+    var track = copy @tracks.value_at(position)
     track.advance(end_ms, @hold_ms)
     summaries.push(track.summary())
   }

@@ -1,7 +1,8 @@
 // The harms that must never happen, from the settings that a caller gives to the answers that it
 // gets. These name no tile, mask or tally, and each calls the package as a caller would.
+import ./histories { below_throughout }
 import ./overlays { blue, clear, magenta }
-import ./thermal { Air, Bound, Camera, Reading, Region, Scene, Surface }
+import ./thermal { Air, Bound, Camera, Drill, Reading, Region, Scene, Surface }
 
 pub data Review {
   camera: Camera,
@@ -97,5 +98,51 @@ pub proof fn magenta_is_unbounded(
   claim (reading.risk_overlay().color(at) == magenta) == is_unbounded
   claim if reading.heat_overlay(bound, black, white) returns heat {
     (heat.color(at) == magenta) == is_unbounded
+  }
+}
+
+// Rule 10: every reading of the drill found the region below, and no moment is outside their holds.
+pub proof fn no_unwatched_region_is_cleared(drill: Drill, end_ms: Int, name: Str) {
+  require drill.history.has(name)
+
+  spec (entries, hold_ms) = (drill.history.entries, drill.history.hold_ms)
+  claim if drill.report(end_ms) returns report {
+    if not report.ranking().any(summary => summary.name == name) {
+      (every entry in entries {
+        any finding in entry.findings { finding.name == name and finding.verdict is :below }
+      })
+        and every ms in 0..end_ms {
+          any entry in entries { entry.time_ms <= ms < entry.time_ms + hold_ms }
+        }
+    }
+  }
+
+  if entries.last() is some(last) and end_ms > last.time_ms {
+    below_throughout(entries, hold_ms, name, end_ms)
+  }
+}
+
+// Rules 11 and 12.
+pub proof fn no_time_or_heat_is_lost(drill: Drill, end_ms: Int) {
+  claim if drill.report(end_ms) returns report {
+    every summary in report.summaries {
+      summary.over.total_ms
+          + summary.possibly_over.total_ms
+          + summary.below.total_ms
+          + summary.unseen.total_ms
+        == end_ms
+    }
+  }
+
+  claim if drill.report(end_ms) returns report {
+    every summary in report.summaries {
+      every entry in drill.history.entries {
+        every finding in entry.findings {
+          if finding.name == summary.name and not finding.peak.has_upper_bound() {
+            summary.peak.high == F32.infinity()
+          }
+        }
+      }
+    }
   }
 }

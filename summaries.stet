@@ -1,6 +1,7 @@
 // Follows one region through a drill, and sums it up.
 import ./estimate { Estimate }
 import ./findings { Finding, Verdict }
+import ./histories { History }
 import ./response { greater }
 import ./timelines { State, StateTime, Timeline }
 
@@ -49,6 +50,17 @@ internal spec fn Summary.total_ms(self) -> Int {
   @over.total_ms + @possibly_over.total_ms + @below.total_ms + @unseen.total_ms
 }
 
+// Whether the totals and the verdict are those that a drill's readings give, from 0 to an end.
+internal spec fn Summary.sums_up(self, history: History, end_ms: Int) -> Bool {
+  @over.total_ms == history.time_in(@name, :over, end_ms)
+    and @possibly_over.total_ms == history.time_in(@name, :possibly_over, end_ms)
+    and @below.total_ms == history.time_in(@name, :below, end_ms)
+    and @total_ms() == end_ms
+    and (@verdict is :over) == (@over.total_ms > 0)
+    and (@verdict is :possibly_over) == (@over.total_ms == 0 and @possibly_over.total_ms > 0)
+    and (@verdict is :below) == (@below.total_ms == end_ms)
+}
+
 pub Summary is Shown {
   fn text(self) -> Text {
     var text = "{@name}: {@verdict.words} its limit of {@limit_celsius} °C, at {@peak}"
@@ -72,15 +84,38 @@ fn seconds(ms: Int) -> Text { "{ms / 1000}.{(ms % 1000).zero_pad(3)} s" }
 // All that a drill keeps of one region.
 pub type Track {
   pub readonly limit_celsius: F32,
-  peak: Estimate,
-  worst: Finding,
+  pub readonly peak: Estimate,
+  pub readonly worst: Finding,
   worst_ms: Int,
   pub readonly timeline: Timeline,
 
   // The state that begins where the timeline ends. How long it lasts isn't known yet.
-  state: State,
+  pub readonly state: State,
 }
   claim @limit_celsius.is_finite() and not @peak.low.is_nan() and not @peak.high.is_nan()
+
+// The total that a state which is seen will have, once the track has advanced to this time.
+spec fn Track.total_by(self, state: State, time_ms: Int, hold_ms: Int) -> Int {
+  @timeline.total(state)
+    + if state == @state { min(hold_ms, time_ms - @timeline.end_ms) } else { 0 }
+}
+
+// Whether advancing to this time would give the totals that a drill's readings do.
+internal spec fn Track.adds_up(self, history: History, time_ms: Int) -> Bool {
+  (name, hold_ms) = (@worst.name, history.hold_ms)
+  @timeline.end_ms <= time_ms
+    and @total_by(:over, time_ms, hold_ms) == history.time_in(name, :over, time_ms)
+    and @total_by(:possibly_over, time_ms, hold_ms)
+      == history.time_in(name, :possibly_over, time_ms)
+    and @total_by(:below, time_ms, hold_ms) == history.time_in(name, :below, time_ms)
+}
+
+// Whether a finding has the track's limit, and is no hotter than its peak.
+internal spec fn Track.covers(self, finding: Finding) -> Bool {
+  finding.limit_celsius == @limit_celsius
+    and finding.peak.low <= @peak.low
+    and finding.peak.high <= @peak.high
+}
 
 // Starts with a region's first finding. Until then, it was unseen.
 pub fn Track.new(finding: Finding, time_ms: Int) -> Track {
@@ -139,8 +174,6 @@ fn is_worse(finding: Finding, other: Finding) -> Bool {
 
 // Sums up the time that the track has advanced to.
 pub fn Track.summary(self) -> Summary {
-  claim result.is_sound() and result.total_ms() == @timeline.end_ms
-
   Summary {
     name: @worst.name,
     limit_celsius: @limit_celsius,

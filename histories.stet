@@ -1,0 +1,107 @@
+// What a caller has added to a drill. Only proofs remember it, so that each claim can be about the
+// readings themselves, and not about the totals that were made from them.
+import ./findings { Finding }
+import ./timelines { State }
+
+pub spec data Entry { time_ms: Int, findings: List<Finding> }
+
+pub spec data History { hold_ms: Int, entries: List<Entry> }
+
+pub spec fn History.then(self, time_ms: Int, findings: [Finding]) -> History {
+  History { hold_ms: @hold_ms, entries: @entries + [Entry { time_ms, findings }] }
+}
+
+pub spec fn History.has(self, name: Str) -> Bool {
+  any entry in @entries {
+    any finding in entry.findings { finding.name == name }
+  }
+}
+
+// Whether a reading may be added.
+pub spec fn History.allows(self, time_ms: Int, findings: [Finding]) -> Bool {
+  time_ms >= 0
+    and (if @entries.last() is some(last) { time_ms > last.time_ms })
+    and has_distinct_names(findings)
+    and every finding in findings {
+      every entry in @entries {
+        every known in entry.findings {
+          known.name != finding.name or known.limit_celsius == finding.limit_celsius
+        }
+      }
+    }
+}
+
+// Whether the times start at 0 or later, rise, and are all before an end.
+pub spec fn are_before(entries: [Entry], end_ms: Int) -> Bool {
+  last = entries.last() else return end_ms >= 0
+  last.time_ms < end_ms and are_before(entries[..entries.size - 1], last.time_ms)
+}
+
+pub spec fn has_distinct_names(findings: [Finding]) -> Bool {
+  every j, later in findings {
+    every i in 0..j { findings[i].name != later.name }
+  }
+}
+
+// The state that a reading gives a region while it stands.
+pub spec fn state_in(findings: [Finding], name: Str) -> State {
+  claim (result is :unseen) == every finding in findings { finding.name != name }
+  claim if result is :below {
+    any finding in findings { finding.name == name and finding.verdict is :below }
+  }
+
+  last = findings.last() else return :unseen
+  if last.name != name { return state_in(findings[..findings.size - 1], name) }
+  match last.verdict {
+    :over => :over
+    :possibly_over => :possibly_over
+    :below => :below
+  }
+}
+
+// How long readings stood that gave a region this state, up to an end that's not before any of
+// them.
+pub spec fn time_in(entries: [Entry], hold_ms: Int, name: Str, state: State, end_ms: Int) -> Int {
+  last = entries.last() else return 0
+  time_in(entries[..entries.size - 1], hold_ms, name, state, last.time_ms)
+    + if state_in(last.findings, name) == state { min(hold_ms, end_ms - last.time_ms) } else { 0 }
+}
+
+pub spec fn History.time_in(self, name: Str, state: State, end_ms: Int) -> Int {
+  time_in(@entries, @hold_ms, name, state, end_ms)
+}
+
+pub proof fn a_new_name_has_no_time(entries: [Entry], hold_ms: Int, name: Str, end_ms: Int) {
+  require every entry in entries {
+    every finding in entry.findings { finding.name != name }
+  }
+
+  claim time_in(entries, hold_ms, name, :over, end_ms) == 0
+  claim time_in(entries, hold_ms, name, :possibly_over, end_ms) == 0
+  claim time_in(entries, hold_ms, name, :below, end_ms) == 0
+
+  if entries.last() is some(last) {
+    a_new_name_has_no_time(entries[..entries.size - 1], hold_ms, name, last.time_ms)
+  }
+}
+
+// The time below only reaches the whole length if every reading was below, and they left no gap.
+pub proof fn below_throughout(entries: [Entry], hold_ms: Int, name: Str, end_ms: Int) {
+  require are_before(entries, end_ms)
+
+  spec total = time_in(entries, hold_ms, name, :below, end_ms)
+  claim total <= end_ms
+  claim if total == end_ms {
+    every entry in entries { state_in(entry.findings, name) is :below }
+  }
+
+  claim if total == end_ms {
+    every ms in 0..end_ms {
+      any entry in entries { entry.time_ms <= ms < entry.time_ms + hold_ms }
+    }
+  }
+
+  if entries.last() is some(last) {
+    below_throughout(entries[..entries.size - 1], hold_ms, name, last.time_ms)
+  }
+}
