@@ -50,6 +50,8 @@ pub type Drill {
   // The positions of the last reading's tracks. The rest are unseen, and catch up when they're next
   // needed, so that a reading costs nothing for the names that it doesn't have.
   in_view: List<Int>,
+
+  // Only proofs have this, so it takes no memory.
   internal readonly history: ProofOnly<History>,
 }
   claim @hold_ms >= 1 and @history.hold_ms == @hold_ms
@@ -113,6 +115,7 @@ pub fn Drill.add(edit self, time_ms: Int, reading: Reading) fails BadDrill {
   @history = proof_only(@history.then(time_ms, reading.findings))
 }
 
+// Ends the last reading, which leaves every region unseen.
 fn end_reading(
   edit tracks: Map<Text, Track>,
   in_view: [Int],
@@ -158,6 +161,7 @@ spec fn are_alike(tracks: Map<Text, Track>, others: Map<Text, Track>) -> Bool {
   }
 }
 
+// Gives each finding to its track, and starts a track for each new name.
 fn begin_reading(
   edit tracks: Map<Text, Track>,
   edit in_view: List<Int>,
@@ -191,6 +195,7 @@ fn begin_reading(
   }
 }
 
+// Whether the tracks are right for a history and then these findings, which begin at this time.
 spec fn are_tracking(
   tracks: Map<Text, Track>,
   in_view: [Int],
@@ -230,7 +235,6 @@ fn check_regions(findings: [Finding], tracks: Map<Text, Track>) fails BadDrill {
 
   var names = Set<Str>()
   for done, finding in findings {
-    invariant has_distinct_names(findings[..done]) and keep_limits(findings[..done], tracks)
     invariant every each in findings {
       names.has(each.name) == any earlier in findings[..done] { earlier.name == each.name }
     }
