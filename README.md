@@ -154,8 +154,8 @@ you gave. proved.stet states the main ones as a caller sees them.
 
 - **Settings.** A scene is accepted exactly when its settings are in the ranges that NOTES.md gives,
   and each shape is inside the frame and covers a pixel. A frame is accepted exactly when it's the
-  right size. No call panics, unless it runs out of memory. Making a scene, measuring, ranking and
-  drawing an overlay always come to an end.
+  right size. No call panics, unless it runs out of memory. Making a scene, measuring, ranking,
+  drawing an overlay, adding a reading and reporting always come to an end.
 - **Shapes.** A region has exactly the pixels of its rectangle or mask, or those whose centers its
   polygon winds around.
 - **Ranges.** Each pixel's low and high estimates are the temperatures of the least and the most
@@ -178,6 +178,19 @@ you gave. proved.stet states the main ones as a caller sees them.
 - **The heat overlay** is magenta exactly where the high estimate has no upper bound. Elsewhere it
   shows that pixel's estimate for the bound that you chose. The scale's colors are only tested.
 
+These hold for every drill, and are about the readings that you added:
+
+- **Refusals.** A drill refuses just what's listed above, and a refusal leaves it as it was.
+- **Summaries.** Each name has exactly one, with its limit. Its totals over, possibly over and below
+  are exactly the time that such readings stood, and its verdict follows from its totals. The four
+  totals add up to exactly the drill's length.
+- **Clearing.** A region is only called below if every reading found it below, and no moment from 0
+  to the end is outside their holds.
+- **Peaks.** No finding's low or high is above its region's peak. So if one had no known upper bound,
+  the peak has none.
+- **A drill's ranking** has every summary that isn't below, once, and no other. They're in order of
+  their totals and then their peaks, as above.
+
 ## What's only tested
 The proofs stop at one pixel's arithmetic (response.stet and planck.stet), which turns a count into
 a radiance, and that into a temperature. So these are only tested:
@@ -192,12 +205,19 @@ a radiance, and that into a temperature. So these are only tested:
 - A reading's texts give no estimate under absolute zero.
 
 So are which setting a `BadScene` names, the wording of a finding or a range, and the bytes of each
-color. Scripts check the built program: test/drill.sh that its answers are the same on one core and
-on two, and with or without AVX-512, and test/large.stet that they're right on frames of the greatest
-width and height.
+color.
 
-Settings, frame sizes and heat scales are checked as they come in. No rule rests on any other check
-at run time.
+The rest of a drill's report is tested against a plain version that looks at each millisecond
+(tests/plain_debrief.tests): the summaries' order, when each state first began, the spells, "below
+since", the worst finding, that a peak is no higher than its findings, and that the ranking's last
+ties go to the first to appear. The wording of a summary or a refusal is tested by examples.
+
+Scripts check the built program: test/drill.sh that its answers are the same on one core and on two,
+and with or without AVX-512, test/large.stet that they're right on frames of the greatest width and
+height, and test/long_drill.stet that they're right for ten-minute drills of up to 720,000 names.
+
+Settings, frame sizes, heat scales and what a drill is given are checked as they come in. No rule
+rests on any other check at run time.
 
 ## Speed
 bench/drill reviews a ten-minute drill: 18,000 frames of 640 × 512 with 40 regions, a new scene every
@@ -222,6 +242,11 @@ bench/ times each call on its own, with 24 overlapping regions and random counts
   because they're in the second core's cache.
 
 A reading takes about 8.4 bytes a pixel. The drill's scene takes about 300 KB, half of it the table.
+
+Adding a reading of 24 regions to a `Drill` takes about 1 µs, whatever the frame's size. It only
+visits that reading's regions and the last one's. A drill keeps about 0.3 KB for each name, and
+nothing for each reading.
+
 To time your own machine:
 
     stet build bench/drill/main.stet -o tmp/drill && tmp/drill
