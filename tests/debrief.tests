@@ -142,6 +142,15 @@ test "a finding that's over is worse than one with no upper bound, which the pea
   expect engine.peak.low == engine.worst.peak.low and not engine.peak.has_upper_bound()
 }
 
+test "of findings with no upper bound, the worst has the higher low, and then is the earliest" {
+  var drill = Drill(10)
+  for time_ms, count in [u16(1000), 60_000, 1000, 60_000] {
+    drill.add(time_ms, reading_of([("engine", count)], 1000.0))
+  }
+
+  expect only_summary(drill.report(4)).worst_ms == 1
+}
+
 test "names that differ at all are different regions" {
   var drill = Drill(10)
   names = ["door", "Door", "door ", ""]
