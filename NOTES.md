@@ -1,7 +1,10 @@
 # Notes
 
 ## Open questions about the spec
-None.
+- What is a region during a flicker, if it isn't possibly over on both sides? The owner only gave
+  that one case. For now every flicker is time possibly over, since the region was seen, and wasn't
+  below (rules 10 and 11). So a cool tail that a flame crosses for one frame is "possibly over" for
+  that frame, stays in the ranking, and is only "below since" the flicker's end.
 
 ## Rules that must always hold
 1. A region is called below its limit only if the high estimate of every pixel in it is below it.
@@ -21,6 +24,10 @@ None.
 11. A region's four totals add up to exactly the drill's length.
 12. If any of a region's findings had no known upper bound, its peak for the drill has none.
 13. A drill's memory grows only with its names, and a refusal leaves it as it was.
+14. A region is called over for a drill exactly when it had a spell over that lasted at least the
+    shortest spell.
+15. With a shortest spell of 1, which is the default, nothing is a flicker: every answer is that of
+    a drill that counts all time over.
 
 ## Other rules that a user would notice
 - The camera sees one wavelength, gives 16-bit counts, and follows Planck's law. README.md has its
@@ -55,6 +62,7 @@ None.
   least -273.15 °C. A frame has to be at least 1 by 1, and the saturation count has to be above the
   dark count.
 - A report doesn't close a drill, so the next reading may be timed before that report's end.
+- A drill whose hold and shortest spell are both under 1 is refused for its hold.
 - A reading with no regions is allowed. Like any other, it ends the one before it.
 - A reading with several faults is refused for its time, or else for its first region at fault.
 - In a drill, limits of 0 and -0 are the same, and a summary shows the first that it was given.
