@@ -122,7 +122,7 @@ pub fn Track.new(finding: Finding, time_ms: Int) -> Track {
   require time_ms >= 0
   proved require finding.is_sound()
 
-  var timeline = Timeline()
+  var timeline = Timeline(1)
   timeline.extend(:unseen, time_ms)
   Track {
     limit_celsius: finding.limit_celsius,
@@ -172,20 +172,23 @@ fn is_worse(finding: Finding, other: Finding) -> Bool {
   finding.peak.low > other.peak.low
 }
 
-// Sums up the time that the track has advanced to.
+// Sums up the time that the track has advanced to. A spell that's still going is judged by its
+// length so far.
 pub fn Track.summary(self) -> Summary {
+  var timeline = @timeline
+  timeline.end_spell()
   Summary {
     name: @worst.name,
     limit_celsius: @limit_celsius,
-    verdict: verdict_of(@timeline),
+    verdict: verdict_of(timeline),
     peak: @peak,
-    over: @timeline.over,
-    possibly_over: @timeline.possibly_over,
-    below: @timeline.below,
-    unseen: @timeline.unseen,
-    longest_over_ms: @timeline.over_spell.longest_ms,
-    longest_not_below_ms: @timeline.not_below_spell.longest_ms,
-    below_since_ms: @timeline.below_since_ms,
+    over: timeline.over,
+    possibly_over: timeline.possibly_over,
+    below: timeline.below,
+    unseen: timeline.unseen,
+    longest_over_ms: timeline.longest_over_ms,
+    longest_not_below_ms: timeline.not_below_spell.longest_ms,
+    below_since_ms: timeline.below_since_ms,
     worst: @worst,
     worst_ms: @worst_ms,
   }

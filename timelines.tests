@@ -1,6 +1,7 @@
-fn timeline_of(steps: [(State, Int)]) -> Timeline {
-  var timeline = Timeline()
+fn timeline_of(steps: [(State, Int)], shortest_spell_ms: Int = 1) -> Timeline {
+  var timeline = Timeline(shortest_spell_ms)
   for (state, end_ms) in steps { timeline.extend(state, end_ms) }
+  timeline.end_spell()
   timeline
 }
 
@@ -15,7 +16,7 @@ test "each state has its total, and the time that it first began" {
 test "any other state breaks a spell over, and only below breaks the other kind" {
   between = each(State.possibly_over, State.unseen, State.below)
   timeline = timeline_of([(:over, 10), (:over, 20), (between, 21), (:over, 36)])
-  expect timeline.over_spell.longest_ms == 20
+  expect timeline.longest_over_ms == 20
   expect timeline.not_below_spell.longest_ms == if between is :below { 20 } else { 36 }
 }
 
@@ -28,4 +29,19 @@ test "a timeline is below since its last break, and only if it ends below" {
 test "a state that lasts no time changes nothing" {
   (state, brief) = (each(State.all), each(State.all))
   expect timeline_of([(state, 5), (brief, 5), (state, 9)]) == timeline_of([(state, 9)])
+}
+
+test "a spell that's just long enough counts in full, from its first moment" {
+  timeline = timeline_of([(:below, 10), (:over, 12), (:over, 15), (:below, 20)], 5)
+  expect timeline.over == StateTime { total_ms: 5, first_ms: 10 }
+  expect timeline.possibly_over == StateTime {}
+  expect timeline.longest_over_ms == 5 and timeline.flickers == 0
+}
+
+test "a flicker is time possibly over, whatever is on either side of it" {
+  before = each(State.possibly_over, State.unseen, State.below)
+  after = each(State.possibly_over, State.unseen, State.below)
+  flicker = timeline_of([(before, 10), (:over, 12), (:over, 14), (after, 20)], 5)
+  doubt = timeline_of([(before, 10), (:possibly_over, 14), (after, 20)], 5)
+  expect flicker == Timeline { ..doubt, flickers: 1 }
 }
