@@ -7,6 +7,7 @@ import ./thermal { Reading }
 // Why a drill refused a call.
 pub type BadDrill =
   | short_hold(Int)
+  | short_spell(Int)
   | negative_time(Int)
   | early_time(Early)
   | repeated_name(Text)
@@ -23,6 +24,7 @@ pub BadDrill is Shown {
   fn text(self) -> Text {
     match self {
       :short_hold(hold_ms) => "the hold must be at least 1 ms, but it's {hold_ms} ms"
+      :short_spell(spell_ms) => "the shortest spell must be at least 1 ms, but it's {spell_ms} ms"
       :negative_time(time_ms) => "a reading's time can't be negative, but it's {time_ms} ms"
       :early_time(early) => "a reading's time {early.rule()}"
       :repeated_name(name) => "two regions of the reading are both called \"{name}\""
@@ -42,6 +44,7 @@ fn Early.rule(self) -> Text {
 // next reading, the end, or the end of its hold, whichever comes first.
 pub type Drill {
   hold_ms: Int,
+  shortest_spell_ms: Int,
   last_ms: Int?,
 
   // One for each name, in order of first appearance.
@@ -55,6 +58,7 @@ pub type Drill {
   internal readonly history: ProofOnly<History>,
 }
   claim @hold_ms >= 1 and @history.hold_ms == @hold_ms
+  claim @shortest_spell_ms >= 1 and @history.shortest_spell_ms == @shortest_spell_ms
   claim @last_ms == @history.entries.last()?.time_ms
   claim if @last_ms is some(last_ms) { are_before(@history.entries, last_ms + 1) }
   claim every entry in @history.entries { has_distinct_names(entry.findings) }
@@ -74,20 +78,25 @@ pub type Drill {
       and (track.state is :unseen or track.timeline.end_ms == last.time_ms)
   }
 
-// `hold_ms` is the longest that one reading may stand for.
-pub fn Drill.new(hold_ms: Int) -> Drill fails BadDrill {
-  claim succeeds == (hold_ms >= 1)
+// `hold_ms` is the longest that one reading may stand for. An unbroken spell over that lasts less
+// than `shortest_spell_ms` is a flicker, which counts as possibly over.
+pub fn Drill.new(hold_ms: Int, shortest_spell_ms: Int = 1) -> Drill fails BadDrill {
+  claim succeeds == (hold_ms >= 1 and shortest_spell_ms >= 1)
   claim if succeeds {
-    result.history.hold_ms == hold_ms and result.history.entries.is_empty()
+    result.history.hold_ms == hold_ms
+      and result.history.shortest_spell_ms == shortest_spell_ms
+      and result.history.entries.is_empty()
   }
 
   if hold_ms < 1 { fail :short_hold(hold_ms) }
+  if shortest_spell_ms < 1 { fail :short_spell(shortest_spell_ms) }
   Drill {
     hold_ms,
+    shortest_spell_ms,
     last_ms: none,
     tracks: Map(),
     in_view: [],
-    history: proof_only(History { hold_ms, entries: [] }),
+    history: proof_only(History { hold_ms, shortest_spell_ms, entries: [] }),
   }
 }
 
@@ -110,7 +119,15 @@ pub fn Drill.add(edit self, time_ms: Int, reading: Reading) fails BadDrill {
 
   prove every _, track in @tracks { track.adds_up(@history, time_ms) }
   end_reading(edit @tracks, @in_view, time_ms, @hold_ms, @history)
-  begin_reading(edit @tracks, edit @in_view, reading.findings, time_ms, @hold_ms, @history)
+  begin_reading(
+    edit @tracks,
+    edit @in_view,
+    reading.findings,
+    time_ms,
+    @hold_ms,
+    @shortest_spell_ms,
+    @history,
+  )
   @last_ms = time_ms
   @history = proof_only(@history.then(time_ms, reading.findings))
 }
@@ -168,9 +185,11 @@ fn begin_reading(
   findings: [Finding],
   time_ms: Int,
   hold_ms: Int,
+  shortest_spell_ms: Int,
   history: ProofOnly<History>,
 ) {
   proved require time_ms >= 0, hold_ms >= 1, history.hold_ms == hold_ms
+  proved require shortest_spell_ms >= 1, history.shortest_spell_ms == shortest_spell_ms
   proved require every finding in findings { finding.is_sound() }
   proved require has_distinct_names(findings), keep_limits(findings, tracks)
   proved require are_tracking(tracks, [], [], time_ms, history)
@@ -190,7 +209,7 @@ fn begin_reading(
     } else {
       proof a_new_name_has_no_time(history.entries, hold_ms, finding.name, time_ms)
       in_view.push(tracks.size)
-      tracks[finding.name] = Track(finding, time_ms)
+      tracks[finding.name] = Track(finding, time_ms, shortest_spell_ms)
     }
   }
 }

@@ -5,10 +5,10 @@ import ./timelines { State }
 
 pub spec data Entry { time_ms: Int, findings: List<Finding> }
 
-pub spec data History { hold_ms: Int, entries: List<Entry> }
+pub spec data History { hold_ms: Int, shortest_spell_ms: Int, entries: List<Entry> }
 
 pub spec fn History.then(self, time_ms: Int, findings: [Finding]) -> History {
-  History { hold_ms: @hold_ms, entries: @entries + [Entry { time_ms, findings }] }
+  History { ..self, entries: @entries + [Entry { time_ms, findings }] }
 }
 
 pub spec fn History.has(self, name: Str) -> Bool {

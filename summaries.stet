@@ -27,6 +27,9 @@ pub data Summary {
   longest_over_ms: Int,
   longest_not_below_ms: Int,
 
+  // How many of its spells over were shorter than the shortest spell. They count as possibly over.
+  flickers: Int = 0,
+
   // Since when it has been below without a break. This is none unless it ends below.
   below_since_ms: Int?,
 
@@ -69,6 +72,8 @@ pub Summary is Shown {
       text += "; below since {seconds(since_ms)}"
     }
 
+    if @flickers == 1 { text += "; 1 flicker ignored" }
+    if @flickers > 1 { text += "; {@flickers} flickers ignored" }
     text
   }
 }
@@ -118,11 +123,11 @@ internal spec fn Track.covers(self, finding: Finding) -> Bool {
 }
 
 // Starts with a region's first finding. Until then, it was unseen.
-pub fn Track.new(finding: Finding, time_ms: Int) -> Track {
-  require time_ms >= 0
+pub fn Track.new(finding: Finding, time_ms: Int, shortest_spell_ms: Int) -> Track {
+  require time_ms >= 0, shortest_spell_ms >= 1
   proved require finding.is_sound()
 
-  var timeline = Timeline(1)
+  var timeline = Timeline(shortest_spell_ms)
   timeline.extend(:unseen, time_ms)
   Track {
     limit_celsius: finding.limit_celsius,
@@ -188,6 +193,7 @@ pub fn Track.summary(self) -> Summary {
     unseen: timeline.unseen,
     longest_over_ms: timeline.longest_over_ms,
     longest_not_below_ms: timeline.not_below_spell.longest_ms,
+    flickers: timeline.flickers,
     below_since_ms: timeline.below_since_ms,
     worst: @worst,
     worst_ms: @worst_ms,

@@ -22,20 +22,20 @@ pub fn reading_of(spots: [(Str, u16)], limit_celsius: F32 = 150.0) -> Reading {
 }
 
 // Each step is a time, and the engine's count.
-fn engine_drill(hold_ms: Int, steps: [(Int, u16)]) -> Drill {
-  var drill = Drill(hold_ms)
+pub fn engine_drill(hold_ms: Int, steps: [(Int, u16)], shortest_spell_ms: Int = 1) -> Drill {
+  var drill = Drill(hold_ms, shortest_spell_ms)
   for (time_ms, count) in steps { drill.add(time_ms, reading_of([("engine", count)])) }
   drill
 }
 
-fn only_summary(report: Report) -> Summary {
+pub fn only_summary(report: Report) -> Summary {
   expect report.summaries.size == 1
   report.summaries[0]
 }
 
-fn ranked_names(report: Report) -> List<Text> { report.ranking().map(summary => summary.name) }
+pub fn ranked_names(report: Report) -> List<Text> { report.ranking().map(summary => summary.name) }
 
-fn spells(summary: Summary) -> (Int, Int) {
+pub fn spells(summary: Summary) -> (Int, Int) {
   (summary.longest_over_ms, summary.longest_not_below_ms)
 }
 
@@ -185,7 +185,7 @@ test "the longest hold and the latest times don't overflow" {
   expect "{engine}".ends_with("; below since 9223372036854775.806 s")
 }
 
-fn refusal<E: Shown>(call: fn() fails E) -> Text {
+pub fn refusal<E: Shown>(call: fn() fails E) -> Text {
   call() catch e { return "{e}" }
   "accepted"
 }
