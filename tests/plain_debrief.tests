@@ -5,7 +5,12 @@ import ./debrief { reading_of }
 
 data Timed { time_ms: Int, finding: Finding }
 
-data PlainDrill { hold_ms: Int, times: List<Int> = [], findings: List<Timed> = [] }
+data PlainDrill {
+  hold_ms: Int,
+  shortest_spell_ms: Int,
+  times: List<Int> = [],
+  findings: List<Timed> = [],
+}
 
 fn PlainDrill.accepts(self, time_ms: Int, reading: Reading) -> Bool {
   time_ms >= 0 and @times.all(earlier => earlier < time_ms) and reading.findings.all(finding => {
@@ -31,12 +36,21 @@ fn PlainDrill.state_at(self, name: Str, ms: Int) -> Text {
   if ms - latest < @hold_ms { timed.finding.verdict.name } else { "unseen" }
 }
 
+fn PlainDrill.is_flicker(self, spell: [Text]) -> Bool {
+  spell[0] == "over" and spell.size < @shortest_spell_ms
+}
+
 fn PlainDrill.summaries(self, end_ms: Int) -> List<Summary> {
   Set.of(@findings.map(timed => timed.finding.name)).keys().map(name => @summary(name, end_ms))
 }
 
 fn PlainDrill.summary(self, name: Str, end_ms: Int) -> Summary {
-  (own, states) = (@findings_of(name), List.filled_by(end_ms, ms => @state_at(name, ms)))
+  (own, seen) = (@findings_of(name), List.filled_by(end_ms, ms => @state_at(name, ms)))
+  spells = seen.chunks_by(state => state).list()
+  states: List<Text> = spells.flat_map(spell => {
+    spell.map(state => if @is_flicker(spell) { "possibly_over" } else { state })
+  })
+
   worst = own.sorted_by(timed => {
     Finding { verdict, peak, .. } = timed.finding
     (verdict is not :over, verdict is not :possibly_over, -peak.high, -peak.low, timed.time_ms)
@@ -57,6 +71,7 @@ fn PlainDrill.summary(self, name: Str, end_ms: Int) -> Summary {
     unseen: time_in(states, "unseen"),
     longest_over_ms: longest_spell(states.map(state => state == "over")),
     longest_not_below_ms: longest_spell(states.map(state => state != "below")),
+    flickers: spells.count(spell => @is_flicker(spell)),
     below_since_ms: if below_from < end_ms { below_from } else { none },
     worst: worst.finding,
     worst_ms: worst.time_ms,
@@ -114,8 +129,9 @@ fn any_reading(is_calm: Bool) -> Reading {
 }
 
 test "every report agrees with the plain version, whatever is refused along the way" (_run: u64) {
+  shortest_spell_ms = each(1, 2, 3, 4, 7)
   (hold_ms, calmness) = (sim.one_of([1, 2, 3, 5, Int.max_value()]), sim.one_of([0, 5, 9]))
-  var drill = Drill(hold_ms), plain = PlainDrill { hold_ms }
+  var drill = Drill(hold_ms, shortest_spell_ms), plain = PlainDrill { hold_ms, shortest_spell_ms }
   for _ in 0..12 {
     last_ms = plain.times.last() else -1
     time_ms = last_ms + sim.one_of([-1, 0, 1, 1, 1, 2, 3, 6])
@@ -135,5 +151,21 @@ test "every report agrees with the plain version, whatever is refused along the 
     } else {
       expect drill.report(end_ms) fails _
     }
+  }
+}
+
+// Those readings seldom keep one region over for long, so these are mostly over.
+test "spells that run across many readings agree with the plain version" (_run: u64) {
+  (hold_ms, shortest_spell_ms) = (1 + Sim.below(4), 1 + Sim.below(9))
+  var drill = Drill(hold_ms, shortest_spell_ms), plain = PlainDrill { hold_ms, shortest_spell_ms }
+  var time_ms = Sim.below(2)
+  for _ in 0..16 {
+    name = if Sim.below(10) == 0 { "tail" } else { "engine" }
+    reading = reading_of([(name, sim.one_of([u16(3900), 7600, 9000, 9000, 9000, 12_000]))])
+    drill.add(time_ms, reading)
+    plain.add(time_ms, reading)
+    end_ms = time_ms + 1 + Sim.below(5)
+    expect drill.report(end_ms).summaries == plain.summaries(end_ms)
+    time_ms += 1 + Sim.below(3)
   }
 }
