@@ -207,7 +207,9 @@ fn begin_reading(
       track.see(finding)
       in_view.push(position)
     } else {
-      proof a_new_name_has_no_time(history.entries, hold_ms, finding.name, time_ms)
+      proof a_new_name_has_no_time(
+        history.entries, hold_ms, shortest_spell_ms, finding.name, time_ms,
+      )
       in_view.push(tracks.size)
       tracks[finding.name] = Track(finding, time_ms, shortest_spell_ms)
     }

@@ -1,7 +1,7 @@
 // What a caller has added to a drill. Only proofs remember it, so that each claim can be about the
 // readings themselves, and not about the totals that were made from them.
 import ./findings { Finding }
-import ./timelines { State }
+import ./timelines { State, counted }
 
 pub spec data Entry { time_ms: Int, findings: List<Finding> }
 
@@ -71,7 +71,50 @@ pub spec fn History.time_in(self, name: Str, state: State, end_ms: Int) -> Int {
   time_in(@entries, @hold_ms, name, state, end_ms)
 }
 
-pub proof fn a_new_name_has_no_time(entries: [Entry], hold_ms: Int, name: Str, end_ms: Int) {
+// The length of the unbroken spell over that has lasted right up to an end, or 0 if there's none.
+pub spec fn spell_until(entries: [Entry], hold_ms: Int, name: Str, end_ms: Int) -> Int {
+  last = entries.last() else return 0
+  (earlier_ms, span_ms) =
+    (spell_until(entries[..entries.size - 1], hold_ms, name, last.time_ms), end_ms - last.time_ms)
+  goes_on = span_ms == 0 or (state_in(last.findings, name) is :over and span_ms <= hold_ms)
+  if goes_on { earlier_ms + span_ms } else { 0 }
+}
+
+// The total of the spells over that aren't flickers, judging each by its length up to an end.
+pub spec fn time_over(
+  entries: [Entry],
+  hold_ms: Int,
+  shortest_ms: Int,
+  name: Str,
+  end_ms: Int,
+) -> Int {
+  last = entries.last() else return 0
+  earlier = entries[..entries.size - 1]
+  total_ms = time_over(earlier, hold_ms, shortest_ms, name, last.time_ms)
+  if state_in(last.findings, name) is not :over { return total_ms }
+
+  // The last reading makes a spell longer, so that spell is judged again.
+  was_ms = spell_until(earlier, hold_ms, name, last.time_ms)
+  spell_ms = was_ms + min(hold_ms, end_ms - last.time_ms)
+  total_ms - counted(was_ms, shortest_ms) + counted(spell_ms, shortest_ms)
+}
+
+pub spec fn History.time_over(self, name: Str, end_ms: Int) -> Int {
+  time_over(@entries, @hold_ms, @shortest_spell_ms, name, end_ms)
+}
+
+// The time of the readings that were over or possibly over, which flickers don't change.
+pub spec fn History.time_at_risk(self, name: Str, end_ms: Int) -> Int {
+  @time_in(name, :over, end_ms) + @time_in(name, :possibly_over, end_ms)
+}
+
+pub proof fn a_new_name_has_no_time(
+  entries: [Entry],
+  hold_ms: Int,
+  shortest_ms: Int,
+  name: Str,
+  end_ms: Int,
+) {
   require every entry in entries {
     every finding in entry.findings { finding.name != name }
   }
@@ -79,9 +122,11 @@ pub proof fn a_new_name_has_no_time(entries: [Entry], hold_ms: Int, name: Str, e
   claim time_in(entries, hold_ms, name, :over, end_ms) == 0
   claim time_in(entries, hold_ms, name, :possibly_over, end_ms) == 0
   claim time_in(entries, hold_ms, name, :below, end_ms) == 0
+  claim spell_until(entries, hold_ms, name, end_ms) == 0
+  claim time_over(entries, hold_ms, shortest_ms, name, end_ms) == 0
 
   if entries.last() is some(last) {
-    a_new_name_has_no_time(entries[..entries.size - 1], hold_ms, name, last.time_ms)
+    a_new_name_has_no_time(entries[..entries.size - 1], hold_ms, shortest_ms, name, last.time_ms)
   }
 }
 

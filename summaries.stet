@@ -1,9 +1,9 @@
 // Follows one region through a drill, and sums it up.
 import ./estimate { Estimate }
 import ./findings { Finding, Verdict }
-import ./histories { History }
+import ./histories { History, spell_until }
 import ./response { greater }
-import ./timelines { State, StateTime, Timeline }
+import ./timelines { State, StateTime, Timeline, counted }
 
 pub table DrillVerdict  | words: Str {
   over                  | "over"
@@ -55,8 +55,9 @@ internal spec fn Summary.total_ms(self) -> Int {
 
 // Whether the totals and the verdict are those that a drill's readings give, from 0 to an end.
 internal spec fn Summary.sums_up(self, history: History, end_ms: Int) -> Bool {
-  @over.total_ms == history.time_in(@name, :over, end_ms)
-    and @possibly_over.total_ms == history.time_in(@name, :possibly_over, end_ms)
+  @over.total_ms == history.time_over(@name, end_ms)
+    and @over.total_ms + @possibly_over.total_ms == history.time_at_risk(@name, end_ms)
+    and (history.shortest_spell_ms > 1 or @flickers == 0)
     and @below.total_ms == history.time_in(@name, :below, end_ms)
     and @total_ms() == end_ms
     and (@verdict is :over) == (@over.total_ms > 0)
@@ -99,19 +100,28 @@ pub type Track {
 }
   claim @limit_celsius.is_finite() and not @peak.low.is_nan() and not @peak.high.is_nan()
 
-// The total that a state which is seen will have, once the track has advanced to this time.
-spec fn Track.total_by(self, state: State, time_ms: Int, hold_ms: Int) -> Int {
-  @timeline.total(state)
-    + if state == @state { min(hold_ms, time_ms - @timeline.end_ms) } else { 0 }
+// How long a state which is seen will stand, as the track advances to this time.
+spec fn Track.span_of(self, state: State, time_ms: Int, hold_ms: Int) -> Int {
+  if state == @state { min(hold_ms, time_ms - @timeline.end_ms) } else { 0 }
 }
 
-// Whether advancing to this time would give the totals that a drill's readings do.
+spec fn Track.total_by(self, state: State, time_ms: Int, hold_ms: Int) -> Int {
+  @timeline.total(state) + @span_of(state, time_ms, hold_ms)
+}
+
+// Whether advancing to this time would give the totals and the spell that a drill's readings do.
 internal spec fn Track.adds_up(self, history: History, time_ms: Int) -> Bool {
   (name, hold_ms) = (@worst.name, history.hold_ms)
+  over_ms = @span_of(:over, time_ms, hold_ms)
+  spell_ms = @timeline.open_spell_ms + over_ms
   @timeline.end_ms <= time_ms
-    and @total_by(:over, time_ms, hold_ms) == history.time_in(name, :over, time_ms)
-    and @total_by(:possibly_over, time_ms, hold_ms)
-      == history.time_in(name, :possibly_over, time_ms)
+    and @timeline.shortest_spell_ms == history.shortest_spell_ms
+    and spell_until(history.entries, hold_ms, name, time_ms)
+      == (if @timeline.end_ms + over_ms == time_ms { spell_ms } else { 0 })
+    and @timeline.over.total_ms + counted(spell_ms, history.shortest_spell_ms)
+      == history.time_over(name, time_ms)
+    and @total_by(:over, time_ms, hold_ms) + @total_by(:possibly_over, time_ms, hold_ms)
+      == history.time_at_risk(name, time_ms)
     and @total_by(:below, time_ms, hold_ms) == history.time_in(name, :below, time_ms)
 }
 

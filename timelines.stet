@@ -49,7 +49,7 @@ pub type Timeline {
 }
   claim @shortest_spell_ms >= 1 and @open_spell_ms >= 0
   claim @over.total_ms >= 0 and @below.total_ms >= 0 and @unseen.total_ms >= 0
-  claim 0 <= @flickers <= @possibly_over.total_ms
+  claim 0 <= @flickers <= @possibly_over.total_ms and (@shortest_spell_ms > 1 or @flickers == 0)
   claim @total(:over) + @total(:possibly_over) + @total(:below) + @total(:unseen) == @end_ms
   claim 0 <= @not_below_spell.current_ms <= @end_ms
 
