@@ -150,3 +150,114 @@ pub proof fn below_throughout(entries: [Entry], hold_ms: Int, name: Str, end_ms:
     below_throughout(entries[..entries.size - 1], hold_ms, name, last.time_ms)
   }
 }
+
+// Whether the reading that stands at one millisecond found a region over.
+pub spec fn is_over_at(entries: [Entry], hold_ms: Int, name: Str, ms: Int) -> Bool {
+  last = entries.last() else return false
+  if ms < last.time_ms {
+    return is_over_at(entries[..entries.size - 1], hold_ms, name, ms)
+  }
+
+  ms < last.time_ms + hold_ms and state_in(last.findings, name) is :over
+}
+
+// Whether a region was over at every millisecond from one time until another.
+pub spec fn stays_over(
+  entries: [Entry],
+  hold_ms: Int,
+  name: Str,
+  from_ms: Int,
+  to_ms: Int,
+) -> Bool {
+  every ms in from_ms..to_ms { is_over_at(entries, hold_ms, name, ms) }
+}
+
+// A spell is over all the way through, and can't be made to start any sooner.
+proof fn a_spell_is_unbroken(entries: [Entry], hold_ms: Int, name: Str, end_ms: Int) {
+  require hold_ms >= 1, are_before(entries, end_ms)
+
+  spec start_ms = end_ms - spell_until(entries, hold_ms, name, end_ms)
+  claim 0 <= start_ms <= end_ms and stays_over(entries, hold_ms, name, start_ms, end_ms)
+  claim not is_over_at(entries, hold_ms, name, start_ms - 1)
+
+  if entries.last() is some(last) {
+    a_spell_is_unbroken(entries[..entries.size - 1], hold_ms, name, last.time_ms)
+  }
+}
+
+pub proof fn time_over_has_a_spell(
+  entries: [Entry],
+  hold_ms: Int,
+  shortest_ms: Int,
+  name: Str,
+  end_ms: Int,
+) {
+  require hold_ms >= 1, shortest_ms >= 1, are_before(entries, end_ms)
+
+  claim if time_over(entries, hold_ms, shortest_ms, name, end_ms) > 0 {
+    any start_ms in 0..=end_ms - shortest_ms {
+      stays_over(entries, hold_ms, name, start_ms, start_ms + shortest_ms)
+    }
+  }
+
+  if entries.last() is some(last) {
+    earlier = entries[..entries.size - 1]
+    time_over_has_a_spell(earlier, hold_ms, shortest_ms, name, last.time_ms)
+    a_spell_is_unbroken(earlier, hold_ms, name, last.time_ms)
+    prove every start_ms in 0..=last.time_ms - shortest_ms {
+      if stays_over(earlier, hold_ms, name, start_ms, start_ms + shortest_ms) {
+        stays_over(entries, hold_ms, name, start_ms, start_ms + shortest_ms)
+      }
+    }
+
+    was_ms = spell_until(earlier, hold_ms, name, last.time_ms)
+    from_ms = last.time_ms - was_ms
+    prove if state_in(last.findings, name) is :over and was_ms + hold_ms >= shortest_ms {
+      stays_over(entries, hold_ms, name, from_ms, from_ms + shortest_ms)
+    }
+  }
+}
+
+pub proof fn a_long_spell_is_time_over(
+  entries: [Entry],
+  hold_ms: Int,
+  shortest_ms: Int,
+  name: Str,
+  end_ms: Int,
+  start_ms: Int,
+) {
+  require hold_ms >= 1, shortest_ms >= 1, are_before(entries, end_ms)
+
+  spec total_ms = time_over(entries, hold_ms, shortest_ms, name, end_ms)
+  claim total_ms >= 0
+  claim if start_ms + shortest_ms <= end_ms
+      and stays_over(entries, hold_ms, name, start_ms, start_ms + shortest_ms) {
+    total_ms >= shortest_ms
+  }
+
+  claim total_ms >= counted(spell_until(entries, hold_ms, name, end_ms), shortest_ms)
+
+  prove if stays_over(entries, hold_ms, name, start_ms, start_ms + shortest_ms) {
+    is_over_at(entries, hold_ms, name, start_ms + shortest_ms - 1)
+  }
+
+  if entries.last() is some(last) {
+    earlier = entries[..entries.size - 1]
+    a_long_spell_is_time_over(earlier, hold_ms, shortest_ms, name, last.time_ms, start_ms)
+    a_spell_is_unbroken(earlier, hold_ms, name, last.time_ms)
+    from_ms = last.time_ms - spell_until(earlier, hold_ms, name, last.time_ms)
+    prove not is_over_at(entries, hold_ms, name, from_ms - 1)
+  }
+}
+
+pub proof fn all_spells_count(entries: [Entry], hold_ms: Int, name: Str, end_ms: Int) {
+  require hold_ms >= 1, are_before(entries, end_ms)
+
+  claim time_over(entries, hold_ms, 1, name, end_ms)
+    == time_in(entries, hold_ms, name, :over, end_ms)
+  claim spell_until(entries, hold_ms, name, end_ms) >= 0
+
+  if entries.last() is some(last) {
+    all_spells_count(entries[..entries.size - 1], hold_ms, name, last.time_ms)
+  }
+}

@@ -1,6 +1,8 @@
 // The harms that must never happen, from the settings that a caller gives to the answers that it
 // gets. These name no tile, mask or tally, and each calls the package as a caller would.
-import ./histories { below_throughout }
+import ./histories {
+  a_long_spell_is_time_over, all_spells_count, below_throughout, stays_over, time_over_has_a_spell,
+}
 import ./overlays { blue, clear, magenta }
 import ./thermal { Air, Bound, Camera, Drill, Reading, Region, Scene, Surface }
 
@@ -144,5 +146,50 @@ pub proof fn no_time_or_heat_is_lost(drill: Drill, end_ms: Int) {
         }
       }
     }
+  }
+}
+
+// Rule 14: real heat is never dismissed as a flicker, and flickers never add up to "over".
+pub proof fn only_lasting_heat_is_over(drill: Drill, end_ms: Int, name: Str) {
+  spec (entries, hold_ms) = (drill.history.entries, drill.history.hold_ms)
+  spec shortest_ms = drill.history.shortest_spell_ms
+  claim if drill.report(end_ms) returns report {
+    every summary in report.summaries {
+      if summary.name == name {
+        (summary.verdict is :over) == any start_ms in 0..=end_ms - shortest_ms {
+          stays_over(entries, hold_ms, name, start_ms, start_ms + shortest_ms)
+        }
+      }
+    }
+  }
+
+  if entries.last() is some(last) and end_ms > last.time_ms {
+    time_over_has_a_spell(entries, hold_ms, shortest_ms, name, end_ms)
+    prove every start_ms in 0..=end_ms - shortest_ms {
+      if stays_over(entries, hold_ms, name, start_ms, start_ms + shortest_ms) {
+        drill.history.time_over(name, end_ms) > 0
+      }
+    } by {
+      a_long_spell_is_time_over(entries, hold_ms, shortest_ms, name, end_ms, start_ms)
+    }
+  }
+}
+
+// Rule 15, for the totals, which decide the verdict and the ranking.
+pub proof fn nothing_flickers_by_default(drill: Drill, end_ms: Int, name: Str) {
+  require drill.history.shortest_spell_ms == 1
+
+  claim if drill.report(end_ms) returns report {
+    every summary in report.summaries {
+      if summary.name == name {
+        summary.flickers == 0
+          and summary.over.total_ms == drill.history.time_in(name, :over, end_ms)
+          and summary.possibly_over.total_ms == drill.history.time_in(name, :possibly_over, end_ms)
+      }
+    }
+  }
+
+  if drill.history.entries.last() is some(last) and end_ms > last.time_ms {
+    all_spells_count(drill.history.entries, drill.history.hold_ms, name, end_ms)
   }
 }
