@@ -185,6 +185,7 @@ proof fn a_spell_is_unbroken(entries: [Entry], hold_ms: Int, name: Str, end_ms: 
   }
 }
 
+// Any time over comes from a spell that was long enough.
 pub proof fn time_over_has_a_spell(
   entries: [Entry],
   hold_ms: Int,
@@ -204,11 +205,6 @@ pub proof fn time_over_has_a_spell(
     earlier = entries[..entries.size - 1]
     time_over_has_a_spell(earlier, hold_ms, shortest_ms, name, last.time_ms)
     a_spell_is_unbroken(earlier, hold_ms, name, last.time_ms)
-    prove every start_ms in 0..=last.time_ms - shortest_ms {
-      if stays_over(earlier, hold_ms, name, start_ms, start_ms + shortest_ms) {
-        stays_over(entries, hold_ms, name, start_ms, start_ms + shortest_ms)
-      }
-    }
 
     was_ms = spell_until(earlier, hold_ms, name, last.time_ms)
     from_ms = last.time_ms - was_ms
@@ -218,6 +214,7 @@ pub proof fn time_over_has_a_spell(
   }
 }
 
+// A spell that was long enough stays counted, whatever follows it.
 pub proof fn a_long_spell_is_time_over(
   entries: [Entry],
   hold_ms: Int,
@@ -237,10 +234,6 @@ pub proof fn a_long_spell_is_time_over(
 
   claim total_ms >= counted(spell_until(entries, hold_ms, name, end_ms), shortest_ms)
 
-  prove if stays_over(entries, hold_ms, name, start_ms, start_ms + shortest_ms) {
-    is_over_at(entries, hold_ms, name, start_ms + shortest_ms - 1)
-  }
-
   if entries.last() is some(last) {
     earlier = entries[..entries.size - 1]
     a_long_spell_is_time_over(earlier, hold_ms, shortest_ms, name, last.time_ms, start_ms)
@@ -250,6 +243,7 @@ pub proof fn a_long_spell_is_time_over(
   }
 }
 
+// With a shortest spell of 1, the time over is all the time that such readings stood.
 pub proof fn all_spells_count(entries: [Entry], hold_ms: Int, name: Str, end_ms: Int) {
   require hold_ms >= 1, are_before(entries, end_ms)
 
