@@ -1,5 +1,5 @@
-// Reviews two ten-minute drills of 18,000 readings with 40 regions each. One keeps its names, and
-// the other has new ones in every reading, which would take minutes if adding visited each known
+// Reviews three ten-minute drills of 18,000 readings with 40 regions each. One keeps its names, and
+// the others have new ones in every reading, which would take minutes if adding visited each known
 // name.
 import thermal { Air, Camera, Drill, Range, Reading, Rectangle, Region, Scene, Surface }
 
@@ -35,7 +35,28 @@ fn reading_of(index: Int, first_name: Int) -> Reading {
   Scene(camera, air, paint, regions).measure(frame)
 }
 
+// Each name is seen once. Two readings in three stand for 33 ms, which makes their heat a flicker.
+fn check_flickers() {
+  var drill = Drill(100, 34)
+  for index in 0..18_000 { drill.add(index * 100 / 3, reading_of(index, 40 * index)) }
+
+  ranking = drill.report(600_000).ranking()
+  check(ranking.size == 720_000, "the size of the ranking with flickers")
+  for place, summary in ranking {
+    expected = match place {
+      0..=899 => (34, 0, 0)
+      900..=2699 => (0, 33, 1)
+      else => (0, 0, 0)
+    }
+
+    found = (summary.over.total_ms, summary.possibly_over.total_ms, summary.flickers)
+    check(found == expected, "the flickers of {summary.name}")
+  }
+}
+
 fn main() {
+  check_flickers()
+
   var steady = Drill(100), panning = Drill(100)
   for index in 0..18_000 {
     steady.add(index * 100 / 3, reading_of(index, 0))
