@@ -63,6 +63,7 @@
   dark count.
 - A report doesn't close a drill, so the next reading may be timed before that report's end.
 - A drill whose hold and shortest spell are both under 1 is refused for its hold.
+- A summary's text gives its flickers in plain digits, as in "1200 flickers ignored".
 - A reading with no regions is allowed. Like any other, it ends the one before it.
 - A reading with several faults is refused for its time, or else for its first region at fault.
 - In a drill, limits of 0 and -0 are the same, and a summary shows the first that it was given.

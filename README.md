@@ -95,7 +95,7 @@ flares up and cools again within one hold can be called below. Choose a hold tha
 
 | Call | What it gives |
 |-|-|
-| `Drill(hold_ms)` | An empty drill, in which one reading stands for at most `hold_ms` |
+| `Drill(hold_ms, shortest_spell_ms)` | An empty drill, in which one reading stands for at most `hold_ms`. The shortest spell is optional, and is 1 if you leave it out (see Flickers) |
 | `drill.add(time_ms, reading)` | Nothing. Readings may come from any scenes and cameras, since regions are matched by exact name |
 | `drill.report(end_ms)` | A `Report` on the time from 0 to `end_ms`. You can keep adding afterward |
 | `report.summaries` | A `Summary` for each name, in order of first appearance |
@@ -108,17 +108,45 @@ flares up and cools again within one hold can be called below. Choose a hold tha
 | `peak` | The highest low and the highest high of all its findings |
 | `over`, `possibly_over`, `below`, `unseen` | That state's `total_ms`, and its `first_ms`, which is none if it never began |
 | `longest_over_ms`, `longest_not_below_ms` | Its longest unbroken spell over, and of anything but below, or 0 if there's none |
+| `flickers` | How many of its spells over were too short to count |
 | `below_since_ms` | Since when it has been below without a break, or none if it doesn't end below |
 | `worst`, `worst_ms` | Its worst finding, and that reading's time. The worse verdict wins, then the higher high, then the higher low, then the earliest |
 
 These fail with a `BadDrill`, which says what's wrong and names any region at fault, and they leave
 the drill as it was:
 
-- a hold under 1;
+- a hold or a shortest spell under 1;
 - a time that's negative, or not after the last reading's;
 - a reading in which two regions share a name, which a scene allows;
 - a reading that gives a known name a different limit;
 - a report with no readings, or whose end isn't after the last reading's time.
+
+### Flickers
+A flame that crosses a region for one frame makes it over for that frame. To keep that out of the
+debrief, give the drill a shortest spell. An unbroken spell over that lasts less than that is a
+*flicker*. One that lasts at least that long counts in full, from its first moment.
+
+```stet
+  var patient = Drill(hold_ms: 1000, shortest_spell_ms: 500)
+  patient.add(0, scene.measure([2645, 2630, 2645]))
+  patient.add(1000, scene.measure([2645, 9000, 2645]))
+  patient.add(1040, scene.measure([2645, 2630, 2645]))
+  for summary in patient.report(2000).ranking() { Console.print("{summary}") }
+```
+```text
+hull: possibly over its limit of 250 °C, at 603 to 1680 °C; possibly over for 0.040 s, first at 1.000 s; below since 1.040 s; 1 flicker ignored
+```
+
+- A flicker isn't time over. It's left out of `over` and `longest_over_ms`, so it never earns the
+  verdict `:over`, or a place in the ranking by time over.
+- **A flicker counts as possibly over,** whatever is on either side of it. The region wasn't below
+  then, so it isn't cleared, and stays in the ranking.
+- The peak and the worst finding still come from all of a region's findings, even a flicker's.
+- A spell runs on across readings and scenes, so the shortest spell may be longer than the hold. Any
+  other state ends it, including unseen. **So dropped frames can cut real heat into flickers,** if
+  the hold doesn't cover them.
+- A report judges a spell that's still going by its length up to the report's end. That doesn't
+  affect later reports.
 
 ## The camera
 With transmission `t` and emissivity `e`, a surface at `T` kelvin reads
@@ -182,8 +210,11 @@ These hold for every drill, and are about the readings that you added:
 
 - **Refusals.** A drill refuses just what's listed above, and a refusal leaves it as it was.
 - **Summaries.** Each name has exactly one, with its limit. Its totals over, possibly over and below
-  are exactly the time that such readings stood, and its verdict follows from its totals. The four
-  totals add up to exactly the drill's length.
+  are exactly the time that such readings stood, except that the time of its flickers is possibly
+  over. Its verdict follows from its totals. The four totals add up to exactly the drill's length.
+- **Flickers.** A region is called over exactly when it was over at every millisecond of some stretch
+  as long as the shortest spell. With a shortest spell of 1, it has no flickers, and no time moves
+  from over to possibly over.
 - **Clearing.** A region is only called below if every reading found it below, and no moment from 0
   to the end is outside their holds.
 - **Peaks.** No finding's low or high is above its region's peak. So if one had no known upper bound,
@@ -208,9 +239,10 @@ So are which setting a `BadScene` names, the wording of a finding or a range, an
 color.
 
 The rest of a drill's report is tested against a plain version that looks at each millisecond
-(tests/plain_debrief.tests): the summaries' order, when each state first began, the spells, "below
-since", the worst finding, that a peak is no higher than its findings, and that the ranking's last
-ties go to the first to appear. The wording of a summary or a refusal is tested by examples.
+(tests/plain_debrief.tests): the summaries' order, when each state first began, the longest
+spells, the number of flickers, "below since", the worst finding, that a peak is no higher than its
+findings, and that the ranking's last ties go to the first to appear. The wording of a summary or a
+refusal is tested by examples.
 
 Scripts check the built program: test/drill.sh that its answers are the same on one core and on two,
 and with or without AVX-512, test/large.stet that they're right on frames of the greatest width and
