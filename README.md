@@ -104,7 +104,7 @@ flares up and cools again within one hold can be called below. Choose a hold tha
 | A summary's | What it is |
 |-|-|
 | `name`, `limit_celsius` | The region's |
-| `verdict` | `:over` if it ever was, else `:possibly_over` if it ever was, else `:not_shown_to_be_below` if it was ever unseen, else `:below` |
+| `verdict` | `:over` if it ever was, apart from flickers, else `:possibly_over` if it ever was or it had a flicker, else `:not_shown_to_be_below` if it was ever unseen, else `:below` |
 | `peak` | The highest low and the highest high of all its findings |
 | `over`, `possibly_over`, `below`, `unseen` | That state's `total_ms`, and its `first_ms`, which is none if it never began |
 | `longest_over_ms`, `longest_not_below_ms` | Its longest unbroken spell over, and of anything but below, or 0 if there's none |
