@@ -177,8 +177,11 @@ Counts alone can't tell a dead pixel from a very cold one, so the rule about -10
   at the dark count reads "484 °C or less", so a blank frame is below a limit of 600 °C.
 
 ## What's proved
-These hold for every frame size and any number of regions, and are about the shapes and limits that
-you gave. proved.stet states the main ones as a caller sees them.
+The proofs are about what the package does with each pixel's low and high estimates. **That those
+estimates are right is only tested,** and so is the rule that a count that's too low to explain gets
+no bounds. proved.stet states the main proved rules as a caller sees them.
+
+These hold for every frame size and any number of regions:
 
 - **Settings.** A scene is accepted exactly when its settings are in the ranges that NOTES.md gives,
   and each shape is inside the frame and covers a pixel. A frame is accepted exactly when it's the
@@ -186,37 +189,37 @@ you gave. proved.stet states the main ones as a caller sees them.
   drawing an overlay, adding a reading and reporting always come to an end.
 - **Shapes.** A region has exactly the pixels of its rectangle or mask, or those whose centers its
   polygon winds around.
-- **Ranges.** Each pixel's low and high estimates are the temperatures of the least and the most
-  radiance that any surface marked on it allows, or the background if there's none. A surface
-  that can't explain the count is taken to allow any. The vector loops and their tables give exactly
-  what the F32 arithmetic gives a pixel at a time (model.stet). That arithmetic is only tested, and
-  so is its choice of which counts are too low to explain.
+- **Ranges.** A pixel's estimates come from the least and the most radiance that the package works out
+  for the surfaces marked on it, or for the background if it's in no region. The fast vector code
+  gives exactly what the same arithmetic gives one pixel at a time (model.stet).
 - **Saturation.** Every saturated pixel has no known upper bound, so a region that has one is never
-  called below its limit. Their counts for the frame and for each region are exact.
+  called below its limit. The number of saturated pixels is exact, for the frame and for each region.
 - **Verdicts.** A region is called below its limit exactly when the high estimate of each of its
   pixels is below it. Otherwise it's over exactly when some pixel's low estimate is at or above the
   limit. Its peak has the highest of its low estimates and of its high ones, and its counts of pixels
   and of pixels at risk are exact.
 - **The ranking** has the finding of every region that isn't called below its limit, once, and no
-  other. Those that are over come first, then those whose high estimate is further past the limit,
-  and ties go as NOTES.md says.
+  other. Those that are over come first. Within each verdict, the one whose high estimate is further
+  past its limit comes first, and ties go as NOTES.md says.
 - **The risk overlay** is magenta exactly where the high estimate has no upper bound. Elsewhere, a
   pixel is clear if it's in no region, and blue if its high estimate is below all of its regions'
   limits. Any other is red if its low estimate reaches one of those limits, and amber if not.
 - **The heat overlay** is magenta exactly where the high estimate has no upper bound. Elsewhere it
   shows that pixel's estimate for the bound that you chose. The scale's colors are only tested.
 
-These hold for every drill, and are about the readings that you added:
+These hold for every drill. They're about the readings that you added, and not about what happened
+between them:
 
-- **Refusals.** A drill refuses just what's listed above, and a refusal leaves it as it was.
-- **Summaries.** Each name has exactly one, with its limit. Its totals over, possibly over and below
-  are exactly the time that such readings stood, except that the time of its flickers is possibly
-  over. Its verdict follows from its totals. The four totals add up to exactly the drill's length.
+- **Refusals.** A drill refuses just what's listed under "Reviewing a whole drill", and a refusal
+  leaves it as it was.
+- **Summaries.** Each name has exactly one, with its limit. Its total in each state is exactly the
+  time that it spent in that state, with flickers counted as possibly over. The four totals add up
+  to exactly the drill's length, and its verdict follows from them.
 - **Flickers.** A region is called over exactly when it was over at every millisecond of some stretch
-  as long as the shortest spell. With a shortest spell of 1, it has no flickers, and no time moves
-  from over to possibly over.
-- **Clearing.** A region is only called below if every reading found it below, and no moment from 0
-  to the end is outside their holds.
+  as long as the shortest spell. With a shortest spell of 1, it has no flickers, and all of its time
+  over counts.
+- **Clearing.** A region is only called below if every reading found it below, and the readings'
+  holds cover all the time from 0 to the end.
 - **Peaks.** No finding's low or high is above its region's peak. So if one had no known upper bound,
   the peak has none.
 - **A drill's ranking** has every summary that isn't below, once, and no other. They're in order of
@@ -240,9 +243,9 @@ color.
 
 The rest of a drill's report is tested against a plain version that looks at each millisecond
 (tests/plain_debrief.tests): the summaries' order, when each state first began, the longest
-spells, the number of flickers, "below since", the worst finding, that a peak is no higher than its
-findings, and that the ranking's last ties go to the first to appear. The wording of a summary or a
-refusal is tested by examples.
+spells, the number of flickers, "below since", the worst finding, that a peak's low and high
+come from the region's own findings, and that the ranking's last ties go to the first to appear. Which
+reason a refusal gives, and the wording of a summary or a refusal, are tested by examples.
 
 Scripts check the built program: test/drill.sh that its answers are the same on one core and on two,
 and with or without AVX-512, test/large.stet that they're right on frames of the greatest width and
