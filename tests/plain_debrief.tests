@@ -30,10 +30,9 @@ fn PlainDrill.findings_of(self, name: Str) -> List<Timed> {
 }
 
 fn PlainDrill.state_at(self, name: Str, ms: Int) -> Text {
-  latest = @times.last_where(time_ms => time_ms <= ms) else return "unseen"
   own = @findings_of(name)
-  timed = own.first_where(each => each.time_ms == latest) else return "unseen"
-  if ms - latest < @hold_ms { timed.finding.verdict.name } else { "unseen" }
+  latest = own.last_where(timed => timed.time_ms <= ms) else return "unseen"
+  if ms - latest.time_ms < @hold_ms { latest.finding.verdict.name } else { "unseen" }
 }
 
 fn PlainDrill.is_flicker(self, spell: [Text]) -> Bool {
@@ -167,5 +166,25 @@ test "spells that run across many readings agree with the plain version" (_run: 
     end_ms = time_ms + 1 + Sim.below(5)
     expect drill.report(end_ms).summaries == plain.summaries(end_ms)
     time_ms += 1 + Sim.below(3)
+  }
+}
+
+test "leaving out readings that lack a region's name never changes its summary" (_run: u64) {
+  (hold_ms, shortest_spell_ms) = (sim.one_of([1, 2, 3, 5, Int.max_value()]), 1 + Sim.below(7))
+  name = sim.one_of(["engine", "tail", "hull"])
+  var whole = Drill(hold_ms, shortest_spell_ms), thinned = Drill(hold_ms, shortest_spell_ms)
+  var time_ms = -1
+  for _ in 0..16 {
+    time_ms += 1 + Sim.below(3)
+    reading = any_reading(false)
+    whole.add(time_ms, reading) catch :repeated_name(_) | :changed_limit(_) { continue }
+
+    has_name = reading.findings.any(finding => finding.name == name)
+    if not has_name and Sim.below(4) > 0 { continue }
+
+    thinned.add(time_ms, reading)
+    end_ms = time_ms + 1 + Sim.below(7)
+    expect whole.report(end_ms).summaries.filter(summary => summary.name == name)
+      == thinned.report(end_ms).summaries.filter(summary => summary.name == name)
   }
 }
