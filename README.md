@@ -88,14 +88,20 @@ drill's start, 0.
 hull: over its limit of 250 °C, at 603 to 1680 °C; over for 1.000 s, first at 1.000 s; unseen for 0.500 s, first at 2.000 s; below since 2.500 s
 ```
 
-A reading stands from its time until the next reading, the end, or the end of its hold, whichever
-comes first. While it stands, each of its regions is over, possibly over or below, as its finding says.
-At all other times a region is unseen. **Changes between readings are missed,** so a region that
-flares up and cools again within one hold can be called below. Choose a hold that's short enough.
+A finding stands from its reading's time until the next finding of the same name, the end, or the end
+of its hold, whichever comes first. While it stands, its region is over, possibly over or below, as it
+says. At all other times the region is unseen. A reading that lacks a name does nothing to that region,
+so several cameras can share a drill, though the readings' times must still rise.
+
+- **Changes between readings are missed,** so a region that flares up and cools again within one hold
+  can be called below. Choose a hold that's short enough.
+- **A name means one view of one thing.** Two cameras on the same part need two names, or each one's
+  findings end the other's. A region that's later marked smaller is judged only on what's left, so it
+  can seem to have cooled.
 
 | Call | What it gives |
 |-|-|
-| `Drill(hold_ms, shortest_spell_ms)` | An empty drill, in which one reading stands for at most `hold_ms`. The shortest spell is optional, and is 1 if you leave it out (see Flickers) |
+| `Drill(hold_ms, shortest_spell_ms)` | An empty drill, in which one finding stands for at most `hold_ms`. The shortest spell is optional, and is 1 if you leave it out (see Flickers) |
 | `drill.add(time_ms, reading)` | Nothing. Readings may come from any scenes and cameras, since regions are matched by exact name |
 | `drill.report(end_ms)` | A `Report` on the time from 0 to `end_ms`. You can keep adding afterward |
 | `report.summaries` | A `Summary` for each name, in order of first appearance |
@@ -279,7 +285,7 @@ bench/ times each call on its own, with 24 overlapping regions and random counts
 A reading takes about 8.4 bytes a pixel. The drill's scene takes about 300 KB, half of it the table.
 
 Adding a reading of 24 regions to a `Drill` takes about 1 µs, whatever the frame's size. It only
-visits that reading's regions and the last one's. A drill keeps about 0.3 KB for each name, and
+visits that reading's regions. A drill keeps about 0.3 KB for each name, and
 nothing for each reading.
 
 To time your own machine:

@@ -40,8 +40,8 @@ fn Early.rule(self) -> Text {
   "must be after the last reading's time of {@last_ms} ms, but it's {@time_ms} ms"
 }
 
-// Times are whole milliseconds from the drill's start. A reading stands from its time until the
-// next reading, the end, or the end of its hold, whichever comes first.
+// Times are whole milliseconds from the drill's start. A finding stands from its time until the
+// next of the same name, the end, or the end of its hold, whichever comes first.
 pub type Drill {
   hold_ms: Int,
   shortest_spell_ms: Int,
@@ -49,10 +49,6 @@ pub type Drill {
 
   // One for each name, in order of first appearance.
   tracks: Map<Text, Track>,
-
-  // The positions of the last reading's tracks. The rest are unseen, and catch up when they're next
-  // needed, so that a reading costs nothing for the names that it doesn't have.
-  in_view: List<Int>,
 
   // Only proofs have this, so it takes no memory.
   internal readonly history: ProofOnly<History>,
@@ -66,19 +62,13 @@ pub type Drill {
   claim every entry in @history.entries {
     every finding in entry.findings { is_covered(finding, @tracks) }
   }
-  claim every position in @in_view { 0 <= position < @tracks.size }
-  claim every position in 0..@tracks.size {
-    @tracks.value_at(position).state is :unseen or @in_view.has(position)
-  }
   claim every name, track in @tracks {
     @history.entries.last() is some(last)
       and track.worst.name == name
       and track.adds_up(@history, last.time_ms)
-      and track.state == state_in(last.findings, name)
-      and (track.state is :unseen or track.timeline.end_ms == last.time_ms)
   }
 
-// `hold_ms` is the longest that one reading may stand for. An unbroken spell over that lasts less
+// `hold_ms` is the longest that one finding may stand for. An unbroken spell over that lasts less
 // than `shortest_spell_ms` is a flicker, which counts as possibly over.
 pub fn Drill.new(hold_ms: Int, shortest_spell_ms: Int = 1) -> Drill fails BadDrill {
   claim succeeds == (hold_ms >= 1 and shortest_spell_ms >= 1)
@@ -95,13 +85,12 @@ pub fn Drill.new(hold_ms: Int, shortest_spell_ms: Int = 1) -> Drill fails BadDri
     shortest_spell_ms,
     last_ms: none,
     tracks: Map(),
-    in_view: [],
     history: proof_only(History { hold_ms, shortest_spell_ms, entries: [] }),
   }
 }
 
-// Readings may come from any scenes, since regions are matched by their exact names. One that's
-// refused leaves the drill as it was.
+// Readings may come from any scenes, since regions are matched by their exact names. One that lacks
+// a name does nothing to that region, and one that's refused leaves the drill as it was.
 pub fn Drill.add(edit self, time_ms: Int, reading: Reading) fails BadDrill {
   claim terminates
   claim succeeds == (old @history).allows(time_ms, reading.findings)
@@ -116,129 +105,29 @@ pub fn Drill.add(edit self, time_ms: Int, reading: Reading) fails BadDrill {
   }
 
   check_regions(reading.findings, @tracks)
-
-  prove every _, track in @tracks { track.adds_up(@history, time_ms) }
-  end_reading(edit @tracks, @in_view, time_ms, @hold_ms, @history)
-  begin_reading(
-    edit @tracks,
-    edit @in_view,
-    reading.findings,
-    time_ms,
-    @hold_ms,
-    @shortest_spell_ms,
-    @history,
-  )
+  add_findings(edit @tracks, reading.findings, time_ms, @hold_ms, @shortest_spell_ms)
   @last_ms = time_ms
   @history = proof_only(@history.then(time_ms, reading.findings))
 }
 
-// Ends the last reading, which leaves every region unseen.
-fn end_reading(
-  edit tracks: Map<Text, Track>,
-  in_view: [Int],
-  time_ms: Int,
-  hold_ms: Int,
-  history: ProofOnly<History>,
-) {
-  proved require hold_ms >= 1, history.hold_ms == hold_ms
-  proved require every position in in_view { 0 <= position < tracks.size }
-  proved require every position in 0..tracks.size {
-    tracks.value_at(position).state is :unseen or in_view.has(position)
-  }
-
-  proved require every name, track in tracks {
-    track.worst.name == name and track.adds_up(history, time_ms)
-  }
-
-  claim are_alike(tracks, old tracks)
-  claim every name, track in tracks {
-    track.worst.name == name and track.adds_up(history, time_ms) and track.state is :unseen
-  }
-
-  for done, position in in_view {
-    invariant are_alike(tracks, old tracks)
-    invariant every name, track in tracks {
-      track.worst.name == name and track.adds_up(history, time_ms)
-    }
-
-    invariant every other in 0..tracks.size {
-      tracks.value_at(other).state is :unseen or in_view[done..].has(other)
-    }
-
-    tracks.value_at(position).advance(time_ms, hold_ms)
-  }
-}
-
-// Whether these have the same names, limits and peaks.
-spec fn are_alike(tracks: Map<Text, Track>, others: Map<Text, Track>) -> Bool {
-  tracks.keys() == others.keys() and every name, track in tracks {
-    others.get(name) is some(other)
-      and identical(track.limit_celsius, other.limit_celsius)
-      and identical(track.peak, other.peak)
-  }
-}
-
 // Gives each finding to its track, and starts a track for each new name.
-fn begin_reading(
+fn add_findings(
   edit tracks: Map<Text, Track>,
-  edit in_view: List<Int>,
   findings: [Finding],
   time_ms: Int,
   hold_ms: Int,
   shortest_spell_ms: Int,
-  history: ProofOnly<History>,
 ) {
-  proved require time_ms >= 0, hold_ms >= 1, history.hold_ms == hold_ms
-  proved require shortest_spell_ms >= 1, history.shortest_spell_ms == shortest_spell_ms
+  proved require time_ms >= 0, hold_ms >= 1, shortest_spell_ms >= 1
   proved require every finding in findings { finding.is_sound() }
-  proved require has_distinct_names(findings), keep_limits(findings, tracks)
-  proved require are_tracking(tracks, [], [], time_ms, history)
 
-  claim are_tracking(tracks, in_view, findings, time_ms, history)
-
-  in_view.clear()
-  for done, finding in findings {
-    invariant are_tracking(tracks, in_view, findings[..done], time_ms, history)
-    invariant keep_limits(findings[done..], tracks)
-
-    if tracks.position(finding.name) is some(position) {
-      edit track = tracks.value_at(position)
-      track.advance(time_ms, hold_ms)
-      track.see(finding)
-      in_view.push(position)
+  for finding in findings {
+    if edit tracks.get(finding.name) is some(track) {
+      track.see(finding, time_ms, hold_ms)
     } else {
-      proof a_new_name_has_no_time(
-        history.entries, hold_ms, shortest_spell_ms, finding.name, time_ms,
-      )
-      in_view.push(tracks.size)
       tracks[finding.name] = Track(finding, time_ms, shortest_spell_ms)
     }
   }
-}
-
-// Whether the tracks are right for a history and then these findings, which begin at this time.
-spec fn are_tracking(
-  tracks: Map<Text, Track>,
-  in_view: [Int],
-  findings: [Finding],
-  time_ms: Int,
-  history: History,
-) -> Bool {
-  (every entry in history.entries {
-    every finding in entry.findings { is_covered(finding, tracks) }
-  })
-    and (every finding in findings { is_covered(finding, tracks) })
-    and (every position in in_view { 0 <= position < tracks.size })
-    and (every position in 0..tracks.size {
-      tracks.value_at(position).state is :unseen or in_view.has(position)
-    })
-    and every name, track in tracks {
-      track.worst.name == name
-        and (history.has(name) or track.state is not :unseen)
-        and track.adds_up(history, time_ms)
-        and track.state == state_in(findings, name)
-        and (track.state is :unseen or track.timeline.end_ms == time_ms)
-    }
 }
 
 spec fn is_covered(finding: Finding, tracks: Map<Text, Track>) -> Bool {
@@ -312,9 +201,7 @@ pub fn Drill.report(self, end_ms: Int) -> Report fails BadDrill {
         and identical(summary.peak, @tracks.value_at(done).peak)
     }
 
-    var track = copy @tracks.value_at(position)
-    track.advance(end_ms, @hold_ms)
-    summaries.push(track.summary())
+    summaries.push(@tracks.value_at(position).summary(end_ms, @hold_ms))
   }
 
   Report { summaries }

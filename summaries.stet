@@ -95,7 +95,8 @@ pub type Track {
   worst_ms: Int,
   pub readonly timeline: Timeline,
 
-  // The state that begins where the timeline ends. How long it lasts isn't known yet.
+  // The state of the last finding, which begins where the timeline ends. How long it lasts isn't
+  // known yet.
   pub readonly state: State,
 }
   claim @limit_celsius.is_finite() and not @peak.low.is_nan() and not @peak.high.is_nan()
@@ -156,19 +157,21 @@ table state_of(verdict: Verdict) -> State {
 }
 
 // Ends the region's last finding, at this time or when its hold runs out. It's then unseen.
-pub fn Track.advance(edit self, time_ms: Int, hold_ms: Int) {
-  require time_ms >= @timeline.end_ms, hold_ms >= 1
+fn Track.advance(edit self, time_ms: Int, hold_ms: Int) {
+  require time_ms > @timeline.end_ms, hold_ms >= 1
 
   claim @timeline.end_ms == time_ms
 
   start_ms = @timeline.end_ms
   @timeline.extend(@state, start_ms + min(hold_ms, time_ms - start_ms))
   @timeline.extend(:unseen, time_ms)
-  @state = :unseen
 }
 
-// Adds a finding at the time that the track has advanced to.
-pub fn Track.see(edit self, finding: Finding) {
+// Adds a finding, which ends the last one.
+pub fn Track.see(edit self, finding: Finding, time_ms: Int, hold_ms: Int) {
+  require time_ms > @timeline.end_ms, hold_ms >= 1
+
+  @advance(time_ms, hold_ms)
   @state = state_of(finding.verdict)
   @peak = Estimate {
     low: greater(finding.peak.low, @peak.low),
@@ -177,7 +180,7 @@ pub fn Track.see(edit self, finding: Finding) {
 
   if is_worse(finding, @worst) {
     @worst = finding
-    @worst_ms = @timeline.end_ms
+    @worst_ms = time_ms
   }
 }
 
@@ -187,11 +190,14 @@ fn is_worse(finding: Finding, other: Finding) -> Bool {
   finding.peak.low > other.peak.low
 }
 
-// Sums up the time that the track has advanced to. A spell that's still going is judged by its
-// length so far.
-pub fn Track.summary(self) -> Summary {
-  var timeline = @timeline
-  timeline.end_spell()
+// Sums up the time from 0 to an end. A spell that's still going is judged by its length so far.
+pub fn Track.summary(self, end_ms: Int, hold_ms: Int) -> Summary {
+  require end_ms > @timeline.end_ms, hold_ms >= 1
+
+  var ended = copy self
+  ended.advance(end_ms, hold_ms)
+  ended.timeline.end_spell()
+  timeline = ended.timeline
   Summary {
     name: @worst.name,
     limit_celsius: @limit_celsius,

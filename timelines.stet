@@ -1,6 +1,6 @@
 // Sums up the states that one region has been in, without keeping them.
 
-// While a reading stands, each of its regions has its verdict's state. At other times it's unseen.
+// While a finding stands, its region has its verdict's state. At other times it's unseen.
 pub table State | words: Str {
   over          | "over"
   possibly_over | "possibly over"

@@ -35,17 +35,19 @@ fn reading_of(index: Int, first_name: Int) -> Reading {
   Scene(camera, air, paint, regions).measure(frame)
 }
 
-// Each name is seen once. Two readings in three stand for 33 ms, which makes their heat a flicker.
+// Each name is seen once, and its finding stands to the end. So heat after 150 s is a flicker,
+// and just the first reading's regions are cleared.
 fn check_flickers() {
-  var drill = Drill(100, 34)
+  var drill = Drill(600_000, 450_000)
   for index in 0..18_000 { drill.add(index * 100 / 3, reading_of(index, 40 * index)) }
 
   ranking = drill.report(600_000).ranking()
-  check(ranking.size == 720_000, "the size of the ranking with flickers")
+  check(ranking.size == 720_000 - 40, "the size of the ranking with flickers")
   for place, summary in ranking {
+    hot_ms = 600_000 - (3600 + place) * 100 / 3
     expected = match place {
-      0..=899 => (34, 0, 0)
-      900..=2699 => (0, 33, 1)
+      0..=900 => (hot_ms, 0, 0)
+      901..=2699 => (0, hot_ms, 1)
       else => (0, 0, 0)
     }
 
@@ -72,6 +74,8 @@ fn main() {
   check(ranking.find_where(summary => summary.verdict is not :over) == 2700, "those that were over")
   for summary in ranking {
     seen_ms = summary.over.total_ms + summary.below.total_ms
-    check(33 <= seen_ms <= 34 and seen_ms + summary.unseen.total_ms == 600_000, summary.name)
+    first_ms = summary.worst_ms
+    check(seen_ms == min(100, 600_000 - first_ms), "the time seen of {summary.name}")
+    check(seen_ms + summary.unseen.total_ms == 600_000, "the time unseen of {summary.name}")
   }
 }

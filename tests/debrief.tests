@@ -76,10 +76,9 @@ test "regions are matched by name as the camera pans" {
   report = drill.report(1500)
   expect report.summaries.map(summary => summary.name) == ["engine", "tail", "hull"]
   expect report.summaries[1].worst_ms == 400 and spells(report.summaries[2]) == (0, 900)
-  expect ranked_names(report) == ["hull", "engine"]
+  expect ranked_names(report) == ["hull"]
   expect report.summaries.map(summary => "{summary}") == [
-    "engine: not shown to be below its limit of 150 °C, at 14 to 25 °C; "
-      + "unseen for 0.500 s, first at 0.400 s; below since 0.900 s",
+    "engine: below its limit of 150 °C, at 14 to 25 °C",
     "tail: below its limit of 150 °C, at 60 to 72 °C",
     "hull: possibly over its limit of 250 °C, at 157 to 597 °C; "
       + "possibly over for 0.500 s, first at 0.400 s; unseen for 0.400 s, first at 0.000 s; "
@@ -161,13 +160,15 @@ test "names that differ at all are different regions" {
   expect drill.report(4).summaries.map(summary => summary.name[..]) == names
 }
 
-test "a reading with no regions ends the one before it" {
+test "a reading with no regions ends no finding, but its time counts as the last" {
   var drill = Drill(1000)
   drill.add(0, reading_of([]))
   expect drill.report(1).summaries.is_empty()
   drill.add(1, reading_of([("engine", 2645)]))
   drill.add(5, reading_of([]))
-  expect only_summary(drill.report(100)).below == StateTime { total_ms: 4, first_ms: 1 }
+  expect only_summary(drill.report(100)).below == StateTime { total_ms: 99, first_ms: 1 }
+  expect drill.add(5, reading_of([("engine", 2645)])) fails :early_time(_)
+  expect drill.report(5) fails :early_end(_)
 }
 
 test "a reading may come before the end of an earlier report" {
