@@ -126,3 +126,57 @@ test "the longest shortest spell doesn't overflow" {
   expect only_summary(drill.report(most - 1)).possibly_over.total_ms == most - 1
   expect only_summary(drill.report(most)).over == StateTime { total_ms: most, first_ms: 0 }
 }
+
+test "frames that come just after the hold ends don't cut heat into flickers" {
+  saturated = reading_of([("engine", 60_000)])
+  var drill = Drill(33, 500)
+  for i in 0..18_000 { drill.add(i * 100 / 3, saturated) }
+
+  engine = only_summary(drill.report(600_000))
+  expect "{engine}"
+    == "engine: over its limit of 150 °C, at 701 °C or more, with no known upper bound; "
+      + "over for 594.000 s, first at 0.000 s; unseen for 6.000 s, first at 0.099 s"
+  expect engine.longest_over_ms == 594_000
+}
+
+test "dropped frames don't cut heat into flickers" {
+  hot = reading_of([("engine", 12_000)])
+  var drill = Drill(40, 500)
+  for i in 0..18_000 {
+    if i % 15 != 14 { drill.add(i * 100 / 3, hot) }
+  }
+
+  expect "{only_summary(drill.report(600_000))}"
+    == "engine: over its limit of 150 °C, at 212 to 242 °C; "
+      + "over for 567.600 s, first at 0.000 s; unseen for 32.400 s, first at 0.473 s"
+}
+
+test "a pause adds nothing to a spell" {
+  drill = engine_drill(100, [(0, 9000), (3000, 9000)], 200)
+  expect "{only_summary(drill.report(3099))}"
+    == "engine: possibly over its limit of 150 °C, at 165 to 190 °C; "
+      + "possibly over for 0.199 s, first at 0.000 s; unseen for 2.900 s, first at 0.100 s; "
+      + "1 flicker ignored"
+
+  engine = only_summary(drill.report(5000))
+  expect engine.longest_over_ms == 200
+  expect "{engine}"
+    == "engine: over its limit of 150 °C, at 165 to 190 °C; "
+      + "over for 0.200 s, first at 0.000 s; unseen for 4.800 s, first at 0.100 s"
+
+  brief = only_summary(engine_drill(100, [(0, 9000), (3000, 9000)], 201).report(5000))
+  expect brief.flickers == 1 and brief.possibly_over == StateTime { total_ms: 200, first_ms: 0 }
+}
+
+test "a finding of below or possibly over ends a paused spell, and so does a blank frame" {
+  between = each(u16(2645), 7600, 1000)
+  drill = engine_drill(100, [(0, 9000), (2000, between), (3000, 9000)], 200)
+  engine = only_summary(drill.report(5000))
+  expect engine.flickers == 2 and engine.over == StateTime {}
+  if between == 1000 {
+    expect "{engine}"
+      == "engine: possibly over its limit of 150 °C, at 165 °C or more, with no known upper bound; "
+        + "possibly over for 0.300 s, first at 0.000 s; unseen for 4.700 s, first at 0.100 s; "
+        + "2 flickers ignored"
+  }
+}
