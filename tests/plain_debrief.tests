@@ -35,8 +35,13 @@ fn PlainDrill.state_at(self, name: Str, ms: Int) -> Text {
   if ms - latest.time_ms < @hold_ms { latest.finding.verdict.name } else { "unseen" }
 }
 
-fn PlainDrill.is_flicker(self, spell: [Text]) -> Bool {
-  spell[0] == "over" and spell.size < @shortest_spell_ms
+// Each spell is a list of the milliseconds that were over, with only unseen ones between them.
+fn spells_in(states: [Text]) -> List<List<Int>> {
+  List
+    .filled_by(states.size, ms => ms)
+    .filter(ms => states[ms] != "unseen")
+    .split_where(ms => states[ms] != "over")
+    .filter_map(spell => if spell.is_empty() { none } else { copy spell })
 }
 
 fn PlainDrill.summaries(self, end_ms: Int) -> List<Summary> {
@@ -45,9 +50,9 @@ fn PlainDrill.summaries(self, end_ms: Int) -> List<Summary> {
 
 fn PlainDrill.summary(self, name: Str, end_ms: Int) -> Summary {
   (own, seen) = (@findings_of(name), List.filled_by(end_ms, ms => @state_at(name, ms)))
-  spells = seen.chunks_by(state => state).list()
-  states: List<Text> = spells.flat_map(spell => {
-    spell.map(state => if @is_flicker(spell) { "possibly_over" } else { state })
+  flickers = spells_in(seen).filter(spell => spell.size < @shortest_spell_ms)
+  states: List<Text> = List.filled_by(end_ms, ms => {
+    if flickers.any(spell => spell.has(ms)) { "possibly_over" } else { seen[ms] }
   })
 
   worst = own.sorted_by(timed => {
@@ -68,9 +73,9 @@ fn PlainDrill.summary(self, name: Str, end_ms: Int) -> Summary {
     possibly_over: time_in(states, "possibly_over"),
     below: time_in(states, "below"),
     unseen: time_in(states, "unseen"),
-    longest_over_ms: longest_spell(states.map(state => state == "over")),
+    longest_over_ms: spells_in(states).map(spell => spell.size).max() else 0,
     longest_not_below_ms: longest_spell(states.map(state => state != "below")),
-    flickers: spells.count(spell => @is_flicker(spell)),
+    flickers: flickers.size,
     below_since_ms: if below_from < end_ms { below_from } else { none },
     worst: worst.finding,
     worst_ms: worst.time_ms,
@@ -187,4 +192,18 @@ test "leaving out readings that lack a region's name never changes its summary" 
     expect whole.report(end_ms).summaries.filter(summary => summary.name == name)
       == thinned.report(end_ms).summaries.filter(summary => summary.name == name)
   }
+}
+
+test "a region that's over whenever it's seen loses no time over to the gaps" (_run: u64) {
+  (hold_ms, gaps) = (1 + Sim.below(50), List.filled_by(1 + Sim.below(20), _ => 1 + Sim.below(60)))
+  seen_ms = gaps.sum(gap => min(gap, hold_ms))
+  var drill = Drill(hold_ms, sim.one_of([seen_ms, 1 + Sim.below(seen_ms)])), time_ms = Sim.below(3)
+  for gap in gaps {
+    drill.add(time_ms, reading_of([("engine", sim.one_of([u16(9000), 12_000, 60_000]))]))
+    time_ms += gap
+  }
+
+  engine = drill.report(time_ms).summaries[0]
+  expect engine.verdict == :over and engine.flickers == 0
+  expect engine.over.total_ms == seen_ms and engine.longest_over_ms == seen_ms
 }
