@@ -1,10 +1,7 @@
 # Notes
 
 ## Open questions about the spec
-- What is a region during a flicker, if it isn't possibly over on both sides? The owner only gave
-  that one case. For now every flicker is time possibly over, since the region was seen, and wasn't
-  below (rules 10 and 11). So a cool tail that a flame crosses for one frame is "possibly over" for
-  that frame, stays in the ranking, and is only "below since" the flicker's end.
+None.
 
 ## Rules that must always hold
 1. A region is called below its limit only if the high estimate of every pixel in it is below it.
@@ -24,7 +21,7 @@
 11. A region's four totals add up to exactly the drill's length.
 12. If any of a region's findings had no known upper bound, its peak for the drill has none.
 13. A drill's memory grows only with its names, and a refusal leaves it as it was.
-14. A region is called over for a drill exactly when it had a spell over that lasted at least the
+14. A region is called over for a drill exactly when its time over in some spell reaches the
     shortest spell.
 15. With a shortest spell of 1, which is the default, nothing is a flicker: every answer is that of
     a drill that counts all time over.

@@ -113,7 +113,7 @@ so several cameras can share a drill, though the readings' times must still rise
 | `verdict` | `:over` if it ever was, apart from flickers, else `:possibly_over` if it ever was or it had a flicker, else `:not_shown_to_be_below` if it was ever unseen, else `:below` |
 | `peak` | The highest low and the highest high of all its findings |
 | `over`, `possibly_over`, `below`, `unseen` | That state's `total_ms`, and its `first_ms`, which is none if it never began |
-| `longest_over_ms`, `longest_not_below_ms` | Its longest unbroken spell over, and of anything but below, or 0 if there's none |
+| `longest_over_ms`, `longest_not_below_ms` | Its longest spell over, without the pauses (see Flickers), and its longest unbroken time of anything but below, or 0 if there's none |
 | `flickers` | How many of its spells over were too short to count |
 | `below_since_ms` | Since when it has been below without a break, or none if it doesn't end below |
 | `worst`, `worst_ms` | Its worst finding, and that reading's time. The worse verdict wins, then the higher high, then the higher low, then the earliest |
@@ -129,8 +129,8 @@ the drill as it was:
 
 ### Flickers
 A flame that crosses a region for one frame makes it over for that frame. To keep that out of the
-debrief, give the drill a shortest spell. An unbroken spell over that lasts less than that is a
-*flicker*. One that lasts at least that long counts in full, from its first moment.
+debrief, give the drill a shortest spell. A spell over that's shorter than that is a *flicker*. One
+that's at least that long counts in full, from its first moment.
 
 ```stet
   var patient = Drill(hold_ms: 1000, shortest_spell_ms: 500)
@@ -145,14 +145,16 @@ hull: possibly over its limit of 250 °C, at 603 to 1680 °C; possibly over for 
 
 - A flicker isn't time over. It's left out of `over` and `longest_over_ms`, so it never earns the
   verdict `:over`, or a place in the ranking by time over.
-- **A flicker counts as possibly over,** whatever is on either side of it. The region wasn't below
-  then, so it isn't cleared, and stays in the ranking.
+- **A flicker counts as possibly over,** whatever is on either side of it, and can be when that first
+  began. The region wasn't below then, so it isn't cleared, and stays in the ranking.
 - The peak and the worst finding still come from all of a region's findings, even a flicker's.
-- A spell runs on across readings and scenes, so the shortest spell may be longer than the hold. Any
-  other state ends it, including unseen. **So dropped frames can cut real heat into flickers,** if
-  the hold doesn't cover them.
-- A report judges a spell that's still going by its length up to the report's end. That doesn't
-  affect later reports.
+- A spell runs on across readings and scenes, so the shortest spell may be longer than the hold. Only
+  a finding of below or possibly over ends it. Unseen time pauses it, however long that lasts. A
+  spell's length is its time over, and its pauses stay unseen time.
+- **So two brief flames with only unseen time between them add up.**
+- **A blank frame is possibly over, so it ends a spell,** unless you leave it out of the drill.
+- A report judges a spell that's still going, or paused, by its length up to the report's end. That
+  doesn't affect later reports.
 
 ## The camera
 With transmission `t` and emissivity `e`, a surface at `T` kelvin reads

@@ -68,8 +68,8 @@ pub type Drill {
       and track.adds_up(@history, last.time_ms)
   }
 
-// `hold_ms` is the longest that one finding may stand for. An unbroken spell over that lasts less
-// than `shortest_spell_ms` is a flicker, which counts as possibly over.
+// `hold_ms` is the longest that one finding may stand for. A spell with less time over than
+// `shortest_spell_ms` is a flicker, which counts as possibly over. Unseen time only pauses a spell.
 pub fn Drill.new(hold_ms: Int, shortest_spell_ms: Int = 1) -> Drill fails BadDrill {
   claim succeeds == (hold_ms >= 1 and shortest_spell_ms >= 1)
   claim if succeeds {

@@ -190,7 +190,7 @@ fn is_worse(finding: Finding, other: Finding) -> Bool {
   finding.peak.low > other.peak.low
 }
 
-// Sums up the time from 0 to an end. A spell that's still going is judged by its length so far.
+// Sums up the time from 0 to an end. A spell that hasn't ended is judged by its length so far.
 pub fn Track.summary(self, end_ms: Int, hold_ms: Int) -> Summary {
   require end_ms > @timeline.end_ms, hold_ms >= 1
 

@@ -38,8 +38,10 @@ pub type Timeline {
   pub readonly below: StateTime = StateTime {},
   pub readonly unseen: StateTime = StateTime {},
 
-  // The spell over that's going on. It's in no total until it ends, since it may be a flicker.
+  // The time over in the spell that's going on or paused, and when that began. It's in no total
+  // until the spell ends, since it may be a flicker.
   pub readonly open_spell_ms: Int = 0,
+  open_since_ms: Int = 0,
   pub readonly longest_over_ms: Int = 0,
   pub readonly flickers: Int = 0,
   pub readonly not_below_spell: Spell = Spell {},
@@ -64,7 +66,7 @@ pub spec fn counted(spell_ms: Int, shortest_spell_ms: Int) -> Int {
   if spell_ms >= shortest_spell_ms { spell_ms } else { 0 }
 }
 
-// A state's total, if the spell that's going on were to end here.
+// A state's total, if the spell that's open were to end here.
 pub spec fn Timeline.total(self, state: State) -> Int {
   over_ms = counted(@open_spell_ms, @shortest_spell_ms)
   match state {
@@ -75,14 +77,15 @@ pub spec fn Timeline.total(self, state: State) -> Int {
   }
 }
 
-// Adds one state, from the timeline's end to a new end.
+// Adds one state, from the timeline's end to a new end. Unseen time is no sign of cooling, so it
+// only pauses a spell over.
 pub fn Timeline.extend(edit self, state: State, end_ms: Int) {
   require end_ms >= @end_ms
 
   spec added_ms = end_ms - old @end_ms
   spec spell_ms = old @open_spell_ms + if state is :over { added_ms } else { 0 }
   claim @end_ms == end_ms
-  claim @open_spell_ms == if state is :over or added_ms == 0 { spell_ms } else { 0 }
+  claim @open_spell_ms == if state is :over | :unseen or added_ms == 0 { spell_ms } else { 0 }
   claim @total(:over) == old @over.total_ms + counted(spell_ms, @shortest_spell_ms)
 
   // The totals add up, so the rest of the time is possibly over.
@@ -96,9 +99,12 @@ pub fn Timeline.extend(edit self, state: State, end_ms: Int) {
   span_ms = end_ms - @end_ms
   if span_ms == 0 { return }
 
-  if state is not :over { @end_spell() }
+  if state is :possibly_over | :below { @end_spell() }
   match state {
-    :over => @open_spell_ms += span_ms
+    :over => {
+      if @open_spell_ms == 0 { @open_since_ms = @end_ms }
+      @open_spell_ms += span_ms
+    }
     :possibly_over => @possibly_over.add(@end_ms, span_ms)
     :below => @below.add(@end_ms, span_ms)
     :unseen => @unseen.add(@end_ms, span_ms)
@@ -109,19 +115,18 @@ pub fn Timeline.extend(edit self, state: State, end_ms: Int) {
   @end_ms = end_ms
 }
 
-// Ends any spell over that's going on, and counts it by its length. A flicker is time possibly
+// Ends any spell over that's still open, and counts it by its length. A flicker is time possibly
 // over, whatever is on either side of it, since the region was seen and wasn't below.
 pub fn Timeline.end_spell(edit self) {
   if @open_spell_ms == 0 { return }
 
-  start_ms = @end_ms - @open_spell_ms
   if @open_spell_ms < @shortest_spell_ms {
-    @possibly_over.add(start_ms, @open_spell_ms)
+    @possibly_over.add(@open_since_ms, @open_spell_ms)
     @flickers += 1
   } else {
-    @over.add(start_ms, @open_spell_ms)
+    @over.add(@open_since_ms, @open_spell_ms)
     @longest_over_ms = max(@longest_over_ms, @open_spell_ms)
   }
 
-  @open_spell_ms = 0
+  (@open_spell_ms, @open_since_ms) = (0, 0)
 }

@@ -13,10 +13,10 @@ test "each state has its total, and the time that it first began" {
   expect timeline.possibly_over == StateTime { total_ms: 0, first_ms: none }
 }
 
-test "any other state breaks a spell over, and only below breaks the other kind" {
+test "unseen time only pauses a spell over, and only below breaks the other kind" {
   between = each(State.possibly_over, State.unseen, State.below)
   timeline = timeline_of([(:over, 10), (:over, 20), (between, 21), (:over, 36)])
-  expect timeline.longest_over_ms == 20
+  expect timeline.longest_over_ms == if between is :unseen { 35 } else { 20 }
   expect timeline.not_below_spell.longest_ms == if between is :below { 20 } else { 36 }
 }
 

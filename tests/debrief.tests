@@ -86,12 +86,12 @@ test "regions are matched by name as the camera pans" {
   ]
 }
 
-test "dropped frames break a spell over" {
+test "dropped frames pause a spell over" {
   drill =
     engine_drill(100, [(0, 9000), (33, 9000), (400, 9000), (433, 7600), (467, 3900), (500, 9000)])
   engine = only_summary(drill.report(533))
   expect engine.below == StateTime { total_ms: 33, first_ms: 467 }
-  expect spells(engine) == (133, 467) and engine.worst_ms == 0
+  expect spells(engine) == (166, 467) and engine.worst_ms == 0
   expect "{engine}"
     == "engine: over its limit of 150 °C, at 165 to 190 °C; over for 0.199 s, first at 0.000 s; "
       + "possibly over for 0.034 s, first at 0.433 s; unseen for 0.267 s, first at 0.133 s"

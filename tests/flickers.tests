@@ -46,15 +46,15 @@ test "a spell runs on across scenes, and counts if it's just long enough" {
   }
 }
 
-test "a gap of one millisecond ends a spell" {
+test "a gap of one millisecond is left out of a spell" {
   held = engine_drill(300, [(0, 7600), (100, 9000), (400, 9000), (700, 7600)], 500)
   whole = only_summary(held.report(1000))
   expect whole.over == StateTime { total_ms: 600, first_ms: 100 } and whole.flickers == 0
 
   late = engine_drill(300, [(0, 7600), (100, 9000), (401, 9000), (700, 7600)], 500)
-  broken = only_summary(late.report(1000))
-  expect broken.over == StateTime { total_ms: 0, first_ms: none } and broken.flickers == 2
-  expect broken.verdict == :possibly_over
+  paused = only_summary(late.report(1000))
+  expect paused.over == StateTime { total_ms: 599, first_ms: 100 } and paused.flickers == 0
+  expect paused.verdict == :over and paused.unseen == StateTime { total_ms: 1, first_ms: 400 }
 }
 
 test "a spell that's still going is judged by its length so far, in that report alone" {
