@@ -2,7 +2,7 @@ import sim
 import thermal { BadScale, Bound, Overlay, Reading, Region, Scene }
 import ./drills { any_drill, each_drill }
 import ./plain { plain_covers }
-import ./samples { hazy_air, paint, rectangle, sample_camera }
+import ./samples { hazy_air, paint, polished_by_fire, rectangle, sample_camera }
 import ./scalar { scalar_heat }
 
 const clear: [u8; 4] = [0, 0, 0, 0]
@@ -10,6 +10,7 @@ pub const blue: [u8; 4] = [32, 144, 255, 96]
 const amber: [u8; 4] = [255, 176, 0, 192]
 const red: [u8; 4] = [224, 32, 32, 224]
 pub const magenta: [u8; 4] = [255, 0, 255, 255]
+const gray: [u8; 4] = [128, 128, 128, 255]
 
 pub fn color_at(overlay: Overlay, at: Int) -> [u8; 4] {
   [
@@ -64,6 +65,25 @@ test "the heat overlay goes from black, through red and yellow, to white" {
   )
 
   expect color_at(reading.heat_overlay(:high, black, black + 765.0), 1) == expected
+}
+
+test "the low heat overlay is gray where there's an upper bound and no lower one" {
+  hull = Region {
+    name: "hull",
+    shape: rectangle(0, 0, 2, 1),
+    surface: polished_by_fire,
+    limit_celsius: 250.0,
+  }
+
+  scene = Scene(sample_camera(5, 1), hazy_air, paint, [hull])
+  reading = scene.measure([20_000, 60_000, 2645, 1168, 1000])
+  (black, white, painted) =
+    each((F32(0.0), F32(765.0), [u8(14), 0, 0, 255]), (100.0, 600.0, [0, 0, 0, 255]))
+  expect reading.heat_overlay(:low, black, white).rgba
+    == concat([gray, magenta, painted, gray, magenta])
+
+  high = reading.heat_overlay(:high, black, white)
+  for at in 0..5 { expect color_at(high, at) != gray }
 }
 
 test "the heat overlay is as bright as the chosen bound, unless it's magenta" (_run: u64) {
