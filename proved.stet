@@ -103,6 +103,25 @@ pub proof fn magenta_is_unbounded(
   }
 }
 
+// A pixel with no known lower bound never gets a color of the scale in the low heat overlay, and
+// gray means nothing else.
+pub proof fn no_unknown_low_looks_cold(
+  reading: Reading,
+  at: Size,
+  bound: Bound,
+  black: F32,
+  white: F32,
+) {
+  require at < reading.highs().size
+
+  spec gray = u32(0xff_80_80_80)
+  spec has_only_high = reading.lows()[at] == -273.15 and reading.highs()[at] < F32.infinity()
+  claim reading.risk_overlay().color(at) != gray
+  claim if reading.heat_overlay(bound, black, white) returns heat {
+    (heat.color(at) == gray) == (bound is :low and has_only_high)
+  }
+}
+
 // Rule 10: every reading of the drill found the region below, and no moment is outside their holds.
 pub proof fn no_unwatched_region_is_cleared(drill: Drill, end_ms: Int, name: Str) {
   require drill.history.has(name)

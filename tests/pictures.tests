@@ -86,7 +86,7 @@ test "the low heat overlay is gray where there's an upper bound and no lower one
   for at in 0..5 { expect color_at(high, at) != gray }
 }
 
-test "the heat overlay is as bright as the chosen bound, unless it's magenta" (_run: u64) {
+test "the heat overlay is as bright as the chosen bound, unless it's magenta or gray" (_run: u64) {
   reading = any_drill().reading()
   for (bound, shown) in [(Bound.low, reading.lows()), (Bound.high, reading.highs())] {
     overlay = reading.heat_overlay(bound, -20.0, 1510.0)
@@ -95,6 +95,8 @@ test "the heat overlay is as bright as the chosen bound, unless it's magenta" (_
       color = color_at(overlay, at)
       expect (color == magenta) == not reading.highs()[at].is_finite()
       if color == magenta { continue }
+      expect (color == gray) == (celsius == -273.15)
+      if color == gray { continue }
       brightness = F32(Int(color[0]) + color[1] + color[2])
       expect brightness.is_near(((celsius + 20.0) / 2.0).clamp(0.0, 765.0), 1.001)
     }
@@ -108,8 +110,9 @@ test "the heat overlay has exactly the scalar version's colors" (_run: u64) {
   for (bound, shown) in [(Bound.low, reading.lows()), (Bound.high, reading.highs())] {
     overlay = reading.heat_overlay(bound, black, white)
     for at, high in reading.highs() {
-      expected = if high.is_finite() { scalar_heat(shown[at], black, white) } else { magenta }
-      expect color_at(overlay, at) == expected
+      is_unknown = bound is :low and shown[at] == -273.15
+      bounded = if is_unknown { gray } else { scalar_heat(shown[at], black, white) }
+      expect color_at(overlay, at) == if high.is_finite() { bounded } else { magenta }
     }
   }
 }
