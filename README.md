@@ -61,8 +61,11 @@ hull: possibly over its limit of 250 °C, at 157 to 597 °C
 | `reading.risk_overlay()` | RGBA pixels: blue below the limit, amber possibly over, red over, and clear outside the regions |
 | `reading.heat_overlay(:high, 0.0, 600.0)` | RGBA pixels for the `:low` or `:high` estimates, on a scale from black to white |
 
-Both overlays are magenta wherever there's no known upper bound. A region is a `:rectangle`, a
-`:polygon` of (x, y) points or a `:mask`. Where regions overlap, a pixel's range covers all their surfaces.
+Both overlays are magenta wherever there's no known upper bound. In the `:low` heat overlay, a pixel
+that has an upper bound but no known lower bound is gray, (128, 128, 128, 255), on every scale.
+
+A region is a `:rectangle`, a `:polygon` of (x, y) points or a `:mask`. Where regions overlap, a
+pixel's range covers all their surfaces.
 
 A low estimate of absolute zero, -273.15, means that there's no known lower bound. The text of such a
 range is `246 °C or less, with no known lower bound`, or if it has no upper bound either,
@@ -212,8 +215,9 @@ These hold for every frame size and any number of regions:
 - **The risk overlay** is magenta exactly where the high estimate has no upper bound. Elsewhere, a
   pixel is clear if it's in no region, and blue if its high estimate is below all of its regions'
   limits. Any other is red if its low estimate reaches one of those limits, and amber if not.
-- **The heat overlay** is magenta exactly where the high estimate has no upper bound. Elsewhere it
-  shows that pixel's estimate for the bound that you chose. The scale's colors are only tested.
+- **The heat overlay** is magenta exactly where the high estimate has no upper bound. Elsewhere it's
+  gray exactly where you chose the low bound and none is known, and any other pixel shows its
+  estimate for the bound that you chose. The scale's colors are only tested.
 
 These hold for every drill. They're about the readings that you added, and not about what happened
 between them:

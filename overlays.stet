@@ -1,6 +1,8 @@
 // Pictures to draw over a frame.
 import cpu/simd512
 import ./blocks { has_lane, is_set, lanes, max_pixels }
+import ./estimate { Bound }
+import ./planck { coldest }
 import ./second_core { keeping_awake }
 
 // `rgba` has four bytes for each pixel, in the frame's order. Its alpha isn't premultiplied.
@@ -20,6 +22,9 @@ pub const red: u32 = 0xe0_20_20_e0
 
 // No other color in either overlay is near this one, so it only ever means "no known upper bound".
 pub const magenta: u32 = 0xff_ff_00_ff
+
+// The heat scale has no gray, so this only ever means "no known lower bound".
+pub const gray: u32 = 0xff_80_80_80
 
 inline fn risk_color(is_unbounded: Bool, is_marked: Bool, is_at_risk: Bool, is_over: Bool) -> u32 {
   claim (result == magenta) == is_unbounded
@@ -72,7 +77,7 @@ pub simd fn paint_risk(unbounded: [u16], marked: [u16], at_risk: [u16], over: [u
 // Goes from black at 0, through red and yellow, to white at 1. Each third of the way fills the next
 // byte, so the color is the highest of three ever steeper lines.
 pub inline fn heat_color(fraction: F32) -> u32 {
-  claim result != magenta
+  claim result != magenta and result != gray
 
   level = i32((fraction * 765.0).to_int_clamped(0, 765))
   to_yellow = level * 0x100 + (0xff - 255 * 0x100)
@@ -80,10 +85,17 @@ pub inline fn heat_color(fraction: F32) -> u32 {
   0xff_00_00_00 | u32(max(max(level, to_yellow), to_white))
 }
 
+// The color of one estimate of a pixel that has an upper bound.
+inline fn bounded_color(bound: Bound, celsius: F32, black: F32, span: F32) -> u32 {
+  color = heat_color((celsius - black) / span)
+  if bound is :low and celsius == coldest { gray } else { color }
+}
+
 // Whether the picture so far is that of the first `end` pixels.
 spec fn is_heat_of(
   rgba: [u8],
   end: Int,
+  bound: Bound,
   shown: [F32],
   unbounded: [u16],
   black: F32,
@@ -91,27 +103,30 @@ spec fn is_heat_of(
 ) -> Bool {
   rgba.size == 4 * end and end <= shown.size and every at in 0..end {
     color_at(rgba, at)
-      == if is_set(unbounded, at) { magenta } else { heat_color((shown[at] - black) / span) }
+      == if is_set(unbounded, at) { magenta } else { bounded_color(bound, shown[at], black, span) }
   }
 }
 
 // `unbounded` has a mask for each block of `shown`, and the result is padded as that is.
-pub fn paint_heat(shown: [F32], unbounded: [u16], black: F32, span: F32) -> List<u8> {
+pub fn paint_heat(bound: Bound, shown: [F32], unbounded: [u16], black: F32, span: F32) -> List<u8> {
   require shown.size == unbounded.size * lanes
   proved require unbounded.size <= max_pixels
 
   claim never panics
-  claim is_heat_of(result, shown.size, shown, unbounded, black, span)
+  claim is_heat_of(result, shown.size, bound, shown, unbounded, black, span)
 
   var rgba = List<u8>()
   rgba.reserve_exact(4 * shown.size)
 
   // The whole picture takes long enough for the second core to fall asleep.
   half = unbounded.size / 2
-  keeping_awake(shown.size, () => add_heat(edit rgba, shown, unbounded, 0, half, black, span))
   keeping_awake(
     shown.size,
-    () => add_heat(edit rgba, shown, unbounded, half, unbounded.size, black, span),
+    () => add_heat(edit rgba, bound, shown, unbounded, 0, half, black, span),
+  )
+  keeping_awake(
+    shown.size,
+    () => add_heat(edit rgba, bound, shown, unbounded, half, unbounded.size, black, span),
   )
   rgba
 }
@@ -119,6 +134,7 @@ pub fn paint_heat(shown: [F32], unbounded: [u16], black: F32, span: F32) -> List
 // Paints the blocks from `start` up to `end`.
 simd fn add_heat(
   edit rgba: List<u8>,
+  bound: Bound,
   shown: [F32],
   unbounded: [u16],
   start: Size,
@@ -128,16 +144,16 @@ simd fn add_heat(
 ) {
   require shown.size == unbounded.size * lanes, start <= end <= unbounded.size
   proved require unbounded.size <= max_pixels,
-    is_heat_of(rgba, start * lanes, shown, unbounded, black, span)
+    is_heat_of(rgba, start * lanes, bound, shown, unbounded, black, span)
 
-  claim is_heat_of(rgba, end * lanes, shown, unbounded, black, span)
+  claim is_heat_of(rgba, end * lanes, bound, shown, unbounded, black, span)
 
   simd512.enable()
   for block in start..end {
     mask = unbounded[block]
     var colors = [clear; lanes]
     for k in 0..lanes {
-      color = heat_color((shown[block * lanes + k] - black) / span)
+      color = bounded_color(bound, shown[block * lanes + k], black, span)
       colors[k] = if has_lane(mask, k) { magenta } else { color }
     }
 

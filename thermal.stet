@@ -14,8 +14,8 @@ import ./debrief
 import ./estimate
 import ./findings { Seen, is_ahead, judge, rank }
 import ./model { pixel_celsius }
-import ./overlays { amber, blue, clear, heat_color, magenta, paint_heat, paint_risk, red }
-import ./planck { Curve }
+import ./overlays { amber, blue, clear, gray, heat_color, magenta, paint_heat, paint_risk, red }
+import ./planck { Curve, coldest }
 import ./planes { Plane, are_tallies_of, both_planes, has_reaching, has_unbounded }
 import ./regions { Given, regions_on }
 import ./response { Response }
@@ -353,7 +353,8 @@ pub BadScale is Shown {
 }
 
 // Shows each pixel's low or high estimate, on a scale in °C from `black`, through red and yellow,
-// to `white`. With either bound, a pixel with no known upper bound is magenta.
+// to `white`. With either bound, a pixel with no known upper bound is magenta. With the low
+// bound, any other that has no known lower bound is gray.
 pub fn Reading.heat_overlay(self, bound: Bound, black: F32, white: F32) -> Overlay fails BadScale {
   claim terminates
   claim succeeds == (white - black > 0.0 and (white - black).is_finite())
@@ -362,10 +363,12 @@ pub fn Reading.heat_overlay(self, bound: Bound, black: F32, white: F32) -> Overl
     every at, high in @highs() {
       celsius = if bound is :low { @lows()[at] } else { high }
       result.color(at)
-        == if high < F32.infinity() {
-          heat_color((celsius - black) / (white - black))
-        } else {
+        == if not (high < F32.infinity()) {
           magenta
+        } else if bound is :low and celsius == coldest {
+          gray
+        } else {
+          heat_color((celsius - black) / (white - black))
         }
     }
   }
@@ -378,7 +381,7 @@ pub fn Reading.heat_overlay(self, bound: Bound, black: F32, white: F32) -> Overl
     :high => @high.celsius[..]
   }
 
-  @overlay_of(paint_heat(shown, @high.unbounded, black, span))
+  @overlay_of(paint_heat(bound, shown, @high.unbounded, black, span))
 }
 
 spec fn Reading.is_size_of(self, overlay: Overlay) -> Bool {
