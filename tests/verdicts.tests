@@ -1,6 +1,6 @@
 import thermal { Finding, Range, Reading, Region, Scene, Surface, Verdict }
 import ./drills { any_drill, each_drill }
-import ./samples { hazy_air, paint, polished, rectangle, sample_camera }
+import ./samples { hazy_air, paint, polished, polished_by_fire, rectangle, sample_camera }
 
 // One pixel of a frame that's one row high.
 fn spot(name: Str, x: Int, surface: Surface, limit_celsius: F32) -> Region {
@@ -56,6 +56,33 @@ test "a pixel has no bounds if its count is too low for any one of its surfaces"
   for finding in reading_of(each([door, hull], [hull, door]), [14_000]).findings {
     expect finding.verdict == :possibly_over
     expect finding.peak.low == -273.15 and not finding.peak.has_upper_bound()
+  }
+}
+
+test "a finding says whether a pixel was saturated or too low to explain" {
+  unknown = "an unknown temperature, with no known upper bound"
+  (count, ending) = each(
+    (u16(60_000), "{unknown}; 1 pixel saturated"),
+    (1000, "{unknown}; 1 pixel too low to explain"),
+    (20_000, "3842 °C or less, with no known lower bound"),
+  )
+
+  expect "{finding_for(polished_by_fire, count, 250.0)}"
+    == "hull: possibly over its limit of 250 °C, at {ending}"
+}
+
+test "a finding gives its saturated pixels, and then those that are too low to explain" {
+  engine = Region { ..spot("engine", 0, paint, 150.0), shape: rectangle(0, 0, 6, 1) }
+  expect "{reading_of([engine], [60_000, 65_535, 1000, 0, 1167, 1168]).findings[0]}"
+    == "engine: over its limit of 150 °C, at 701 °C or more, with no known upper bound; "
+      + "2 pixels saturated; 3 pixels too low to explain"
+}
+
+test "a count that one surface can't explain is too low for each region that's marked there" {
+  (door, hull) = (spot("door", 0, paint, 150.0), spot("hull", 0, polished_by_fire, 250.0))
+  expect "{reading_of([door], [1168]).findings[0]}".ends_with("with no known lower bound")
+  for finding in reading_of(each([door, hull], [hull, door]), [1168]).findings {
+    expect "{finding}".ends_with("; 1 pixel too low to explain")
   }
 }
 
