@@ -1,5 +1,6 @@
+import sim
 import thermal { Finding, Range, Reading, Region, Scene, Surface, Verdict }
-import ./drills { any_drill, each_drill }
+import ./drills { Drill, any_drill, each_drill }
 import ./samples { hazy_air, paint, polished, polished_by_fire, rectangle, sample_camera }
 
 // One pixel of a frame that's one row high.
@@ -121,6 +122,35 @@ test "findings agree with a plain look at each region's pixels" (_run: u64) {
 
     // Rounding never clears a region that the plain version wouldn't.
     if finding.verdict is :below { expect pixels.all(at => plain[at].high < F64(limit)) }
+  }
+}
+
+test "a finding's text accounts for each of its pixels with no known upper bound" (_run: u64) {
+  usual = each_drill()
+  (dark, oddity) = (Int(usual.camera.dark_count), sim.one_of([2, 30, 10_000]))
+  frame = usual.frame.map(count => {
+    if Sim.below(oddity) == 0 { u16(min(dark + Sim.below(300), 65_535)) } else { count }
+  })
+
+  drill = Drill { ..usual, frame }
+  reading = drill.reading()
+  for finding in reading.findings {
+    pixels = drill.pixels_in(drill.regions[finding.region])
+    unbounded = pixels.filter(at => not reading.highs()[at].is_finite())
+    saturated = pixels.count(at => frame[at] >= drill.camera.saturation_count)
+    too_low = unbounded.count(at => frame[at] < drill.camera.saturation_count)
+    expect saturated + too_low == unbounded.size
+    expect "{finding}".ends_with(
+      "{finding.peak}{clause(saturated, "saturated")}{clause(too_low, "too low to explain")}"
+    )
+  }
+}
+
+fn clause(pixels: Int, words: Str) -> Text {
+  match pixels {
+    0 => ""
+    1 => "; 1 pixel {words}"
+    else => "; {pixels} pixels {words}"
   }
 }
 
