@@ -26,6 +26,8 @@ None.
 15. With a shortest spell of 1, which is the default, nothing is a flicker: every answer is that of
     a drill that counts all time over.
 16. Leaving out readings that lack a region's name never changes that region's summary.
+17. In a finding, the saturated pixels and those too low to explain add up to exactly its pixels
+    with no known upper bound.
 
 ## Other rules that a user would notice
 - The camera sees one wavelength, gives 16-bit counts, and follows Planck's law. README.md has its
@@ -61,7 +63,7 @@ None.
   dark count.
 - A report doesn't close a drill, so the next reading may be timed before that report's end.
 - A drill whose hold and shortest spell are both under 1 is refused for its hold.
-- A summary's text gives its flickers in plain digits, as in "1200 flickers ignored".
+- Texts give pixels and flickers in plain digits, as in "1200 flickers ignored".
 - A reading with no regions is allowed. It changes no summary, but the next reading and a report's
   end have to come after it.
 - A reading with several faults is refused for its time, or else for its first region at fault.

@@ -56,7 +56,7 @@ hull: possibly over its limit of 250 °C, at 157 to 597 °C
 | `scene.measure(frame)` | A `Reading` of the raw counts, which go row by row, or a `WrongFrameSize` failure |
 | `reading.at(x, y)`, `lows()`, `highs()` | One pixel's range in °C, or every pixel's. **A high is infinite if there's no known upper bound** |
 | `reading.saturated_pixels()` | How many counts are at or above the camera's `saturation_count` |
-| `reading.findings` | Each region's verdict (`:below`, `:possibly_over` or `:over`), the range of its hottest spot, and its counts of pixels |
+| `reading.findings` | Each region's verdict (`:below`, `:possibly_over` or `:over`), the range of its hottest spot, and its counts of `pixels`, `pixels_at_risk`, `saturated_pixels` and `too_low_pixels` |
 | `reading.ranking()` | The findings that aren't `:below`: first those that are over, then those that may be, each by how far the high estimate is past the limit |
 | `reading.risk_overlay()` | RGBA pixels: blue below the limit, amber possibly over, red over, and clear outside the regions |
 | `reading.heat_overlay(:high, 0.0, 600.0)` | RGBA pixels for the `:low` or `:high` estimates, on a scale from black to white |
@@ -70,6 +70,10 @@ pixel's range covers all their surfaces.
 A low estimate of absolute zero, -273.15, means that there's no known lower bound. The text of such a
 range is `246 °C or less, with no known lower bound`, or if it has no upper bound either,
 `an unknown temperature, with no known upper bound`.
+
+A pixel with no known upper bound is either saturated, which may be real heat, or too low to explain,
+which is a dead pixel or a wrongly described scene (see The camera). A finding's text ends with how
+many it has of each, if any, as in `; 1 pixel saturated; 3 pixels too low to explain`.
 
 demo/ reviews one frame of a made-up drill and then the whole drill, and saves that frame's overlays
 as a picture:

@@ -24,12 +24,25 @@ pub data Finding {
 
   // The pixels whose high estimate isn't below the limit, including those with no upper bound.
   pixels_at_risk: Int,
+
+  // Each pixel with no upper bound is either saturated or too low to explain.
   saturated_pixels: Int,
+  too_low_pixels: Int = 0,
 }
 
 pub Finding is Shown {
   fn text(self) -> Text {
     "{@name}: {@verdict.words} its limit of {@limit_celsius} °C, at {@peak}"
+      + clause(@saturated_pixels, "saturated")
+      + clause(@too_low_pixels, "too low to explain")
+  }
+}
+
+fn clause(pixels: Int, words: Str) -> Text {
+  match pixels {
+    0 => ""
+    1 => "; 1 pixel {words}"
+    else => "; {pixels} pixels {words}"
   }
 }
 
@@ -95,6 +108,7 @@ pub fn judge(
     pixels: region.pixels,
     pixels_at_risk: high.reaching,
     saturated_pixels: low.saturated,
+    too_low_pixels: high.unbounded - low.saturated,
   }
 }
 

@@ -70,6 +70,7 @@ pub inline fn count_in_parts(edit tallies: [Tally], parts: [Part], counts: [u16]
         == before.saturated
           + saturated_among(members_in(parts, index, counts.size), counts, ceiling)
       and after.reaching == before.reaching
+      and after.unbounded == before.unbounded
       and identical(after.peaks, before.peaks)
   }
 
@@ -80,6 +81,7 @@ pub inline fn count_in_parts(edit tallies: [Tally], parts: [Part], counts: [u16]
           == before.saturated
             + saturated_among(members_in(parts[..done], index, counts.size), counts, ceiling)
         and after.reaching == before.reaching
+        and after.unbounded == before.unbounded
         and identical(after.peaks, before.peaks)
     }
 

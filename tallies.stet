@@ -17,6 +17,9 @@ pub data Tally {
   // How many pixels aren't below the region's limit.
   reaching: Size = 0,
 
+  // How many aren't below infinity. In the high plane, those have no upper bound.
+  unbounded: Size = 0,
+
   // How many are saturated. Only the low plane counts these.
   saturated: Int = 0,
 }
@@ -68,6 +71,7 @@ pub spec fn is_peak(peak: F32, members: [Bool], values: [F32]) -> Bool {
 // Whether this tally is an earlier one, plus the values that are members.
 pub spec fn Tally.adds(self, before: Tally, members: [Bool], values: [F32], limit: F32) -> Bool {
   @reaching == before.reaching + reaching_among(members, values, limit)
+    and @unbounded == before.unbounded + reaching_among(members, values, F32.infinity())
     and are_raised(@peaks, before.peaks, members, values)
 }
 
@@ -87,6 +91,7 @@ pub proof fn tallies_join(
   claim after.adds(Tally {}, members, values, limit)
 
   reaching_splits(members, values, start, limit)
+  reaching_splits(members, values, start, F32.infinity())
 }
 
 proof fn reaching_splits(members: [Bool], values: [F32], start: Int, limit: F32) {
@@ -115,6 +120,7 @@ pub proof fn padding_is_ignored(
   claim tally.adds(Tally {}, members[..size], values[..size], limit)
 
   reaching_splits(members, values, size, limit)
+  reaching_splits(members, values, size, F32.infinity())
 }
 
 // Whether a value isn't below the limit of one of the regions with these indexes.
@@ -124,9 +130,11 @@ pub spec fn reaches_any(value: F32, indexes: [Int], regions: [Watched]) -> Bool 
   }
 }
 
-// Whether another tile can be added: its count can't overflow, and its peaks can be compared.
+// Whether another tile can be added: its counts can't overflow, and its peaks can be compared.
 spec fn Tally.has_room(self) -> Bool {
-  @reaching <= max_pixels and every k in 0..lanes { not @peaks[k].is_nan() }
+  @reaching <= max_pixels
+    and @unbounded <= max_pixels
+    and every k in 0..lanes { not @peaks[k].is_nan() }
 }
 
 // Adds a tile to each region's tally, and adds the pixels that aren't below a limit to their
@@ -186,11 +194,12 @@ inline fn Tally.add(edit self, pieces: [Piece], limit: F32, values: [F32], edit 
       == (is_set(old reaching, at) or (is_in(pieces, at) and not (value < limit)))
   }
 
-  var peaks = @peaks, count = 0
+  var peaks = @peaks, count = 0, unbounded = 0
   for done, piece in pieces {
     spec members = members_of(pieces[..done], values.size)
 
     invariant count == reaching_among(members, values, limit)
+    invariant unbounded == reaching_among(members, values, F32.infinity())
     invariant are_raised(peaks, @peaks, members, values)
     invariant every at, value in values {
       is_set(reaching, at)
@@ -205,10 +214,14 @@ inline fn Tally.add(edit self, pieces: [Piece], limit: F32, values: [F32], edit 
     add_lanes(edit reaching, piece.block, mask)
     proof piece_reaches(pieces, done, values, limit, mask)
     count += mask.count_ones()
+    infinite = lanes_not_below(row, piece.mask, F32.infinity())
+    proof piece_reaches(pieces, done, values, F32.infinity(), infinite)
+    unbounded += infinite.count_ones()
   }
 
   @peaks = peaks
   @reaching += count
+  @unbounded += unbounded
 }
 
 proof fn piece_raises(

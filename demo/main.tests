@@ -8,7 +8,8 @@ test "the demo ranks the engine and the polished skin first" {
   expect code == 0
   gap_and_cooling = "unseen for 1.000 s, first at 5.000 s; below since 6.000 s"
   expect stdout.out.utf8_lossy().lines() == [
-    "1. engine: over its limit of 400 °C, at 691 °C or more, with no known upper bound",
+    "1. engine: over its limit of 400 °C, at 691 °C or more, with no known upper bound; "
+      + "25 pixels saturated",
     "2. polished fuselage: possibly over its limit of 250 °C, at 188 to 523 °C",
     "3. landing gear: possibly over its limit of 200 °C, at 173 to 201 °C",
     "-  painted tail: below its limit of 250 °C, at 58 to 71 °C",

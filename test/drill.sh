@@ -14,8 +14,8 @@ check() {
       exit 1
     fi
   done <<END
-20 12 17549637436488449644
-7 60 1165165341373630633
+20 12 8441786081537695872
+7 60 4138585632519882443
 END
 }
 

@@ -12,6 +12,7 @@ const saturated: u16 = 60_000
 const clear: u32 = 0
 const amber: u32 = 0xc0_00_b0_ff
 const magenta: u32 = 0xff_ff_00_ff
+const gray: u32 = 0xff_80_80_80
 
 data Mismatch { what: Text }
 
@@ -70,7 +71,24 @@ fn review(width: u16, height: u16) {
   check(risk.le32(4 * last) == magenta and heat.le32(4 * last) == magenta, "the saturated pixel")
 }
 
+// One region has the whole frame, whose pixels are in turn saturated, dead and lost in reflections.
+fn review_unknowns(width: u16, height: u16) {
+  shape: Shape = :rectangle(Rectangle { x: 0, y: 0, width, height })
+  hull = Region { name: "hull", shape, surface: polished, limit_celsius: 250.0 }
+  frame = List.filled_by(Int(width) * height, at => [saturated, 1000, 2630][at % 3])
+  reading = Scene(camera_of(width, height), air, paint, [hull]).measure(frame)
+  ending = "; 6553500 pixels saturated; 6553500 pixels too low to explain"
+  check("{reading.findings[0]}".ends_with(ending), "the pixels with no upper bound")
+
+  heat = reading.heat_overlay(:low, 0.0, 600.0).rgba
+  for at in 0..frame.size {
+    check(heat.load_le32(4 * at) == if at % 3 == 2 { gray } else { magenta }, "a pixel's heat")
+  }
+}
+
 fn main() {
-  review(65_535, 300)
-  review(300, 65_535)
+  for (width, height) in [(u16(65_535), u16(300)), (300, 65_535)] {
+    review(width, height)
+    review_unknowns(width, height)
+  }
 }

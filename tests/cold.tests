@@ -4,7 +4,7 @@ import thermal { Air, Bound, Camera, Estimate, Range, Reading, Region, Scene, Su
 import ./drills { Drill, any_drill, each_drill }
 import ./pictures { blue, color_at, magenta }
 import ./plain { agrees }
-import ./samples { hazy_air, paint, polished, rectangle, sample_camera }
+import ./samples { hazy_air, paint, polished, polished_by_fire, rectangle, sample_camera }
 
 const clear_air = Air { ..hazy_air, transmission: Range(0.9, 1.0) }
 const soot = Surface { ..paint, emissivity: Range(0.9, 1.0) }
@@ -29,11 +29,11 @@ test "cool polished metal has no known lower bound, and warm metal has one" {
 }
 
 test "a saturated pixel that reflections could explain is at an unknown temperature" {
-  hull = row("hull", Surface { ..polished, reflected_celsius: Range(0.0, 1000.0) }, 250.0)
+  hull = row("hull", polished_by_fire, 250.0)
   reading = reading_of(hazy_air, [hull], [60_000])
   expect "{reading.findings[0]}"
     == "hull: possibly over its limit of 250 °C, "
-      + "at an unknown temperature, with no known upper bound"
+      + "at an unknown temperature, with no known upper bound; 1 pixel saturated"
   expect reading.saturated_pixels() == 1 and reading.findings[0].saturated_pixels == 1
 }
 
@@ -64,7 +64,9 @@ test "a reading's texts give just the known bounds, and none under absolute zero
   }
 
   for finding in reading.findings {
-    expect numbers_in("{finding}") == [finding.limit_celsius] + known_bounds(finding.peak)
+    counts = [finding.saturated_pixels, finding.too_low_pixels].filter(pixels => pixels > 0)
+    expect numbers_in("{finding}")
+      == [finding.limit_celsius] + known_bounds(finding.peak) + counts.map(pixels => F32(pixels))
   }
 }
 
@@ -76,7 +78,7 @@ test "a blank frame clears no region" {
   reading = reading_of(clear_air, [row("panel", soot)], [1000])
   expect "{reading.findings[0]}"
     == "panel: possibly over its limit of 150 °C, "
-      + "at an unknown temperature, with no known upper bound"
+      + "at an unknown temperature, with no known upper bound; 1 pixel too low to explain"
   expect reading.ranking() == reading.findings
   expect color_at(reading.risk_overlay(), 0) == magenta
   expect color_at(reading.heat_overlay(each(Bound.all), 0.0, 600.0), 0) == magenta
@@ -87,7 +89,8 @@ test "a dead pixel is at risk, and its neighbor keeps its range" {
   reading = reading_of(clear_air, [row("panel", soot, width: 2)], [2645, 1000])
   finding = reading.findings[0]
   expect "{finding}"
-    == "panel: possibly over its limit of 150 °C, at 16 °C or more, with no known upper bound"
+    == "panel: possibly over its limit of 150 °C, at 16 °C or more, with no known upper bound; "
+      + "1 pixel too low to explain"
   expect (finding.pixels, finding.pixels_at_risk, finding.saturated_pixels) == (2, 1, 0)
   expect text_at(reading, 0) == "16 to 24 °C"
   expect color_at(reading.risk_overlay(), 0) == blue

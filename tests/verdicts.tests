@@ -139,6 +139,7 @@ test "a finding's text accounts for each of its pixels with no known upper bound
     unbounded = pixels.filter(at => not reading.highs()[at].is_finite())
     saturated = pixels.count(at => frame[at] >= drill.camera.saturation_count)
     too_low = unbounded.count(at => frame[at] < drill.camera.saturation_count)
+    expect (finding.saturated_pixels, finding.too_low_pixels) == (saturated, too_low)
     expect saturated + too_low == unbounded.size
     expect "{finding}".ends_with(
       "{finding.peak}{clause(saturated, "saturated")}{clause(too_low, "too low to explain")}"
