@@ -120,6 +120,7 @@ so several cameras can share a drill, though the readings' times must still rise
 | `verdict` | `:over` if it ever was, apart from flickers, else `:possibly_over` if it ever was or it had a flicker, else `:not_shown_to_be_below` if it was ever unseen, else `:below` |
 | `peak` | The highest low and the highest high of all its findings |
 | `over`, `possibly_over`, `below`, `unseen` | That state's `total_ms`, and its `first_ms`, which is none if it never began |
+| `saturated`, `too_low` | The same for the time that a finding with a saturated pixel stood, and one with a pixel that's too low to explain. These overlap the four states, and flickers don't affect them |
 | `longest_over_ms`, `longest_not_below_ms` | Its longest spell over, without the pauses (see Flickers), and its longest unbroken time of anything but below, or 0 if there's none |
 | `flickers` | How many of its spells over were too short to count |
 | `below_since_ms` | Since when it has been below without a break, or none if it doesn't end below |

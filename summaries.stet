@@ -24,6 +24,11 @@ pub data Summary {
   possibly_over: StateTime,
   below: StateTime,
   unseen: StateTime,
+
+  // The time that a finding with a saturated pixel stood, and one with a pixel that's too low to
+  // explain. These overlap the four states' times, and flickers don't affect them.
+  saturated: StateTime = StateTime {},
+  too_low: StateTime = StateTime {},
   longest_over_ms: Int,
   longest_not_below_ms: Int,
 
@@ -68,7 +73,9 @@ internal spec fn Summary.sums_up(self, history: History, end_ms: Int) -> Bool {
 pub Summary is Shown {
   fn text(self) -> Text {
     var text = "{@name}: {@verdict.words} its limit of {@limit_celsius} °C, at {@peak}"
-    text += clause(:over, @over) + clause(:possibly_over, @possibly_over) + clause(:unseen, @unseen)
+    text += clause("over", @over) + clause("possibly over", @possibly_over)
+    text += clause("unseen", @unseen)
+    text += clause("saturated", @saturated) + clause("too low to explain", @too_low)
     if @below_since_ms is some(since_ms) and since_ms != 0 {
       text += "; below since {seconds(since_ms)}"
     }
@@ -79,13 +86,24 @@ pub Summary is Shown {
   }
 }
 
-fn clause(state: State, time: StateTime) -> Text {
+fn clause(words: Str, time: StateTime) -> Text {
   first_ms = time.first_ms else return ""
-  "; {state.words} for {seconds(time.total_ms)}, first at {seconds(first_ms)}"
+  "; {words} for {seconds(time.total_ms)}, first at {seconds(first_ms)}"
 }
 
 // A float would lose the last digits of a long time.
 fn seconds(ms: Int) -> Text { "{ms / 1000}.{(ms % 1000).zero_pad(3)} s" }
+
+// What a finding says of the time that it stands for.
+data Standing { state: State, has_saturated: Bool, has_too_low: Bool }
+
+fn Standing.new(finding: Finding) -> Standing {
+  Standing {
+    state: state_of(finding.verdict),
+    has_saturated: finding.saturated_pixels > 0,
+    has_too_low: finding.too_low_pixels > 0,
+  }
+}
 
 // All that a drill keeps of one region.
 pub type Track {
@@ -94,16 +112,17 @@ pub type Track {
   pub readonly worst: Finding,
   worst_ms: Int,
   pub readonly timeline: Timeline,
+  saturated: StateTime = StateTime {},
+  too_low: StateTime = StateTime {},
 
-  // The state of the last finding, which begins where the timeline ends. How long it lasts isn't
-  // known yet.
-  pub readonly state: State,
+  // The last finding, which begins where the timeline ends. How long it stands isn't known yet.
+  standing: Standing,
 }
   claim @limit_celsius.is_finite() and not @peak.low.is_nan() and not @peak.high.is_nan()
 
 // How long a state which is seen will stand, as the track advances to this time.
 spec fn Track.span_of(self, state: State, time_ms: Int, hold_ms: Int) -> Int {
-  if state == @state { min(hold_ms, time_ms - @timeline.end_ms) } else { 0 }
+  if state == @standing.state { min(hold_ms, time_ms - @timeline.end_ms) } else { 0 }
 }
 
 spec fn Track.total_by(self, state: State, time_ms: Int, hold_ms: Int) -> Int {
@@ -146,7 +165,7 @@ pub fn Track.new(finding: Finding, time_ms: Int, shortest_spell_ms: Int) -> Trac
     worst: finding,
     worst_ms: time_ms,
     timeline,
-    state: state_of(finding.verdict),
+    standing: Standing(finding),
   }
 }
 
@@ -163,7 +182,10 @@ fn Track.advance(edit self, time_ms: Int, hold_ms: Int) {
   claim @timeline.end_ms == time_ms
 
   start_ms = @timeline.end_ms
-  @timeline.extend(@state, start_ms + min(hold_ms, time_ms - start_ms))
+  span_ms = min(hold_ms, time_ms - start_ms)
+  if @standing.has_saturated { @saturated.add(start_ms, span_ms) }
+  if @standing.has_too_low { @too_low.add(start_ms, span_ms) }
+  @timeline.extend(@standing.state, start_ms + span_ms)
   @timeline.extend(:unseen, time_ms)
 }
 
@@ -172,7 +194,7 @@ pub fn Track.see(edit self, finding: Finding, time_ms: Int, hold_ms: Int) {
   require time_ms > @timeline.end_ms, hold_ms >= 1
 
   @advance(time_ms, hold_ms)
-  @state = state_of(finding.verdict)
+  @standing = Standing(finding)
   @peak = Estimate {
     low: greater(finding.peak.low, @peak.low),
     high: greater(finding.peak.high, @peak.high),
@@ -207,6 +229,8 @@ pub fn Track.summary(self, end_ms: Int, hold_ms: Int) -> Summary {
     possibly_over: timeline.possibly_over,
     below: timeline.below,
     unseen: timeline.unseen,
+    saturated: ended.saturated,
+    too_low: ended.too_low,
     longest_over_ms: timeline.longest_over_ms,
     longest_not_below_ms: timeline.not_below_spell.longest_ms,
     flickers: timeline.flickers,

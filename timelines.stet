@@ -1,17 +1,12 @@
 // Sums up the states that one region has been in, without keeping them.
 
 // While a finding stands, its region has its verdict's state. At other times it's unseen.
-pub table State | words: Str {
-  over          | "over"
-  possibly_over | "possibly over"
-  below         | "below"
-  unseen        | "unseen"
-}
+pub type State = over | possibly_over | below | unseen
 
-// How long a region was in one state, and when that first began, if it ever did.
+// How long a region was in one state or condition, and when that first began, if it ever did.
 pub data StateTime { total_ms: Int = 0, first_ms: Int? = none }
 
-fn StateTime.add(edit self, start_ms: Int, span_ms: Int) {
+internal fn StateTime.add(edit self, start_ms: Int, span_ms: Int) {
   require 0 <= span_ms, @total_ms <= Int.max_value() - span_ms
 
   @total_ms += span_ms

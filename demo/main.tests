@@ -17,7 +17,8 @@ test "the demo ranks the engine and the polished skin first" {
     "",
     "The whole drill:",
     "1. engine: over its limit of 400 °C, at 691 °C or more, with no known upper bound; "
-      + "over for 3.000 s, first at 2.000 s; {gap_and_cooling}",
+      + "over for 3.000 s, first at 2.000 s; unseen for 1.000 s, first at 5.000 s; "
+      + "saturated for 1.000 s, first at 3.000 s; below since 6.000 s",
     "2. polished fuselage: possibly over its limit of 250 °C, at 188 to 523 °C; "
       + "possibly over for 3.000 s, first at 2.000 s; {gap_and_cooling}",
     "3. landing gear: possibly over its limit of 200 °C, at 173 to 201 °C; "

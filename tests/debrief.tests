@@ -109,7 +109,7 @@ test "the ranking goes by time, and then by the peak" {
   expect "{gear}"
     == "gear: over its limit of 150 °C, at 165 °C or more, with no known upper bound; "
       + "over for 0.040 s, first at 0.040 s; possibly over for 0.040 s, first at 0.000 s; "
-      + "below since 0.080 s"
+      + "too low to explain for 0.040 s, first at 0.000 s; below since 0.080 s"
 }
 
 // The hull has the higher estimate, but the door's is closer to its limit.

@@ -135,7 +135,8 @@ test "frames that come just after the hold ends don't cut heat into flickers" {
   engine = only_summary(drill.report(600_000))
   expect "{engine}"
     == "engine: over its limit of 150 °C, at 701 °C or more, with no known upper bound; "
-      + "over for 594.000 s, first at 0.000 s; unseen for 6.000 s, first at 0.099 s"
+      + "over for 594.000 s, first at 0.000 s; unseen for 6.000 s, first at 0.099 s; "
+      + "saturated for 594.000 s, first at 0.000 s"
   expect engine.longest_over_ms == 594_000
 }
 
@@ -177,6 +178,6 @@ test "a finding of below or possibly over ends a paused spell, and so does a bla
     expect "{engine}"
       == "engine: possibly over its limit of 150 °C, at 165 °C or more, with no known upper bound; "
         + "possibly over for 0.300 s, first at 0.000 s; unseen for 4.700 s, first at 0.100 s; "
-        + "2 flickers ignored"
+        + "too low to explain for 0.100 s, first at 2.000 s; 2 flickers ignored"
   }
 }

@@ -29,10 +29,10 @@ fn PlainDrill.findings_of(self, name: Str) -> List<Timed> {
   @findings.filter(timed => timed.finding.name == name)
 }
 
-fn PlainDrill.state_at(self, name: Str, ms: Int) -> Text {
+fn PlainDrill.finding_at(self, name: Str, ms: Int) -> Finding? {
   own = @findings_of(name)
-  latest = own.last_where(timed => timed.time_ms <= ms) else return "unseen"
-  if ms - latest.time_ms < @hold_ms { latest.finding.verdict.name } else { "unseen" }
+  latest = try own.last_where(timed => timed.time_ms <= ms)
+  if ms - latest.time_ms < @hold_ms { latest.finding } else { none }
 }
 
 // Each spell is a list of the milliseconds that were over, with only unseen ones between them.
@@ -49,7 +49,8 @@ fn PlainDrill.summaries(self, end_ms: Int) -> List<Summary> {
 }
 
 fn PlainDrill.summary(self, name: Str, end_ms: Int) -> Summary {
-  (own, seen) = (@findings_of(name), List.filled_by(end_ms, ms => @state_at(name, ms)))
+  (own, standing) = (@findings_of(name), List.filled_by(end_ms, ms => @finding_at(name, ms)))
+  seen: List<Text> = standing.map(finding => finding?.verdict.name else "unseen")
   flickers = spells_in(seen).filter(spell => spell.size < @shortest_spell_ms)
   states: List<Text> = List.filled_by(end_ms, ms => {
     if flickers.any(spell => spell.has(ms)) { "possibly_over" } else { seen[ms] }
@@ -73,6 +74,8 @@ fn PlainDrill.summary(self, name: Str, end_ms: Int) -> Summary {
     possibly_over: time_in(states, "possibly_over"),
     below: time_in(states, "below"),
     unseen: time_in(states, "unseen"),
+    saturated: time_of(standing.map(finding => (finding?.saturated_pixels else 0) > 0)),
+    too_low: time_of(standing.map(finding => (finding?.too_low_pixels else 0) > 0)),
     longest_over_ms: spells_in(states).map(spell => spell.size).max() else 0,
     longest_not_below_ms: longest_spell(states.map(state => state != "below")),
     flickers: flickers.size,
@@ -88,11 +91,10 @@ fn verdict_of(states: [Text]) -> DrillVerdict {
   if states.has("possibly_over") { :possibly_over } else { :not_shown_to_be_below }
 }
 
-fn time_in(states: [Text], state: Str) -> StateTime {
-  StateTime {
-    total_ms: states.count(each => each == state),
-    first_ms: states.find_where(each => each == state),
-  }
+fn time_in(states: [Text], state: Str) -> StateTime { time_of(states.map(each => each == state)) }
+
+fn time_of(holds: [Bool]) -> StateTime {
+  StateTime { total_ms: holds.count(each => each), first_ms: holds.find(true) }
 }
 
 fn longest_spell(holds: [Bool]) -> Int {
