@@ -231,11 +231,12 @@ between them:
   leaves it as it was.
 - **Summaries.** Each name has exactly one, with its limit. Its total in each state is exactly the
   time that it spent in that state, with flickers counted as possibly over. The four totals add up
-  to exactly the drill's length, and its verdict follows from them.
-- **Flickers.** A region is called over exactly when it was over at every millisecond of some stretch
-  as long as the shortest spell. With a shortest spell of 1, it has no flickers, and all of its time
-  over counts.
-- **Clearing.** A region is only called below if every reading found it below, and the readings'
+  to exactly the drill's length, and its verdict follows from them. Its totals saturated and too low
+  to explain are exactly the time that such findings stood.
+- **Flickers.** A region is called over exactly when there's a stretch in which it was over or unseen
+  at every millisecond, and over for at least the shortest spell in all. With a shortest spell of 1,
+  it has no flickers, and all of its time over counts.
+- **Clearing.** A region is only called below if each of its findings was below, and those findings'
   holds cover all the time from 0 to the end.
 - **Peaks.** No finding's low or high is above its region's peak. So if one had no known upper bound,
   the peak has none.
@@ -259,7 +260,7 @@ So are which setting a `BadScene` names, the wording of a finding or a range, an
 color.
 
 The rest of a drill's report is tested against a plain version that looks at each millisecond
-(tests/plain_debrief.tests): the summaries' order, when each state first began, the longest
+(tests/plain_debrief.tests): the summaries' order, each `first_ms`, the longest
 spells, the number of flickers, "below since", the worst finding, that a peak's low and high
 come from the region's own findings, and that the ranking's last ties go to the first to appear. Which
 reason a refusal gives, and the wording of a summary or a refusal, are tested by examples.

@@ -1,6 +1,6 @@
 // Takes a drill's readings in order, and reports on each region from start to end.
 import ./findings { Finding }
-import ./histories { History, a_new_name_has_no_time, are_before, has_distinct_names, state_in }
+import ./histories { History, are_before, finding_adds_a_sighting, has_distinct_names }
 import ./summaries { Summary, Track, is_ahead, rank }
 import ./thermal { Reading }
 
@@ -58,14 +58,9 @@ pub type Drill {
   claim @last_ms == @history.entries.last()?.time_ms
   claim if @last_ms is some(last_ms) { are_before(@history.entries, last_ms + 1) }
   claim every entry in @history.entries { has_distinct_names(entry.findings) }
-  claim every name, _ in @tracks { @history.has(name) }
-  claim every entry in @history.entries {
-    every finding in entry.findings { is_covered(finding, @tracks) }
-  }
-  claim every name, track in @tracks {
-    @history.entries.last() is some(last)
-      and track.worst.name == name
-      and track.adds_up(@history, last.time_ms)
+  claim are_tracking(@tracks, @history)
+  claim every _, track in @tracks {
+    @last_ms is some(last_ms) and track.timeline.end_ms <= last_ms
   }
 
 // `hold_ms` is the longest that one finding may stand for. A spell with less time over than
@@ -105,7 +100,7 @@ pub fn Drill.add(edit self, time_ms: Int, reading: Reading) fails BadDrill {
   }
 
   check_regions(reading.findings, @tracks)
-  add_findings(edit @tracks, reading.findings, time_ms, @hold_ms, @shortest_spell_ms)
+  add_findings(edit @tracks, reading.findings, time_ms, @hold_ms, @shortest_spell_ms, @history)
   @last_ms = time_ms
   @history = proof_only(@history.then(time_ms, reading.findings))
 }
@@ -117,17 +112,57 @@ fn add_findings(
   time_ms: Int,
   hold_ms: Int,
   shortest_spell_ms: Int,
+  history: ProofOnly<History>,
 ) {
-  proved require time_ms >= 0, hold_ms >= 1, shortest_spell_ms >= 1
+  proved require time_ms >= 0, hold_ms >= 1, history.hold_ms == hold_ms
+  proved require shortest_spell_ms >= 1, history.shortest_spell_ms == shortest_spell_ms
   proved require every finding in findings { finding.is_sound() }
+  proved require has_distinct_names(findings), keep_limits(findings, tracks)
+  proved require are_tracking(tracks, history)
+  proved require every _, track in tracks { track.timeline.end_ms < time_ms }
 
-  for finding in findings {
+  claim are_tracking(tracks, history.then(time_ms, findings))
+  claim every _, track in tracks { track.timeline.end_ms <= time_ms }
+
+  for done, finding in findings {
+    spec so_far = history.then(time_ms, findings[..done])
+
+    invariant every entry in history.entries {
+      every known in entry.findings { is_covered(known, tracks) }
+    }
+
+    invariant every known in findings[..done] { is_covered(known, tracks) }
+    invariant every name, track in tracks { track.worst.name == name }
+    invariant every name, track in tracks {
+      track.follows(so_far.sightings(name), hold_ms, shortest_spell_ms)
+    }
+
+    invariant keep_limits(findings[done..], tracks)
+    invariant every _, track in tracks { track.timeline.end_ms <= time_ms }
+    invariant every later in findings[done..] {
+      if tracks.get(later.name) is some(track) { track.timeline.end_ms < time_ms }
+    }
+
+    proof finding_adds_a_sighting(history, time_ms, findings, done)
     if edit tracks.get(finding.name) is some(track) {
-      track.see(finding, time_ms, hold_ms)
+      track.see(finding, time_ms, hold_ms, proof_only(so_far.sightings(finding.name)))
     } else {
+      prove so_far.sightings(finding.name).is_empty()
       tracks[finding.name] = Track(finding, time_ms, shortest_spell_ms)
     }
   }
+}
+
+// Whether each of a history's names has a track that's right for its findings, and no other has
+// one.
+spec fn are_tracking(tracks: Map<Text, Track>, history: History) -> Bool {
+  (every entry in history.entries {
+    every finding in entry.findings { is_covered(finding, tracks) }
+  })
+    and every name, track in tracks {
+      track.worst.name == name
+        and track.follows(history.sightings(name), history.hold_ms, history.shortest_spell_ms)
+    }
 }
 
 spec fn is_covered(finding: Finding, tracks: Map<Text, Track>) -> Bool {

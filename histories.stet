@@ -1,9 +1,13 @@
 // What a caller has added to a drill. Only proofs remember it, so that each claim can be about the
 // readings themselves, and not about the totals that were made from them.
-import ./findings { Finding }
-import ./timelines { State, counted }
+import ./findings { Finding, Verdict }
+import ./timelines { counted }
 
 pub spec data Entry { time_ms: Int, findings: List<Finding> }
+
+pub spec fn Entry.has(self, name: Str) -> Bool {
+  any finding in @findings { finding.name == name }
+}
 
 pub spec data History { hold_ms: Int, shortest_spell_ms: Int, entries: List<Entry> }
 
@@ -12,9 +16,7 @@ pub spec fn History.then(self, time_ms: Int, findings: [Finding]) -> History {
 }
 
 pub spec fn History.has(self, name: Str) -> Bool {
-  any entry in @entries {
-    any finding in entry.findings { finding.name == name }
-  }
+  any entry in @entries { entry.has(name) }
 }
 
 // Whether a reading may be added.
@@ -43,215 +45,299 @@ pub spec fn has_distinct_names(findings: [Finding]) -> Bool {
   }
 }
 
-// The state that a reading gives a region while it stands.
-pub spec fn state_in(findings: [Finding], name: Str) -> State {
-  claim (result is :unseen) == every finding in findings { finding.name != name }
-  claim if result is :below {
-    any finding in findings { finding.name == name and finding.verdict is :below }
+// One finding of a region, and its reading's time.
+pub spec data Sighting { time_ms: Int, finding: Finding }
+
+// A region's finding in one reading, if it has one.
+pub spec fn finding_in(findings: [Finding], name: Str) -> Finding? {
+  claim (result is none) == every finding in findings { finding.name != name }
+  claim if result is some(found) {
+    found.name == name and any finding in findings { identical(finding, found) }
   }
 
-  last = findings.last() else return :unseen
-  if last.name != name { return state_in(findings[..findings.size - 1], name) }
-  match last.verdict {
-    :over => :over
-    :possibly_over => :possibly_over
-    :below => :below
+  last = findings.last() else return none
+  if last.name == name { last } else { finding_in(findings[..findings.size - 1], name) }
+}
+
+// All of a region's findings, in order. Its times are worked out from these alone.
+pub spec fn sightings_in(entries: [Entry], name: Str) -> [Sighting] {
+  claim result.is_empty() == every entry in entries {
+    every finding in entry.findings { finding.name != name }
+  }
+
+  last = entries.last() else return []
+  earlier = sightings_in(entries[..entries.size - 1], name)
+  finding = finding_in(last.findings, name) else return earlier
+  earlier + [Sighting { time_ms: last.time_ms, finding }]
+}
+
+pub spec fn History.sightings(self, name: Str) -> [Sighting] { sightings_in(@entries, name) }
+
+// A reading's next finding is one more sighting of its own region, and of no other.
+pub proof fn finding_adds_a_sighting(
+  history: History,
+  time_ms: Int,
+  findings: [Finding],
+  done: Int,
+) {
+  require 0 <= done < findings.size, has_distinct_names(findings)
+
+  spec finding = findings[done]
+  spec before = history.then(time_ms, findings[..done])
+  spec after = history.then(time_ms, findings[..done + 1])
+  claim every name: Text {
+    identical(
+      after.sightings(name),
+      before.sightings(name)
+        + if name == finding.name { [Sighting { time_ms, finding }] } else { [] },
+    )
   }
 }
 
-// How long readings stood that gave a region this state, up to an end that's not before any of
-// them.
-pub spec fn time_in(entries: [Entry], hold_ms: Int, name: Str, state: State, end_ms: Int) -> Int {
-  last = entries.last() else return 0
-  time_in(entries[..entries.size - 1], hold_ms, name, state, last.time_ms)
-    + if state_in(last.findings, name) == state { min(hold_ms, end_ms - last.time_ms) } else { 0 }
+// What a finding can show. It has one verdict, and may have pixels of either kind.
+pub type Sign = over | possibly_over | below | saturated | too_low
+
+pub spec fn shows(finding: Finding, sign: Sign) -> Bool {
+  match sign {
+    :over => finding.verdict is :over
+    :possibly_over => finding.verdict is :possibly_over
+    :below => finding.verdict is :below
+    :saturated => finding.saturated_pixels > 0
+    :too_low => finding.too_low_pixels > 0
+  }
 }
 
-pub spec fn History.time_in(self, name: Str, state: State, end_ms: Int) -> Int {
-  time_in(@entries, @hold_ms, name, state, end_ms)
+// How long findings stood that showed this, up to an end that's not before any of them.
+pub spec fn time_in(sightings: [Sighting], hold_ms: Int, sign: Sign, end_ms: Int) -> Int {
+  last = sightings.last() else return 0
+  time_in(sightings[..sightings.size - 1], hold_ms, sign, last.time_ms)
+    + if shows(last.finding, sign) { min(hold_ms, end_ms - last.time_ms) } else { 0 }
 }
 
-// The length of the unbroken spell over that has lasted right up to an end, or 0 if there's none.
-pub spec fn spell_until(entries: [Entry], hold_ms: Int, name: Str, end_ms: Int) -> Int {
-  last = entries.last() else return 0
-  (earlier_ms, span_ms) =
-    (spell_until(entries[..entries.size - 1], hold_ms, name, last.time_ms), end_ms - last.time_ms)
-  goes_on = span_ms == 0 or (state_in(last.findings, name) is :over and span_ms <= hold_ms)
-  if goes_on { earlier_ms + span_ms } else { 0 }
+pub spec fn History.time_in(self, name: Str, sign: Sign, end_ms: Int) -> Int {
+  time_in(@sightings(name), @hold_ms, sign, end_ms)
+}
+
+// The time over in the spell that's going on or paused at an end, or 0 if there's none.
+pub spec fn spell_until(sightings: [Sighting], hold_ms: Int, end_ms: Int) -> Int {
+  last = sightings.last() else return 0
+  if last.finding.verdict is not :over { return 0 }
+  spell_until(sightings[..sightings.size - 1], hold_ms, last.time_ms)
+    + min(hold_ms, end_ms - last.time_ms)
 }
 
 // The total of the spells over that aren't flickers, judging each by its length up to an end.
-pub spec fn time_over(
-  entries: [Entry],
-  hold_ms: Int,
-  shortest_ms: Int,
-  name: Str,
-  end_ms: Int,
-) -> Int {
-  last = entries.last() else return 0
-  earlier = entries[..entries.size - 1]
-  total_ms = time_over(earlier, hold_ms, shortest_ms, name, last.time_ms)
-  if state_in(last.findings, name) is not :over { return total_ms }
+pub spec fn time_over(sightings: [Sighting], hold_ms: Int, shortest_ms: Int, end_ms: Int) -> Int {
+  last = sightings.last() else return 0
+  earlier = sightings[..sightings.size - 1]
+  total_ms = time_over(earlier, hold_ms, shortest_ms, last.time_ms)
+  if last.finding.verdict is not :over { return total_ms }
 
-  // The last reading makes a spell longer, so that spell is judged again.
-  was_ms = spell_until(earlier, hold_ms, name, last.time_ms)
+  // The last finding makes a spell longer, so that spell is judged again.
+  was_ms = spell_until(earlier, hold_ms, last.time_ms)
   spell_ms = was_ms + min(hold_ms, end_ms - last.time_ms)
   total_ms - counted(was_ms, shortest_ms) + counted(spell_ms, shortest_ms)
 }
 
-pub spec fn History.time_over(self, name: Str, end_ms: Int) -> Int {
-  time_over(@entries, @hold_ms, @shortest_spell_ms, name, end_ms)
+// The time of the findings that were over or possibly over, which flickers don't change.
+pub spec fn time_at_risk(sightings: [Sighting], hold_ms: Int, end_ms: Int) -> Int {
+  time_in(sightings, hold_ms, :over, end_ms) + time_in(sightings, hold_ms, :possibly_over, end_ms)
 }
 
-// The time of the readings that were over or possibly over, which flickers don't change.
-pub spec fn History.time_at_risk(self, name: Str, end_ms: Int) -> Int {
-  @time_in(name, :over, end_ms) + @time_in(name, :possibly_over, end_ms)
+// Whether the times start at 0 or later, rise, and are all before an end.
+pub spec fn rise_to(sightings: [Sighting], end_ms: Int) -> Bool {
+  last = sightings.last() else return end_ms >= 0
+  last.time_ms < end_ms and rise_to(sightings[..sightings.size - 1], last.time_ms)
 }
 
-pub proof fn a_new_name_has_no_time(
-  entries: [Entry],
-  hold_ms: Int,
-  shortest_ms: Int,
-  name: Str,
-  end_ms: Int,
-) {
-  require every entry in entries {
-    every finding in entry.findings { finding.name != name }
-  }
+pub proof fn sightings_rise(entries: [Entry], name: Str, end_ms: Int) {
+  require are_before(entries, end_ms)
 
-  claim time_in(entries, hold_ms, name, :over, end_ms) == 0
-  claim time_in(entries, hold_ms, name, :possibly_over, end_ms) == 0
-  claim time_in(entries, hold_ms, name, :below, end_ms) == 0
-  claim spell_until(entries, hold_ms, name, end_ms) == 0
-  claim time_over(entries, hold_ms, shortest_ms, name, end_ms) == 0
+  claim rise_to(sightings_in(entries, name), end_ms)
 
   if entries.last() is some(last) {
-    a_new_name_has_no_time(entries[..entries.size - 1], hold_ms, shortest_ms, name, last.time_ms)
+    sightings_rise(entries[..entries.size - 1], name, last.time_ms)
   }
 }
 
-// The time below only reaches the whole length if every reading was below, and they left no gap.
+// The time below only reaches the whole length if each of the region's findings was below, and
+// they left no gap.
 pub proof fn below_throughout(entries: [Entry], hold_ms: Int, name: Str, end_ms: Int) {
   require are_before(entries, end_ms)
 
-  spec total = time_in(entries, hold_ms, name, :below, end_ms)
+  spec total = time_in(sightings_in(entries, name), hold_ms, :below, end_ms)
   claim total <= end_ms
   claim if total == end_ms {
-    every entry in entries { state_in(entry.findings, name) is :below }
+    every entry in entries {
+      if finding_in(entry.findings, name) is some(finding) { finding.verdict is :below }
+    }
   }
 
   claim if total == end_ms {
     every ms in 0..end_ms {
-      any entry in entries { entry.time_ms <= ms < entry.time_ms + hold_ms }
+      any entry in entries {
+        entry.has(name) and entry.time_ms <= ms < entry.time_ms + hold_ms
+      }
     }
   }
 
   if entries.last() is some(last) {
-    below_throughout(entries[..entries.size - 1], hold_ms, name, last.time_ms)
+    until_ms = if last.has(name) { last.time_ms } else { end_ms }
+    below_throughout(entries[..entries.size - 1], hold_ms, name, until_ms)
   }
 }
 
-// Whether the reading that stands at one millisecond found a region over.
-pub spec fn is_over_at(entries: [Entry], hold_ms: Int, name: Str, ms: Int) -> Bool {
-  last = entries.last() else return false
+// With a shortest spell of 1, the time over is all the time that such findings stood.
+pub proof fn all_spells_count(sightings: [Sighting], hold_ms: Int, end_ms: Int) {
+  require hold_ms >= 1, rise_to(sightings, end_ms)
+
+  claim time_over(sightings, hold_ms, 1, end_ms) == time_in(sightings, hold_ms, :over, end_ms)
+  claim spell_until(sightings, hold_ms, end_ms) >= 0
+
+  if sightings.last() is some(last) {
+    all_spells_count(sightings[..sightings.size - 1], hold_ms, last.time_ms)
+  }
+}
+
+// The verdict of the finding that stands at one millisecond, or none if the region is unseen.
+pub spec fn verdict_at(sightings: [Sighting], hold_ms: Int, ms: Int) -> Verdict? {
+  last = sightings.last() else return none
   if ms < last.time_ms {
-    return is_over_at(entries[..entries.size - 1], hold_ms, name, ms)
+    return verdict_at(sightings[..sightings.size - 1], hold_ms, ms)
   }
 
-  ms < last.time_ms + hold_ms and state_in(last.findings, name) is :over
+  if ms < last.time_ms + hold_ms { last.finding.verdict } else { none }
 }
 
-// Whether a region was over at every millisecond from one time until another.
-pub spec fn stays_over(
-  entries: [Entry],
+// Whether a region was over or unseen at every millisecond from one time until another.
+pub spec fn is_spell(sightings: [Sighting], hold_ms: Int, from_ms: Int, to_ms: Int) -> Bool {
+  every ms in from_ms..to_ms { verdict_at(sightings, hold_ms, ms) is some(:over) | none }
+}
+
+// At how many of those milliseconds it was over.
+pub spec fn ms_over(sightings: [Sighting], hold_ms: Int, from_ms: Int, to_ms: Int) -> Int {
+  decreases max(0, to_ms - from_ms)
+
+  if to_ms <= from_ms { return 0 }
+  ms_over(sightings, hold_ms, from_ms, to_ms - 1)
+    + Int(verdict_at(sightings, hold_ms, to_ms - 1) is some(:over))
+}
+
+// The milliseconds over are those before the last finding, and those for which it stood.
+proof fn ms_over_splits(sightings: [Sighting], hold_ms: Int, from_ms: Int, to_ms: Int) {
+  require hold_ms >= 1
+
+  claim ms_over(sightings, hold_ms, from_ms, to_ms)
+    == if sightings.last() is some(last) {
+      stood_ms = max(0, min(to_ms, last.time_ms + hold_ms) - max(from_ms, last.time_ms))
+      ms_over(sightings[..sightings.size - 1], hold_ms, from_ms, min(to_ms, last.time_ms))
+        + if last.finding.verdict is :over { stood_ms } else { 0 }
+    } else {
+      0
+    }
+
+  decreases max(0, to_ms - from_ms)
+
+  if from_ms < to_ms { ms_over_splits(sightings, hold_ms, from_ms, to_ms - 1) }
+}
+
+// A time since which a region has been over or unseen, with none of its last spell before it.
+spec fn spell_start(sightings: [Sighting], end_ms: Int) -> Int {
+  last = sightings.last() else return end_ms
+  if last.finding.verdict is not :over { return end_ms }
+  spell_start(sightings[..sightings.size - 1], last.time_ms)
+}
+
+// The spell that's open at an end is over for just as long as `spell_until` says.
+proof fn the_open_spell_is_real(sightings: [Sighting], hold_ms: Int, end_ms: Int) {
+  require hold_ms >= 1, rise_to(sightings, end_ms)
+
+  spec start_ms = spell_start(sightings, end_ms)
+  claim 0 <= start_ms <= end_ms and is_spell(sightings, hold_ms, start_ms, end_ms)
+  claim ms_over(sightings, hold_ms, start_ms, end_ms) == spell_until(sightings, hold_ms, end_ms)
+
+  if sightings.last() is some(last) {
+    the_open_spell_is_real(sightings[..sightings.size - 1], hold_ms, last.time_ms)
+    ms_over_splits(sightings, hold_ms, start_ms, end_ms)
+  }
+}
+
+// Whether the time over reaches the shortest spell, in a stretch that's all over or unseen.
+pub spec fn is_long_spell(
+  sightings: [Sighting],
   hold_ms: Int,
-  name: Str,
+  shortest_ms: Int,
   from_ms: Int,
   to_ms: Int,
 ) -> Bool {
-  every ms in from_ms..to_ms { is_over_at(entries, hold_ms, name, ms) }
-}
-
-// A spell is over all the way through, and can't be made to start any sooner.
-proof fn a_spell_is_unbroken(entries: [Entry], hold_ms: Int, name: Str, end_ms: Int) {
-  require hold_ms >= 1, are_before(entries, end_ms)
-
-  spec start_ms = end_ms - spell_until(entries, hold_ms, name, end_ms)
-  claim 0 <= start_ms <= end_ms and stays_over(entries, hold_ms, name, start_ms, end_ms)
-  claim not is_over_at(entries, hold_ms, name, start_ms - 1)
-
-  if entries.last() is some(last) {
-    a_spell_is_unbroken(entries[..entries.size - 1], hold_ms, name, last.time_ms)
-  }
+  is_spell(sightings, hold_ms, from_ms, to_ms)
+    and ms_over(sightings, hold_ms, from_ms, to_ms) >= shortest_ms
 }
 
 // Any time over comes from a spell that was long enough.
 pub proof fn time_over_has_a_spell(
-  entries: [Entry],
+  sightings: [Sighting],
   hold_ms: Int,
   shortest_ms: Int,
-  name: Str,
   end_ms: Int,
 ) {
-  require hold_ms >= 1, shortest_ms >= 1, are_before(entries, end_ms)
+  require hold_ms >= 1, shortest_ms >= 1, rise_to(sightings, end_ms)
 
-  claim if time_over(entries, hold_ms, shortest_ms, name, end_ms) > 0 {
-    any start_ms in 0..=end_ms - shortest_ms {
-      stays_over(entries, hold_ms, name, start_ms, start_ms + shortest_ms)
+  claim if time_over(sightings, hold_ms, shortest_ms, end_ms) > 0 {
+    any to_ms in 0..=end_ms {
+      any from_ms in 0..to_ms {
+        is_long_spell(sightings, hold_ms, shortest_ms, from_ms, to_ms)
+      }
     }
   }
 
-  if entries.last() is some(last) {
-    earlier = entries[..entries.size - 1]
-    time_over_has_a_spell(earlier, hold_ms, shortest_ms, name, last.time_ms)
-    a_spell_is_unbroken(earlier, hold_ms, name, last.time_ms)
+  if sightings.last() is some(last) {
+    earlier = sightings[..sightings.size - 1]
+    time_over_has_a_spell(earlier, hold_ms, shortest_ms, last.time_ms)
+    prove every to_ms in 0..=last.time_ms {
+      every from_ms in 0..to_ms {
+        if is_long_spell(earlier, hold_ms, shortest_ms, from_ms, to_ms) {
+          is_long_spell(sightings, hold_ms, shortest_ms, from_ms, to_ms)
+        }
+      }
+    } by {
+      ms_over_splits(sightings, hold_ms, from_ms, to_ms)
+    }
 
-    was_ms = spell_until(earlier, hold_ms, name, last.time_ms)
-    from_ms = last.time_ms - was_ms
-    prove if state_in(last.findings, name) is :over and was_ms + hold_ms >= shortest_ms {
-      stays_over(entries, hold_ms, name, from_ms, from_ms + shortest_ms)
+    the_open_spell_is_real(sightings, hold_ms, end_ms)
+    prove if spell_until(sightings, hold_ms, end_ms) >= shortest_ms {
+      is_long_spell(sightings, hold_ms, shortest_ms, spell_start(sightings, end_ms), end_ms)
     }
   }
 }
 
 // A spell that was long enough stays counted, whatever follows it.
 pub proof fn a_long_spell_is_time_over(
-  entries: [Entry],
+  sightings: [Sighting],
   hold_ms: Int,
   shortest_ms: Int,
-  name: Str,
   end_ms: Int,
-  start_ms: Int,
+  from_ms: Int,
+  to_ms: Int,
 ) {
-  require hold_ms >= 1, shortest_ms >= 1, are_before(entries, end_ms)
+  require hold_ms >= 1, shortest_ms >= 1, rise_to(sightings, end_ms), to_ms <= end_ms
+  require is_spell(sightings, hold_ms, from_ms, to_ms)
 
-  spec total_ms = time_over(entries, hold_ms, shortest_ms, name, end_ms)
-  claim total_ms >= 0
-  claim if start_ms + shortest_ms <= end_ms
-      and stays_over(entries, hold_ms, name, start_ms, start_ms + shortest_ms) {
-    total_ms >= shortest_ms
-  }
+  spec total_ms = time_over(sightings, hold_ms, shortest_ms, end_ms)
+  spec open_ms = spell_until(sightings, hold_ms, end_ms)
+  spec over_ms = ms_over(sightings, hold_ms, from_ms, to_ms)
+  claim open_ms >= 0 and total_ms >= counted(open_ms, shortest_ms)
+  claim if to_ms == end_ms { over_ms <= open_ms }
+  claim if over_ms >= shortest_ms { total_ms >= shortest_ms }
 
-  claim total_ms >= counted(spell_until(entries, hold_ms, name, end_ms), shortest_ms)
+  ms_over_splits(sightings, hold_ms, from_ms, to_ms)
+  if sightings.last() is some(last) {
+    (earlier, until_ms) = (sightings[..sightings.size - 1], min(to_ms, last.time_ms))
+    prove every ms in from_ms..until_ms {
+      verdict_at(earlier, hold_ms, ms) == verdict_at(sightings, hold_ms, ms)
+    }
 
-  if entries.last() is some(last) {
-    earlier = entries[..entries.size - 1]
-    a_long_spell_is_time_over(earlier, hold_ms, shortest_ms, name, last.time_ms, start_ms)
-    a_spell_is_unbroken(earlier, hold_ms, name, last.time_ms)
-    from_ms = last.time_ms - spell_until(earlier, hold_ms, name, last.time_ms)
-    prove not is_over_at(entries, hold_ms, name, from_ms - 1)
-  }
-}
-
-// With a shortest spell of 1, the time over is all the time that such readings stood.
-pub proof fn all_spells_count(entries: [Entry], hold_ms: Int, name: Str, end_ms: Int) {
-  require hold_ms >= 1, are_before(entries, end_ms)
-
-  claim time_over(entries, hold_ms, 1, name, end_ms)
-    == time_in(entries, hold_ms, name, :over, end_ms)
-  claim spell_until(entries, hold_ms, name, end_ms) >= 0
-
-  if entries.last() is some(last) {
-    all_spells_count(entries[..entries.size - 1], hold_ms, name, last.time_ms)
+    a_long_spell_is_time_over(earlier, hold_ms, shortest_ms, last.time_ms, from_ms, until_ms)
+    prove verdict_at(sightings, hold_ms, last.time_ms) == last.finding.verdict
   }
 }

@@ -1,7 +1,8 @@
 // The harms that must never happen, from the settings that a caller gives to the answers that it
 // gets. These name no tile, mask or tally, and each calls the package as a caller would.
 import ./histories {
-  a_long_spell_is_time_over, all_spells_count, below_throughout, stays_over, time_over_has_a_spell,
+  a_long_spell_is_time_over, all_spells_count, below_throughout, is_long_spell, sightings_rise,
+  time_over, time_over_has_a_spell,
 }
 import ./overlays { blue, clear, magenta }
 import ./thermal { Air, Bound, Camera, Drill, Reading, Region, Scene, Surface }
@@ -122,7 +123,7 @@ pub proof fn no_unknown_low_looks_cold(
   }
 }
 
-// Rule 10: every reading of the drill found the region below, and no moment is outside their holds.
+// Rule 10: each of the region's findings was below, and no moment is outside their holds.
 pub proof fn no_unwatched_region_is_cleared(drill: Drill, end_ms: Int, name: Str) {
   require drill.history.has(name)
 
@@ -130,10 +131,12 @@ pub proof fn no_unwatched_region_is_cleared(drill: Drill, end_ms: Int, name: Str
   claim if drill.report(end_ms) returns report {
     if not report.ranking().any(summary => summary.name == name) {
       (every entry in entries {
-        any finding in entry.findings { finding.name == name and finding.verdict is :below }
+        every finding in entry.findings { finding.name != name or finding.verdict is :below }
       })
         and every ms in 0..end_ms {
-          any entry in entries { entry.time_ms <= ms < entry.time_ms + hold_ms }
+          any entry in entries {
+            entry.has(name) and entry.time_ms <= ms < entry.time_ms + hold_ms
+          }
         }
     }
   }
@@ -168,28 +171,34 @@ pub proof fn no_time_or_heat_is_lost(drill: Drill, end_ms: Int) {
   }
 }
 
-// Rule 14: real heat is never dismissed as a flicker, and flickers never add up to "over".
+// Rule 14: no gap gets real heat dismissed as a flicker, and separate spells never add up to
+// "over".
 pub proof fn only_lasting_heat_is_over(drill: Drill, end_ms: Int, name: Str) {
-  spec (entries, hold_ms) = (drill.history.entries, drill.history.hold_ms)
+  spec (sightings, hold_ms) = (drill.history.sightings(name), drill.history.hold_ms)
   spec shortest_ms = drill.history.shortest_spell_ms
   claim if drill.report(end_ms) returns report {
     every summary in report.summaries {
       if summary.name == name {
-        (summary.verdict is :over) == any start_ms in 0..=end_ms - shortest_ms {
-          stays_over(entries, hold_ms, name, start_ms, start_ms + shortest_ms)
+        (summary.verdict is :over) == any to_ms in 0..=end_ms {
+          any from_ms in 0..to_ms {
+            is_long_spell(sightings, hold_ms, shortest_ms, from_ms, to_ms)
+          }
         }
       }
     }
   }
 
-  if entries.last() is some(last) and end_ms > last.time_ms {
-    time_over_has_a_spell(entries, hold_ms, shortest_ms, name, end_ms)
-    prove every start_ms in 0..=end_ms - shortest_ms {
-      if stays_over(entries, hold_ms, name, start_ms, start_ms + shortest_ms) {
-        drill.history.time_over(name, end_ms) > 0
+  if drill.history.entries.last() is some(last) and end_ms > last.time_ms {
+    sightings_rise(drill.history.entries, name, end_ms)
+    time_over_has_a_spell(sightings, hold_ms, shortest_ms, end_ms)
+    prove every to_ms in 0..=end_ms {
+      every from_ms in 0..to_ms {
+        if is_long_spell(sightings, hold_ms, shortest_ms, from_ms, to_ms) {
+          time_over(sightings, hold_ms, shortest_ms, end_ms) > 0
+        }
       }
     } by {
-      a_long_spell_is_time_over(entries, hold_ms, shortest_ms, name, end_ms, start_ms)
+      a_long_spell_is_time_over(sightings, hold_ms, shortest_ms, end_ms, from_ms, to_ms)
     }
   }
 }
@@ -209,6 +218,7 @@ pub proof fn nothing_flickers_by_default(drill: Drill, end_ms: Int, name: Str) {
   }
 
   if drill.history.entries.last() is some(last) and end_ms > last.time_ms {
-    all_spells_count(drill.history.entries, drill.history.hold_ms, name, end_ms)
+    sightings_rise(drill.history.entries, name, end_ms)
+    all_spells_count(drill.history.sightings(name), drill.history.hold_ms, end_ms)
   }
 }

@@ -61,7 +61,7 @@ pub proof fn saturated_splits(
 // Adds a tile's saturated pixels to each region's tally.
 pub inline fn count_in_parts(edit tallies: [Tally], parts: [Part], counts: [u16], ceiling: u16) {
   proved require parts_fit(parts, counts.size / lanes, tallies.size)
-  proved require every tally in tallies { 0 <= tally.saturated <= max_pixels }
+  proved require every tally in tallies { tally.saturated <= max_pixels }
 
   claim never panics
   claim every index, before in old tallies {

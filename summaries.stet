@@ -1,9 +1,9 @@
 // Follows one region through a drill, and sums it up.
 import ./estimate { Estimate }
 import ./findings { Finding, Verdict }
-import ./histories { History, spell_until }
+import ./histories { History, Sighting, shows, spell_until, time_at_risk, time_in, time_over }
 import ./response { greater }
-import ./timelines { State, StateTime, Timeline, counted }
+import ./timelines { State, StateTime, Timeline }
 
 pub table DrillVerdict  | words: Str {
   over                  | "over"
@@ -60,10 +60,13 @@ internal spec fn Summary.total_ms(self) -> Int {
 
 // Whether the totals and the verdict are those that a drill's readings give, from 0 to an end.
 internal spec fn Summary.sums_up(self, history: History, end_ms: Int) -> Bool {
-  @over.total_ms == history.time_over(@name, end_ms)
-    and @over.total_ms + @possibly_over.total_ms == history.time_at_risk(@name, end_ms)
+  (sightings, hold_ms) = (history.sightings(@name), history.hold_ms)
+  @over.total_ms == time_over(sightings, hold_ms, history.shortest_spell_ms, end_ms)
+    and @over.total_ms + @possibly_over.total_ms == time_at_risk(sightings, hold_ms, end_ms)
     and (history.shortest_spell_ms > 1 or @flickers == 0)
-    and @below.total_ms == history.time_in(@name, :below, end_ms)
+    and @below.total_ms == time_in(sightings, hold_ms, :below, end_ms)
+    and @saturated.total_ms == time_in(sightings, hold_ms, :saturated, end_ms)
+    and @too_low.total_ms == time_in(sightings, hold_ms, :too_low, end_ms)
     and @total_ms() == end_ms
     and (@verdict is :over) == (@over.total_ms > 0)
     and (@verdict is :possibly_over) == (@over.total_ms == 0 and @possibly_over.total_ms > 0)
@@ -119,30 +122,30 @@ pub type Track {
   standing: Standing,
 }
   claim @limit_celsius.is_finite() and not @peak.low.is_nan() and not @peak.high.is_nan()
+  claim 0 <= @saturated.total_ms <= @timeline.end_ms and 0 <= @too_low.total_ms <= @timeline.end_ms
 
-// How long a state which is seen will stand, as the track advances to this time.
-spec fn Track.span_of(self, state: State, time_ms: Int, hold_ms: Int) -> Int {
-  if state == @standing.state { min(hold_ms, time_ms - @timeline.end_ms) } else { 0 }
-}
-
-spec fn Track.total_by(self, state: State, time_ms: Int, hold_ms: Int) -> Int {
-  @timeline.total(state) + @span_of(state, time_ms, hold_ms)
-}
-
-// Whether advancing to this time would give the totals and the spell that a drill's readings do.
-internal spec fn Track.adds_up(self, history: History, time_ms: Int) -> Bool {
-  (name, hold_ms) = (@worst.name, history.hold_ms)
-  over_ms = @span_of(:over, time_ms, hold_ms)
-  spell_ms = @timeline.open_spell_ms + over_ms
-  @timeline.end_ms <= time_ms
-    and @timeline.shortest_spell_ms == history.shortest_spell_ms
-    and spell_until(history.entries, hold_ms, name, time_ms)
-      == (if @timeline.end_ms + over_ms == time_ms { spell_ms } else { 0 })
-    and @timeline.over.total_ms + counted(spell_ms, history.shortest_spell_ms)
-      == history.time_over(name, time_ms)
-    and @total_by(:over, time_ms, hold_ms) + @total_by(:possibly_over, time_ms, hold_ms)
-      == history.time_at_risk(name, time_ms)
-    and @total_by(:below, time_ms, hold_ms) == history.time_in(name, :below, time_ms)
+// Whether the track stands at the last of these findings, and has the totals and the spell that
+// the earlier ones give.
+internal spec fn Track.follows(
+  self,
+  sightings: [Sighting],
+  hold_ms: Int,
+  shortest_ms: Int,
+) -> Bool {
+  last = sightings.last() else return false
+  (earlier, time_ms) = (sightings[..sightings.size - 1], last.time_ms)
+  @standing.state == state_of(last.finding.verdict)
+    and @standing.has_saturated == shows(last.finding, :saturated)
+    and @standing.has_too_low == shows(last.finding, :too_low)
+    and @timeline.end_ms == time_ms
+    and @timeline.shortest_spell_ms == shortest_ms
+    and @timeline.open_spell_ms == spell_until(earlier, hold_ms, time_ms)
+    and @timeline.total(:over) == time_over(earlier, hold_ms, shortest_ms, time_ms)
+    and @timeline.total(:over) + @timeline.total(:possibly_over)
+      == time_at_risk(earlier, hold_ms, time_ms)
+    and @timeline.total(:below) == time_in(earlier, hold_ms, :below, time_ms)
+    and @saturated.total_ms == time_in(earlier, hold_ms, :saturated, time_ms)
+    and @too_low.total_ms == time_in(earlier, hold_ms, :too_low, time_ms)
 }
 
 // Whether a finding has the track's limit, and is no hotter than its peak.
@@ -190,8 +193,18 @@ fn Track.advance(edit self, time_ms: Int, hold_ms: Int) {
 }
 
 // Adds a finding, which ends the last one.
-pub fn Track.see(edit self, finding: Finding, time_ms: Int, hold_ms: Int) {
+pub fn Track.see(
+  edit self,
+  finding: Finding,
+  time_ms: Int,
+  hold_ms: Int,
+  earlier: ProofOnly<List<Sighting>>,
+) {
+  spec shortest_ms = old @timeline.shortest_spell_ms
   require time_ms > @timeline.end_ms, hold_ms >= 1
+  proved require @follows(earlier, hold_ms, shortest_ms)
+
+  claim @follows(earlier + [Sighting { time_ms, finding }], hold_ms, shortest_ms)
 
   @advance(time_ms, hold_ms)
   @standing = Standing(finding)

@@ -21,7 +21,7 @@ pub data Tally {
   unbounded: Size = 0,
 
   // How many are saturated. Only the low plane counts these.
-  saturated: Int = 0,
+  saturated: Size = 0,
 }
 
 pub fn Tally.peak(self) -> F32 {
