@@ -233,6 +233,8 @@ between them:
   time that it spent in that state, with flickers counted as possibly over. The four totals add up
   to exactly the drill's length, and its verdict follows from them. Its totals saturated and too low
   to explain are exactly the time that such findings stood.
+- **Other readings.** Leaving out readings that lack a region's name changes neither its totals nor
+  its verdict. That the rest of its summary stays the same is only tested.
 - **Flickers.** A region is called over exactly when there's a stretch in which it was over or unseen
   at every millisecond, and over for at least the shortest spell in all. With a shortest spell of 1,
   it has no flickers, and all of its time over counts.

@@ -73,6 +73,17 @@ pub spec fn sightings_in(entries: [Entry], name: Str) -> [Sighting] {
 
 pub spec fn History.sightings(self, name: Str) -> [Sighting] { sightings_in(@entries, name) }
 
+pub proof fn other_readings_add_no_sighting(entries: [Entry], name: Str) {
+  claim identical(
+    sightings_in(entries, name),
+    sightings_in(entries.filter(entry => entry.has(name)), name),
+  )
+
+  if not entries.is_empty() {
+    other_readings_add_no_sighting(entries[..entries.size - 1], name)
+  }
+}
+
 // A reading's next finding is one more sighting of its own region, and of no other.
 pub proof fn finding_adds_a_sighting(
   history: History,

@@ -1,8 +1,8 @@
 // The harms that must never happen, from the settings that a caller gives to the answers that it
 // gets. These name no tile, mask or tally, and each calls the package as a caller would.
 import ./histories {
-  a_long_spell_is_time_over, all_spells_count, below_throughout, is_long_spell, sightings_rise,
-  time_over, time_over_has_a_spell,
+  a_long_spell_is_time_over, all_spells_count, below_throughout, is_long_spell,
+  other_readings_add_no_sighting, sightings_rise, time_over, time_over_has_a_spell,
 }
 import ./overlays { blue, clear, magenta }
 import ./thermal { Air, Bound, Camera, Drill, Reading, Region, Scene, Surface }
@@ -221,4 +221,34 @@ pub proof fn nothing_flickers_by_default(drill: Drill, end_ms: Int, name: Str) {
     sightings_rise(drill.history.entries, name, end_ms)
     all_spells_count(drill.history.sightings(name), drill.history.hold_ms, end_ms)
   }
+}
+
+// Rule 16, for the totals and the verdict: two drills that only differ in readings that lack a name
+// agree about that region.
+pub proof fn other_readings_take_no_time(drill: Drill, other: Drill, end_ms: Int, name: Str) {
+  require drill.history.hold_ms == other.history.hold_ms
+  require drill.history.shortest_spell_ms == other.history.shortest_spell_ms
+  require identical(
+    drill.history.entries.filter(entry => entry.has(name)),
+    other.history.entries.filter(entry => entry.has(name)),
+  )
+
+  claim if drill.report(end_ms) returns report and other.report(end_ms) returns other_report {
+    every summary in report.summaries {
+      every twin in other_report.summaries {
+        if summary.name == name and twin.name == name {
+          summary.verdict == twin.verdict
+            and summary.over.total_ms == twin.over.total_ms
+            and summary.possibly_over.total_ms == twin.possibly_over.total_ms
+            and summary.below.total_ms == twin.below.total_ms
+            and summary.unseen.total_ms == twin.unseen.total_ms
+            and summary.saturated.total_ms == twin.saturated.total_ms
+            and summary.too_low.total_ms == twin.too_low.total_ms
+        }
+      }
+    }
+  }
+
+  other_readings_add_no_sighting(drill.history.entries, name)
+  other_readings_add_no_sighting(other.history.entries, name)
 }
