@@ -210,6 +210,8 @@ These hold for every frame size and any number of regions:
   gives exactly what the same arithmetic gives one pixel at a time (model.stet).
 - **Saturation.** Every saturated pixel has no known upper bound, so a region that has one is never
   called below its limit. The number of saturated pixels is exact, for the frame and for each region.
+  A finding's pixels too low to explain are exactly its others with no known upper bound, so the two
+  numbers add up to all that have none. Which counts are too low is only tested.
 - **Verdicts.** A region is called below its limit exactly when the high estimate of each of its
   pixels is below it. Otherwise it's over exactly when some pixel's low estimate is at or above the
   limit. Its peak has the highest of its low estimates and of its high ones, and its counts of pixels

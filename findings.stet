@@ -71,6 +71,7 @@ internal spec fn Finding.sums_up(self, seen: Seen) -> Bool {
     and is_peak(@peak.high, members, highs)
     and @pixels == count_true(members)
     and @pixels_at_risk == reaching_among(members, highs, limit)
+    and @saturated_pixels + @too_low_pixels == reaching_among(members, highs, F32.infinity())
 }
 
 pub fn judge(

@@ -5,7 +5,9 @@ import ./histories {
   other_readings_add_no_sighting, sightings_rise, time_over, time_over_has_a_spell,
 }
 import ./overlays { blue, clear, magenta }
-import ./thermal { Air, Bound, Camera, Drill, Reading, Region, Scene, Surface }
+import ./saturation { saturated_among, too_low_among, unbounded_splits }
+import ./tallies { reaching_among }
+import ./thermal { Air, Bound, Camera, Drill, Finding, Reading, Region, Scene, Surface }
 
 pub data Review {
   camera: Camera,
@@ -73,6 +75,23 @@ pub proof fn no_saturation_is_hidden(
       and reading.risk_overlay().color(at) == magenta
       and if reading.heat_overlay(bound, black, white) returns heat { heat.color(at) == magenta }
   }
+}
+
+// Rule 17: no saturated pixel passes for a dead one, and no dead one for saturated.
+pub proof fn each_unbounded_pixel_has_its_cause(review: Review, index: Size) {
+  require index < review.regions.size
+
+  spec members = review.regions[index].members(review.camera)
+  spec (frame, ceiling) = (review.frame, review.camera.saturation_count)
+  claim if review.reading() returns reading {
+    Finding { saturated_pixels, too_low_pixels, .. } = reading.findings[index]
+    saturated_pixels == saturated_among(members, frame, ceiling)
+      and too_low_pixels == too_low_among(members, frame, reading.highs(), ceiling)
+      and saturated_pixels + too_low_pixels
+        == reaching_among(members, reading.highs(), F32.infinity())
+  }
+
+  if review.reading() returns reading { unbounded_splits(members, frame, reading.highs(), ceiling) }
 }
 
 // Rule 7.

@@ -2,7 +2,7 @@
 import masks { bitmask_x16 }
 import ./blocks { add_lanes, block_at, has_lane, is_set, lanes, max_pixels }
 import ./counting { count_gains, count_ignores_padding, count_true }
-import ./tallies { Tally }
+import ./tallies { Tally, reaching_among }
 import ./tiles {
   Part, Piece, are_apart, members_in, members_of, part_adds_members, parts_fit, tile_blocks,
 }
@@ -30,6 +30,22 @@ spec fn which_are_saturated(members: [Bool], counts: [u16], ceiling: u16) -> [Bo
 
 pub spec fn saturated_among(members: [Bool], counts: [u16], ceiling: u16) -> Int {
   count_true(which_are_saturated(members, counts, ceiling))
+}
+
+// How many members have no upper bound, though they aren't saturated.
+pub spec fn too_low_among(members: [Bool], counts: [u16], highs: [F32], ceiling: u16) -> Int {
+  count_true(range_list(0, min(members.size, min(counts.size, highs.size))).map(at => {
+    members[at] and counts[at] < ceiling and not (highs[at] < F32.infinity())
+  }))
+}
+
+// No saturated pixel has an upper bound, so the members with none are of just two kinds.
+pub proof fn unbounded_splits(members: [Bool], counts: [u16], highs: [F32], ceiling: u16) {
+  require members.size == counts.size, highs.size == counts.size
+  require every at, count in counts { count < ceiling or highs[at] == F32.infinity() }
+
+  claim reaching_among(members, highs, F32.infinity())
+    == saturated_among(members, counts, ceiling) + too_low_among(members, counts, highs, ceiling)
 }
 
 // The saturated members from `start` on are those of a padded copy of that part.
