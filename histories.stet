@@ -305,6 +305,8 @@ pub proof fn time_over_has_a_spell(
   if sightings.last() is some(last) {
     earlier = sightings[..sightings.size - 1]
     time_over_has_a_spell(earlier, hold_ms, shortest_ms, last.time_ms)
+
+    // The last finding changes no spell that ended before it.
     prove every to_ms in 0..=last.time_ms {
       every from_ms in 0..to_ms {
         if is_long_spell(earlier, hold_ms, shortest_ms, from_ms, to_ms) {
@@ -316,9 +318,6 @@ pub proof fn time_over_has_a_spell(
     }
 
     the_open_spell_is_real(sightings, hold_ms, end_ms)
-    prove if spell_until(sightings, hold_ms, end_ms) >= shortest_ms {
-      is_long_spell(sightings, hold_ms, shortest_ms, spell_start(sightings, end_ms), end_ms)
-    }
   }
 }
 
@@ -344,10 +343,6 @@ pub proof fn a_long_spell_is_time_over(
   ms_over_splits(sightings, hold_ms, from_ms, to_ms)
   if sightings.last() is some(last) {
     (earlier, until_ms) = (sightings[..sightings.size - 1], min(to_ms, last.time_ms))
-    prove every ms in from_ms..until_ms {
-      verdict_at(earlier, hold_ms, ms) == verdict_at(sightings, hold_ms, ms)
-    }
-
     a_long_spell_is_time_over(earlier, hold_ms, shortest_ms, last.time_ms, from_ms, until_ms)
     prove verdict_at(sightings, hold_ms, last.time_ms) == last.finding.verdict
   }

@@ -268,6 +268,7 @@ pub proof fn other_readings_take_no_time(drill: Drill, other: Drill, end_ms: Int
     }
   }
 
+  // Both drills have the same sightings of the region, and its totals come from those alone.
   other_readings_add_no_sighting(drill.history.entries, name)
   other_readings_add_no_sighting(other.history.entries, name)
 }
