@@ -62,7 +62,9 @@ hull: possibly over its limit of 250 °C, at 157 to 597 °C
 | `reading.heat_overlay(:high, 0.0, 600.0)` | RGBA pixels for the `:low` or `:high` estimates, on a scale from black to white |
 
 Both overlays are magenta wherever there's no known upper bound. In the `:low` heat overlay, a pixel
-that has an upper bound but no known lower bound is gray, (128, 128, 128, 255), on every scale.
+that has an upper bound but no known lower bound is gray, (128, 128, 128, 255), on every scale. One
+whose lower bound is known, but at or under the scale's black, is still black, however high its upper
+bound is.
 
 A region is a `:rectangle`, a `:polygon` of (x, y) points or a `:mask`. Where regions overlap, a
 pixel's range covers all their surfaces.
@@ -301,7 +303,7 @@ bench/ times each call on its own, with 24 overlapping regions and random counts
 A reading takes about 8.4 bytes a pixel. The drill's scene takes about 300 KB, half of it the table.
 
 Adding a reading of 24 regions to a `Drill` takes about 1 µs, whatever the frame's size. It only
-visits that reading's regions. A drill keeps about 0.3 KB for each name, and
+visits that reading's regions. A drill keeps about 0.36 KB for each name, and
 nothing for each reading.
 
 To time your own machine:

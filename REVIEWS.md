@@ -104,3 +104,13 @@ emissivity of 0.04 to 0.12, reflects 0 to 1000 °C, and has a limit of 250 °C.
     drill, which its reflections could explain. It's "possibly over its limit of 250 °C, at an unknown
     temperature, with no known upper bound", just as if its pixel were dead, and it ranks under a door
     that read 9000 for one second. Should a summary say how long a region was saturated?
+
+## What the owner has decided since
+The ticket "Four ways that a debrief hides real heat" settled these gaps, and README.md has the rules.
+
+- **Changed:** late and dropped frames (2), a camera that sees other regions (6), the low heat overlay
+  (8), and saying why there's no upper bound (9 and 10).
+- **Kept:** a blank frame ends a spell (2), a flicker can be when "possibly over" first began (3), a
+  name is one view of one thing (6 and 7), and the rankings (9 and 10).
+
+Gaps 1, 4 and 5 are as they were.
