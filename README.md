@@ -253,7 +253,7 @@ between them:
 The proofs stop at one pixel's arithmetic (response.stet and planck.stet), which turns a count into
 a radiance, and that into a temperature. So these are only tested:
 
-- Temperatures agree with a plain F64 version (tests/plain.tests) within 0.01 °C plus 10 parts in a
+- Temperatures agree with a plain F64 version (tests/helpers/plain.tests) within 0.01 °C plus 10 parts in a
   million of the temperature in kelvin, and a range is never narrower than the plain one, even where
   regions overlap. No estimate is NaN. (A high one would count as having no upper bound.)
 - When a simulated camera looks at a known temperature, that temperature is in the range.

@@ -9,6 +9,7 @@ import ./saturation { saturated_among, too_low_among, unbounded_splits }
 import ./tallies { reaching_among }
 import ./thermal { Air, Bound, Camera, Drill, Finding, Reading, Region, Scene, Surface }
 
+// One frame and its scene. The tests of single frames draw these too.
 pub data Review {
   camera: Camera,
   air: Air,
@@ -17,7 +18,9 @@ pub data Review {
   frame: List<u16>,
 }
 
-fn Review.reading(self) -> Reading { Scene(@camera, @air, @background, @regions).measure(@frame) }
+pub fn Review.reading(self) -> Reading {
+  Scene(@camera, @air, @background, @regions).measure(@frame)
+}
 
 spec fn Review.covers(self, region: Region, at: Int) -> Bool {
   region.shape.covers(@camera.width, at)

@@ -1,7 +1,7 @@
 import sim
-import ./tests/plain { agrees, plain_bounds }
-import ./tests/samples { any_air, any_between, any_camera, any_surface }
-import ./tests/samples { hazy_air, polished, sample_camera }
+import ./tests/helpers/plain { agrees, plain_bounds }
+import ./tests/helpers/samples { any_air, any_between, any_camera, any_surface }
+import ./tests/helpers/samples { hazy_air, polished, sample_camera }
 
 fn estimates_at(camera: Camera, air: Air, surface: Surface, count: u16) -> (F32, F32) {
   curve = Curve(camera.wavelength_microns)

@@ -1,4 +1,4 @@
-import ./tests/samples { hazy_air, paint, polished, sample_camera }
+import ./tests/helpers/samples { hazy_air, paint, polished, sample_camera }
 
 test "ordinary settings have no flaw" {
   expect sample_camera(640, 512).flaw() is none

@@ -1,7 +1,7 @@
 import sim
 import ./blocks { has_lane }
-import ./tests/plain { plain_covers }
-import ./tests/samples { any_shape, rectangle }
+import ./tests/helpers/plain { plain_covers }
+import ./tests/helpers/samples { any_shape, rectangle }
 
 fn pixels_of(shape: Shape, width: u16, height: u16) -> List<Int> {
   var pixels = List<Int>()

@@ -1,4 +1,4 @@
-import ./tests/samples { hazy_air, paint, sample_camera }
+import ./tests/helpers/samples { hazy_air, paint, sample_camera }
 
 const curve = Curve(10.0)
 const painted = Response(sample_camera(1, 1), hazy_air, paint)

@@ -1,10 +1,11 @@
 import cores
 import sim
-import ./tests/drills { any_drill, each_drill }
-import ./tests/plain { agrees, plain_bounds, plain_frame }
-import ./tests/samples { any_air, any_between, any_camera, any_surface }
-import ./tests/samples { hazy_air, paint, polished, rectangle, sample_camera }
-import ./tests/scalar { scalar_frame }
+import ./proved { Review }
+import ./tests/helpers/reviews { any_review, each_review }
+import ./tests/helpers/plain { agrees, plain_bounds, plain_frame }
+import ./tests/helpers/samples { any_air, any_between, any_camera, any_surface }
+import ./tests/helpers/samples { hazy_air, paint, polished, rectangle, sample_camera }
+import ./tests/helpers/scalar { scalar_frame }
 
 const clear_air = Air { transmission: Range.exactly(1.0), celsius: Range.exactly(20.0) }
 const black = Surface { emissivity: Range.exactly(1.0), reflected_celsius: Range.exactly(20.0) }
@@ -71,10 +72,10 @@ test "metal that's lost in a fire's reflection isn't called hotter than it is" {
 }
 
 test "a frame agrees with the plain version" (_run: u64) {
-  drill = any_drill()
-  (reading, plain) = (drill.reading(), drill.plain())
+  review = any_review()
+  (reading, plain) = (review.reading(), plain_frame(review))
   expect reading.lows().size == plain.size and reading.highs().size == plain.size
-  expect reading.saturated_pixels() == drill.frame.count(n => n >= drill.camera.saturation_count)
+  expect reading.saturated_pixels() == review.frame.count(n => n >= review.camera.saturation_count)
   for at, bounds in plain {
     (low, high) = (reading.lows()[at], reading.highs()[at])
     expect agrees(low, high, bounds)
@@ -83,10 +84,10 @@ test "a frame agrees with the plain version" (_run: u64) {
 }
 
 test "a frame has exactly the scalar version's temperatures" (_run: u64) {
-  drill = each_drill()
-  reading = drill.reading()
-  expect reading.saturated_pixels() == drill.frame.count(n => n >= drill.camera.saturation_count)
-  for at, estimate in scalar_frame(drill) {
+  review = each_review()
+  reading = review.reading()
+  expect reading.saturated_pixels() == review.frame.count(n => n >= review.camera.saturation_count)
+  for at, estimate in scalar_frame(review) {
     expect Estimate { low: reading.lows()[at], high: reading.highs()[at] } == estimate
   }
 }
@@ -198,9 +199,10 @@ test "a full-size frame agrees with the plain version" {
     },
   ]
 
-  reading = Scene(camera, hazy_air, paint, regions).measure(frame)
+  review = Review { camera, air: hazy_air, background: paint, regions, frame }
+  reading = review.reading()
   expect reading.saturated_pixels() == frame.count(count => count >= 60_000)
-  for at, bounds in plain_frame(camera, hazy_air, paint, regions, frame) {
+  for at, bounds in plain_frame(review) {
     expect agrees(reading.lows()[at], reading.highs()[at], bounds)
   }
 }

@@ -1,10 +1,10 @@
 // The cold end of a range: how it's put into words, and which counts are too low to believe.
 import sim
 import thermal { Air, Bound, Camera, Estimate, Range, Reading, Region, Scene, Surface }
-import ./drills { Drill, any_drill, each_drill }
+import ./helpers/reviews { any_review, each_review }
 import ./pictures { blue, color_at, magenta }
-import ./plain { agrees }
-import ./samples { hazy_air, paint, polished, polished_by_fire, rectangle, sample_camera }
+import ./helpers/plain { agrees, plain_frame }
+import ./helpers/samples { hazy_air, paint, polished, polished_by_fire, rectangle, sample_camera }
 
 const clear_air = Air { ..hazy_air, transmission: Range(0.9, 1.0) }
 const soot = Surface { ..paint, emissivity: Range(0.9, 1.0) }
@@ -55,7 +55,7 @@ fn known_bounds(range: Estimate) -> List<F32> {
 }
 
 test "a reading's texts give just the known bounds, and none under absolute zero" (_run: u64) {
-  reading = any_drill().reading()
+  reading = any_review().reading()
   for at, low in reading.lows() {
     range = Estimate { low, high: reading.highs()[at] }
     numbers = numbers_in("{range}")
@@ -141,24 +141,24 @@ test "a saturated pixel keeps its low estimate, even if the ceiling is colder th
 
 // This covers the background's tables too.
 test "no high estimate is under -100 °C, and a count that's too low has neither bound" (_run: u64) {
-  drill = each_drill()
-  reading = drill.reading()
+  review = each_review()
+  reading = review.reading()
   for at, high in reading.highs() {
     expect high >= -100.0
-    if not high.is_finite() and drill.frame[at] < drill.camera.saturation_count {
+    if not high.is_finite() and review.frame[at] < review.camera.saturation_count {
       expect reading.lows()[at] == -273.15
     }
   }
 }
 
-// Other drills' counts are mostly far above the dark count.
+// Other reviews' counts are mostly far above the dark count.
 test "a frame that's nearly blank agrees with the plain version" (_run: u64) {
-  usual = any_drill()
-  (dark, spread) = (Int(usual.camera.dark_count), sim.one_of([1, 20, 300, 3000]))
-  frame = usual.frame.map(_ => u16(min(dark + Sim.below(spread), 65_535)))
-  drill = Drill { ..usual, frame }
-  reading = drill.reading()
-  for at, bounds in drill.plain() {
+  var review = any_review()
+  (dark, spread) = (Int(review.camera.dark_count), sim.one_of([1, 20, 300, 3000]))
+  for edit count in review.frame { count = u16(min(dark + Sim.below(spread), 65_535)) }
+
+  reading = review.reading()
+  for at, bounds in plain_frame(review) {
     expect agrees(reading.lows()[at], reading.highs()[at], bounds)
   }
 }

@@ -1,6 +1,6 @@
 // Whole drills, whose regions have a pixel each.
 import thermal { Drill, Reading, Region, Report, Scene, StateTime, Summary }
-import ./samples { hazy_air, paint, polished, rectangle, sample_camera }
+import ./helpers/samples { hazy_air, paint, polished, rectangle, sample_camera }
 
 // Each spot is a region's name and its count. The hull is polished, and has a limit of its own.
 pub fn reading_of(spots: [(Str, u16)], limit_celsius: F32 = 150.0) -> Reading {

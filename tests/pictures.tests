@@ -1,9 +1,9 @@
 import sim
 import thermal { BadScale, Bound, Overlay, Reading, Region, Scene }
-import ./drills { any_drill, each_drill }
-import ./plain { plain_covers }
-import ./samples { hazy_air, paint, polished_by_fire, rectangle, sample_camera }
-import ./scalar { scalar_heat }
+import ./helpers/reviews { any_review, each_review }
+import ./helpers/plain { plain_covers }
+import ./helpers/samples { hazy_air, paint, polished_by_fire, rectangle, sample_camera }
+import ./helpers/scalar { scalar_heat }
 
 const clear: [u8; 4] = [0, 0, 0, 0]
 pub const blue: [u8; 4] = [32, 144, 255, 96]
@@ -35,14 +35,14 @@ test "the risk overlay has a color for each case" {
 }
 
 test "the risk overlay shows each pixel against its lowest limit" (_run: u64) {
-  drill = each_drill()
-  reading = drill.reading()
+  review = each_review()
+  reading = review.reading()
   overlay = reading.risk_overlay()
-  expect overlay.rgba.size == 4 * drill.frame.size
-  for at, count in drill.frame {
+  expect overlay.rgba.size == 4 * review.frame.size
+  for at, count in review.frame {
     (low, high, color) = (reading.lows()[at], reading.highs()[at], color_at(overlay, at))
-    around = drill.regions.filter(region => plain_covers(region.shape, drill.camera.width, at))
-    if count >= drill.camera.saturation_count or not high.is_finite() {
+    around = review.regions.filter(region => plain_covers(region.shape, review.camera.width, at))
+    if count >= review.camera.saturation_count or not high.is_finite() {
       expect color == magenta
     } else if around.is_empty() {
       expect color == clear
@@ -87,7 +87,7 @@ test "the low heat overlay is gray where there's an upper bound and no lower one
 }
 
 test "the heat overlay is as bright as the chosen bound, unless it's magenta or gray" (_run: u64) {
-  reading = any_drill().reading()
+  reading = any_review().reading()
   for (bound, shown) in [(Bound.low, reading.lows()), (Bound.high, reading.highs())] {
     overlay = reading.heat_overlay(bound, -20.0, 1510.0)
     expect overlay.rgba.size == 4 * shown.size
@@ -104,7 +104,7 @@ test "the heat overlay is as bright as the chosen bound, unless it's magenta or 
 }
 
 test "the heat overlay has exactly the scalar version's colors" (_run: u64) {
-  reading = any_drill().reading()
+  reading = any_review().reading()
   (black, white) =
     sim.one_of([(F32(0.0), F32(600.0)), (-300.0, 9000.0), (0.0, 1e-40), (-1e38, 1e38)])
   for (bound, shown) in [(Bound.low, reading.lows()), (Bound.high, reading.highs())] {

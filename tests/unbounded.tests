@@ -1,7 +1,7 @@
 // Summaries that say why a region had no known upper bound.
 import thermal { Drill, Region, Scene, StateTime }
 import ./debrief { engine_drill, only_summary, ranked_names }
-import ./samples { hazy_air, paint, polished_by_fire, rectangle, sample_camera }
+import ./helpers/samples { hazy_air, paint, polished_by_fire, rectangle, sample_camera }
 
 fn painted(name: Str, x: Int, width: Int = 1) -> Region {
   Region { name, shape: rectangle(x, 0, width, 1), surface: paint, limit_celsius: 150.0 }

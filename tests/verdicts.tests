@@ -1,7 +1,8 @@
 import sim
 import thermal { Finding, Range, Reading, Region, Scene, Surface, Verdict }
-import ./drills { Drill, any_drill, each_drill }
-import ./samples { hazy_air, paint, polished, polished_by_fire, rectangle, sample_camera }
+import ./helpers/plain { plain_frame }
+import ./helpers/reviews { any_review, each_review, pixels_in }
+import ./helpers/samples { hazy_air, paint, polished, polished_by_fire, rectangle, sample_camera }
 
 // One pixel of a frame that's one row high.
 fn spot(name: Str, x: Int, surface: Surface, limit_celsius: F32) -> Region {
@@ -104,19 +105,19 @@ test "the ranking has what's surely over, then what's unbounded, then the rest" 
 }
 
 test "findings agree with a plain look at each region's pixels" (_run: u64) {
-  drill = each_drill()
-  (reading, plain) = (drill.reading(), drill.plain())
-  expect reading.findings.size == drill.regions.size
-  for index, region in drill.regions {
+  review = each_review()
+  (reading, plain) = (review.reading(), plain_frame(review))
+  expect reading.findings.size == review.regions.size
+  for index, region in review.regions {
     (finding, pixels, limit) =
-      (reading.findings[index], drill.pixels_in(region), region.limit_celsius)
+      (reading.findings[index], pixels_in(review, region), region.limit_celsius)
     expect (finding.region, finding.name, finding.limit_celsius) == (index, region.name, limit)
     expect finding.peak.low == pixels.map(at => reading.lows()[at]).max()
     expect finding.peak.high == pixels.map(at => reading.highs()[at]).max()
     expect finding.pixels == pixels.size
     expect finding.pixels_at_risk == pixels.count(at => reading.highs()[at] >= limit)
     expect finding.saturated_pixels
-      == pixels.count(at => drill.frame[at] >= drill.camera.saturation_count)
+      == pixels.count(at => review.frame[at] >= review.camera.saturation_count)
     expect (finding.verdict == :below) == (finding.peak.high < limit)
     expect (finding.verdict == :over) == (finding.peak.low >= limit)
 
@@ -126,19 +127,18 @@ test "findings agree with a plain look at each region's pixels" (_run: u64) {
 }
 
 test "a finding's text accounts for each of its pixels with no known upper bound" (_run: u64) {
-  usual = each_drill()
-  (dark, oddity) = (Int(usual.camera.dark_count), sim.one_of([2, 30, 10_000]))
-  frame = usual.frame.map(count => {
-    if Sim.below(oddity) == 0 { u16(min(dark + Sim.below(300), 65_535)) } else { count }
-  })
+  var review = each_review()
+  (dark, oddity) = (Int(review.camera.dark_count), sim.one_of([2, 30, 10_000]))
+  for edit count in review.frame {
+    if Sim.below(oddity) == 0 { count = u16(min(dark + Sim.below(300), 65_535)) }
+  }
 
-  drill = Drill { ..usual, frame }
-  reading = drill.reading()
+  (frame, reading) = (review.frame, review.reading())
   for finding in reading.findings {
-    pixels = drill.pixels_in(drill.regions[finding.region])
+    pixels = pixels_in(review, review.regions[finding.region])
     unbounded = pixels.filter(at => not reading.highs()[at].is_finite())
-    saturated = pixels.count(at => frame[at] >= drill.camera.saturation_count)
-    too_low = unbounded.count(at => frame[at] < drill.camera.saturation_count)
+    saturated = pixels.count(at => frame[at] >= review.camera.saturation_count)
+    too_low = unbounded.count(at => frame[at] < review.camera.saturation_count)
     expect (finding.saturated_pixels, finding.too_low_pixels) == (saturated, too_low)
     expect saturated + too_low == unbounded.size
     expect "{finding}".ends_with(
@@ -156,7 +156,7 @@ fn clause(pixels: Int, words: Str) -> Text {
 }
 
 test "the ranking has each region that could exceed its limit, worst first" (_run: u64) {
-  reading = any_drill().reading()
+  reading = any_review().reading()
   ranking = reading.ranking()
   expect ranking.sorted_by(finding => finding.region)
     == reading.findings.filter(finding => finding.peak.high >= finding.limit_celsius)

@@ -1,43 +1,29 @@
-// Generates whole scenes, each with a frame.
+// Generates reviews of single frames, each with a whole scene.
 import random
 import sim
-import ../thermal { Air, Camera, Reading, Region, Scene, Surface }
-import ./plain { Bounds, plain_covers, plain_frame }
+import ../../proved { Review }
+import ../../thermal { Camera, Region }
+import ./plain { plain_covers }
 import ./samples { any_air, any_camera, any_shape, any_surface, hazy_air, paint, sample_camera }
 
-pub data Drill {
-  camera: Camera,
-  air: Air,
-  background: Surface,
-  regions: List<Region>,
-  frame: List<u16>,
+pub fn pixels_in(review: Review, region: Region) -> List<Int> {
+  pixels = List.filled_by(review.frame.size, at => at)
+  pixels.filter(at => plain_covers(region.shape, review.camera.width, at))
 }
 
-pub fn Drill.reading(self) -> Reading {
-  Scene(@camera, @air, @background, @regions).measure(@frame)
-}
-
-pub fn Drill.plain(self) -> List<Bounds> {
-  plain_frame(@camera, @air, @background, @regions, @frame)
-}
-
-pub fn Drill.pixels_in(self, region: Region) -> List<Int> {
-  List.filled_by(@frame.size, at => at).filter(at => plain_covers(region.shape, @camera.width, at))
-}
-
-pub fn any_drill() -> Drill {
+pub fn any_review() -> Review {
   (width, height) = (1 + Sim.below(40), 1 + Sim.below(6))
   camera = any_camera(u16(width), u16(height))
   oddity = sim.one_of([3, 40, 10_000])
   frame = List.filled_by(width * height, _ => any_count(camera, oddity))
-  var drill = Drill { camera, air: any_air(), background: any_surface(), regions: [], frame }
-  mark_any_regions(edit drill)
-  drill
+  var review = Review { camera, air: any_air(), background: any_surface(), regions: [], frame }
+  mark_any_regions(edit review)
+  review
 }
 
-// A drill of up to three tiles, whose counts wander as a real picture's do. Its camera has so few
+// A review of up to three tiles, whose counts wander as a real picture's do. Its camera has so few
 // counts that the background gets tables, and the frame often reaches both ends of them.
-fn any_smooth_drill() -> Drill {
+fn any_smooth_review() -> Review {
   (width, height) = (40 + Sim.below(100), 20 + Sim.below(130))
   saturation_count = u16(200 + Sim.below(600))
   camera = Camera {
@@ -55,22 +41,22 @@ fn any_smooth_drill() -> Drill {
   })
 
   (air, background) = if Sim.below(3) == 0 { (any_air(), any_surface()) } else { (hazy_air, paint) }
-  var drill = Drill { camera, air, background, regions: [], frame }
-  mark_any_regions(edit drill)
-  drill
+  var review = Review { camera, air, background, regions: [], frame }
+  mark_any_regions(edit review)
+  review
 }
 
-// Tests that use this run once with each kind of drill.
-pub fn each_drill() -> Drill {
-  if each(true, false) { any_drill() } else { any_smooth_drill() }
+// Tests that use this run once with each kind of review.
+pub fn each_review() -> Review {
+  if each(true, false) { any_review() } else { any_smooth_review() }
 }
 
-fn mark_any_regions(edit drill: Drill) {
+fn mark_any_regions(edit review: Review) {
   for index in 0..Sim.below(6) {
-    (shape, surface) = (any_shape(drill.camera.width, drill.camera.height), any_surface())
+    (shape, surface) = (any_shape(review.camera.width, review.camera.height), any_surface())
     limit_celsius = sim.one_of([F32(0.0), 200.0, 600.0, 1500.0, 20_000.0])
     region = Region { name: "r{index}", shape, surface, limit_celsius }
-    if not drill.pixels_in(region).is_empty() { drill.regions.push(region) }
+    if not pixels_in(review, region).is_empty() { review.regions.push(region) }
   }
 }
 

@@ -1,8 +1,8 @@
 // The package's F32 arithmetic, done one pixel at a time with no shortcuts. Where the plain version
 // says that the answers are close enough, this one says that tuning hasn't changed a bit of them.
-import ../estimate { Estimate }
-import ../response { Response }
-import ./drills { Drill }
+import ../../estimate { Estimate }
+import ../../proved { Review }
+import ../../response { Response }
 import ./plain { plain_covers }
 
 fn log_ratio(x: F32) -> F32 {
@@ -20,25 +20,25 @@ fn celsius_of(radiance: F32, wavelength_microns: F64, outward: F64) -> F32 {
   b / log_ratio(radiance) + F32(-273.15 + outward * 0.001)
 }
 
-pub fn scalar_frame(drill: Drill) -> List<Estimate> {
-  camera = drill.camera
-  background = Response(camera, drill.air, drill.background)
-  responses = drill.regions.map(region => Response(camera, drill.air, region.surface))
-  List.filled_by(drill.frame.size, at => {
+pub fn scalar_frame(review: Review) -> List<Estimate> {
+  camera = review.camera
+  background = Response(camera, review.air, review.background)
+  responses = review.regions.map(region => Response(camera, review.air, region.surface))
+  List.filled_by(review.frame.size, at => {
     var shown = List<Response>()
-    for index, region in drill.regions {
+    for index, region in review.regions {
       if plain_covers(region.shape, camera.width, at) { shown.push(responses[index]) }
     }
 
     if shown.is_empty() { shown.push(background) }
-    count = F32(min(drill.frame[at], camera.saturation_count))
+    count = F32(min(review.frame[at], camera.saturation_count))
     var least = F32.infinity(), most = F32(0)
     for response in shown {
       least = min(least, response.low_radiance(count))
       most = max(most, response.high_radiance(count))
     }
 
-    is_bounded = drill.frame[at] < camera.saturation_count and most.is_finite()
+    is_bounded = review.frame[at] < camera.saturation_count and most.is_finite()
     Estimate {
       low: if least > 0.0 { celsius_of(least, camera.wavelength_microns, -1.0) } else { -273.15 },
       high: if is_bounded {

@@ -1,7 +1,7 @@
 // The plain version: slow, in F64, and written from README.md. It calls none of the package's code.
-import ../setup { Air, Camera, Surface }
-import ../shapes { Shape }
-import ../thermal { Region }
+import ../../proved { Review }
+import ../../setup { Air, Camera, Surface }
+import ../../shapes { Shape }
 
 // A count is borderline if it gives a surface a high estimate within the tolerance of -100 °C. It
 // may then have these bounds, or neither.
@@ -93,13 +93,8 @@ fn winding_around(points: [(Int, Int)], x: F64, y: F64) -> Int {
 }
 
 // Every pixel's range, covering all the regions that it's in.
-pub fn plain_frame(
-  camera: Camera,
-  air: Air,
-  background: Surface,
-  regions: [Region],
-  frame: [u16],
-) -> List<Bounds> {
+pub fn plain_frame(review: Review) -> List<Bounds> {
+  Review { camera, air, background, regions, frame } = review
   List.filled_by(frame.size, at => {
     var surfaces = List<Surface>()
     for region in regions {

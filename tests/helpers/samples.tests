@@ -1,7 +1,7 @@
 // Settings that several tests share, and generators of others.
 import sim
-import ../setup { Air, Camera, Range, Surface }
-import ../shapes { Rectangle, Shape }
+import ../../setup { Air, Camera, Range, Surface }
+import ../../shapes { Rectangle, Shape }
 
 // It saturates at about 660 °C on a perfect radiator.
 pub fn sample_camera(width: u16, height: u16) -> Camera {
