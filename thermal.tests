@@ -3,12 +3,12 @@ import sim
 import ./proved { Review }
 import ./tests/helpers/reviews { any_review, each_review }
 import ./tests/helpers/plain { agrees, plain_bounds, plain_frame }
+import ./tests/helpers/refusals { refusal }
 import ./tests/helpers/samples { any_air, any_between, any_camera, any_surface }
-import ./tests/helpers/samples { hazy_air, paint, polished, rectangle, sample_camera }
+import ./tests/helpers/samples {
+  hazy_air, paint, perfect_radiator, polished, rectangle, sample_camera, vacuum,
+}
 import ./tests/helpers/scalar { scalar_frame }
-
-const clear_air = Air { transmission: Range.exactly(1.0), celsius: Range.exactly(20.0) }
-const black = Surface { emissivity: Range.exactly(1.0), reflected_celsius: Range.exactly(20.0) }
 
 fn estimate_of(air: Air, surface: Surface, count: u16) -> Estimate {
   Scene(sample_camera(1, 1), air, surface, []).measure([count]).at(0, 0) else panic("no pixel")
@@ -16,7 +16,7 @@ fn estimate_of(air: Air, surface: Surface, count: u16) -> Estimate {
 
 // 1000 + 220000 / (exp(1438.777 / 373.65) - 1) is 5779.9.
 test "a perfect radiator reads as the calibration says" {
-  expect "{estimate_of(clear_air, black, 5780)}" == "100 to 101 °C"
+  expect "{estimate_of(vacuum, perfect_radiator, 5780)}" == "100 to 101 °C"
 }
 
 test "polished metal that looks cool may be dangerously hot" {
@@ -48,10 +48,10 @@ test "a count that's too low to explain has no bounds, and isn't saturated" {
 // to 500.5, which could be rounded either way.
 test "a count that reflections explain exactly agrees with the plain version" {
   camera = Camera { ..sample_camera(1, 1), gain: 134_501.295_944_997_63, noise_counts: 0 }
-  steel = Surface { ..black, emissivity: Range.exactly(0.5) }
+  steel = Surface { emissivity: Range.exactly(0.5), reflected_celsius: Range.exactly(20.0) }
   count = each(u16(1500), 1501)
-  reading = Scene(camera, clear_air, steel, []).measure([count])
-  plain = plain_bounds(camera, clear_air, steel, count)
+  reading = Scene(camera, vacuum, steel, []).measure([count])
+  plain = plain_bounds(camera, vacuum, steel, count)
   expect agrees(reading.lows()[0], reading.highs()[0], plain)
 }
 
@@ -66,7 +66,7 @@ test "metal that's lost in a fire's reflection isn't called hotter than it is" {
   }
 
   mirror = Surface { emissivity: Range.exactly(0.05), reflected_celsius: Range.exactly(1000.0) }
-  reading = Scene(camera, clear_air, mirror, []).measure([3081])
+  reading = Scene(camera, vacuum, mirror, []).measure([3081])
   expect reading.lows()[0] <= 75.05
   expect reading.highs()[0] >= 653.46
 }
@@ -115,20 +115,25 @@ fn glow(camera: Camera, celsius: F64) -> F64 {
   camera.gain / ((14_387.77 / (camera.wavelength_microns * (celsius + 273.15))).exp() - 1.0)
 }
 
+fn scene_refusal(camera: Camera, air: Air, background: Surface, regions: [Region]) -> Text {
+  refusal(() => { _ = Scene(camera, air, background, regions) })
+}
+
 test "a bad scene is refused, and the part at fault is named" {
   camera = sample_camera(4, 4)
   mirror = Surface { ..paint, emissivity: Range(0.0, 0.1) }
   fog = Air { ..hazy_air, transmission: Range(0.0, 0.1) }
   door = Region { name: "door", shape: rectangle(0, 0, 2, 2), surface: paint, limit_celsius: 60.0 }
-  expect refusal(sample_camera(0, 4), hazy_air, paint, []).starts_with("the camera: the width")
-  expect refusal(camera, fog, paint, []).starts_with("the air: the transmission")
-  expect refusal(camera, hazy_air, mirror, []).starts_with("the background: the emissivity")
-  expect refusal(camera, hazy_air, paint, [door, Region { ..door, surface: mirror }])
+  expect scene_refusal(sample_camera(0, 4), hazy_air, paint, [])
+    .starts_with("the camera: the width")
+  expect scene_refusal(camera, fog, paint, []).starts_with("the air: the transmission")
+  expect scene_refusal(camera, hazy_air, mirror, []).starts_with("the background: the emissivity")
+  expect scene_refusal(camera, hazy_air, paint, [door, Region { ..door, surface: mirror }])
     == "region 1: the emissivity must be a range within 0.001 to 1"
-  expect refusal(camera, hazy_air, paint, [Region { ..door, shape: rectangle(3, 3, 2, 2) }])
+  expect scene_refusal(camera, hazy_air, paint, [Region { ..door, shape: rectangle(3, 3, 2, 2) }])
     == "region 0: the shape must be inside the frame"
   for limit_celsius in [F32.nan(), F32.infinity()] {
-    expect refusal(camera, hazy_air, paint, [Region { ..door, limit_celsius }])
+    expect scene_refusal(camera, hazy_air, paint, [Region { ..door, limit_celsius }])
       == "region 0: the limit must be a finite number"
   }
 }
@@ -145,14 +150,9 @@ test "a limit under absolute zero is refused, and one at it is accepted" {
   expect "{Scene(camera, hazy_air, paint, [door]).measure([3900]).findings[0]}"
     == "door: over its limit of -273.15 °C, at 60 to 72 °C"
   for limit_celsius in [F32(-300.0), door.limit_celsius.nextafter(-300.0), -F32.max_value()] {
-    expect refusal(camera, hazy_air, paint, [door, Region { ..door, limit_celsius }])
+    expect scene_refusal(camera, hazy_air, paint, [door, Region { ..door, limit_celsius }])
       == "region 1: the limit must be at least -273.15 °C, which is absolute zero"
   }
-}
-
-fn refusal(camera: Camera, air: Air, background: Surface, regions: [Region]) -> Text {
-  _ = Scene(camera, air, background, regions) catch e { return "{e}" }
-  "accepted"
 }
 
 test "a frame of the wrong size is refused" {

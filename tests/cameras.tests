@@ -1,6 +1,6 @@
 // Drills whose readings don't all have the same regions.
 import thermal { Drill, Report }
-import ./debrief { reading_of }
+import ./helpers/drills { reading_of }
 
 fn lines_of(report: Report) -> List<Text> { report.summaries.map(summary => "{summary}") }
 

@@ -1,36 +1,28 @@
 // The cold end of a range: how it's put into words, and which counts are too low to believe.
 import sim
-import thermal { Air, Bound, Camera, Estimate, Range, Reading, Region, Scene, Surface }
+import thermal { Air, Bound, Camera, Estimate, Range, Scene, Surface }
 import ./helpers/reviews { any_review, each_review }
-import ./pictures { blue, color_at, magenta }
+import ./helpers/colors { blue, color_at, magenta }
 import ./helpers/plain { agrees, plain_frame }
-import ./helpers/samples { hazy_air, paint, polished, polished_by_fire, rectangle, sample_camera }
-
-const clear_air = Air { ..hazy_air, transmission: Range(0.9, 1.0) }
-const soot = Surface { ..paint, emissivity: Range(0.9, 1.0) }
-
-// All of a frame that's one row high.
-fn row(name: Str, surface: Surface, limit_celsius: F32 = 150.0, width: Int = 1) -> Region {
-  Region { name, shape: rectangle(0, 0, width, 1), surface, limit_celsius }
-}
-
-fn reading_of(air: Air, regions: [Region], frame: [u16]) -> Reading {
-  Scene(sample_camera(u16(frame.size), 1), air, paint, regions).measure(frame)
+import ./helpers/rows { measure_row, strip, text_at }
+import ./helpers/samples {
+  clear_air, hazy_air, paint, perfect_radiator, polished, polished_by_fire, sample_camera, soot,
+  vacuum,
 }
 
 test "cool polished metal has no known lower bound, and warm metal has one" {
-  hull = row("hull", polished, 250.0)
-  cool = reading_of(hazy_air, [hull], [2630])
+  hull = strip("hull", 0, polished, 250.0)
+  cool = measure_row([hull], [2630])
   expect "{cool.findings[0]}"
     == "hull: below its limit of 250 °C, at 246 °C or less, with no known lower bound"
   expect cool.lows()[0] == -273.15
-  expect "{reading_of(hazy_air, [hull], [3900]).findings[0]}"
+  expect "{measure_row([hull], [3900]).findings[0]}"
     == "hull: possibly over its limit of 250 °C, at 157 to 597 °C"
 }
 
 test "a saturated pixel that reflections could explain is at an unknown temperature" {
-  hull = row("hull", polished_by_fire, 250.0)
-  reading = reading_of(hazy_air, [hull], [60_000])
+  hull = strip("hull", 0, polished_by_fire, 250.0)
+  reading = measure_row([hull], [60_000])
   expect "{reading.findings[0]}"
     == "hull: possibly over its limit of 250 °C, "
       + "at an unknown temperature, with no known upper bound; 1 pixel saturated"
@@ -39,7 +31,7 @@ test "a saturated pixel that reflections could explain is at an unknown temperat
 
 test "a camera that can't see cool things is believed at its dark count" {
   camera = Camera { ..sample_camera(1, 1), wavelength_microns: 1.0, gain: 1e9 }
-  reading = Scene(camera, clear_air, paint, [row("panel", soot, 600.0)]).measure([1000])
+  reading = Scene(camera, clear_air, paint, [strip("panel", 0, soot, 600.0)]).measure([1000])
   expect "{reading.findings[0]}"
     == "panel: below its limit of 600 °C, at 484 °C or less, with no known lower bound"
 }
@@ -72,10 +64,8 @@ test "a reading's texts give just the known bounds, and none under absolute zero
 
 const unknown = Estimate { low: -273.15, high: F32.infinity() }
 
-fn text_at(reading: Reading, x: Int) -> Text { "{reading.at(x, 0) else panic("no pixel")}" }
-
 test "a blank frame clears no region" {
-  reading = reading_of(clear_air, [row("panel", soot)], [1000])
+  reading = measure_row([strip("panel", 0, soot)], [1000], clear_air)
   expect "{reading.findings[0]}"
     == "panel: possibly over its limit of 150 °C, "
       + "at an unknown temperature, with no known upper bound; 1 pixel too low to explain"
@@ -86,7 +76,7 @@ test "a blank frame clears no region" {
 }
 
 test "a dead pixel is at risk, and its neighbor keeps its range" {
-  reading = reading_of(clear_air, [row("panel", soot, width: 2)], [2645, 1000])
+  reading = measure_row([strip("panel", 0, soot, width: 2)], [2645, 1000], clear_air)
   finding = reading.findings[0]
   expect "{finding}"
     == "panel: possibly over its limit of 150 °C, at 16 °C or more, with no known upper bound; "
@@ -98,7 +88,7 @@ test "a dead pixel is at risk, and its neighbor keeps its range" {
 
 // The high estimates would be -100.14 and -99.71 °C.
 test "the background is believed from the first count whose high estimate reaches -100 °C" {
-  reading = reading_of(hazy_air, [], [1167, 1168])
+  reading = measure_row([], [1167, 1168])
   expect text_at(reading, 0) == "an unknown temperature, with no known upper bound"
   expect text_at(reading, 1) == "-99 °C or less, with no known lower bound"
   expect reading.lows() == [-273.15; 2]
@@ -106,34 +96,31 @@ test "the background is believed from the first count whose high estimate reache
 
 // The door's high estimate would be -112.16 °C.
 test "a count that's too cold for one of two surfaces gets no bounds" {
-  (panel, door) = (row("panel", soot), row("door", paint))
-  expect "{reading_of(clear_air, [panel], [1080]).findings[0]}"
+  (panel, door) = (strip("panel", 0, soot), strip("door", 0, paint))
+  expect "{measure_row([panel], [1080], clear_air).findings[0]}"
     == "panel: below its limit of 150 °C, at -90 °C or less, with no known lower bound"
-  both = reading_of(clear_air, each([panel, door], [door, panel]), [1080])
+  both = measure_row(each([panel, door], [door, panel]), [1080], clear_air)
   expect both.at(0, 0) == unknown
   expect both.findings.map(finding => finding.verdict) == [:possibly_over, :possibly_over]
 }
 
 test "a wing at a winter drill is still cleared" {
   air = Air { ..hazy_air, celsius: Range(-50.0, -40.0) }
-  wing = row("wing", Surface { ..paint, reflected_celsius: Range(-60.0, -40.0) })
-  expect "{reading_of(air, [wing], [1354]).findings[0]}"
+  wing = strip("wing", 0, Surface { ..paint, reflected_celsius: Range(-60.0, -40.0) })
+  expect "{measure_row([wing], [1354], air).findings[0]}"
     == "wing: below its limit of 150 °C, at -54 to -47 °C"
 }
 
 // With nothing reflected and nothing in the way, even a very cold count has a low estimate to lose.
-const vacuum = Air { ..hazy_air, transmission: Range.exactly(1.0) }
-const black = Surface { ..paint, emissivity: Range.exactly(1.0) }
-
 test "a count that's too cold loses its low estimate, and the next keeps one under -100 °C" {
-  reading = reading_of(vacuum, [row("plate", black, width: 2)], [1049, 1050])
+  reading = measure_row([strip("plate", 0, perfect_radiator, width: 2)], [1049, 1050], vacuum)
   expect reading.at(0, 0) == unknown
   expect text_at(reading, 1) == "-104 to -99 °C"
 }
 
 test "a saturated pixel keeps its low estimate, even if the ceiling is colder than -100 °C" {
   camera = Camera { ..sample_camera(3, 1), gain: 1e12 }
-  reading = Scene(camera, vacuum, black, []).measure([59_999, 60_000, 65_535])
+  reading = Scene(camera, vacuum, perfect_radiator, []).measure([59_999, 60_000, 65_535])
   expect reading.at(0, 0) == unknown
   expect text_at(reading, each(1, 2)) == "-187 °C or more, with no known upper bound"
   expect reading.saturated_pixels() == 2

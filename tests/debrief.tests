@@ -1,48 +1,12 @@
 // Whole drills, whose regions have a pixel each.
-import thermal { Drill, Reading, Region, Report, Scene, StateTime, Summary }
-import ./helpers/samples { hazy_air, paint, polished, rectangle, sample_camera }
-
-// Each spot is a region's name and its count. The hull is polished, and has a limit of its own.
-pub fn reading_of(spots: [(Str, u16)], limit_celsius: F32 = 150.0) -> Reading {
-  regions = List.filled_by(spots.size, x => {
-    painted = Region {
-      name: spots[x].0,
-      shape: rectangle(x, 0, 1, 1),
-      surface: paint,
-      limit_celsius,
-    }
-
-    if painted.name != "hull" { return painted }
-    Region { ..painted, surface: polished, limit_celsius: 250.0 }
-  })
-
-  // A frame can't be empty, so there's a pixel of background too.
-  frame = spots.map(spot => spot.1) + [2645]
-  Scene(sample_camera(u16(frame.size), 1), hazy_air, paint, regions).measure(frame)
-}
-
-// Each step is a time, and the engine's count.
-pub fn engine_drill(hold_ms: Int, steps: [(Int, u16)], shortest_spell_ms: Int = 1) -> Drill {
-  var drill = Drill(hold_ms, shortest_spell_ms)
-  for (time_ms, count) in steps { drill.add(time_ms, reading_of([("engine", count)])) }
-  drill
-}
-
-pub fn only_summary(report: Report) -> Summary {
-  expect report.summaries.size == 1
-  report.summaries[0]
-}
-
-pub fn ranked_names(report: Report) -> List<Text> { report.ranking().map(summary => summary.name) }
-
-pub fn spells(summary: Summary) -> (Int, Int) {
-  (summary.longest_over_ms, summary.longest_not_below_ms)
-}
+import thermal { Drill, StateTime }
+import ./helpers/drills { engine_drill, longest_times, only_summary, ranked_names, reading_of }
+import ./helpers/refusals { refusal }
 
 test "an engine heats and cools" {
   drill = engine_drill(1000, [(0, 2645), (1000, 7600), (2000, 9000), (3000, 12_000), (4000, 3900)])
   engine = only_summary(drill.report(5000))
-  expect engine.below.total_ms == 2000 and spells(engine) == (2000, 3000)
+  expect engine.below.total_ms == 2000 and longest_times(engine) == (2000, 3000)
   expect engine.worst_ms == 3000 and engine.worst == reading_of([("engine", 12_000)]).findings[0]
   expect engine.verdict == :over and engine.below_since_ms == 4000
   start = "engine: over its limit of 150 °C, at 212 to 242 °C; over for 2.000 s, first at 2.000 s; "
@@ -57,7 +21,7 @@ test "an engine heats and cools" {
 test "a gap in the recording isn't cleared, unless the hold covers it" {
   gap = engine_drill(1000, [(0, 2645), (3000, 3900)]).report(4000)
   expect only_summary(gap).verdict == :not_shown_to_be_below
-  expect spells(only_summary(gap)) == (0, 2000) and gap.ranking() == gap.summaries
+  expect longest_times(only_summary(gap)) == (0, 2000) and gap.ranking() == gap.summaries
   expect "{only_summary(gap)}"
     == "engine: not shown to be below its limit of 150 °C, at 60 to 72 °C; "
       + "unseen for 2.000 s, first at 1.000 s; below since 3.000 s"
@@ -75,7 +39,7 @@ test "regions are matched by name as the camera pans" {
   drill.add(900, reading_of([("hull", 2630), ("engine", 2645), ("tail", 2645)]))
   report = drill.report(1500)
   expect report.summaries.map(summary => summary.name) == ["engine", "tail", "hull"]
-  expect report.summaries[1].worst_ms == 400 and spells(report.summaries[2]) == (0, 900)
+  expect report.summaries[1].worst_ms == 400 and longest_times(report.summaries[2]) == (0, 900)
   expect ranked_names(report) == ["hull"]
   expect report.summaries.map(summary => "{summary}") == [
     "engine: below its limit of 150 °C, at 14 to 25 °C",
@@ -91,7 +55,7 @@ test "dropped frames pause a spell over" {
     engine_drill(100, [(0, 9000), (33, 9000), (400, 9000), (433, 7600), (467, 3900), (500, 9000)])
   engine = only_summary(drill.report(533))
   expect engine.below == StateTime { total_ms: 33, first_ms: 467 }
-  expect spells(engine) == (166, 467) and engine.worst_ms == 0
+  expect longest_times(engine) == (166, 467) and engine.worst_ms == 0
   expect "{engine}"
     == "engine: over its limit of 150 °C, at 165 to 190 °C; over for 0.199 s, first at 0.000 s; "
       + "possibly over for 0.034 s, first at 0.433 s; unseen for 0.267 s, first at 0.133 s"
@@ -184,11 +148,6 @@ test "the longest hold and the latest times don't overflow" {
   expect engine.over == StateTime { total_ms: most - 2, first_ms: 1 }
   expect engine.below == StateTime { total_ms: 1, first_ms: most - 1 }
   expect "{engine}".ends_with("; below since 9223372036854775.806 s")
-}
-
-pub fn refusal<E: Shown>(call: fn() fails E) -> Text {
-  call() catch e { return "{e}" }
-  "accepted"
 }
 
 test "each refusal says what's wrong, and leaves the drill as it was" {

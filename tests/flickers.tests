@@ -1,7 +1,8 @@
 // Drills that have a shortest spell. A count of 3900 is below, 7600 is possibly over, and 9000 and
 // 12,000 are over.
 import thermal { Drill, StateTime }
-import ./debrief { engine_drill, only_summary, ranked_names, reading_of, refusal, spells }
+import ./helpers/drills { engine_drill, longest_times, only_summary, ranked_names, reading_of }
+import ./helpers/refusals { refusal }
 
 test "a flicker isn't when a region first went over, unless no shortest spell is given" {
   var patient = Drill(hold_ms: 1000, shortest_spell_ms: 500), usual = Drill(1000)
@@ -114,7 +115,7 @@ test "a flicker doesn't clear a cool region, which ranks behind a longer doubt" 
   }
 
   report = drill.report(1000)
-  expect ranked_names(report) == ["gear", "tail"] and spells(report.summaries[0]) == (0, 40)
+  expect ranked_names(report) == ["gear", "tail"] and longest_times(report.summaries[0]) == (0, 40)
   expect "{report.summaries[0]}"
     == "tail: possibly over its limit of 150 °C, at 165 to 190 °C; "
       + "possibly over for 0.040 s, first at 0.100 s; below since 0.140 s; 1 flicker ignored"

@@ -1,31 +1,17 @@
+// The risk overlay and the heat overlays.
 import sim
-import thermal { BadScale, Bound, Overlay, Reading, Region, Scene }
+import thermal { BadScale, Bound, Reading }
+import ./helpers/colors { amber, blue, clear, color_at, gray, magenta, red }
 import ./helpers/reviews { any_review, each_review }
 import ./helpers/plain { plain_covers }
-import ./helpers/samples { hazy_air, paint, polished_by_fire, rectangle, sample_camera }
+import ./helpers/rows { measure_row, strip }
+import ./helpers/samples { paint, polished_by_fire }
 import ./helpers/scalar { scalar_heat }
-
-const clear: [u8; 4] = [0, 0, 0, 0]
-pub const blue: [u8; 4] = [32, 144, 255, 96]
-const amber: [u8; 4] = [255, 176, 0, 192]
-const red: [u8; 4] = [224, 32, 32, 224]
-pub const magenta: [u8; 4] = [255, 0, 255, 255]
-const gray: [u8; 4] = [128, 128, 128, 255]
-
-pub fn color_at(overlay: Overlay, at: Int) -> [u8; 4] {
-  [
-    overlay.rgba[4 * at],
-    overlay.rgba[4 * at + 1],
-    overlay.rgba[4 * at + 2],
-    overlay.rgba[4 * at + 3],
-  ]
-}
 
 // The first four pixels are marked, and the last two aren't.
 fn sample_reading() -> Reading {
-  door = Region { name: "door", shape: rectangle(0, 0, 4, 1), surface: paint, limit_celsius: 65.0 }
-  scene = Scene(sample_camera(6, 1), hazy_air, paint, [door])
-  scene.measure([3000, 3900, 9000, 60_000, 9000, 60_000])
+  door = strip("door", 0, paint, 65.0, width: 4)
+  measure_row([door], [3000, 3900, 9000, 60_000, 9000, 60_000])
 }
 
 test "the risk overlay has a color for each case" {
@@ -68,15 +54,8 @@ test "the heat overlay goes from black, through red and yellow, to white" {
 }
 
 test "the low heat overlay is gray where there's an upper bound and no lower one" {
-  hull = Region {
-    name: "hull",
-    shape: rectangle(0, 0, 2, 1),
-    surface: polished_by_fire,
-    limit_celsius: 250.0,
-  }
-
-  scene = Scene(sample_camera(5, 1), hazy_air, paint, [hull])
-  reading = scene.measure([20_000, 60_000, 2645, 1168, 1000])
+  hull = strip("hull", 0, polished_by_fire, 250.0, width: 2)
+  reading = measure_row([hull], [20_000, 60_000, 2645, 1168, 1000])
   (black, white, painted) =
     each((F32(0.0), F32(765.0), [u8(14), 0, 0, 255]), (100.0, 600.0, [0, 0, 0, 255]))
   expect reading.heat_overlay(:low, black, white).rgba

@@ -1,7 +1,7 @@
 // A plain version of a drill, which keeps every reading and looks at each millisecond.
 import sim
 import thermal { Drill, DrillVerdict, Estimate, Finding, Reading, StateTime, Summary }
-import ./debrief { reading_of }
+import ./helpers/drills { reading_of }
 
 data Timed { time_ms: Int, finding: Finding }
 

@@ -1,15 +1,12 @@
 // Summaries that say why a region had no known upper bound.
-import thermal { Drill, Region, Scene, StateTime }
-import ./debrief { engine_drill, only_summary, ranked_names }
-import ./helpers/samples { hazy_air, paint, polished_by_fire, rectangle, sample_camera }
-
-fn painted(name: Str, x: Int, width: Int = 1) -> Region {
-  Region { name, shape: rectangle(x, 0, width, 1), surface: paint, limit_celsius: 150.0 }
-}
+import thermal { Drill, Scene, StateTime }
+import ./helpers/drills { engine_drill, only_summary, ranked_names }
+import ./helpers/rows { strip }
+import ./helpers/samples { hazy_air, paint, polished_by_fire, sample_camera }
 
 test "a summary tells ten minutes of saturation from a dead pixel, and ranks them as before" {
-  hull = Region { ..painted("hull", 0), surface: polished_by_fire, limit_celsius: 250.0 }
-  regions = [hull, painted("tail", 1), painted("door", 2)]
+  hull = strip("hull", 0, polished_by_fire, 250.0)
+  regions = [hull, strip("tail", 1), strip("door", 2)]
   scene = Scene(sample_camera(3, 1), hazy_air, paint, regions)
   var drill = Drill(1000)
   for time_ms in 0..600_000 by 1000 {
@@ -41,7 +38,7 @@ test "a flicker's saturation still counts, and each clause has its place" {
 
 test "a finding with pixels of both kinds counts in both times, up to the latest end" {
   most = Int.max_value()
-  scene = Scene(sample_camera(4, 1), hazy_air, paint, [painted("engine", 0, 4)])
+  scene = Scene(sample_camera(4, 1), hazy_air, paint, [strip("engine", 0, width: 4)])
   var drill = Drill(most)
   drill.add(1, scene.measure([60_000, 60_000, 1000, 1000]))
   engine = only_summary(drill.report(most))

@@ -1,21 +1,9 @@
 import sim
-import thermal { Finding, Range, Reading, Region, Scene, Surface, Verdict }
+import thermal { Finding, Range, Region, Scene, Surface, Verdict }
 import ./helpers/plain { plain_frame }
 import ./helpers/reviews { any_review, each_review, pixels_in }
+import ./helpers/rows { finding_for, measure_row, strip }
 import ./helpers/samples { hazy_air, paint, polished, polished_by_fire, rectangle, sample_camera }
-
-// One pixel of a frame that's one row high.
-fn spot(name: Str, x: Int, surface: Surface, limit_celsius: F32) -> Region {
-  Region { name, shape: rectangle(x, 0, 1, 1), surface, limit_celsius }
-}
-
-fn reading_of(regions: [Region], frame: [u16]) -> Reading {
-  Scene(sample_camera(u16(frame.size), 1), hazy_air, paint, regions).measure(frame)
-}
-
-fn finding_for(surface: Surface, count: u16, limit: F32) -> Finding {
-  reading_of([spot("hull", 0, surface, limit)], [count]).findings[0]
-}
 
 test "the same count is safe on paint, and not on polished metal" {
   expect "{finding_for(paint, 3900, 200.0)}" == "hull: below its limit of 200 °C, at 60 to 72 °C"
@@ -34,28 +22,28 @@ test "an estimate that's exactly at the limit isn't below it" {
 test "one saturated or dead pixel, anywhere, keeps a region from being below any limit" {
   var frame = List.filled(35, u16(3000))
   frame[each(0..35)] = each(u16(0), 60_000)
-  row = Region { ..spot("row", 0, paint, F32.max_value()), shape: rectangle(0, 0, 35, 1) }
-  finding = reading_of([row], frame).findings[0]
+  row = strip("row", 0, paint, F32.max_value(), width: 35)
+  finding = measure_row([row], frame).findings[0]
   expect finding.verdict == :possibly_over and finding.pixels_at_risk == 1
   expect not finding.peak.has_upper_bound()
 }
 
 test "a hot pixel beside a region doesn't count against it" {
-  finding = reading_of([spot("door", 1, paint, 100.0)], [65_535, 3000, 65_535]).findings[0]
+  finding = measure_row([strip("door", 1, paint, 100.0)], [65_535, 3000, 65_535]).findings[0]
   expect finding.verdict == :below and finding.saturated_pixels == 0
 }
 
 test "a region is judged by any other surface that's marked over it, in either order" {
-  (door, hull) = (spot("door", 0, paint, 200.0), spot("hull", 0, polished, 1000.0))
-  ranking = reading_of(each([door, hull], [hull, door]), [3900]).ranking()
+  (door, hull) = (strip("door", 0, paint, 200.0), strip("hull", 0, polished, 1000.0))
+  ranking = measure_row(each([door, hull], [hull, door]), [3900]).ranking()
   expect ranking.map(finding => finding.name) == ["door"]
 }
 
 test "a pixel has no bounds if its count is too low for any one of its surfaces" {
   near_fire = Surface { ..polished, reflected_celsius: Range(300.0, 400.0) }
-  (door, hull) = (spot("door", 0, paint, 200.0), spot("hull", 0, near_fire, 200.0))
-  expect reading_of([door], [14_000]).findings[0].verdict == :over
-  for finding in reading_of(each([door, hull], [hull, door]), [14_000]).findings {
+  (door, hull) = (strip("door", 0, paint, 200.0), strip("hull", 0, near_fire, 200.0))
+  expect measure_row([door], [14_000]).findings[0].verdict == :over
+  for finding in measure_row(each([door, hull], [hull, door]), [14_000]).findings {
     expect finding.verdict == :possibly_over
     expect finding.peak.low == -273.15 and not finding.peak.has_upper_bound()
   }
@@ -74,33 +62,33 @@ test "a finding says whether a pixel was saturated or too low to explain" {
 }
 
 test "a finding gives its saturated pixels, and then those that are too low to explain" {
-  engine = Region { ..spot("engine", 0, paint, 150.0), shape: rectangle(0, 0, 6, 1) }
-  expect "{reading_of([engine], [60_000, 65_535, 1000, 0, 1167, 1168]).findings[0]}"
+  engine = strip("engine", 0, paint, 150.0, width: 6)
+  expect "{measure_row([engine], [60_000, 65_535, 1000, 0, 1167, 1168]).findings[0]}"
     == "engine: over its limit of 150 °C, at 701 °C or more, with no known upper bound; "
       + "2 pixels saturated; 3 pixels too low to explain"
 }
 
 test "a count that one surface can't explain is too low for each region that's marked there" {
-  (door, hull) = (spot("door", 0, paint, 150.0), spot("hull", 0, polished_by_fire, 250.0))
-  expect "{reading_of([door], [1168]).findings[0]}".ends_with("with no known lower bound")
-  for finding in reading_of(each([door, hull], [hull, door]), [1168]).findings {
+  (door, hull) = (strip("door", 0, paint, 150.0), strip("hull", 0, polished_by_fire, 250.0))
+  expect "{measure_row([door], [1168]).findings[0]}".ends_with("with no known lower bound")
+  for finding in measure_row(each([door, hull], [hull, door]), [1168]).findings {
     expect "{finding}".ends_with("; 1 pixel too low to explain")
   }
 }
 
 test "the ranking has what's surely over, then what's unbounded, then the rest" {
   regions = [
-    spot("safe", 0, paint, 200.0),
-    spot("may be a little over", 1, polished, 590.0),
-    spot("may be far over", 2, polished, 200.0),
-    spot("a tie", 2, polished, 200.0),
-    spot("dead pixel", 3, paint, 1000.0),
-    spot("saturated", 4, paint, 1000.0),
-    spot("a little over", 0, paint, 55.0),
-    spot("far over", 0, paint, 10.0),
+    strip("safe", 0, paint, 200.0),
+    strip("may be a little over", 1, polished, 590.0),
+    strip("may be far over", 2, polished, 200.0),
+    strip("a tie", 2, polished, 200.0),
+    strip("dead pixel", 3, paint, 1000.0),
+    strip("saturated", 4, paint, 1000.0),
+    strip("a little over", 0, paint, 55.0),
+    strip("far over", 0, paint, 10.0),
   ]
 
-  ranking = reading_of(regions, [3900, 3900, 3900, 0, 60_000]).ranking()
+  ranking = measure_row(regions, [3900, 3900, 3900, 0, 60_000]).ranking()
   expect ranking.map(finding => finding.region) == [7, 6, 5, 4, 2, 3, 1]
 }
 
@@ -177,7 +165,7 @@ test "a saturated pixel counts in the far corner of a large frame" {
   set_time_limit(120s)
   var frame = List.filled(1280 * 1024, u16(3000))
   frame[frame.size - 1] = 60_000
-  corner = Region { ..spot("corner", 0, paint, 250.0), shape: rectangle(1270, 1014, 10, 10) }
+  corner = Region { ..strip("corner", 0, paint, 250.0), shape: rectangle(1270, 1014, 10, 10) }
   finding = Scene(sample_camera(1280, 1024), hazy_air, paint, [corner]).measure(frame).findings[0]
   expect finding.verdict == :over and not finding.peak.has_upper_bound()
   expect (finding.pixels, finding.pixels_at_risk, finding.saturated_pixels) == (100, 1, 1)
@@ -185,9 +173,9 @@ test "a saturated pixel counts in the far corner of a large frame" {
 
 test "the last of many regions is judged like the first" {
   count = each(70, 300)
-  regions = List.filled_by(count, x => spot("spot {x}", x, paint, 250.0))
+  regions = List.filled_by(count, x => strip("spot {x}", x, paint, 250.0))
   reading =
-    reading_of(regions, List.filled_by(count, x => if x == count - 1 { 60_000 } else { 3000 }))
+    measure_row(regions, List.filled_by(count, x => if x == count - 1 { 60_000 } else { 3000 }))
   expect reading.ranking().map(finding => finding.region) == [count - 1]
   for finding in reading.findings[..count - 1] { expect finding.peak == reading.findings[0].peak }
 }

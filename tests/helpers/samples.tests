@@ -17,7 +17,12 @@ pub fn sample_camera(width: u16, height: u16) -> Camera {
 }
 
 pub const hazy_air = Air { transmission: Range(0.85, 0.95), celsius: Range(10.0, 30.0) }
+pub const clear_air = Air { ..hazy_air, transmission: Range(0.9, 1.0) }
+pub const vacuum = Air { ..hazy_air, transmission: Range.exactly(1.0) }
+
 pub const paint = Surface { emissivity: Range(0.88, 0.95), reflected_celsius: Range(0.0, 40.0) }
+pub const soot = Surface { ..paint, emissivity: Range(0.9, 1.0) }
+pub const perfect_radiator = Surface { ..paint, emissivity: Range.exactly(1.0) }
 pub const polished = Surface { emissivity: Range(0.04, 0.12), reflected_celsius: Range(0.0, 40.0) }
 pub const polished_by_fire = Surface { ..polished, reflected_celsius: Range(0.0, 1000.0) }
 
