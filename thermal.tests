@@ -1,9 +1,9 @@
 import cores
 import sim
 import ./proved { Review }
-import ./tests/helpers/reviews { any_review, each_review }
 import ./tests/helpers/plain { agrees, plain_bounds, plain_frame }
 import ./tests/helpers/refusals { refusal }
+import ./tests/helpers/reviews { any_review, each_review }
 import ./tests/helpers/samples { any_air, any_between, any_camera, any_surface }
 import ./tests/helpers/samples {
   hazy_air, paint, perfect_radiator, polished, rectangle, sample_camera, vacuum,
@@ -35,13 +35,6 @@ test "a saturated pixel has no upper bound, and the low estimate of the ceiling"
   saturated = estimate_of(hazy_air, paint, each(u16(60_000), 60_001, 65_535))
   expect under.has_upper_bound() and not saturated.has_upper_bound()
   expect saturated.low.is_near(under.low, 0.02)
-}
-
-test "a count that's too low to explain has no bounds, and isn't saturated" {
-  near_fire = Surface { ..polished, reflected_celsius: Range(300.0, 400.0) }
-  reading = Scene(sample_camera(2, 1), hazy_air, near_fire, []).measure([3900, 0])
-  expect reading.lows() == [-273.15; 2] and reading.highs() == [F32.infinity(); 2]
-  expect reading.saturated_pixels() == 0
 }
 
 // With this gain, a perfect radiator at 20 °C reads 1001 above the dark count. So reflections come

@@ -1,6 +1,6 @@
 // Drills whose readings don't all have the same regions.
-import thermal { Drill, Report }
-import ./helpers/drills { reading_of }
+import thermal { Drill, Report, StateTime }
+import ./helpers/drills { longest_times, only_summary, ranked_names, reading_of }
 
 fn lines_of(report: Report) -> List<Text> { report.summaries.map(summary => "{summary}") }
 
@@ -37,4 +37,33 @@ test "each finding's hold still runs out, whatever other readings come" {
   engine = "engine: over its limit of 150 °C, at 165 to 190 °C; "
     + "over for 0.300 s, first at 0.000 s; unseen for 0.600 s, first at 0.300 s"
   expect lines_of(drill.report(900)) == [engine, tail]
+}
+
+test "regions are matched by name as the camera pans" {
+  var drill = Drill(1000)
+  drill.add(0, reading_of([("engine", 2645), ("tail", 2645)]))
+  drill.add(400, reading_of([("tail", 3900), ("hull", 3900)]))
+  drill.add(900, reading_of([("hull", 2630), ("engine", 2645), ("tail", 2645)]))
+  report = drill.report(1500)
+  expect report.summaries.map(summary => summary.name) == ["engine", "tail", "hull"]
+  expect report.summaries[1].worst_ms == 400 and longest_times(report.summaries[2]) == (0, 900)
+  expect ranked_names(report) == ["hull"]
+  expect report.summaries.map(summary => "{summary}") == [
+    "engine: below its limit of 150 °C, at 14 to 25 °C",
+    "tail: below its limit of 150 °C, at 60 to 72 °C",
+    "hull: possibly over its limit of 250 °C, at 157 to 597 °C; "
+      + "possibly over for 0.500 s, first at 0.400 s; unseen for 0.400 s, first at 0.000 s; "
+      + "below since 0.900 s",
+  ]
+}
+
+test "a reading with no regions ends no finding, but its time counts as the last" {
+  var drill = Drill(1000)
+  drill.add(0, reading_of([]))
+  expect drill.report(1).summaries.is_empty()
+  drill.add(1, reading_of([("engine", 2645)]))
+  drill.add(5, reading_of([]))
+  expect only_summary(drill.report(100)).below == StateTime { total_ms: 99, first_ms: 1 }
+  expect drill.add(5, reading_of([("engine", 2645)])) fails :early_time(_)
+  expect drill.report(5) fails :early_end(_)
 }

@@ -32,35 +32,6 @@ test "a gap in the recording isn't cleared, unless the hold covers it" {
   expect "{only_summary(held)}" == "engine: below its limit of 150 °C, at 60 to 72 °C"
 }
 
-test "regions are matched by name as the camera pans" {
-  var drill = Drill(1000)
-  drill.add(0, reading_of([("engine", 2645), ("tail", 2645)]))
-  drill.add(400, reading_of([("tail", 3900), ("hull", 3900)]))
-  drill.add(900, reading_of([("hull", 2630), ("engine", 2645), ("tail", 2645)]))
-  report = drill.report(1500)
-  expect report.summaries.map(summary => summary.name) == ["engine", "tail", "hull"]
-  expect report.summaries[1].worst_ms == 400 and longest_times(report.summaries[2]) == (0, 900)
-  expect ranked_names(report) == ["hull"]
-  expect report.summaries.map(summary => "{summary}") == [
-    "engine: below its limit of 150 °C, at 14 to 25 °C",
-    "tail: below its limit of 150 °C, at 60 to 72 °C",
-    "hull: possibly over its limit of 250 °C, at 157 to 597 °C; "
-      + "possibly over for 0.500 s, first at 0.400 s; unseen for 0.400 s, first at 0.000 s; "
-      + "below since 0.900 s",
-  ]
-}
-
-test "dropped frames pause a spell over" {
-  drill =
-    engine_drill(100, [(0, 9000), (33, 9000), (400, 9000), (433, 7600), (467, 3900), (500, 9000)])
-  engine = only_summary(drill.report(533))
-  expect engine.below == StateTime { total_ms: 33, first_ms: 467 }
-  expect longest_times(engine) == (166, 467) and engine.worst_ms == 0
-  expect "{engine}"
-    == "engine: over its limit of 150 °C, at 165 to 190 °C; over for 0.199 s, first at 0.000 s; "
-      + "possibly over for 0.034 s, first at 0.433 s; unseen for 0.267 s, first at 0.133 s"
-}
-
 test "the ranking goes by time, and then by the peak" {
   var drill = Drill(1000)
   drill.add(0, reading_of([("tail", 60_000), ("engine", 9000), ("gear", 1000), ("door", 12_000)]))
@@ -122,17 +93,6 @@ test "names that differ at all are different regions" {
   }
 
   expect drill.report(4).summaries.map(summary => summary.name[..]) == names
-}
-
-test "a reading with no regions ends no finding, but its time counts as the last" {
-  var drill = Drill(1000)
-  drill.add(0, reading_of([]))
-  expect drill.report(1).summaries.is_empty()
-  drill.add(1, reading_of([("engine", 2645)]))
-  drill.add(5, reading_of([]))
-  expect only_summary(drill.report(100)).below == StateTime { total_ms: 99, first_ms: 1 }
-  expect drill.add(5, reading_of([("engine", 2645)])) fails :early_time(_)
-  expect drill.report(5) fails :early_end(_)
 }
 
 test "a reading may come before the end of an earlier report" {

@@ -1,5 +1,5 @@
-// Drills that have a shortest spell. A count of 3900 is below, 7600 is possibly over, and 9000 and
-// 12,000 are over.
+// Spells over, their pauses, and those that are only flickers. A count of 3900 is below, 7600 is
+// possibly over, and 9000 and 12,000 are over.
 import thermal { Drill, StateTime }
 import ./helpers/drills { engine_drill, longest_times, only_summary, ranked_names, reading_of }
 import ./helpers/refusals { refusal }
@@ -139,6 +139,17 @@ test "frames that come just after the hold ends don't cut heat into flickers" {
       + "over for 594.000 s, first at 0.000 s; unseen for 6.000 s, first at 0.099 s; "
       + "saturated for 594.000 s, first at 0.000 s"
   expect engine.longest_over_ms == 594_000
+}
+
+test "dropped frames pause a spell over" {
+  drill =
+    engine_drill(100, [(0, 9000), (33, 9000), (400, 9000), (433, 7600), (467, 3900), (500, 9000)])
+  engine = only_summary(drill.report(533))
+  expect engine.below == StateTime { total_ms: 33, first_ms: 467 }
+  expect longest_times(engine) == (166, 467) and engine.worst_ms == 0
+  expect "{engine}"
+    == "engine: over its limit of 150 °C, at 165 to 190 °C; over for 0.199 s, first at 0.000 s; "
+      + "possibly over for 0.034 s, first at 0.433 s; unseen for 0.267 s, first at 0.133 s"
 }
 
 test "dropped frames don't cut heat into flickers" {

@@ -2,8 +2,8 @@
 import sim
 import thermal { BadScale, Bound, Reading }
 import ./helpers/colors { amber, blue, clear, color_at, gray, magenta, red }
-import ./helpers/reviews { any_review, each_review }
 import ./helpers/plain { plain_covers }
+import ./helpers/reviews { any_review, each_review }
 import ./helpers/rows { measure_row, strip }
 import ./helpers/samples { paint, polished_by_fire }
 import ./helpers/scalar { scalar_heat }

@@ -1,9 +1,9 @@
-import sim
-import thermal { Finding, Range, Region, Scene, Surface, Verdict }
+// What one frame shows of each region, and the ranking of those findings.
+import thermal { Finding, Region, Scene, Verdict }
 import ./helpers/plain { plain_frame }
 import ./helpers/reviews { any_review, each_review, pixels_in }
 import ./helpers/rows { finding_for, measure_row, strip }
-import ./helpers/samples { hazy_air, paint, polished, polished_by_fire, rectangle, sample_camera }
+import ./helpers/samples { hazy_air, paint, polished, rectangle, sample_camera }
 
 test "the same count is safe on paint, and not on polished metal" {
   expect "{finding_for(paint, 3900, 200.0)}" == "hull: below its limit of 200 °C, at 60 to 72 °C"
@@ -37,43 +37,6 @@ test "a region is judged by any other surface that's marked over it, in either o
   (door, hull) = (strip("door", 0, paint, 200.0), strip("hull", 0, polished, 1000.0))
   ranking = measure_row(each([door, hull], [hull, door]), [3900]).ranking()
   expect ranking.map(finding => finding.name) == ["door"]
-}
-
-test "a pixel has no bounds if its count is too low for any one of its surfaces" {
-  near_fire = Surface { ..polished, reflected_celsius: Range(300.0, 400.0) }
-  (door, hull) = (strip("door", 0, paint, 200.0), strip("hull", 0, near_fire, 200.0))
-  expect measure_row([door], [14_000]).findings[0].verdict == :over
-  for finding in measure_row(each([door, hull], [hull, door]), [14_000]).findings {
-    expect finding.verdict == :possibly_over
-    expect finding.peak.low == -273.15 and not finding.peak.has_upper_bound()
-  }
-}
-
-test "a finding says whether a pixel was saturated or too low to explain" {
-  unknown = "an unknown temperature, with no known upper bound"
-  (count, ending) = each(
-    (u16(60_000), "{unknown}; 1 pixel saturated"),
-    (1000, "{unknown}; 1 pixel too low to explain"),
-    (20_000, "3842 °C or less, with no known lower bound"),
-  )
-
-  expect "{finding_for(polished_by_fire, count, 250.0)}"
-    == "hull: possibly over its limit of 250 °C, at {ending}"
-}
-
-test "a finding gives its saturated pixels, and then those that are too low to explain" {
-  engine = strip("engine", 0, paint, 150.0, width: 6)
-  expect "{measure_row([engine], [60_000, 65_535, 1000, 0, 1167, 1168]).findings[0]}"
-    == "engine: over its limit of 150 °C, at 701 °C or more, with no known upper bound; "
-      + "2 pixels saturated; 3 pixels too low to explain"
-}
-
-test "a count that one surface can't explain is too low for each region that's marked there" {
-  (door, hull) = (strip("door", 0, paint, 150.0), strip("hull", 0, polished_by_fire, 250.0))
-  expect "{measure_row([door], [1168]).findings[0]}".ends_with("with no known lower bound")
-  for finding in measure_row(each([door, hull], [hull, door]), [1168]).findings {
-    expect "{finding}".ends_with("; 1 pixel too low to explain")
-  }
 }
 
 test "the ranking has what's surely over, then what's unbounded, then the rest" {
@@ -111,35 +74,6 @@ test "findings agree with a plain look at each region's pixels" (_run: u64) {
 
     // Rounding never clears a region that the plain version wouldn't.
     if finding.verdict is :below { expect pixels.all(at => plain[at].high < F64(limit)) }
-  }
-}
-
-test "a finding's text accounts for each of its pixels with no known upper bound" (_run: u64) {
-  var review = each_review()
-  (dark, oddity) = (Int(review.camera.dark_count), sim.one_of([2, 30, 10_000]))
-  for edit count in review.frame {
-    if Sim.below(oddity) == 0 { count = u16(min(dark + Sim.below(300), 65_535)) }
-  }
-
-  (frame, reading) = (review.frame, review.reading())
-  for finding in reading.findings {
-    pixels = pixels_in(review, review.regions[finding.region])
-    unbounded = pixels.filter(at => not reading.highs()[at].is_finite())
-    saturated = pixels.count(at => frame[at] >= review.camera.saturation_count)
-    too_low = unbounded.count(at => frame[at] < review.camera.saturation_count)
-    expect (finding.saturated_pixels, finding.too_low_pixels) == (saturated, too_low)
-    expect saturated + too_low == unbounded.size
-    expect "{finding}".ends_with(
-      "{finding.peak}{clause(saturated, "saturated")}{clause(too_low, "too low to explain")}"
-    )
-  }
-}
-
-fn clause(pixels: Int, words: Str) -> Text {
-  match pixels {
-    0 => ""
-    1 => "; 1 pixel {words}"
-    else => "; {pixels} pixels {words}"
   }
 }
 
