@@ -1,36 +1,14 @@
 // Reviews frames of the greatest width and the greatest height, and checks every pixel.
-import thermal { Air, Camera, Range, Rectangle, Region, Scene, Shape, Surface }
-
-const air = Air { transmission: Range(0.85, 0.95), celsius: Range(10.0, 30.0) }
-const paint = Surface { emissivity: Range(0.88, 0.95), reflected_celsius: Range(0.0, 40.0) }
-const polished = Surface { emissivity: Range(0.04, 0.12), reflected_celsius: Range(0.0, 40.0) }
+import thermal { Rectangle, Region, Scene, Shape }
+import ./common { air, camera_of, check, paint, polished, saturated }
 
 // This count is below 250 °C on paint, and may be over that on polished metal.
 const warm: u16 = 3900
-const saturated: u16 = 60_000
 
 const clear: u32 = 0
 const amber: u32 = 0xc0_00_b0_ff
 const magenta: u32 = 0xff_ff_00_ff
 const gray: u32 = 0xff_80_80_80
-
-data Mismatch { what: Text }
-
-fn check(is_right: Bool, what: Str) {
-  if not is_right { fail Mismatch { what } }
-}
-
-fn camera_of(width: u16, height: u16) -> Camera {
-  Camera {
-    width,
-    height,
-    wavelength_microns: 10.0,
-    gain: 220_000.0,
-    dark_count: 1000,
-    noise_counts: 4,
-    saturation_count: saturated,
-  }
-}
 
 // Each kind of shape marks the last 10 by 10 pixels, and the very last is saturated.
 fn review(width: u16, height: u16) {

@@ -1,29 +1,11 @@
 // Reviews three ten-minute drills of 18,000 readings with 40 regions each. One keeps its names, and
 // the others have new ones in every reading, which would take minutes if adding visited each known
 // name.
-import thermal { Air, Camera, Drill, Range, Reading, Rectangle, Region, Scene, Surface }
-
-const air = Air { transmission: Range(0.85, 0.95), celsius: Range(10.0, 30.0) }
-const paint = Surface { emissivity: Range(0.88, 0.95), reflected_celsius: Range(0.0, 40.0) }
-
-const camera = Camera {
-  width: 40,
-  height: 1,
-  wavelength_microns: 10.0,
-  gain: 220_000.0,
-  dark_count: 1000,
-  noise_counts: 4,
-  saturation_count: 60_000,
-}
-
-data Mismatch { what: Text }
-
-fn check(is_right: Bool, what: Str) {
-  if not is_right { fail Mismatch { what } }
-}
+import thermal { Drill, Reading, Rectangle, Region, Scene }
+import ./common { air, camera_of, check, paint }
 
 // Only the last region ever gets hot.
-fn reading_of(index: Int, first_name: Int) -> Reading {
+fn nth_reading(index: Int, first_name: Int) -> Reading {
   regions = List.filled_by(40, x => Region {
     name: "region {first_name + x}",
     shape: :rectangle(Rectangle { x, y: 0, width: 1, height: 1 }),
@@ -32,14 +14,14 @@ fn reading_of(index: Int, first_name: Int) -> Reading {
   })
 
   frame = List.filled_by(40, x => if x == 39 and 3600 <= index < 6300 { u16(9000) } else { 2645 })
-  Scene(camera, air, paint, regions).measure(frame)
+  Scene(camera_of(40, 1), air, paint, regions).measure(frame)
 }
 
 // Each name is seen once, and its finding stands to the end. So heat after 150 s is a flicker,
 // and just the first reading's regions are cleared.
 fn check_flickers() {
   var drill = Drill(600_000, 450_000)
-  for index in 0..18_000 { drill.add(index * 100 / 3, reading_of(index, 40 * index)) }
+  for index in 0..18_000 { drill.add(index * 100 / 3, nth_reading(index, 40 * index)) }
 
   ranking = drill.report(600_000).ranking()
   check(ranking.size == 720_000 - 40, "the size of the ranking with flickers")
@@ -61,8 +43,8 @@ fn main() {
 
   var steady = Drill(100), panning = Drill(100)
   for index in 0..18_000 {
-    steady.add(index * 100 / 3, reading_of(index, 0))
-    panning.add(index * 100 / 3, reading_of(index, 40 * index))
+    steady.add(index * 100 / 3, nth_reading(index, 0))
+    panning.add(index * 100 / 3, nth_reading(index, 40 * index))
   }
 
   line = "region 39: over its limit of 150 °C, at 165 to 190 °C; "
