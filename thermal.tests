@@ -131,6 +131,40 @@ test "a bad scene is refused, and the part at fault is named" {
   }
 }
 
+test "a scene's faults are named in order, as each is mended" {
+  nothing = Range(0.0, 0.1)
+  mirror = Surface { ..paint, emissivity: nothing }
+  var camera = Camera { ..sample_camera(1, 1), gain: 0.5 }
+  var air = Air { ..hazy_air, transmission: nothing }, background = mirror
+  var regions = [
+    Region { name: "door", shape: rectangle(1, 0, 1, 1), surface: mirror, limit_celsius: -300.0 },
+    Region { name: "tail", shape: rectangle(0, 0, 1, 1), surface: paint, limit_celsius: F32.nan() },
+  ]
+
+  expect scene_refusal(camera, air, background, regions)
+    == "the camera: the gain must be from 1 to 1e12"
+  camera = sample_camera(1, 1)
+  expect scene_refusal(camera, air, background, regions)
+    == "the air: the transmission must be a range within 0.001 to 1"
+  air = hazy_air
+  expect scene_refusal(camera, air, background, regions)
+    == "the background: the emissivity must be a range within 0.001 to 1"
+  background = paint
+  expect scene_refusal(camera, air, background, regions)
+    == "region 0: the emissivity must be a range within 0.001 to 1"
+  regions[0].surface = paint
+  expect scene_refusal(camera, air, background, regions)
+    == "region 0: the limit must be at least -273.15 °C, which is absolute zero"
+  regions[0].limit_celsius = 150.0
+  expect scene_refusal(camera, air, background, regions)
+    == "region 0: the shape must be inside the frame"
+  regions[0].shape = rectangle(0, 0, 1, 1)
+  expect scene_refusal(camera, air, background, regions)
+    == "region 1: the limit must be a finite number"
+  regions[1].limit_celsius = 150.0
+  expect scene_refusal(camera, air, background, regions) == "accepted"
+}
+
 test "a limit under absolute zero is refused, and one at it is accepted" {
   camera = sample_camera(1, 1)
   door = Region {

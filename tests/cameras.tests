@@ -1,6 +1,8 @@
-// Drills whose readings don't all have the same regions.
+// Drills whose readings come from several cameras or scenes.
 import thermal { Drill, Report, StateTime }
 import ./helpers/drills { longest_times, only_summary, ranked_names, reading_of }
+import ./helpers/rows { measure_row, strip }
+import ./helpers/samples { polished_by_fire }
 
 fn lines_of(report: Report) -> List<Text> { report.summaries.map(summary => "{summary}") }
 
@@ -66,4 +68,32 @@ test "a reading with no regions ends no finding, but its time counts as the last
   expect only_summary(drill.report(100)).below == StateTime { total_ms: 99, first_ms: 1 }
   expect drill.add(5, reading_of([("engine", 2645)])) fails :early_time(_)
   expect drill.report(5) fails :early_end(_)
+}
+
+test "an overlap that begins during a drill ends a region's time over" {
+  (door, hull) = (strip("door", 0), strip("hull", 0, polished_by_fire, 250.0))
+  var drill = Drill(1000)
+  drill.add(0, measure_row([door], [20_000]))
+  drill.add(1000, measure_row([door, hull], [20_000]))
+  expect drill.report(2000).ranking().map(summary => "{summary}") == [
+    "door: over its limit of 150 °C, at 314 to 3842 °C; over for 1.000 s, first at 0.000 s; "
+      + "possibly over for 1.000 s, first at 1.000 s",
+    "hull: possibly over its limit of 250 °C, at 3842 °C or less, with no known lower bound; "
+      + "possibly over for 1.000 s, first at 1.000 s; unseen for 1.000 s, first at 0.000 s",
+  ]
+}
+
+test "two cameras that share a name end each other's findings" {
+  (hot, cool) = (reading_of([("engine", 12_000)]), reading_of([("engine", 2645)]))
+  var drill = Drill(1000, 500)
+  for time_ms in 0..600_000 by 100 {
+    drill.add(time_ms, hot)
+    drill.add(time_ms + 50, cool)
+  }
+
+  engine = only_summary(drill.report(600_000))
+  expect "{engine}"
+    == "engine: possibly over its limit of 150 °C, at 212 to 242 °C; "
+      + "possibly over for 300.000 s, first at 0.000 s; below since 599.950 s; 6000 flickers ignored"
+  expect longest_times(engine) == (0, 50)
 }

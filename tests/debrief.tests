@@ -2,6 +2,8 @@
 import thermal { Drill, StateTime }
 import ./helpers/drills { engine_drill, longest_times, only_summary, ranked_names, reading_of }
 import ./helpers/refusals { refusal }
+import ./helpers/rows { measure_row, strip }
+import ./helpers/samples { paint }
 
 test "an engine heats and cools" {
   drill = engine_drill(1000, [(0, 2645), (1000, 7600), (2000, 9000), (3000, 12_000), (4000, 3900)])
@@ -128,4 +130,52 @@ test "each refusal says what's wrong, and leaves the drill as it was" {
 
   drill.add(500, reading_of([("engine", 3900)]))
   expect "{only_summary(drill.report(1000))}" == "engine: below its limit of 150 °C, at 60 to 72 °C"
+}
+
+test "a reading with several faults is refused for its time, or else its first region at fault" {
+  var drill = engine_drill(1000, [(0, 2645)])
+  (engine, tail) = (strip("engine", 0, paint, 200.0), strip("tail", 1))
+  other_tail = strip("tail", 2)
+  engine_first = measure_row([engine, tail, other_tail], [9000; 3])
+  tails_first = measure_row([tail, other_tail, engine], [9000; 3])
+  expect refusal(() => drill.add(0, engine_first))
+    == "a reading's time must be after the last reading's time of 0 ms, but it's 0 ms"
+  expect refusal(() => drill.add(500, engine_first))
+    == "the limit of \"engine\" must stay 150 °C, but it's 200 °C"
+  expect refusal(() => drill.add(500, tails_first))
+    == "two regions of the reading are both called \"tail\""
+
+  drill.add(100, reading_of([("engine", 3900)]))
+  expect "{only_summary(drill.report(1000))}" == "engine: below its limit of 150 °C, at 60 to 72 °C"
+}
+
+test "limits of 0 and -0 are the same, and a summary shows the first" {
+  var drill = Drill(1000)
+  drill.add(0, reading_of([("engine", 2645)], 0.0))
+  drill.add(500, reading_of([("engine", 3900)], -0.0))
+  engine = only_summary(drill.report(1000))
+  expect "{engine}"
+    == "engine: over its limit of 0 °C, at 60 to 72 °C; over for 1.000 s, first at 0.000 s"
+
+  // The worst finding is the one with a limit of -0.
+  expect engine.limit_celsius.bits() == 0 and engine.worst.limit_celsius.bits() != 0
+}
+
+test "a summary can have every clause at once" {
+  steps: [(Int, u16)] = [
+    (0, 9000),
+    (1000, 60_000),
+    (1050, 2645),
+    (2000, 12_000),
+    (2050, 1000),
+    (2100, 2645),
+  ]
+  engine = only_summary(engine_drill(100, steps, 150).report(2200))
+  expect "{engine}"
+    == "engine: over its limit of 150 °C, at 701 °C or more, with no known upper bound; "
+      + "over for 0.150 s, first at 0.000 s; possibly over for 0.100 s, first at 2.000 s; "
+      + "unseen for 1.750 s, first at 0.100 s; saturated for 0.050 s, first at 1.000 s; "
+      + "too low to explain for 0.050 s, first at 2.050 s; below since 2.100 s; 1 flicker ignored"
+  expect longest_times(engine) == (150, 1050)
+  expect engine.worst_ms == 1000 and engine.worst == reading_of([("engine", 60_000)]).findings[0]
 }

@@ -1,5 +1,6 @@
 // Ranges that have no known lower bound, and how they're put into words.
 import thermal { Estimate }
+import ./helpers/colors { amber, color_at, gray }
 import ./helpers/reviews { any_review }
 import ./helpers/rows { measure_row, strip }
 import ./helpers/samples { polished, polished_by_fire }
@@ -21,6 +22,18 @@ test "a saturated pixel that reflections could explain is at an unknown temperat
     == "hull: possibly over its limit of 250 °C, "
       + "at an unknown temperature, with no known upper bound; 1 pixel saturated"
   expect reading.saturated_pixels() == 1 and reading.findings[0].saturated_pixels == 1
+}
+
+test "gray ends at the first count that has a lower bound, however cold that is" {
+  (count, range, color) = each(
+    (u16(3149), "405 °C or less, with no known lower bound", gray),
+    (3150, "-124 to 405 °C", [0, 0, 0, 255]),
+  )
+
+  reading = measure_row([strip("hull", 0, polished, 250.0)], [count])
+  expect "{reading.findings[0]}" == "hull: possibly over its limit of 250 °C, at {range}"
+  expect color_at(reading.heat_overlay(:low, 0.0, 765.0), 0) == color
+  expect color_at(reading.risk_overlay(), 0) == amber
 }
 
 fn numbers_in(text: Str) -> List<F32> { text.words().filter_map(word => word.to_f32()) }

@@ -86,6 +86,18 @@ test "a camera that can't see cool things is believed at its dark count" {
     == "panel: below its limit of 600 °C, at 484 °C or less, with no known lower bound"
 }
 
+test "a blank frame clears a region on a 4-micron camera, if air and surface may add nothing" {
+  camera = Camera { ..sample_camera(1, 1), wavelength_microns: 4.0, gain: 3e8 }
+  cleared = Scene(camera, clear_air, paint, [strip("panel", 0, soot)]).measure([1000])
+  expect "{cleared.findings[0]}"
+    == "panel: below its limit of 150 °C, at -73 °C or less, with no known lower bound"
+
+  usual = Scene(camera, hazy_air, paint, [strip("panel", 0)]).measure([1000])
+  expect "{usual.findings[0]}"
+    == "panel: possibly over its limit of 150 °C, "
+      + "at an unknown temperature, with no known upper bound; 1 pixel too low to explain"
+}
+
 test "a wing at a winter drill is still cleared" {
   air = Air { ..hazy_air, celsius: Range(-50.0, -40.0) }
   wing = strip("wing", 0, Surface { ..paint, reflected_celsius: Range(-60.0, -40.0) })
