@@ -138,8 +138,8 @@ internal spec fn Track.follows(
     and @standing.has_saturated == shows(last.finding, :saturated)
     and @standing.has_too_low == shows(last.finding, :too_low)
     and @timeline.end_ms == time_ms
-    and @timeline.shortest_spell_ms == shortest_ms
-    and @timeline.open_spell_ms == spell_until(earlier, hold_ms, time_ms)
+    and @timeline.spells.shortest_ms == shortest_ms
+    and @timeline.spells.open.length_ms == spell_until(earlier, hold_ms, time_ms)
     and @timeline.total(:over) == time_over(earlier, hold_ms, shortest_ms, time_ms)
     and @timeline.total(:over) + @timeline.total(:possibly_over)
       == time_at_risk(earlier, hold_ms, time_ms)
@@ -200,7 +200,7 @@ pub fn Track.see(
   hold_ms: Int,
   earlier: ProofOnly<List<Sighting>>,
 ) {
-  spec shortest_ms = old @timeline.shortest_spell_ms
+  spec shortest_ms = old @timeline.spells.shortest_ms
   require time_ms > @timeline.end_ms, hold_ms >= 1
   proved require @follows(earlier, hold_ms, shortest_ms)
 
@@ -244,9 +244,9 @@ pub fn Track.summary(self, end_ms: Int, hold_ms: Int) -> Summary {
     unseen: timeline.unseen,
     saturated: ended.saturated,
     too_low: ended.too_low,
-    longest_over_ms: timeline.longest_over_ms,
-    longest_not_below_ms: timeline.not_below_spell.longest_ms,
-    flickers: timeline.flickers,
+    longest_over_ms: timeline.spells.longest_ms,
+    longest_not_below_ms: timeline.not_below.longest_ms,
+    flickers: timeline.spells.flickers,
     below_since_ms: timeline.below_since_ms,
     worst: @worst,
     worst_ms: @worst_ms,

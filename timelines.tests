@@ -13,11 +13,11 @@ test "each state has its total, and the time that it first began" {
   expect timeline.possibly_over == StateTime { total_ms: 0, first_ms: none }
 }
 
-test "unseen time only pauses a spell over, and only below breaks the other kind" {
+test "unseen time only pauses a spell over, and only below breaks a streak not below" {
   between = each(State.possibly_over, State.unseen, State.below)
   timeline = timeline_of([(:over, 10), (:over, 20), (between, 21), (:over, 36)])
-  expect timeline.longest_over_ms == if between is :unseen { 35 } else { 20 }
-  expect timeline.not_below_spell.longest_ms == if between is :below { 20 } else { 36 }
+  expect timeline.spells.longest_ms == if between is :unseen { 35 } else { 20 }
+  expect timeline.not_below.longest_ms == if between is :below { 20 } else { 36 }
 }
 
 test "a timeline is below since its last break, and only if it ends below" {
@@ -35,7 +35,7 @@ test "a spell that's just long enough counts in full, from its first moment" {
   timeline = timeline_of([(:below, 10), (:over, 12), (:over, 15), (:below, 20)], 5)
   expect timeline.over == StateTime { total_ms: 5, first_ms: 10 }
   expect timeline.possibly_over == StateTime {}
-  expect timeline.longest_over_ms == 5 and timeline.flickers == 0
+  expect timeline.spells.longest_ms == 5 and timeline.spells.flickers == 0
 }
 
 test "a flicker is time possibly over, whatever is on either side of it" {
@@ -43,5 +43,5 @@ test "a flicker is time possibly over, whatever is on either side of it" {
   after = each(State.possibly_over, State.unseen, State.below)
   flicker = timeline_of([(before, 10), (:over, 12), (:over, 14), (after, 20)], 5)
   doubt = timeline_of([(before, 10), (:possibly_over, 14), (after, 20)], 5)
-  expect flicker == Timeline { ..doubt, flickers: 1 }
+  expect flicker == Timeline { ..doubt, spells: Spells { ..doubt.spells, flickers: 1 } }
 }

@@ -77,7 +77,7 @@ fn PlainDrill.summary(self, name: Str, end_ms: Int) -> Summary {
     saturated: time_of(standing.map(finding => (finding?.saturated_pixels else 0) > 0)),
     too_low: time_of(standing.map(finding => (finding?.too_low_pixels else 0) > 0)),
     longest_over_ms: spells_in(states).map(spell => spell.size).max() else 0,
-    longest_not_below_ms: longest_spell(states.map(state => state != "below")),
+    longest_not_below_ms: longest_streak(states.map(state => state != "below")),
     flickers: flickers.size,
     below_since_ms: if below_from < end_ms { below_from } else { none },
     worst: worst.finding,
@@ -97,8 +97,8 @@ fn time_of(holds: [Bool]) -> StateTime {
   StateTime { total_ms: holds.count(each => each), first_ms: holds.find(true) }
 }
 
-fn longest_spell(holds: [Bool]) -> Int {
-  holds.split_where(each => not each).map(spell => spell.size).max() else 0
+fn longest_streak(holds: [Bool]) -> Int {
+  holds.split_where(each => not each).map(streak => streak.size).max() else 0
 }
 
 // Takes out the worst that's left, again and again.
