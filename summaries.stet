@@ -3,7 +3,7 @@ import ./estimate { Estimate }
 import ./findings { Finding, Verdict }
 import ./histories { History, Sighting, shows, spell_until, time_at_risk, time_in, time_over }
 import ./response { greater }
-import ./timelines { State, StateTime, Timeline }
+import ./timelines { State, StateTime, Status, Timeline }
 
 pub table DrillVerdict  | words: Str {
   over                  | "over"
@@ -98,10 +98,8 @@ fn clause(words: Str, time: StateTime) -> Text {
 fn seconds(ms: Int) -> Text { "{ms / 1000}.{(ms % 1000).zero_pad(3)} s" }
 
 // What a finding says of the time that it stands for.
-data Standing { state: State, has_saturated: Bool, has_too_low: Bool }
-
-fn Standing.new(finding: Finding) -> Standing {
-  Standing {
+fn status_of(finding: Finding) -> Status {
+  Status {
     state: state_of(finding.verdict),
     has_saturated: finding.saturated_pixels > 0,
     has_too_low: finding.too_low_pixels > 0,
@@ -115,14 +113,11 @@ pub type Track {
   pub readonly worst: Finding,
   worst_ms: Int,
   pub readonly timeline: Timeline,
-  saturated: StateTime = StateTime {},
-  too_low: StateTime = StateTime {},
 
   // The last finding, which begins where the timeline ends. How long it stands isn't known yet.
-  standing: Standing,
+  standing: Status,
 }
   claim @limit_celsius.is_finite() and not @peak.low.is_nan() and not @peak.high.is_nan()
-  claim 0 <= @saturated.total_ms <= @timeline.end_ms and 0 <= @too_low.total_ms <= @timeline.end_ms
 
 // Whether the track stands at the last of these findings, and has the totals and the spell that
 // the earlier ones give.
@@ -144,8 +139,8 @@ internal spec fn Track.follows(
     and @timeline.total(:over) + @timeline.total(:possibly_over)
       == time_at_risk(earlier, hold_ms, time_ms)
     and @timeline.total(:below) == time_in(earlier, hold_ms, :below, time_ms)
-    and @saturated.total_ms == time_in(earlier, hold_ms, :saturated, time_ms)
-    and @too_low.total_ms == time_in(earlier, hold_ms, :too_low, time_ms)
+    and @timeline.saturated.total_ms == time_in(earlier, hold_ms, :saturated, time_ms)
+    and @timeline.too_low.total_ms == time_in(earlier, hold_ms, :too_low, time_ms)
 }
 
 // Whether a finding has the track's limit, and is no hotter than its peak.
@@ -161,14 +156,14 @@ pub fn Track.new(finding: Finding, time_ms: Int, shortest_spell_ms: Int) -> Trac
   proved require finding.is_sound()
 
   var timeline = Timeline(shortest_spell_ms)
-  timeline.extend(:unseen, time_ms)
+  timeline.extend(Status { state: :unseen }, time_ms)
   Track {
     limit_celsius: finding.limit_celsius,
     peak: finding.peak,
     worst: finding,
     worst_ms: time_ms,
     timeline,
-    standing: Standing(finding),
+    standing: status_of(finding),
   }
 }
 
@@ -186,10 +181,8 @@ fn Track.advance(edit self, time_ms: Int, hold_ms: Int) {
 
   start_ms = @timeline.end_ms
   span_ms = min(hold_ms, time_ms - start_ms)
-  if @standing.has_saturated { @saturated.add(start_ms, span_ms) }
-  if @standing.has_too_low { @too_low.add(start_ms, span_ms) }
-  @timeline.extend(@standing.state, start_ms + span_ms)
-  @timeline.extend(:unseen, time_ms)
+  @timeline.extend(@standing, start_ms + span_ms)
+  @timeline.extend(Status { state: :unseen }, time_ms)
 }
 
 // Adds a finding, which ends the last one.
@@ -207,7 +200,7 @@ pub fn Track.see(
   claim @follows(earlier + [Sighting { time_ms, finding }], hold_ms, shortest_ms)
 
   @advance(time_ms, hold_ms)
-  @standing = Standing(finding)
+  @standing = status_of(finding)
   @peak = Estimate {
     low: greater(finding.peak.low, @peak.low),
     high: greater(finding.peak.high, @peak.high),
@@ -242,8 +235,8 @@ pub fn Track.summary(self, end_ms: Int, hold_ms: Int) -> Summary {
     possibly_over: timeline.possibly_over,
     below: timeline.below,
     unseen: timeline.unseen,
-    saturated: ended.saturated,
-    too_low: ended.too_low,
+    saturated: timeline.saturated,
+    too_low: timeline.too_low,
     longest_over_ms: timeline.spells.longest_ms,
     longest_not_below_ms: timeline.not_below.longest_ms,
     flickers: timeline.spells.flickers,

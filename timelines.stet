@@ -1,12 +1,15 @@
-// Sums up the states that one region has been in, without keeping them.
+// Sums up the states and conditions that one region has been in, without keeping them.
 
 // While a finding stands, its region has its verdict's state. At other times it's unseen.
 pub type State = over | possibly_over | below | unseen
 
+// All that holds of a region at one moment: its state, and whether it has pixels of either kind.
+pub data Status { state: State, has_saturated: Bool = false, has_too_low: Bool = false }
+
 // How long a region was in one state or condition, and when that first began, if it ever did.
 pub data StateTime { total_ms: Int = 0, first_ms: Int? = none }
 
-internal fn StateTime.add(edit self, start_ms: Int, span_ms: Int) {
+fn StateTime.add(edit self, start_ms: Int, span_ms: Int) {
   require 0 <= span_ms, @total_ms <= Int.max_value() - span_ms
 
   @total_ms += span_ms
@@ -42,6 +45,9 @@ fn Spells.extend(edit self, start_ms: Int, span_ms: Int) {
 // Ends any open spell, and adds it to one of two times by its length. A flicker is time possibly
 // over, whatever is on either side of it, since the region was seen and wasn't below.
 fn Spells.end(edit self, edit over: StateTime, edit possibly_over: StateTime) {
+  proved require @open.length_ms >= 0, @flickers <= possibly_over.total_ms
+  proved require max(over.total_ms, possibly_over.total_ms) + @open.length_ms <= Int.max_value()
+
   Spell { start_ms, length_ms } = @open
   if length_ms == 0 { return }
 
@@ -74,6 +80,11 @@ pub type Timeline {
   pub readonly possibly_over: StateTime = StateTime {},
   pub readonly below: StateTime = StateTime {},
   pub readonly unseen: StateTime = StateTime {},
+
+  // These two overlap the four states' times.
+  pub readonly saturated: StateTime = StateTime {},
+  pub readonly too_low: StateTime = StateTime {},
+
   pub readonly spells: Spells,
   pub readonly not_below: Streak = Streak {},
 
@@ -85,6 +96,7 @@ pub type Timeline {
   claim 0 <= @spells.flickers <= @possibly_over.total_ms
     and (@spells.shortest_ms > 1 or @spells.flickers == 0)
   claim @total(:over) + @total(:possibly_over) + @total(:below) + @total(:unseen) == @end_ms
+  claim 0 <= @saturated.total_ms <= @end_ms and 0 <= @too_low.total_ms <= @end_ms
   claim 0 <= @not_below.current_ms <= @end_ms
 
 pub fn Timeline.new(shortest_spell_ms: Int) -> Timeline {
@@ -109,28 +121,33 @@ pub spec fn Timeline.total(self, state: State) -> Int {
   }
 }
 
-// Adds one state, from the timeline's end to a new end.
-pub fn Timeline.extend(edit self, state: State, end_ms: Int) {
+// Adds one status, from the timeline's end to a new end.
+pub fn Timeline.extend(edit self, status: Status, end_ms: Int) {
   require end_ms >= @end_ms
 
   spec added_ms = end_ms - old @end_ms
-  spec spell_ms = old @spells.open.length_ms + if state is :over { added_ms } else { 0 }
+  spec spell_ms = old @spells.open.length_ms + if status.state is :over { added_ms } else { 0 }
   claim @end_ms == end_ms
   claim @spells.open.length_ms
-    == if state is :over | :unseen or added_ms == 0 { spell_ms } else { 0 }
+    == if status.state is :over | :unseen or added_ms == 0 { spell_ms } else { 0 }
   claim @total(:over) == old @over.total_ms + counted(spell_ms, @spells.shortest_ms)
 
   // The totals add up, so the rest of the time is possibly over.
   claim every each: State {
     if each is :below | :unseen {
-      @total(each) == (old self).total(each) + if each == state { added_ms } else { 0 }
+      @total(each) == (old self).total(each) + if each == status.state { added_ms } else { 0 }
     }
   }
+
+  claim @saturated.total_ms
+    == old @saturated.total_ms + if status.has_saturated { added_ms } else { 0 }
+  claim @too_low.total_ms == old @too_low.total_ms + if status.has_too_low { added_ms } else { 0 }
 
   // A state that lasts no time never began, and breaks no spell.
   span_ms = end_ms - @end_ms
   if span_ms == 0 { return }
 
+  Status { state, has_saturated, has_too_low } = status
   if state is :possibly_over | :below { @end_spell() }
   match state {
     :over => @spells.extend(@end_ms, span_ms)
@@ -139,6 +156,8 @@ pub fn Timeline.extend(edit self, state: State, end_ms: Int) {
     :unseen => @unseen.add(@end_ms, span_ms)
   }
 
+  if has_saturated { @saturated.add(@end_ms, span_ms) }
+  if has_too_low { @too_low.add(@end_ms, span_ms) }
   @not_below.extend(state is not :below, span_ms)
   @below_since_ms = if state is :below { @below_since_ms else @end_ms } else { none }
   @end_ms = end_ms

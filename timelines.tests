@@ -1,6 +1,6 @@
 fn timeline_of(steps: [(State, Int)], shortest_spell_ms: Int = 1) -> Timeline {
   var timeline = Timeline(shortest_spell_ms)
-  for (state, end_ms) in steps { timeline.extend(state, end_ms) }
+  for (state, end_ms) in steps { timeline.extend(Status { state }, end_ms) }
   timeline.end_spell()
   timeline
 }
@@ -44,4 +44,14 @@ test "a flicker is time possibly over, whatever is on either side of it" {
   flicker = timeline_of([(before, 10), (:over, 12), (:over, 14), (after, 20)], 5)
   doubt = timeline_of([(before, 10), (:possibly_over, 14), (after, 20)], 5)
   expect flicker == Timeline { ..doubt, spells: Spells { ..doubt.spells, flickers: 1 } }
+}
+
+test "time saturated and too low overlaps the states, and a flicker's still counts" {
+  var timeline = Timeline(5)
+  timeline.extend(Status { state: :below }, 10)
+  timeline.extend(Status { state: :over, has_saturated: true }, 12)
+  timeline.extend(Status { state: :possibly_over, has_saturated: true, has_too_low: true }, 15)
+  expect timeline.saturated == StateTime { total_ms: 5, first_ms: 10 }
+  expect timeline.too_low == StateTime { total_ms: 3, first_ms: 12 }
+  expect timeline.possibly_over == timeline.saturated and timeline.spells.flickers == 1
 }
