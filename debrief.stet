@@ -1,8 +1,9 @@
 // Takes a drill's readings in order, and reports on each region from start to end.
 import ./findings { Finding }
 import ./histories { History, are_before, finding_adds_a_sighting, has_distinct_names }
-import ./summaries { Summary, Track, is_ahead, rank }
+import ./summaries { Summary, is_ahead, rank }
 import ./thermal { Reading }
+import ./tracks { Track }
 
 // Why a drill refused a call.
 pub type BadDrill =
