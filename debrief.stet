@@ -1,7 +1,8 @@
 // Takes a drill's readings in order, and reports on each region from start to end.
 import ./findings { Finding }
 import ./histories { History, are_before, finding_adds_a_sighting, has_distinct_names }
-import ./summaries { Summary, is_ahead, rank }
+import ./rankings { is_summary_ahead, rank_summaries }
+import ./summaries { Summary }
 import ./thermal { Reading }
 import ./tracks { Track }
 
@@ -254,8 +255,8 @@ pub fn Report.ranking(self) -> List<Summary> {
   claim terminates
   claim is_permutation(result, @summaries.filter(summary => summary.verdict is not :below))
   claim every j, ranked in result {
-    every i in 0..j { not is_ahead(ranked, result[i]) }
+    every i in 0..j { not is_summary_ahead(ranked, result[i]) }
   }
 
-  rank(@summaries)
+  rank_summaries(@summaries)
 }

@@ -1,4 +1,4 @@
-// Judges each region against its limit, and ranks the regions.
+// Judges each region of a frame against its limit.
 import ./counting { count_true }
 import ./estimate { Estimate }
 import ./tallies { Tally, Watched, is_peak, reaching_among }
@@ -111,66 +111,4 @@ pub fn judge(
     saturated_pixels: low.saturated,
     too_low_pixels: high.unbounded - low.saturated,
   }
-}
-
-// Whether one finding belongs ahead of another. Those that are surely over come before those that
-// may be. Then the one whose high estimate is further past its limit wins, then the same for the
-// low estimate, and then the one that was marked first.
-pub spec fn is_ahead(first: Finding, second: Finding) -> Bool {
-  if first.verdict != second.verdict { return first.verdict is :over }
-  (high, other_high) = (room(first, first.peak.high), room(second, second.peak.high))
-  (low, other_low) = (room(first, first.peak.low), room(second, second.peak.low))
-  high < other_high
-    or (high == other_high
-      and (low < other_low or (low == other_low and first.region < second.region)))
-}
-
-// How far a temperature is under the limit, which is negative if it's past it.
-spec fn room(finding: Finding, celsius: F32) -> F64 { F64(finding.limit_celsius) - F64(celsius) }
-
-// Returns the findings that aren't below their limits, with the worst first.
-pub fn rank(findings: [Finding]) -> List<Finding> {
-  proved require every index, finding in findings {
-    finding.region == index
-      and finding.limit_celsius.is_finite()
-      and not finding.peak.low.is_nan()
-      and not finding.peak.high.is_nan()
-  }
-
-  claim every finding in findings {
-    finding.verdict is :below or any ranked in result { identical(ranked, finding) }
-  }
-
-  claim result.size == findings.count(finding => finding.verdict is not :below)
-  claim every ranked in result {
-    ranked.verdict is not :below and any finding in findings { identical(ranked, finding) }
-  }
-
-  claim every j, ranked in result {
-    every i in 0..j { is_ahead(result[i], ranked) }
-  }
-
-  at_risk = findings.filter(finding => finding.verdict is not :below)
-  prove every j, later in at_risk {
-    every i in 0..j { at_risk[i].region < later.region }
-  }
-
-  prove every finding in at_risk {
-    not room(finding, finding.peak.high).is_nan() and not room(finding, finding.peak.low).is_nan()
-  }
-
-  ranking = at_risk.sorted_by(finding => {
-    limit = F64(finding.limit_celsius)
-    (Int(finding.verdict), limit - F64(finding.peak.high), limit - F64(finding.peak.low))
-  })
-
-  prove every j, b in ranking {
-    every i in 0..j { Int(ranking[i].verdict) <= Int(b.verdict) }
-  }
-
-  prove every j, b in ranking {
-    every i in 0..j { not is_ahead(b, ranking[i]) }
-  }
-
-  ranking
 }

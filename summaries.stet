@@ -95,52 +95,3 @@ fn clause(words: Str, time: StateTime) -> Text {
 
 // A float would lose the last digits of a long time.
 fn seconds(ms: Int) -> Text { "{ms / 1000}.{(ms % 1000).zero_pad(3)} s" }
-
-// Whether one summary belongs ahead of another, whichever appeared first.
-pub spec fn is_ahead(first: Summary, second: Summary) -> Bool {
-  if first.over.total_ms != second.over.total_ms {
-    return first.over.total_ms > second.over.total_ms
-  }
-
-  if first.possibly_over.total_ms != second.possibly_over.total_ms {
-    return first.possibly_over.total_ms > second.possibly_over.total_ms
-  }
-
-  if first.unseen.total_ms != second.unseen.total_ms {
-    return first.unseen.total_ms > second.unseen.total_ms
-  }
-
-  (high, other_high) = (room(first, first.peak.high), room(second, second.peak.high))
-  (low, other_low) = (room(first, first.peak.low), room(second, second.peak.low))
-  high < other_high or (high == other_high and low < other_low)
-}
-
-// How far a temperature is under the limit, which is negative if it's past it.
-spec fn room(summary: Summary, celsius: F32) -> F64 { F64(summary.limit_celsius) - F64(celsius) }
-
-// Returns the summaries that aren't below, with the worst first. The sort is stable, so the last
-// ties go to the first to appear.
-pub fn rank(summaries: [Summary]) -> List<Summary> {
-  proved require every summary in summaries { summary.is_sound() }
-
-  claim is_permutation(result, summaries.filter(summary => summary.verdict is not :below))
-  claim every j, ranked in result {
-    every i in 0..j { not is_ahead(ranked, result[i]) }
-  }
-
-  at_risk = summaries.filter(summary => summary.verdict is not :below)
-  prove every summary in at_risk {
-    not room(summary, summary.peak.high).is_nan() and not room(summary, summary.peak.low).is_nan()
-  }
-
-  at_risk.sorted_by(summary => {
-    limit = F64(summary.limit_celsius)
-    (
-      -summary.over.total_ms,
-      -summary.possibly_over.total_ms,
-      -summary.unseen.total_ms,
-      limit - F64(summary.peak.high),
-      limit - F64(summary.peak.low),
-    )
-  })
-}

@@ -12,11 +12,12 @@ import ./blocks { count_pixels, flags_of, is_set, lanes, mark }
 import ./convert { Plan }
 import ./debrief
 import ./estimate
-import ./findings { Seen, is_ahead, judge, rank }
+import ./findings { Seen, judge }
 import ./model { pixel_celsius }
 import ./overlays { amber, blue, clear, gray, heat_color, magenta, paint_heat, paint_risk, red }
 import ./planck { Curve, coldest }
 import ./planes { Plane, are_tallies_of, both_planes, has_reaching, has_unbounded }
+import ./rankings { is_finding_ahead, rank_findings }
 import ./regions { Given, regions_on }
 import ./response { Response }
 import ./saturation { saturated_among }
@@ -319,10 +320,10 @@ pub fn Reading.ranking(self) -> List<Finding> {
   }
 
   claim every j, ranked in result {
-    every i in 0..j { is_ahead(result[i], ranked) }
+    every i in 0..j { is_finding_ahead(result[i], ranked) }
   }
 
-  rank(@findings)
+  rank_findings(@findings)
 }
 
 pub fn Reading.saturated_pixels(self) -> Int { @high.saturated_pixels }
