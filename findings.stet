@@ -4,11 +4,15 @@ import ./estimate { Estimate }
 import ./tallies { Tally, Watched, is_peak, reaching_among }
 
 // A temperature that's exactly at the limit isn't below it.
+//
+// Keep the worst first. `rank_findings` and a track's `is_worse` compare the rows' positions.
 pub table Verdict | words: Str {
   over            | "over"
   possibly_over   | "possibly over"
   below           | "below"
 }
+
+claim Int(Verdict.over) < Int(Verdict.possibly_over) < Int(Verdict.below)
 
 // What a frame shows of one region.
 pub data Finding {
@@ -32,10 +36,15 @@ pub data Finding {
 
 pub Finding is Shown {
   fn text(self) -> Text {
-    "{@name}: {@verdict.words} its limit of {@limit_celsius} °C, at {@peak}"
+    opening(@name, @verdict.words, @limit_celsius, @peak)
       + clause(@saturated_pixels, "saturated")
       + clause(@too_low_pixels, "too low to explain")
   }
+}
+
+// How the text of a finding or a summary begins.
+pub fn opening(name: Str, verdict_words: Str, limit_celsius: F32, peak: Estimate) -> Text {
+  "{name}: {verdict_words} its limit of {limit_celsius} °C, at {peak}"
 }
 
 fn clause(pixels: Int, words: Str) -> Text {

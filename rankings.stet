@@ -1,43 +1,32 @@
 // Ranks a frame's findings, and a drill's summaries. Each order is written twice, as a spec
 // function and as the key of a sort. They share no code, so that a slip in one fails the proof.
+import ./estimate { Estimate }
 import ./findings { Finding }
 import ./summaries { Summary }
 
-// How far a temperature is under a limit, which is negative if it's past it.
-spec fn room(limit: F32, celsius: F32) -> F64 { F64(limit) - F64(celsius) }
+// How far a peak's high and low are under a limit. Each is negative if it's past it.
+spec fn room(limit: F32, peak: Estimate) -> (F64, F64) {
+  (F64(limit) - F64(peak.high), F64(limit) - F64(peak.low))
+}
 
 // Whether one finding belongs ahead of another. Those that are surely over come before those that
 // may be. Then the one whose high estimate is further past its limit wins, then the same for the
 // low estimate, and then the one that was marked first.
 pub spec fn is_finding_ahead(first: Finding, second: Finding) -> Bool {
   if first.verdict != second.verdict { return first.verdict is :over }
-  (high, other_high) =
-    (room(first.limit_celsius, first.peak.high), room(second.limit_celsius, second.peak.high))
-  (low, other_low) =
-    (room(first.limit_celsius, first.peak.low), room(second.limit_celsius, second.peak.low))
+  (high, low) = room(first.limit_celsius, first.peak)
+  (other_high, other_low) = room(second.limit_celsius, second.peak)
   high < other_high
     or (high == other_high
       and (low < other_low or (low == other_low and first.region < second.region)))
 }
 
-// Returns the findings that aren't below their limits, with the worst first.
+// Returns the findings that aren't below, with the worst first. The sort is stable, so the last
+// ties go to the first that was marked.
 pub fn rank_findings(findings: [Finding]) -> List<Finding> {
-  proved require every index, finding in findings {
-    finding.region == index
-      and finding.limit_celsius.is_finite()
-      and not finding.peak.low.is_nan()
-      and not finding.peak.high.is_nan()
-  }
+  proved require every index, finding in findings { finding.region == index and finding.is_sound() }
 
-  claim every finding in findings {
-    finding.verdict is :below or any ranked in result { identical(ranked, finding) }
-  }
-
-  claim result.size == findings.count(finding => finding.verdict is not :below)
-  claim every ranked in result {
-    ranked.verdict is not :below and any finding in findings { identical(ranked, finding) }
-  }
-
+  claim is_permutation(result, findings.filter(finding => finding.verdict is not :below))
   claim every j, ranked in result {
     every i in 0..j { is_finding_ahead(result[i], ranked) }
   }
@@ -48,8 +37,8 @@ pub fn rank_findings(findings: [Finding]) -> List<Finding> {
   }
 
   prove every finding in at_risk {
-    not room(finding.limit_celsius, finding.peak.high).is_nan()
-      and not room(finding.limit_celsius, finding.peak.low).is_nan()
+    (high, low) = room(finding.limit_celsius, finding.peak)
+    not high.is_nan() and not low.is_nan()
   }
 
   ranking = at_risk.sorted_by(finding => {
@@ -82,10 +71,8 @@ pub spec fn is_summary_ahead(first: Summary, second: Summary) -> Bool {
     return first.unseen.total_ms > second.unseen.total_ms
   }
 
-  (high, other_high) =
-    (room(first.limit_celsius, first.peak.high), room(second.limit_celsius, second.peak.high))
-  (low, other_low) =
-    (room(first.limit_celsius, first.peak.low), room(second.limit_celsius, second.peak.low))
+  (high, low) = room(first.limit_celsius, first.peak)
+  (other_high, other_low) = room(second.limit_celsius, second.peak)
   high < other_high or (high == other_high and low < other_low)
 }
 
@@ -101,8 +88,8 @@ pub fn rank_summaries(summaries: [Summary]) -> List<Summary> {
 
   at_risk = summaries.filter(summary => summary.verdict is not :below)
   prove every summary in at_risk {
-    not room(summary.limit_celsius, summary.peak.high).is_nan()
-      and not room(summary.limit_celsius, summary.peak.low).is_nan()
+    (high, low) = room(summary.limit_celsius, summary.peak)
+    not high.is_nan() and not low.is_nan()
   }
 
   at_risk.sorted_by(summary => {

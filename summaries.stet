@@ -1,6 +1,6 @@
 // What a whole drill shows of one region, and how that's put into words.
 import ./estimate { Estimate }
-import ./findings { Finding }
+import ./findings { Finding, opening }
 import ./histories { History, time_at_risk, time_in, time_over }
 import ./timelines { StateTime }
 
@@ -74,7 +74,7 @@ internal spec fn Summary.sums_up(self, history: History, end_ms: Int) -> Bool {
 
 pub Summary is Shown {
   fn text(self) -> Text {
-    var text = "{@name}: {@verdict.words} its limit of {@limit_celsius} °C, at {@peak}"
+    var text = opening(@name, @verdict.words, @limit_celsius, @peak)
     text += clause("over", @over) + clause("possibly over", @possibly_over)
     text += clause("unseen", @unseen)
     text += clause("saturated", @saturated) + clause("too low to explain", @too_low)

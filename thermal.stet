@@ -311,14 +311,7 @@ pub fn Reading.at(self, x: Int, y: Int) -> Estimate? {
 // The regions that could exceed their limits, with the worst first.
 pub fn Reading.ranking(self) -> List<Finding> {
   claim terminates
-  claim every finding in @findings {
-    (finding.verdict is not :below) == any ranked in result { identical(ranked, finding) }
-  }
-
-  claim every ranked in result {
-    any finding in @findings { identical(ranked, finding) }
-  }
-
+  claim is_permutation(result, @findings.filter(finding => finding.verdict is not :below))
   claim every j, ranked in result {
     every i in 0..j { is_finding_ahead(result[i], ranked) }
   }
