@@ -1,6 +1,7 @@
 // Takes a drill's readings in order, and reports on each region from start to end.
 import ./findings { Finding }
-import ./histories { History, are_before, finding_adds_a_sighting, has_distinct_names }
+import ./histories { History, are_before, has_distinct_names }
+import ./history_lemmas { finding_adds_a_sighting }
 import ./rankings { is_summary_ahead, rank_summaries }
 import ./summaries { Summary }
 import ./thermal { Reading }

@@ -1,8 +1,9 @@
 // The harms that must never happen, from the settings that a caller gives to the answers that it
 // gets. These name no tile, mask or tally, and each calls the package as a caller would.
-import ./histories {
-  a_long_spell_is_time_over, all_spells_count, below_throughout, is_long_spell,
-  other_readings_add_no_sighting, sightings_rise, time_over, time_over_has_a_spell,
+import ./histories { is_long_spell, time_over }
+import ./history_lemmas {
+  a_long_spell_is_time_over, all_spells_count, below_throughout, other_readings_add_no_sighting,
+  sightings_rise, time_over_has_a_spell,
 }
 import ./overlays { blue, clear, magenta }
 import ./saturation { saturated_among, too_low_among, unbounded_splits }

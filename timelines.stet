@@ -1,4 +1,5 @@
 // Sums up the states and conditions that one region has been in, without keeping them.
+import ./histories { counted }
 
 // While a finding stands, its region has its verdict's state. At other times it's unseen.
 pub type State = over | possibly_over | below | unseen
@@ -103,11 +104,6 @@ pub fn Timeline.new(shortest_spell_ms: Int) -> Timeline {
   require shortest_spell_ms >= 1
 
   Timeline { spells: Spells { shortest_ms: shortest_spell_ms } }
-}
-
-// How much of a spell is time over, which is all of it or none.
-pub spec fn counted(spell_ms: Int, shortest_spell_ms: Int) -> Int {
-  if spell_ms >= shortest_spell_ms { spell_ms } else { 0 }
 }
 
 // A state's total, if the spell that's open were to end here.
