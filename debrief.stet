@@ -1,6 +1,6 @@
 // Takes a drill's readings in order, and reports on each region from start to end.
 import ./findings { Finding }
-import ./histories { History, are_before, has_distinct_names }
+import ./histories { History, entry_times, has_distinct_names, rise_to }
 import ./history_lemmas { finding_adds_a_sighting }
 import ./rankings { is_summary_ahead, rank_summaries }
 import ./summaries { Summary }
@@ -59,7 +59,7 @@ pub type Drill {
   claim @hold_ms >= 1 and @history.hold_ms == @hold_ms
   claim @shortest_spell_ms >= 1 and @history.shortest_spell_ms == @shortest_spell_ms
   claim @last_ms == @history.entries.last()?.time_ms
-  claim if @last_ms is some(last_ms) { are_before(@history.entries, last_ms + 1) }
+  claim if @last_ms is some(last_ms) { rise_to(entry_times(@history.entries), last_ms + 1) }
   claim every entry in @history.entries { has_distinct_names(entry.findings) }
   claim are_tracking(@tracks, @history)
   claim every _, track in @tracks {

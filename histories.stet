@@ -5,11 +5,14 @@
 // lemmas about them are in history_lemmas.stet.
 import ./findings { Finding, Verdict }
 
+// One reading's findings, and its time.
 pub spec data Entry { time_ms: Int, findings: List<Finding> }
 
 pub spec fn Entry.has(self, name: Str) -> Bool {
   any finding in @findings { finding.name == name }
 }
+
+pub spec fn entry_times(entries: [Entry]) -> [Int] { entries.map(entry => entry.time_ms) }
 
 pub spec data History { hold_ms: Int, shortest_spell_ms: Int, entries: List<Entry> }
 
@@ -36,9 +39,9 @@ pub spec fn History.allows(self, time_ms: Int, findings: [Finding]) -> Bool {
 }
 
 // Whether the times start at 0 or later, rise, and are all before an end.
-pub spec fn are_before(entries: [Entry], end_ms: Int) -> Bool {
-  last = entries.last() else return end_ms >= 0
-  last.time_ms < end_ms and are_before(entries[..entries.size - 1], last.time_ms)
+pub spec fn rise_to(times: [Int], end_ms: Int) -> Bool {
+  last_ms = times.last() else return end_ms >= 0
+  last_ms < end_ms and rise_to(times[..times.size - 1], last_ms)
 }
 
 pub spec fn has_distinct_names(findings: [Finding]) -> Bool {
@@ -49,6 +52,8 @@ pub spec fn has_distinct_names(findings: [Finding]) -> Bool {
 
 // One finding of a region, and its reading's time.
 pub spec data Sighting { time_ms: Int, finding: Finding }
+
+pub spec fn sighting_times(sightings: [Sighting]) -> [Int] { sightings.map(each => each.time_ms) }
 
 // A region's finding in one reading, if it has one.
 pub spec fn finding_in(findings: [Finding], name: Str) -> Finding? {
@@ -95,10 +100,6 @@ pub spec fn time_in(sightings: [Sighting], hold_ms: Int, sign: Sign, end_ms: Int
     + if shows(last.finding, sign) { min(hold_ms, end_ms - last.time_ms) } else { 0 }
 }
 
-pub spec fn History.time_in(self, name: Str, sign: Sign, end_ms: Int) -> Int {
-  time_in(@sightings(name), @hold_ms, sign, end_ms)
-}
-
 // The time over in the spell that's going on or paused at an end, or 0 if there's none.
 pub spec fn spell_until(sightings: [Sighting], hold_ms: Int, end_ms: Int) -> Int {
   last = sightings.last() else return 0
@@ -128,12 +129,6 @@ pub spec fn time_over(sightings: [Sighting], hold_ms: Int, shortest_ms: Int, end
 // The time of the findings that were over or possibly over, which flickers don't change.
 pub spec fn time_at_risk(sightings: [Sighting], hold_ms: Int, end_ms: Int) -> Int {
   time_in(sightings, hold_ms, :over, end_ms) + time_in(sightings, hold_ms, :possibly_over, end_ms)
-}
-
-// Whether the times start at 0 or later, rise, and are all before an end.
-pub spec fn rise_to(sightings: [Sighting], end_ms: Int) -> Bool {
-  last = sightings.last() else return end_ms >= 0
-  last.time_ms < end_ms and rise_to(sightings[..sightings.size - 1], last.time_ms)
 }
 
 // The verdict of the finding that stands at one millisecond, or none if the region is unseen.

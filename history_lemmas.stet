@@ -2,8 +2,9 @@
 // to be read or trusted to know what a drill's claims mean.
 import ./findings { Finding }
 import ./histories {
-  Entry, History, Sighting, are_before, counted, finding_in, has_distinct_names, is_long_spell,
-  is_spell, ms_over, rise_to, sightings_in, spell_until, time_in, time_over, verdict_at,
+  Entry, History, Sighting, counted, entry_times, finding_in, has_distinct_names, is_long_spell,
+  is_spell, ms_over, rise_to, sighting_times, sightings_in, spell_until, time_in, time_over,
+  verdict_at,
 }
 
 pub proof fn other_readings_add_no_sighting(entries: [Entry], name: Str) {
@@ -39,9 +40,9 @@ pub proof fn finding_adds_a_sighting(
 }
 
 pub proof fn sightings_rise(entries: [Entry], name: Str, end_ms: Int) {
-  require are_before(entries, end_ms)
+  require rise_to(entry_times(entries), end_ms)
 
-  claim rise_to(sightings_in(entries, name), end_ms)
+  claim rise_to(sighting_times(sightings_in(entries, name)), end_ms)
 
   if entries.last() is some(last) {
     sightings_rise(entries[..entries.size - 1], name, last.time_ms)
@@ -51,7 +52,7 @@ pub proof fn sightings_rise(entries: [Entry], name: Str, end_ms: Int) {
 // The time below only reaches the whole length if each of the region's findings was below, and
 // they left no gap.
 pub proof fn below_throughout(entries: [Entry], hold_ms: Int, name: Str, end_ms: Int) {
-  require are_before(entries, end_ms)
+  require rise_to(entry_times(entries), end_ms)
 
   spec total = time_in(sightings_in(entries, name), hold_ms, :below, end_ms)
   claim total <= end_ms
@@ -77,7 +78,7 @@ pub proof fn below_throughout(entries: [Entry], hold_ms: Int, name: Str, end_ms:
 
 // With a shortest spell of 1, the time over is all the time that such findings stood.
 pub proof fn all_spells_count(sightings: [Sighting], hold_ms: Int, end_ms: Int) {
-  require hold_ms >= 1, rise_to(sightings, end_ms)
+  require hold_ms >= 1, rise_to(sighting_times(sightings), end_ms)
 
   claim time_over(sightings, hold_ms, 1, end_ms) == time_in(sightings, hold_ms, :over, end_ms)
   claim spell_until(sightings, hold_ms, end_ms) >= 0
@@ -114,7 +115,7 @@ spec fn spell_start(sightings: [Sighting], end_ms: Int) -> Int {
 
 // The spell that's open at an end is over for just as long as `spell_until` says.
 proof fn the_open_spell_is_real(sightings: [Sighting], hold_ms: Int, end_ms: Int) {
-  require hold_ms >= 1, rise_to(sightings, end_ms)
+  require hold_ms >= 1, rise_to(sighting_times(sightings), end_ms)
 
   spec start_ms = spell_start(sightings, end_ms)
   claim 0 <= start_ms <= end_ms and is_spell(sightings, hold_ms, start_ms, end_ms)
@@ -133,7 +134,7 @@ pub proof fn time_over_has_a_spell(
   shortest_ms: Int,
   end_ms: Int,
 ) {
-  require hold_ms >= 1, shortest_ms >= 1, rise_to(sightings, end_ms)
+  require hold_ms >= 1, shortest_ms >= 1, rise_to(sighting_times(sightings), end_ms)
 
   claim if time_over(sightings, hold_ms, shortest_ms, end_ms) > 0 {
     any to_ms in 0..=end_ms {
@@ -171,7 +172,10 @@ pub proof fn a_long_spell_is_time_over(
   from_ms: Int,
   to_ms: Int,
 ) {
-  require hold_ms >= 1, shortest_ms >= 1, rise_to(sightings, end_ms), to_ms <= end_ms
+  require hold_ms >= 1,
+    shortest_ms >= 1,
+    rise_to(sighting_times(sightings), end_ms),
+    to_ms <= end_ms
   require is_spell(sightings, hold_ms, from_ms, to_ms)
 
   spec total_ms = time_over(sightings, hold_ms, shortest_ms, end_ms)

@@ -1,6 +1,6 @@
 // The harms that must never happen, from the settings that a caller gives to the answers that it
 // gets. These name no tile, mask or tally, and each calls the package as a caller would.
-import ./histories { is_long_spell, time_over }
+import ./histories { is_long_spell, time_in, time_over }
 import ./history_lemmas {
   a_long_spell_is_time_over, all_spells_count, below_throughout, other_readings_add_no_sighting,
   sightings_rise, time_over_has_a_spell,
@@ -230,19 +230,20 @@ pub proof fn only_lasting_heat_is_over(drill: Drill, end_ms: Int, name: Str) {
 pub proof fn nothing_flickers_by_default(drill: Drill, end_ms: Int, name: Str) {
   require drill.history.shortest_spell_ms == 1
 
+  spec (sightings, hold_ms) = (drill.history.sightings(name), drill.history.hold_ms)
   claim if drill.report(end_ms) returns report {
     every summary in report.summaries {
       if summary.name == name {
         summary.flickers == 0
-          and summary.over.total_ms == drill.history.time_in(name, :over, end_ms)
-          and summary.possibly_over.total_ms == drill.history.time_in(name, :possibly_over, end_ms)
+          and summary.over.total_ms == time_in(sightings, hold_ms, :over, end_ms)
+          and summary.possibly_over.total_ms == time_in(sightings, hold_ms, :possibly_over, end_ms)
       }
     }
   }
 
   if drill.history.entries.last() is some(last) and end_ms > last.time_ms {
     sightings_rise(drill.history.entries, name, end_ms)
-    all_spells_count(drill.history.sightings(name), drill.history.hold_ms, end_ms)
+    all_spells_count(sightings, hold_ms, end_ms)
   }
 }
 
