@@ -1,8 +1,7 @@
 // Pictures to draw over a frame.
 import cpu/simd512
 import ./blocks { has_lane, is_set, lanes, max_pixels }
-import ./estimate { Bound }
-import ./planck { coldest }
+import ./estimate { Bound, is_known_low }
 import ./second_core { keeping_awake }
 
 // `rgba` has four bytes for each pixel, in the frame's order. Its alpha isn't premultiplied.
@@ -88,7 +87,7 @@ pub inline fn heat_color(fraction: F32) -> u32 {
 // The color of one estimate of a pixel that has an upper bound.
 inline fn bounded_color(bound: Bound, celsius: F32, black: F32, span: F32) -> u32 {
   color = heat_color((celsius - black) / span)
-  if bound is :low and celsius == coldest { gray } else { color }
+  if bound is :low and not is_known_low(celsius) { gray } else { color }
 }
 
 // Whether the picture so far is that of the first `end` pixels.

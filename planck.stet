@@ -2,6 +2,7 @@
 //
 // A radiance here is in units of the camera's gain, so at T kelvin it's 1 / (exp(b / T) - 1), where
 // b depends only on the wavelength.
+import ./estimate { unknown_low }
 import ./setup { absolute_zero }
 
 // Planck's second radiation constant, in micron kelvins.
@@ -15,9 +16,6 @@ const margin_degrees = 0.001
 const low_offset = F32(absolute_zero - margin_degrees)
 const high_offset = F32(absolute_zero + margin_degrees)
 
-// The low estimate of a pixel that has no better one.
-pub const coldest = F32(absolute_zero)
-
 pub type Curve { b: F64, low_b: F32, high_b: F32 }
 
 pub fn Curve.new(wavelength_microns: F64) -> Curve {
@@ -30,7 +28,7 @@ pub fn Curve.radiance(self, celsius: F64) -> F64 { 1.0 / (@b / (celsius - absolu
 // The temperature for a radiance, rounded down.
 pub inline fn Curve.low_celsius(self, radiance: F32) -> F32 {
   celsius = @low_b / log_ratio(radiance) + low_offset
-  if radiance > 0.0 { celsius } else { coldest }
+  if radiance > 0.0 { celsius } else { unknown_low }
 }
 
 // The temperature for a radiance above zero, rounded up. An infinite one stays infinite.

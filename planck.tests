@@ -20,12 +20,12 @@ test "the estimates are close to the exact temperature, and on either side of it
 
 test "a radiance with no temperature gives no bound" {
   curve = Curve(10.0)
-  expect curve.low_celsius(each(F32(0.0), -0.5, -1.0, -1e20)) == coldest
+  expect curve.low_celsius(each(F32(0.0), -0.5, -1.0, -1e20)) == unknown_low
   expect curve.high_celsius(F32.infinity()) == F32.infinity()
 }
 
 // A low estimate between -273.15 and -273 would be shown as -274. The longest wavelength and the
 // least radiance come nearest.
 test "a low estimate that's above absolute zero is over a degree above it" {
-  expect Curve(100.0).low_celsius(1e-32) > coldest + 1.0
+  expect Curve(100.0).low_celsius(1e-32) > F32(absolute_zero) + 1.0
 }

@@ -2,9 +2,8 @@
 import ./blocks { Patch, all_start_before, are_in_order, has_pixel, is_set }
 import ./counting { count_true }
 import ./findings { Finding, Seen }
-import ./planck { coldest }
 import ./planes { Plane }
-import ./setup { Air, Camera, Flaw, Surface }
+import ./setup { Air, Camera, Flaw, Surface, absolute_zero }
 import ./shapes { Shape }
 import ./tallies { Watched }
 
@@ -50,7 +49,7 @@ internal fn Region.patches(self, camera: Camera) -> List<Patch> fails Flaw {
 
   if @surface.flaw() is some(flaw) { fail flaw }
   if not @limit_celsius.is_finite() { fail Flaw.limit }
-  if @limit_celsius < coldest { fail Flaw.limit_too_low }
+  if @limit_celsius < F32(absolute_zero) { fail Flaw.limit_too_low }
   @shape.patches(camera.width, camera.height)
 }
 

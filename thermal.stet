@@ -11,11 +11,11 @@ must not panic
 import ./blocks { count_pixels, flags_of, is_set, lanes, mark }
 import ./convert { Plan }
 import ./debrief
-import ./estimate
+import ./estimate { unknown_low }
 import ./findings { Seen, judge }
 import ./model { pixel_celsius }
 import ./overlays { amber, blue, clear, gray, heat_color, magenta, paint_heat, paint_risk, red }
-import ./planck { Curve, coldest }
+import ./planck { Curve }
 import ./planes { Plane, are_tallies_of, both_planes, has_reaching, has_unbounded }
 import ./rankings { is_finding_ahead, rank_findings }
 import ./regions { Given, regions_on }
@@ -359,7 +359,7 @@ pub fn Reading.heat_overlay(self, bound: Bound, black: F32, white: F32) -> Overl
       result.color(at)
         == if not (high < F32.infinity()) {
           magenta
-        } else if bound is :low and celsius == coldest {
+        } else if bound is :low and celsius == unknown_low {
           gray
         } else {
           heat_color((celsius - black) / (white - black))
