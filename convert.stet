@@ -11,7 +11,8 @@ import ./response { Response, greater, lesser }
 import ./setup { Camera }
 import ./tables { Tables }
 import ./tiles {
-  Part, Piece, Tile, is_in, parts_fit, regions_in, tile_blocks, tile_pixels, times_in, times_listed,
+  Piece, Share, Tile, is_in, shares_fit, regions_in, tile_blocks, tile_pixels, times_in,
+  times_listed,
 }
 
 // What the loops need to know of a scene, apart from its shapes. `responses` has an item for each
@@ -60,7 +61,7 @@ pub inline fn convert(
   spec blocks = counts.size / lanes
   require counts.size == values.size
   proved require counts.size == blocks * lanes, blocks <= tile_blocks
-  proved require tile.has_background(blocks), parts_fit(tile.parts, blocks, plan.responses.size)
+  proved require tile.has_background(blocks), shares_fit(tile.shares, blocks, plan.responses.size)
   proved require every value in values { identical(value, narrowest(bound)) }
   proved require if bound is :high {
     unbounded.size == blocks and every mask in unbounded { mask == 0 }
@@ -70,7 +71,11 @@ pub inline fn convert(
   claim every at, count in counts {
     identical(
       values[at],
-      celsius_of(bound, plan.curve, pixel_radiance(bound, plan, regions_in(tile.parts, at), count)),
+      celsius_of(
+        bound,
+        plan.curve,
+        pixel_radiance(bound, plan, regions_in(tile.shares, at), count),
+      ),
     )
   }
 
@@ -82,15 +87,15 @@ pub inline fn convert(
   spec looked_up = values
   widen_blocks(bound, plan.background, pending, counts, plan.saturation_count, edit values)
   widen_pieces(bound, plan.background, tile.edges, counts, plan.saturation_count, edit values)
-  widen_parts(bound, plan, tile.parts, counts, edit values)
+  widen_shares(bound, plan, tile.shares, counts, edit values)
   pending.extend(tile.closed)
 
   // Each pending block now holds radiances, and the rest still hold what was looked up.
   prove every at, count in counts {
     if times_listed(pending, at / lanes) > 0 {
-      identical(values[at], pixel_radiance(bound, plan, regions_in(tile.parts, at), count))
+      identical(values[at], pixel_radiance(bound, plan, regions_in(tile.shares, at), count))
     } else {
-      regions_in(tile.parts, at).is_empty() and identical(values[at], looked_up[at])
+      regions_in(tile.shares, at).is_empty() and identical(values[at], looked_up[at])
     }
   }
 
@@ -232,31 +237,31 @@ inline fn widen_pieces(
   }
 }
 
-inline fn widen_parts(
+inline fn widen_shares(
   bound: Bound,
   plan: Plan,
-  parts: [Part],
+  shares: [Share],
   counts: [u16],
   edit radiances: [F32],
 ) {
   require counts.size == radiances.size
-  proved require parts_fit(parts, counts.size / lanes, plan.responses.size)
+  proved require shares_fit(shares, counts.size / lanes, plan.responses.size)
   proved require every at, radiance in radiances {
-    regions_in(parts, at).is_empty() or identical(radiance, narrowest(bound))
+    regions_in(shares, at).is_empty() or identical(radiance, narrowest(bound))
   }
 
   claim never panics
   claim every at, count in counts {
-    regions = regions_in(parts, at)
+    regions = regions_in(shares, at)
     identical(
       radiances[at],
       if regions.is_empty() { (old radiances)[at] } else { widest(bound, plan, regions, count) },
     )
   }
 
-  for done, part in parts {
+  for done, share in shares {
     invariant every at, count in counts {
-      regions = regions_in(parts[..done], at)
+      regions = regions_in(shares[..done], at)
       identical(
         radiances[at],
         if regions.is_empty() { (old radiances)[at] } else { widest(bound, plan, regions, count) },
@@ -264,13 +269,13 @@ inline fn widen_parts(
     }
 
     prove every at in 0..counts.size {
-      if is_in(part.pieces, at) { regions_in(parts, at).has(part.region) }
+      if is_in(share.pieces, at) { regions_in(shares, at).has(share.region) }
     }
 
     widen_pieces(
       bound,
-      plan.responses[part.region],
-      part.pieces,
+      plan.responses[share.region],
+      share.pieces,
       counts,
       plan.saturation_count,
       edit radiances,

@@ -6,12 +6,12 @@ import ./convert { Plan, convert, no_radiance }
 import ./estimate { Bound }
 import ./model { pixel_celsius }
 import ./saturation {
-  count_in_parts, count_saturated, remove_upper_bounds, saturated_among, saturated_splits,
+  count_in_shares, count_saturated, remove_upper_bounds, saturated_among, saturated_splits,
 }
 import ./second_core { is_worth_two_cores }
-import ./tallies { Tally, Watched, reaches_any, tallies_join, tally_parts }
+import ./tallies { Tally, Watched, reaches_any, tallies_join, tally_shares }
 import ./tiles {
-  Tile, are_ready, members_at, members_in, parts_fit, regions_at, regions_in, tile_blocks,
+  Tile, are_ready, members_at, members_in, shares_fit, regions_at, regions_in, tile_blocks,
   tile_pixels,
 }
 
@@ -234,18 +234,21 @@ inline fn Plane.add_tile(
     edit pending,
   )
   prove every at in start..start + given.size {
-    regions_at(tiles, at) == regions_in(tile.parts, at - start)
+    regions_at(tiles, at) == regions_in(tile.shares, at - start)
   }
 
   prove @has_estimates(bound, plan, tiles, frame, start + given.size)
   add_tallies(edit @tallies, edit @reaching, @celsius, tiles, regions, index)
-  if bound is :low and saturated > 0 { count_in_parts(edit @tallies, tile.parts, counts, ceiling) }
+  if bound is :low and saturated > 0 {
+    count_in_shares(edit @tallies, tile.shares, counts, ceiling)
+  }
+
   spec end = start + given.size
   prove every region, tally in @tallies {
     bound is :high
       or tally.saturated == saturated_among(members_at(tiles, region, end), frame[..end], ceiling)
   } by {
-    (members, last) = (members_at(tiles, region, end), members_in(tile.parts, region, counts.size))
+    (members, last) = (members_at(tiles, region, end), members_in(tile.shares, region, counts.size))
     saturated_splits(members, frame[..end], start, last, counts, ceiling)
     prove members[..start] == members_at(tiles, region, start)
     prove saturated > 0 or saturated_among(last, counts, ceiling) == 0
@@ -265,7 +268,7 @@ inline fn add_estimates(
   spec start = old celsius.size
   spec blocks = counts.size / lanes
   proved require start % lanes == 0, counts.size % lanes == 0, blocks <= tile_blocks
-  proved require tile.has_background(blocks), parts_fit(tile.parts, blocks, plan.responses.size)
+  proved require tile.has_background(blocks), shares_fit(tile.shares, blocks, plan.responses.size)
   proved require has_saturated or every count in counts { count < plan.saturation_count }
   proved require if bound is :high {
     start / lanes + blocks <= unbounded.size and has_unbounded(unbounded, celsius)
@@ -275,7 +278,7 @@ inline fn add_estimates(
   claim every at in start..celsius.size {
     identical(
       celsius[at],
-      pixel_celsius(bound, plan, regions_in(tile.parts, at - start), counts[at - start]),
+      pixel_celsius(bound, plan, regions_in(tile.shares, at - start), counts[at - start]),
     )
   }
 
@@ -309,7 +312,7 @@ inline fn add_tallies(
     start <= celsius.size <= start + tile_pixels,
     start <= max_pixels
   proved require celsius.size % lanes == 0, celsius.size <= reaching.size * lanes
-  proved require parts_fit(tiles[index].parts, (celsius.size - start) / lanes, regions.size)
+  proved require shares_fit(tiles[index].shares, (celsius.size - start) / lanes, regions.size)
   proved require are_tallies_of(tallies, celsius[..start], tiles, regions)
   proved require has_reaching(reaching, celsius[..start], tiles, regions)
 
@@ -319,9 +322,15 @@ inline fn add_tallies(
   claim every region, tally in tallies { tally.saturated == (old tallies)[region].saturated }
 
   spec before = tallies
-  parts = tiles[index].parts
+  shares = tiles[index].shares
   (from, to) = (index * tile_blocks, celsius.size / lanes)
-  tally_parts(edit tallies, parts, regions, celsius[index * tile_pixels..], edit reaching[from..to])
+  tally_shares(
+    edit tallies,
+    shares,
+    regions,
+    celsius[index * tile_pixels..],
+    edit reaching[from..to],
+  )
 
   prove every region, watched in regions {
     tallies[region].adds(
@@ -333,7 +342,7 @@ inline fn add_tallies(
   } by {
     members = members_at(tiles, region, celsius.size)
     prove members[..start] == members_at(tiles, region, start)
-    prove members[start..] == members_in(parts, region, celsius.size - start)
+    prove members[start..] == members_in(shares, region, celsius.size - start)
     tallies_join(before[region], tallies[region], members, celsius, start, watched.limit_celsius)
   }
 }

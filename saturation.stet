@@ -4,7 +4,7 @@ import ./blocks { add_lanes, block_at, has_lane, is_set, lanes, max_pixels }
 import ./counting { count_gains, count_ignores_padding, count_true }
 import ./tallies { Tally, reaching_among }
 import ./tiles {
-  Part, Piece, are_apart, members_in, members_of, part_adds_members, parts_fit, tile_blocks,
+  Piece, Share, are_apart, members_in, members_of, share_adds_members, shares_fit, tile_blocks,
 }
 
 pub inline fn count_saturated(counts: [u16], ceiling: u16) -> Int {
@@ -75,8 +75,8 @@ pub proof fn saturated_splits(
 }
 
 // Adds a tile's saturated pixels to each region's tally.
-pub inline fn count_in_parts(edit tallies: [Tally], parts: [Part], counts: [u16], ceiling: u16) {
-  proved require parts_fit(parts, counts.size / lanes, tallies.size)
+pub inline fn count_in_shares(edit tallies: [Tally], shares: [Share], counts: [u16], ceiling: u16) {
+  proved require shares_fit(shares, counts.size / lanes, tallies.size)
   proved require every tally in tallies { tally.saturated <= max_pixels }
 
   claim never panics
@@ -84,29 +84,29 @@ pub inline fn count_in_parts(edit tallies: [Tally], parts: [Part], counts: [u16]
     after = tallies[index]
     after.saturated
         == before.saturated
-          + saturated_among(members_in(parts, index, counts.size), counts, ceiling)
+          + saturated_among(members_in(shares, index, counts.size), counts, ceiling)
       and after.reaching == before.reaching
       and after.unbounded == before.unbounded
       and identical(after.peaks, before.peaks)
   }
 
-  for done, part in parts {
+  for done, share in shares {
     invariant every index, before in old tallies {
       after = tallies[index]
       after.saturated
           == before.saturated
-            + saturated_among(members_in(parts[..done], index, counts.size), counts, ceiling)
+            + saturated_among(members_in(shares[..done], index, counts.size), counts, ceiling)
         and after.reaching == before.reaching
         and after.unbounded == before.unbounded
         and identical(after.peaks, before.peaks)
     }
 
-    invariant every later in parts[done..] {
+    invariant every later in shares[done..] {
       tallies[later.region].saturated == (old tallies)[later.region].saturated
     }
 
-    proof part_adds_members(parts, done, tallies.size, counts.size)
-    tallies[part.region].saturated += count_in_pieces(part.pieces, counts, ceiling)
+    proof share_adds_members(shares, done, tallies.size, counts.size)
+    tallies[share.region].saturated += count_in_pieces(share.pieces, counts, ceiling)
   }
 }
 

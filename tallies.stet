@@ -4,7 +4,8 @@ import ./blocks { add_lanes, block_at, has_lane, is_set, lanes, max_pixels }
 import ./counting { count_gains, count_true }
 import ./response { greater }
 import ./tiles {
-  Part, Piece, are_apart, is_in, members_in, members_of, part_adds_members, parts_fit, regions_in,
+  Piece, Share, are_apart, is_in, members_in, members_of, share_adds_members, shares_fit,
+  regions_in,
 }
 
 // A region as a scene keeps it. Its pixels are in the scene's tiles.
@@ -139,47 +140,53 @@ spec fn Tally.has_room(self) -> Bool {
 
 // Adds a tile to each region's tally, and adds the pixels that aren't below a limit to their
 // blocks' masks in `reaching`.
-pub inline fn tally_parts(
+pub inline fn tally_shares(
   edit tallies: [Tally],
-  parts: [Part],
+  shares: [Share],
   regions: [Watched],
   values: [F32],
   edit reaching: [u16],
 ) {
   require tallies.size == regions.size
-  proved require values.size == reaching.size * lanes, parts_fit(parts, reaching.size, regions.size)
+  proved require values.size == reaching.size * lanes,
+    shares_fit(shares, reaching.size, regions.size)
   proved require every tally in tallies { tally.has_room() }
 
   claim never panics
   claim every index, region in regions {
-    (before, members) = ((old tallies)[index], members_in(parts, index, values.size))
+    (before, members) = ((old tallies)[index], members_in(shares, index, values.size))
     tallies[index].adds(before, members, values, region.limit_celsius)
       and tallies[index].saturated == before.saturated
   }
 
   claim every at, value in values {
     is_set(reaching, at)
-      == (is_set(old reaching, at) or reaches_any(value, regions_in(parts, at), regions))
+      == (is_set(old reaching, at) or reaches_any(value, regions_in(shares, at), regions))
   }
 
-  for done, part in parts {
+  for done, share in shares {
     invariant every index, region in regions {
-      (before, members) = ((old tallies)[index], members_in(parts[..done], index, values.size))
+      (before, members) = ((old tallies)[index], members_in(shares[..done], index, values.size))
       tallies[index].adds(before, members, values, region.limit_celsius)
         and tallies[index].saturated == before.saturated
     }
 
-    invariant every later in parts[done..] {
+    invariant every later in shares[done..] {
       identical(tallies[later.region], (old tallies)[later.region])
     }
 
     invariant every at, value in values {
       is_set(reaching, at)
-        == (is_set(old reaching, at) or reaches_any(value, regions_in(parts[..done], at), regions))
+        == (is_set(old reaching, at) or reaches_any(value, regions_in(shares[..done], at), regions))
     }
 
-    proof part_adds_members(parts, done, regions.size, values.size)
-    tallies[part.region].add(part.pieces, regions[part.region].limit_celsius, values, edit reaching)
+    proof share_adds_members(shares, done, regions.size, values.size)
+    tallies[share.region].add(
+      share.pieces,
+      regions[share.region].limit_celsius,
+      values,
+      edit reaching,
+    )
   }
 }
 

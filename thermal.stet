@@ -23,7 +23,7 @@ import ./response { Response }
 import ./saturation { saturated_among }
 import ./tallies { Watched, padding_is_ignored }
 import ./tiles {
-  Tile, add_background, add_region, all_parts_fit, are_ready, members_at, regions_at, tile_blocks,
+  Tile, add_background, add_region, all_shares_fit, are_ready, members_at, regions_at, tile_blocks,
 }
 import ./setup
 import ./shapes
@@ -140,7 +140,7 @@ pub fn Scene.new(camera: Camera, air: Air, background: Surface, regions: [Region
       at < camera.width * camera.height or regions_at(tiles, at).is_empty()
     }
 
-    invariant watched.size == index and all_parts_fit(tiles, marked.size, index)
+    invariant watched.size == index and all_shares_fit(tiles, marked.size, index)
     invariant every at: Int {
       regions_at(tiles, at) == regions_on(regions[..index], camera.width, at)
     }

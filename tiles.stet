@@ -30,43 +30,43 @@ pub spec fn are_apart(pieces: [Piece], blocks: Int) -> Bool {
   }
 }
 
-// The pixels of a tile that are in the region with this index.
-pub data Part { region: Size, pieces: List<Piece> }
+// One region's share of a tile: the pixels there that are in the region with this index.
+pub data Share { region: Size, pieces: List<Piece> }
 
-// Whether no region has two parts, and every index is in range.
-pub spec fn parts_fit(parts: [Part], blocks: Int, regions: Int) -> Bool {
-  every j, part in parts {
-    part.region < regions
-      and are_apart(part.pieces, blocks)
-      and every i in 0..j { parts[i].region < part.region }
+// Whether no region has two shares, and every index is in range.
+pub spec fn shares_fit(shares: [Share], blocks: Int, regions: Int) -> Bool {
+  every j, share in shares {
+    share.region < regions
+      and are_apart(share.pieces, blocks)
+      and every i in 0..j { shares[i].region < share.region }
   }
 }
 
 // The regions that have a pixel of a tile.
-pub spec fn regions_in(parts: [Part], at: Int) -> [Int] {
+pub spec fn regions_in(shares: [Share], at: Int) -> [Int] {
   claim every region: Int {
-    result.has(region) == any part in parts { part.region == region and is_in(part.pieces, at) }
+    result.has(region) == any share in shares { share.region == region and is_in(share.pieces, at) }
   }
 
-  last = parts.last() else return []
-  before = regions_in(parts[..parts.size - 1], at)
+  last = shares.last() else return []
+  before = regions_in(shares[..shares.size - 1], at)
   if is_in(last.pieces, at) { before + [Int(last.region)] } else { before }
 }
 
 // For each of a tile's pixels, whether this region has it.
-pub spec fn members_in(parts: [Part], region: Int, size: Int) -> [Bool] {
-  range_list(0, size).map(at => regions_in(parts, at).has(region))
+pub spec fn members_in(shares: [Share], region: Int, size: Int) -> [Bool] {
+  range_list(0, size).map(at => regions_in(shares, at).has(region))
 }
 
-// Only a region's own part adds to its members.
-pub proof fn part_adds_members(parts: [Part], done: Int, regions: Int, size: Int) {
-  require 0 <= done < parts.size, size >= 0, parts_fit(parts, size / lanes, regions)
+// Only a region's own share adds to its members.
+pub proof fn share_adds_members(shares: [Share], done: Int, regions: Int, size: Int) {
+  require 0 <= done < shares.size, size >= 0, shares_fit(shares, size / lanes, regions)
 
-  spec part = parts[done]
-  claim members_in(parts[..done + 1], part.region, size) == members_of(part.pieces, size)
+  spec share = shares[done]
+  claim members_in(shares[..done + 1], share.region, size) == members_of(share.pieces, size)
   claim every region in 0..regions {
-    region == part.region
-      or members_in(parts[..done + 1], region, size) == members_in(parts[..done], region, size)
+    region == share.region
+      or members_in(shares[..done + 1], region, size) == members_in(shares[..done], region, size)
   }
 }
 
@@ -78,7 +78,7 @@ pub data Tile {
   // The other blocks, and the background that's in them.
   closed: List<u16> = [],
   edges: List<Piece> = [],
-  parts: List<Part> = [],
+  shares: List<Share> = [],
 }
 
 // How many times a block is in these pairs.
@@ -97,7 +97,7 @@ pub spec fn Tile.has_background(self, blocks: Int) -> Bool {
     and @closed.size <= blocks
     and (every piece in @edges { piece.block < blocks })
     and every at in 0..blocks * lanes {
-      is_bare = regions_in(@parts, at).is_empty()
+      is_bare = regions_in(@shares, at).is_empty()
       if times_listed(@closed, at / lanes) > 0 {
         is_in(@edges, at) == is_bare
       } else {
@@ -109,7 +109,7 @@ pub spec fn Tile.has_background(self, blocks: Int) -> Bool {
 // The regions that have a pixel of the frame.
 pub spec fn regions_at(tiles: [Tile], at: Int) -> [Int] {
   if 0 <= at < tiles.size * tile_pixels {
-    regions_in(tiles[at / tile_pixels].parts, at % tile_pixels)
+    regions_in(tiles[at / tile_pixels].shares, at % tile_pixels)
   } else {
     []
   }
@@ -125,24 +125,24 @@ pub spec fn blocks_in(index: Int, blocks: Int) -> Int {
   min(blocks - index * tile_blocks, tile_blocks)
 }
 
-pub spec fn all_parts_fit(tiles: [Tile], blocks: Int, regions: Int) -> Bool {
+pub spec fn all_shares_fit(tiles: [Tile], blocks: Int, regions: Int) -> Bool {
   tiles.size == blocks.ceil_div(tile_blocks)
-    and every index, tile in tiles { parts_fit(tile.parts, blocks_in(index, blocks), regions) }
+    and every index, tile in tiles { shares_fit(tile.shares, blocks_in(index, blocks), regions) }
 }
 
 // Whether these tiles are ready for a frame with this many blocks and regions.
 pub spec fn are_ready(tiles: [Tile], blocks: Int, regions: Int) -> Bool {
-  all_parts_fit(tiles, blocks, regions)
+  all_shares_fit(tiles, blocks, regions)
     and every index, tile in tiles { tile.has_background(blocks_in(index, blocks)) }
 }
 
 // Shares out the next region's patches among the tiles of a frame that has this many blocks.
 pub fn add_region(edit tiles: [Tile], region: Size, patches: [Patch], blocks: ProofOnly<Size>) {
-  proved require all_parts_fit(tiles, blocks, region)
+  proved require all_shares_fit(tiles, blocks, region)
   proved require are_in_order(patches), all_start_before(patches, blocks * lanes)
 
   claim never panics
-  claim all_parts_fit(tiles, blocks, region + 1)
+  claim all_shares_fit(tiles, blocks, region + 1)
   claim every at: Int {
     regions_at(tiles, at)
       == if has_pixel(patches, at) {
@@ -156,7 +156,7 @@ pub fn add_region(edit tiles: [Tile], region: Size, patches: [Patch], blocks: Pr
   while start < patches.size {
     invariant every index, tile in tiles {
       if start < patches.size and index >= patches[start].block / tile_blocks {
-        identical(tile.parts, (old tiles)[index].parts)
+        identical(tile.shares, (old tiles)[index].shares)
       }
     }
 
@@ -169,7 +169,7 @@ pub fn add_region(edit tiles: [Tile], region: Size, patches: [Patch], blocks: Pr
         }
     }
 
-    // Each run starts in a later tile than the last one, so no tile gets two parts of a region.
+    // Each run starts in a later tile than the last one, so no tile gets two shares of a region.
     invariant if 0 < start < patches.size {
       patches[start - 1].block / tile_blocks < patches[start].block / tile_blocks
     }
@@ -181,7 +181,7 @@ pub fn add_region(edit tiles: [Tile], region: Size, patches: [Patch], blocks: Pr
     while end < patches.size and patches[end].block / tile_blocks == index { end += 1 }
 
     pieces = pieces_of(patches[start..end], proof_only(index), blocks)
-    add_part(edit tiles, index, Part { region, pieces }, blocks)
+    add_share(edit tiles, index, Share { region, pieces }, blocks)
     start = end
   }
 }
@@ -206,29 +206,29 @@ inline fn pieces_of(
   patches.map(patch => Piece { block: u16(patch.block % tile_blocks), mask: patch.mask })
 }
 
-inline fn add_part(edit tiles: [Tile], index: Size, take part: Part, blocks: ProofOnly<Size>) {
+inline fn add_share(edit tiles: [Tile], index: Size, take share: Share, blocks: ProofOnly<Size>) {
   require index < tiles.size
-  proved require all_parts_fit(tiles, blocks, part.region + 1),
-    are_apart(part.pieces, blocks_in(index, blocks))
-  proved require parts_fit(tiles[index].parts, blocks_in(index, blocks), part.region)
+  proved require all_shares_fit(tiles, blocks, share.region + 1),
+    are_apart(share.pieces, blocks_in(index, blocks))
+  proved require shares_fit(tiles[index].shares, blocks_in(index, blocks), share.region)
 
-  claim all_parts_fit(tiles, blocks, part.region + 1)
+  claim all_shares_fit(tiles, blocks, share.region + 1)
   claim every other, tile in tiles { other == index or identical(tile, (old tiles)[other]) }
   claim every at: Int {
     regions_at(tiles, at)
-      == if at >= 0 and at / tile_pixels == index and is_in(part.pieces, at % tile_pixels) {
-        regions_at(old tiles, at) + [Int(part.region)]
+      == if at >= 0 and at / tile_pixels == index and is_in(share.pieces, at % tile_pixels) {
+        regions_at(old tiles, at) + [Int(share.region)]
       } else {
         regions_at(old tiles, at)
       }
   }
 
-  tiles[index].parts.push(part)
+  tiles[index].shares.push(share)
 }
 
 // `marked` has a mask for each block of the frame, of the pixels that are in some region.
 pub fn add_background(edit tiles: [Tile], marked: [u16], regions: ProofOnly<Size>) {
-  proved require all_parts_fit(tiles, marked.size, regions)
+  proved require all_shares_fit(tiles, marked.size, regions)
   proved require every at: Int { is_set(marked, at) == not regions_at(tiles, at).is_empty() }
 
   claim never panics
@@ -238,7 +238,7 @@ pub fn add_background(edit tiles: [Tile], marked: [u16], regions: ProofOnly<Size
   for index in 0..tiles.size {
     masks = marked.chunk_up_to(index, tile_blocks)
     prove every at in 0..masks.size * lanes {
-      is_set(masks, at) == not regions_in(tiles[index].parts, at).is_empty()
+      is_set(masks, at) == not regions_in(tiles[index].shares, at).is_empty()
     } by {
       prove is_set(masks, at) == is_set(marked, index * tile_pixels + at)
     }
@@ -250,11 +250,11 @@ pub fn add_background(edit tiles: [Tile], marked: [u16], regions: ProofOnly<Size
 fn Tile.add_background(edit self, marked: [u16]) {
   require marked.size <= tile_blocks
   proved require every at in 0..marked.size * lanes {
-    is_set(marked, at) == not regions_in(@parts, at).is_empty()
+    is_set(marked, at) == not regions_in(@shares, at).is_empty()
   }
 
   claim never panics
-  claim @has_background(marked.size) and identical(@parts, old @parts)
+  claim @has_background(marked.size) and identical(@shares, old @shares)
 
   var open = List<(u16, u16)>(), closed = List<u16>(), edges = List<Piece>(), waiting: u16? = none
   for block, mask in marked {
