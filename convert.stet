@@ -5,9 +5,10 @@
 import masks { bitmask_x16 }
 import ./blocks { all_lanes, block_at, has_lane, is_set, lanes }
 import ./estimate { Bound }
+import ./floats { greater, lesser }
 import ./model { celsius_of, narrowest, pixel_radiance, radiance_of, widened, widest }
 import ./planck { Curve }
-import ./response { Response, greater, lesser }
+import ./response { Response }
 import ./setup { Camera }
 import ./tables { Tables }
 import ./tiles {

@@ -8,6 +8,7 @@
 // the others are held still, so its extremes are at the ends of their ranges. Warmer air and
 // reflections always leave less for the surface. But a lower t or e can push either way: a shiny
 // surface that reflects a fire is cooler than it looks. So all four pairs of those are tried.
+import ./floats { greater, lesser }
 import ./planck { Curve }
 import ./setup { Air, Camera, Range, Surface }
 
@@ -115,13 +116,4 @@ pub inline fn Response.high_radiance(self, count: F32) -> F32 {
   first = greater(@high[0].at(count), @high[1].at(count))
   radiance = greater(first, greater(@high[2].at(count), @high[3].at(count)))
   if count >= @first_high { radiance } else { F32.infinity() }
-}
-
-// Each of these is one vector instruction, where `min` and `max` take several to allow for NaN.
-pub inline fn lesser(a: F32, b: F32) -> F32 {
-  if a < b { a } else { b }
-}
-
-pub inline fn greater(a: F32, b: F32) -> F32 {
-  if a > b { a } else { b }
 }

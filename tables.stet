@@ -5,9 +5,10 @@ import masks { bitmask_x16 }
 import cpu/simd512
 import ./blocks { lanes }
 import ./estimate { Bound }
+import ./floats { greater, lesser }
 import ./model { celsius_of, lone_radiance }
 import ./planck { Curve }
-import ./response { Response, greater, lesser }
+import ./response { Response }
 import ./setup { Camera }
 
 // How many counts a window spans, and how many of those one instruction can pick from.

@@ -2,7 +2,7 @@
 import masks { bitmask_x16 }
 import ./blocks { add_lanes, block_at, has_lane, is_set, lanes, max_pixels }
 import ./counting { count_gains, count_true }
-import ./response { greater }
+import ./floats { greater }
 import ./tiles {
   Piece, Share, are_apart, is_in, members_in, members_of, share_adds_members, shares_fit,
   regions_in,

@@ -1,8 +1,8 @@
 // Follows one region through a drill, a finding at a time, and makes its summary.
 import ./estimate { Estimate }
 import ./findings { Finding, Verdict }
+import ./floats { greater }
 import ./histories { Sighting, shows, spell_until, time_at_risk, time_in, time_over }
-import ./response { greater }
 import ./summaries { DrillVerdict, Summary }
 import ./timelines { State, Status, Timeline }
 
