@@ -37,3 +37,24 @@ spec fn lanes_before(mask: u16, end: Int) -> Int {
     lanes_before(mask, end - 1) + Int(end <= lanes and has_lane(mask, end - 1))
   }
 }
+
+// For each value, whether it's a member that isn't below the limit.
+pub spec fn which_reach(members: [Bool], values: [F32], limit: F32) -> [Bool] {
+  range_list(0, min(members.size, values.size)).map(at => members[at] and not (values[at] < limit))
+}
+
+pub spec fn reaching_among(members: [Bool], values: [F32], limit: F32) -> Int {
+  count_true(which_reach(members, values, limit))
+}
+
+pub proof fn reaching_splits(members: [Bool], values: [F32], start: Int, limit: F32) {
+  require 0 <= start <= values.size, members.size == values.size
+
+  claim reaching_among(members, values, limit)
+    == reaching_among(members[..start], values[..start], limit)
+      + reaching_among(members[start..], values[start..], limit)
+
+  prove which_reach(members, values, limit)
+    == which_reach(members[..start], values[..start], limit)
+      + which_reach(members[start..], values[start..], limit)
+}

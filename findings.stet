@@ -1,7 +1,7 @@
 // Judges each region of a frame against its limit.
-import ./counting { count_true }
+import ./counting { count_true, reaching_among }
 import ./estimate { Estimate }
-import ./tallies { Tally, Watched, is_peak, reaching_among }
+import ./tallies { Tally, Watched, is_peak }
 
 // A temperature that's exactly at the limit isn't below it.
 //

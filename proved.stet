@@ -1,5 +1,6 @@
 // The harms that must never happen, from the settings that a caller gives to the answers that it
 // gets. These name no tile, mask or tally, and each calls the package as a caller would.
+import ./counting { reaching_among }
 import ./histories { is_long_spell, time_in, time_over }
 import ./history_lemmas {
   a_long_spell_is_time_over, all_spells_count, below_throughout, other_readings_add_no_sighting,
@@ -7,7 +8,6 @@ import ./history_lemmas {
 }
 import ./overlays { blue, clear, magenta }
 import ./saturation { saturated_among, too_low_among, unbounded_splits }
-import ./tallies { reaching_among }
 import ./thermal { Air, Bound, Camera, Drill, Finding, Reading, Region, Scene, Surface }
 
 // One frame and its scene. The tests of single frames draw these too.
@@ -53,8 +53,8 @@ pub proof fn no_hot_region_is_cleared(review: Review, index: Size, at: Size) {
   }
 }
 
-// A region is never cleared without having been seen.
-pub proof fn no_region_is_unseen(review: Review) {
+// Every region gets a finding, and none is cleared for having no pixels to judge.
+pub proof fn every_region_has_pixels(review: Review) {
   claim if review.reading() returns reading {
     reading.findings.size == review.regions.size
       and every finding in reading.findings { finding.pixels > 0 }

@@ -1,8 +1,8 @@
 // Finds saturated pixels. Most tiles have none, so the other loops don't look for them.
 import masks { bitmask_x16 }
 import ./blocks { add_lanes, block_at, has_lane, is_set, lanes, max_pixels }
-import ./counting { count_gains, count_ignores_padding, count_true }
-import ./tallies { Tally, reaching_among }
+import ./counting { count_gains, count_ignores_padding, count_true, reaching_among }
+import ./tallies { Tally }
 import ./tiles {
   Piece, Share, are_apart, members_in, members_of, share_adds_members, shares_fit, tile_blocks,
 }

@@ -1,7 +1,7 @@
 // Sums up what one bound's plane shows of one region, a tile at a time.
 import masks { bitmask_x16 }
 import ./blocks { add_lanes, block_at, has_lane, is_set, lanes, max_pixels }
-import ./counting { count_gains, count_true }
+import ./counting { count_gains, reaching_among, reaching_splits, which_reach }
 import ./floats { greater }
 import ./tiles {
   Piece, Share, are_apart, is_in, members_in, members_of, share_adds_members, shares_fit,
@@ -33,15 +33,6 @@ pub fn Tally.peak(self) -> F32 {
   var peak = -F32.infinity()
   for k in 0..lanes { peak = greater(@peaks[k], peak) }
   peak
-}
-
-// For each value, whether it's a member that isn't below the limit.
-spec fn which_reach(members: [Bool], values: [F32], limit: F32) -> [Bool] {
-  range_list(0, min(members.size, values.size)).map(at => members[at] and not (values[at] < limit))
-}
-
-pub spec fn reaching_among(members: [Bool], values: [F32], limit: F32) -> Int {
-  count_true(which_reach(members, values, limit))
 }
 
 // Whether each lane's peak is the highest of what it was before and the members in that lane.
@@ -93,18 +84,6 @@ pub proof fn tallies_join(
 
   reaching_splits(members, values, start, limit)
   reaching_splits(members, values, start, F32.infinity())
-}
-
-proof fn reaching_splits(members: [Bool], values: [F32], start: Int, limit: F32) {
-  require 0 <= start <= values.size, members.size == values.size
-
-  claim reaching_among(members, values, limit)
-    == reaching_among(members[..start], values[..start], limit)
-      + reaching_among(members[start..], values[start..], limit)
-
-  prove which_reach(members, values, limit)
-    == which_reach(members[..start], values[..start], limit)
-      + which_reach(members[start..], values[start..], limit)
 }
 
 // A tally is the same without the padding, which has no members.
