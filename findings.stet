@@ -96,12 +96,12 @@ pub fn judge(
 
   claim result.region == index
     and result.name == region.name
-    and result.saturated_pixels == low.saturated
+    and result.saturated_pixels == low.saturated_pixels
   claim identical(result.limit_celsius, region.limit_celsius) and result.sums_up(seen)
 
   peak = Estimate { low: low.peak(), high: high.peak() }
   prove is_peak(peak.low, seen.members, seen.lows) and is_peak(peak.high, seen.members, seen.highs)
-  verdict: Verdict = if high.reaching == 0 {
+  verdict: Verdict = if high.reaching_pixels == 0 {
     :below
   } else if peak.low >= region.limit_celsius {
     :over
@@ -116,8 +116,8 @@ pub fn judge(
     verdict,
     peak,
     pixels: region.pixels,
-    pixels_at_risk: high.reaching,
-    saturated_pixels: low.saturated,
-    too_low_pixels: high.unbounded - low.saturated,
+    pixels_at_risk: high.reaching_pixels,
+    saturated_pixels: low.saturated_pixels,
+    too_low_pixels: high.unbounded_pixels - low.saturated_pixels,
   }
 }

@@ -22,10 +22,10 @@ pub data Plane {
   saturated_pixels: Int = 0,
 
   // A mask for each block, of the pixels that aren't below the limit of one of their regions.
-  reaching: List<u16> = [],
+  reaching_masks: List<u16> = [],
 
   // In a high plane, a mask for each block, of the pixels with no upper bound.
-  unbounded: List<u16> = [],
+  unbounded_masks: List<u16> = [],
 }
 
 // Whether a plane has the model's estimate for each pixel before `end`, and counts the saturated
@@ -72,7 +72,8 @@ pub spec fn are_tallies_of(
 // Whether each region's tally counts its saturated pixels among these.
 pub spec fn has_saturation(tallies: [Tally], tiles: [Tile], counts: [u16], ceiling: u16) -> Bool {
   every index, tally in tallies {
-    tally.saturated == saturated_among(members_at(tiles, index, counts.size), counts, ceiling)
+    tally.saturated_pixels
+      == saturated_among(members_at(tiles, index, counts.size), counts, ceiling)
   }
 }
 
@@ -92,8 +93,8 @@ pub spec fn all_fit(plan: Plan, tiles: [Tile], regions: [Watched], pixels: Int) 
 
 spec fn Plane.is_blank(self, regions: Int) -> Bool {
   @celsius.is_empty()
-    and @reaching.is_empty()
-    and @unbounded.is_empty()
+    and @reaching_masks.is_empty()
+    and @unbounded_masks.is_empty()
     and @saturated_pixels == 0
     and @tallies.size == regions
     and every tally in @tallies { identical(tally, Tally {}) }
@@ -112,10 +113,11 @@ pub spec fn Plane.is_filled(
   @has_estimates(bound, plan, tiles, frame, end)
     and are_tallies_of(@tallies, @celsius, tiles, regions)
     and (bound is :high or has_saturation(@tallies, tiles, frame[..end], plan.saturation_count))
-    and @reaching.size == frame.size.ceil_div(lanes)
-    and has_reaching(@reaching, @celsius, tiles, regions)
+    and @reaching_masks.size == frame.size.ceil_div(lanes)
+    and has_reaching(@reaching_masks, @celsius, tiles, regions)
     and (bound is :low
-      or (@unbounded.size == @reaching.size and has_unbounded(@unbounded, @celsius)))
+      or (@unbounded_masks.size == @reaching_masks.size
+        and has_unbounded(@unbounded_masks, @celsius)))
 }
 
 // Returns the high plane and the low one.
@@ -147,8 +149,8 @@ fn Plane.with_room(bound: Bound, pixel_count: Size, region_count: Size) -> Plane
   block_count = pixel_count.ceil_div(lanes)
   var plane = Plane { tallies: List.filled(region_count, Tally {}) }
   plane.celsius.reserve_exact(block_count * lanes)
-  plane.reaching.reserve_exact(block_count)
-  if bound is :high { plane.unbounded.reserve_exact(block_count) }
+  plane.reaching_masks.reserve_exact(block_count)
+  if bound is :high { plane.unbounded_masks.reserve_exact(block_count) }
   plane
 }
 
@@ -182,8 +184,8 @@ inline fn Plane.fill(
 
   claim @is_filled(bound, plan, tiles, regions, frame, frame.size)
 
-  @reaching.grow_to(frame.size.ceil_div(lanes), 0)
-  if bound is :high { @unbounded.grow_to(@reaching.size, 0) }
+  @reaching_masks.grow_to(frame.size.ceil_div(lanes), 0)
+  if bound is :high { @unbounded_masks.grow_to(@reaching_masks.size, 0) }
   var pending = List<u16>()
   for index in 0..tiles.size {
     invariant @is_filled(bound, plan, tiles, regions, frame, min(index * tile_pixels, frame.size))
@@ -230,7 +232,7 @@ inline fn Plane.add_tile(
     counts,
     saturated > 0,
     edit @celsius,
-    edit @unbounded,
+    edit @unbounded_masks,
     edit pending,
   )
   prove every at in start..start + given.size {
@@ -238,7 +240,7 @@ inline fn Plane.add_tile(
   }
 
   prove @has_estimates(bound, plan, tiles, frame, start + given.size)
-  add_tallies(edit @tallies, edit @reaching, @celsius, tiles, regions, index)
+  add_tallies(edit @tallies, edit @reaching_masks, @celsius, tiles, regions, index)
   if bound is :low and saturated > 0 {
     count_in_shares(edit @tallies, tile.shares, counts, ceiling)
   }
@@ -246,7 +248,8 @@ inline fn Plane.add_tile(
   spec end = start + given.size
   prove every region, tally in @tallies {
     bound is :high
-      or tally.saturated == saturated_among(members_at(tiles, region, end), frame[..end], ceiling)
+      or tally.saturated_pixels
+        == saturated_among(members_at(tiles, region, end), frame[..end], ceiling)
   } by {
     (members, last) = (members_at(tiles, region, end), members_in(tile.shares, region, counts.size))
     saturated_splits(members, frame[..end], start, last, counts, ceiling)
@@ -319,7 +322,9 @@ inline fn add_tallies(
   claim never panics
   claim are_tallies_of(tallies, celsius, tiles, regions)
     and has_reaching(reaching, celsius, tiles, regions)
-  claim every region, tally in tallies { tally.saturated == (old tallies)[region].saturated }
+  claim every region, tally in tallies {
+    tally.saturated_pixels == (old tallies)[region].saturated_pixels
+  }
 
   spec before = tallies
   shares = tiles[index].shares

@@ -87,7 +87,9 @@ pub spec fn Given.is_marked(self, at: Int) -> Bool {
 
 // Whether a plane's masks have just the pixels that reach a limit.
 pub spec fn Given.has_reaching(self, plane: Plane) -> Bool {
-  every at, celsius in plane.celsius { is_set(plane.reaching, at) == @reaches_a_limit(at, celsius) }
+  every at, celsius in plane.celsius {
+    is_set(plane.reaching_masks, at) == @reaches_a_limit(at, celsius)
+  }
 }
 
 // Whether this is the right finding for the region at this position, in a frame with these

@@ -77,36 +77,36 @@ pub proof fn saturated_splits(
 // Adds a tile's saturated pixels to each region's tally.
 pub inline fn count_in_shares(edit tallies: [Tally], shares: [Share], counts: [u16], ceiling: u16) {
   proved require shares_fit(shares, counts.size / lanes, tallies.size)
-  proved require every tally in tallies { tally.saturated <= max_pixels }
+  proved require every tally in tallies { tally.saturated_pixels <= max_pixels }
 
   claim never panics
   claim every index, before in old tallies {
     after = tallies[index]
-    after.saturated
-        == before.saturated
+    after.saturated_pixels
+        == before.saturated_pixels
           + saturated_among(members_in(shares, index, counts.size), counts, ceiling)
-      and after.reaching == before.reaching
-      and after.unbounded == before.unbounded
+      and after.reaching_pixels == before.reaching_pixels
+      and after.unbounded_pixels == before.unbounded_pixels
       and identical(after.peaks, before.peaks)
   }
 
   for done, share in shares {
     invariant every index, before in old tallies {
       after = tallies[index]
-      after.saturated
-          == before.saturated
+      after.saturated_pixels
+          == before.saturated_pixels
             + saturated_among(members_in(shares[..done], index, counts.size), counts, ceiling)
-        and after.reaching == before.reaching
-        and after.unbounded == before.unbounded
+        and after.reaching_pixels == before.reaching_pixels
+        and after.unbounded_pixels == before.unbounded_pixels
         and identical(after.peaks, before.peaks)
     }
 
     invariant every later in shares[done..] {
-      tallies[later.region].saturated == (old tallies)[later.region].saturated
+      tallies[later.region].saturated_pixels == (old tallies)[later.region].saturated_pixels
     }
 
     proof share_adds_members(shares, done, tallies.size, counts.size)
-    tallies[share.region].saturated += count_in_pieces(share.pieces, counts, ceiling)
+    tallies[share.region].saturated_pixels += count_in_pieces(share.pieces, counts, ceiling)
   }
 }
 

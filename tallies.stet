@@ -16,13 +16,13 @@ pub data Tally {
   peaks: [F32; lanes] = [-F32.infinity(); lanes],
 
   // How many pixels aren't below the region's limit.
-  reaching: Size = 0,
+  reaching_pixels: Size = 0,
 
   // How many aren't below infinity. In the high plane, those have no upper bound.
-  unbounded: Size = 0,
+  unbounded_pixels: Size = 0,
 
   // How many are saturated. Only the low plane counts these.
-  saturated: Size = 0,
+  saturated_pixels: Size = 0,
 }
 
 pub fn Tally.peak(self) -> F32 {
@@ -62,8 +62,9 @@ pub spec fn is_peak(peak: F32, members: [Bool], values: [F32]) -> Bool {
 
 // Whether this tally is an earlier one, plus the values that are members.
 pub spec fn Tally.adds(self, before: Tally, members: [Bool], values: [F32], limit: F32) -> Bool {
-  @reaching == before.reaching + reaching_among(members, values, limit)
-    and @unbounded == before.unbounded + reaching_among(members, values, F32.infinity())
+  @reaching_pixels == before.reaching_pixels + reaching_among(members, values, limit)
+    and @unbounded_pixels
+      == before.unbounded_pixels + reaching_among(members, values, F32.infinity())
     and are_raised(@peaks, before.peaks, members, values)
 }
 
@@ -112,8 +113,8 @@ pub spec fn reaches_any(value: F32, indexes: [Int], regions: [Watched]) -> Bool 
 
 // Whether another tile can be added: its counts can't overflow, and its peaks can be compared.
 spec fn Tally.has_room(self) -> Bool {
-  @reaching <= max_pixels
-    and @unbounded <= max_pixels
+  @reaching_pixels <= max_pixels
+    and @unbounded_pixels <= max_pixels
     and every k in 0..lanes { not @peaks[k].is_nan() }
 }
 
@@ -135,7 +136,7 @@ pub inline fn tally_shares(
   claim every index, region in regions {
     (before, members) = ((old tallies)[index], members_in(shares, index, values.size))
     tallies[index].adds(before, members, values, region.limit_celsius)
-      and tallies[index].saturated == before.saturated
+      and tallies[index].saturated_pixels == before.saturated_pixels
   }
 
   claim every at, value in values {
@@ -147,7 +148,7 @@ pub inline fn tally_shares(
     invariant every index, region in regions {
       (before, members) = ((old tallies)[index], members_in(shares[..done], index, values.size))
       tallies[index].adds(before, members, values, region.limit_celsius)
-        and tallies[index].saturated == before.saturated
+        and tallies[index].saturated_pixels == before.saturated_pixels
     }
 
     invariant every later in shares[done..] {
@@ -174,7 +175,7 @@ inline fn Tally.add(edit self, pieces: [Piece], limit: F32, values: [F32], edit 
 
   claim never panics
   claim @adds(old self, members_of(pieces, values.size), values, limit)
-    and @saturated == old @saturated
+    and @saturated_pixels == old @saturated_pixels
   claim every at, value in values {
     is_set(reaching, at)
       == (is_set(old reaching, at) or (is_in(pieces, at) and not (value < limit)))
@@ -206,8 +207,8 @@ inline fn Tally.add(edit self, pieces: [Piece], limit: F32, values: [F32], edit 
   }
 
   @peaks = peaks
-  @reaching += count
-  @unbounded += unbounded
+  @reaching_pixels += count
+  @unbounded_pixels += unbounded
 }
 
 proof fn piece_raises(

@@ -228,7 +228,7 @@ pub fn Scene.measure(self, frame: [u16]) -> Reading fails WrongFrameSize {
 }
 
 proof fn Scene.reaching_is_of_shapes(self, plane: Plane) {
-  require has_reaching(plane.reaching, plane.celsius, @tiles, @regions)
+  require has_reaching(plane.reaching_masks, plane.celsius, @tiles, @regions)
 
   claim @given.has_reaching(plane)
 }
@@ -241,7 +241,7 @@ fn Scene.finding(self, index: Size, low: Plane, high: Plane) -> Finding {
   proved require are_tallies_of(low.tallies, low.celsius, @tiles, @regions)
   proved require are_tallies_of(high.tallies, high.celsius, @tiles, @regions)
 
-  claim result.saturated_pixels == low.tallies[index].saturated
+  claim result.saturated_pixels == low.tallies[index].saturated_pixels
   claim @given.has_finding(index, result, low.celsius[..size], high.celsius[..size])
 
   (region, low_tally, high_tally) = (@regions[index], low.tallies[index], high.tallies[index])
@@ -281,10 +281,10 @@ pub type Reading {
   }
 
   // The masks that the overlays are painted from say just what the estimates do.
-  claim @marked.size * lanes == @high.celsius.size and @high.unbounded.size == @marked.size
-  claim @high.reaching.size == @marked.size and @low.reaching.size == @marked.size
+  claim @marked.size * lanes == @high.celsius.size and @high.unbounded_masks.size == @marked.size
+  claim @high.reaching_masks.size == @marked.size and @low.reaching_masks.size == @marked.size
   claim every at in 0..@given.pixel_count() { is_set(@marked, at) == @given.is_marked(at) }
-  claim has_unbounded(@high.unbounded, @high.celsius)
+  claim has_unbounded(@high.unbounded_masks, @high.celsius)
   claim @given.has_reaching(@high) and @given.has_reaching(@low)
 
 fn Reading.pixel_count(self) -> Size { Int(@width) * @height }
@@ -337,7 +337,9 @@ pub fn Reading.risk_overlay(self) -> Overlay {
       }
   }
 
-  @overlay_of(paint_risk(@high.unbounded, @marked.value, @high.reaching, @low.reaching))
+  @overlay_of(
+    paint_risk(@high.unbounded_masks, @marked.value, @high.reaching_masks, @low.reaching_masks)
+  )
 }
 
 pub data BadScale {}
@@ -375,7 +377,7 @@ pub fn Reading.heat_overlay(self, bound: Bound, black: F32, white: F32) -> Overl
     :high => @high.celsius[..]
   }
 
-  @overlay_of(paint_heat(bound, shown, @high.unbounded, black, span))
+  @overlay_of(paint_heat(bound, shown, @high.unbounded_masks, black, span))
 }
 
 spec fn Reading.is_size_of(self, overlay: Overlay) -> Bool {
