@@ -36,9 +36,10 @@ pub data Finding {
 
 pub Finding is Shown {
   fn text(self) -> Text {
-    opening(@name, @verdict.words, @limit_celsius, @peak)
-      + clause(@saturated_pixels, "saturated")
-      + clause(@too_low_pixels, "too low to explain")
+    var text = opening(@name, @verdict.words, @limit_celsius, @peak)
+    add_clause(edit text, "saturated", @saturated_pixels)
+    add_clause(edit text, "too low to explain", @too_low_pixels)
+    text
   }
 }
 
@@ -47,11 +48,11 @@ pub fn opening(name: Str, verdict_words: Str, limit_celsius: F32, peak: Estimate
   "{name}: {verdict_words} its limit of {limit_celsius} °C, at {peak}"
 }
 
-fn clause(pixels: Int, words: Str) -> Text {
+fn add_clause(edit text: Text, words: Str, pixels: Int) {
   match pixels {
-    0 => ""
-    1 => "; 1 pixel {words}"
-    else => "; {pixels} pixels {words}"
+    0 => {}
+    1 => text += "; 1 pixel {words}"
+    else => text += "; {pixels} pixels {words}"
   }
 }
 
@@ -83,20 +84,24 @@ internal spec fn Finding.sums_up(self, seen: Seen) -> Bool {
     and @saturated_pixels + @too_low_pixels == reaching_among(members, highs, F32.infinity())
 }
 
+// `unbounded_pixels` is how many of the region's pixels have no upper bound, for either cause.
 pub fn judge(
   index: Int,
   region: Watched,
   low: Tally,
   high: Tally,
+  unbounded_pixels: Size,
+  saturated_pixels: Size,
   seen: ProofOnly<Seen>,
 ) -> Finding {
   proved require region.pixels == count_true(seen.members)
   proved require low.adds(Tally {}, seen.members, seen.lows, region.limit_celsius)
   proved require high.adds(Tally {}, seen.members, seen.highs, region.limit_celsius)
+  proved require unbounded_pixels == reaching_among(seen.members, seen.highs, F32.infinity())
 
   claim result.region == index
     and result.name == region.name
-    and result.saturated_pixels == low.saturated_pixels
+    and result.saturated_pixels == saturated_pixels
   claim identical(result.limit_celsius, region.limit_celsius) and result.sums_up(seen)
 
   peak = Estimate { low: low.peak(), high: high.peak() }
@@ -117,7 +122,10 @@ pub fn judge(
     peak,
     pixels: region.pixels,
     pixels_at_risk: high.reaching_pixels,
-    saturated_pixels: low.saturated_pixels,
-    too_low_pixels: high.unbounded_pixels - low.saturated_pixels,
+    saturated_pixels,
+
+    // No saturated pixel has an upper bound, so those are all among the unbounded ones, and the
+    // rest are too low to explain. `each_unbounded_pixel_has_its_cause` in proved.stet proves that.
+    too_low_pixels: unbounded_pixels - saturated_pixels,
   }
 }

@@ -3,10 +3,11 @@ import parallel
 import cpu/simd512
 import ./blocks { is_set, lanes, max_pixels }
 import ./convert { Plan, convert, no_radiance }
+import ./counting { reaching_splits }
 import ./estimate { Bound }
 import ./model { pixel_celsius }
 import ./saturation {
-  count_in_shares, count_saturated, remove_upper_bounds, saturated_among, saturated_splits,
+  add_saturated, count_saturated, remove_upper_bounds, saturated_among, saturated_splits,
 }
 import ./second_core { is_worth_two_cores }
 import ./tallies { Tally, Watched, reaches_any, tallies_join, tally_shares }
@@ -14,6 +15,7 @@ import ./tiles {
   Tile, are_ready, members_at, members_in, shares_fit, regions_at, regions_in, tile_blocks,
   tile_pixels,
 }
+import ./unbounded { add_unbounded, has_unbounded, unbounded_among }
 
 // One bound's temperatures in °C, padded to a whole number of blocks, and a tally for each region.
 pub data Plane {
@@ -24,8 +26,14 @@ pub data Plane {
   // A mask for each block, of the pixels that aren't below the limit of one of their regions.
   reaching_masks: List<u16> = [],
 
-  // In a high plane, a mask for each block, of the pixels with no upper bound.
+  // Only a high estimate can lack an upper bound, so a low plane leaves these two empty. They're a
+  // mask for each block, of the pixels that have none, and how many of those each region has.
   unbounded_masks: List<u16> = [],
+  unbounded_by_region: List<Size> = [],
+
+  // How many saturated pixels each region has. That only depends on the raw counts, so either core
+  // could work it out. The low one does, since the high one has the two lists above to fill.
+  saturated_by_region: List<Size> = [],
 }
 
 // Whether a plane has the model's estimate for each pixel before `end`, and counts the saturated
@@ -46,12 +54,6 @@ pub spec fn Plane.has_estimates(
     }
 }
 
-// Whether the masks have just the pixels with no upper bound.
-pub spec fn has_unbounded(masks: [u16], highs: [F32]) -> Bool {
-  (every at, high in highs { is_set(masks, at) == not (high < F32.infinity()) })
-    and every block, mask in masks { block * lanes < highs.size or mask == 0 }
-}
-
 // Whether each region's tally sums up its pixels among these.
 pub spec fn are_tallies_of(
   tallies: [Tally],
@@ -69,11 +71,22 @@ pub spec fn are_tallies_of(
   }
 }
 
-// Whether each region's tally counts its saturated pixels among these.
-pub spec fn has_saturation(tallies: [Tally], tiles: [Tile], counts: [u16], ceiling: u16) -> Bool {
-  every index, tally in tallies {
-    tally.saturated_pixels
-      == saturated_among(members_at(tiles, index, counts.size), counts, ceiling)
+// Whether each region's total is that of its saturated pixels among these.
+pub spec fn are_saturated_totals(
+  totals: [Size],
+  tiles: [Tile],
+  counts: [u16],
+  ceiling: u16,
+) -> Bool {
+  every index, total in totals {
+    total == saturated_among(members_at(tiles, index, counts.size), counts, ceiling)
+  }
+}
+
+// Whether each region's total is that of its pixels with no upper bound among these.
+pub spec fn are_unbounded_totals(totals: [Size], tiles: [Tile], highs: [F32]) -> Bool {
+  every index, total in totals {
+    total == unbounded_among(members_at(tiles, index, highs.size), highs)
   }
 }
 
@@ -91,11 +104,14 @@ pub spec fn all_fit(plan: Plan, tiles: [Tile], regions: [Watched], pixels: Int) 
     and plan.responses.size == regions.size
 }
 
-spec fn Plane.is_blank(self, regions: Int) -> Bool {
+spec fn Plane.is_blank(self, bound: Bound, regions: Int) -> Bool {
+  totals = if bound is :high { @unbounded_by_region } else { @saturated_by_region }
   @celsius.is_empty()
     and @reaching_masks.is_empty()
     and @unbounded_masks.is_empty()
     and @saturated_pixels == 0
+    and totals.size == regions
+    and (every total in totals { total == 0 })
     and @tallies.size == regions
     and every tally in @tallies { identical(tally, Tally {}) }
 }
@@ -112,12 +128,16 @@ pub spec fn Plane.is_filled(
 ) -> Bool {
   @has_estimates(bound, plan, tiles, frame, end)
     and are_tallies_of(@tallies, @celsius, tiles, regions)
-    and (bound is :high or has_saturation(@tallies, tiles, frame[..end], plan.saturation_count))
     and @reaching_masks.size == frame.size.ceil_div(lanes)
     and has_reaching(@reaching_masks, @celsius, tiles, regions)
-    and (bound is :low
-      or (@unbounded_masks.size == @reaching_masks.size
-        and has_unbounded(@unbounded_masks, @celsius)))
+    and match bound {
+      :low => @saturated_by_region.size == regions.size
+        and are_saturated_totals(@saturated_by_region, tiles, frame[..end], plan.saturation_count)
+      :high => @unbounded_masks.size == @reaching_masks.size
+        and has_unbounded(@unbounded_masks, @celsius)
+        and @unbounded_by_region.size == regions.size
+        and are_unbounded_totals(@unbounded_by_region, tiles, @celsius)
+    }
 }
 
 // Returns the high plane and the low one.
@@ -150,12 +170,19 @@ fn Plane.with_room(bound: Bound, pixel_count: Size, region_count: Size) -> Plane
   var plane = Plane { tallies: List.filled(region_count, Tally {}) }
   plane.celsius.reserve_exact(block_count * lanes)
   plane.reaching_masks.reserve_exact(block_count)
-  if bound is :high { plane.unbounded_masks.reserve_exact(block_count) }
+  match bound {
+    :low => plane.saturated_by_region = List.filled(region_count, 0)
+    :high => {
+      plane.unbounded_masks.reserve_exact(block_count)
+      plane.unbounded_by_region = List.filled(region_count, 0)
+    }
+  }
+
   plane
 }
 
 simd fn Plane.fill_low(edit self, plan: Plan, tiles: [Tile], regions: [Watched], frame: [u16]) {
-  proved require all_fit(plan, tiles, regions, frame.size), @is_blank(regions.size)
+  proved require all_fit(plan, tiles, regions, frame.size), @is_blank(:low, regions.size)
 
   claim @is_filled(:low, plan, tiles, regions, frame, frame.size)
 
@@ -164,7 +191,7 @@ simd fn Plane.fill_low(edit self, plan: Plan, tiles: [Tile], regions: [Watched],
 }
 
 simd fn Plane.fill_high(edit self, plan: Plan, tiles: [Tile], regions: [Watched], frame: [u16]) {
-  proved require all_fit(plan, tiles, regions, frame.size), @is_blank(regions.size)
+  proved require all_fit(plan, tiles, regions, frame.size), @is_blank(:high, regions.size)
 
   claim @is_filled(:high, plan, tiles, regions, frame, frame.size)
 
@@ -180,7 +207,7 @@ inline fn Plane.fill(
   regions: [Watched],
   frame: [u16],
 ) {
-  proved require all_fit(plan, tiles, regions, frame.size), @is_blank(regions.size)
+  proved require all_fit(plan, tiles, regions, frame.size), @is_blank(bound, regions.size)
 
   claim @is_filled(bound, plan, tiles, regions, frame, frame.size)
 
@@ -241,15 +268,16 @@ inline fn Plane.add_tile(
 
   prove @has_estimates(bound, plan, tiles, frame, start + given.size)
   add_tallies(edit @tallies, edit @reaching_masks, @celsius, tiles, regions, index)
-  if bound is :low and saturated > 0 {
-    count_in_shares(edit @tallies, tile.shares, counts, ceiling)
+  if bound is :high {
+    total_unbounded(edit @unbounded_by_region, @unbounded_masks, @celsius, tiles, index)
+  } else if saturated > 0 {
+    add_saturated(edit @saturated_by_region, tile.shares, counts, ceiling)
   }
 
   spec end = start + given.size
-  prove every region, tally in @tallies {
+  prove every region, total in @saturated_by_region {
     bound is :high
-      or tally.saturated_pixels
-        == saturated_among(members_at(tiles, region, end), frame[..end], ceiling)
+      or total == saturated_among(members_at(tiles, region, end), frame[..end], ceiling)
   } by {
     (members, last) = (members_at(tiles, region, end), members_in(tile.shares, region, counts.size))
     saturated_splits(members, frame[..end], start, last, counts, ceiling)
@@ -322,9 +350,6 @@ inline fn add_tallies(
   claim never panics
   claim are_tallies_of(tallies, celsius, tiles, regions)
     and has_reaching(reaching, celsius, tiles, regions)
-  claim every region, tally in tallies {
-    tally.saturated_pixels == (old tallies)[region].saturated_pixels
-  }
 
   spec before = tallies
   shares = tiles[index].shares
@@ -349,5 +374,36 @@ inline fn add_tallies(
     prove members[..start] == members_at(tiles, region, start)
     prove members[start..] == members_in(shares, region, celsius.size - start)
     tallies_join(before[region], tallies[region], members, celsius, start, watched.limit_celsius)
+  }
+}
+
+// Adds the last tile that `highs` has to each region's total of pixels with no upper bound.
+inline fn total_unbounded(
+  edit totals: [Size],
+  masks: [u16],
+  highs: [F32],
+  tiles: [Tile],
+  index: Size,
+) {
+  spec start = index * tile_pixels
+  proved require index < tiles.size, start <= highs.size <= start + tile_pixels, start <= max_pixels
+  proved require highs.size % lanes == 0, highs.size <= masks.size * lanes
+  proved require shares_fit(tiles[index].shares, (highs.size - start) / lanes, totals.size)
+  proved require has_unbounded(masks, highs), are_unbounded_totals(totals, tiles, highs[..start])
+
+  claim never panics
+  claim are_unbounded_totals(totals, tiles, highs)
+
+  shares = tiles[index].shares
+  last_masks = masks[index * tile_blocks..highs.size / lanes]
+  add_unbounded(edit totals, shares, last_masks, proof_only(highs[start..]))
+
+  prove every region, total in totals {
+    total == unbounded_among(members_at(tiles, region, highs.size), highs)
+  } by {
+    members = members_at(tiles, region, highs.size)
+    prove members[..start] == members_at(tiles, region, start)
+    prove members[start..] == members_in(shares, region, highs.size - start)
+    reaching_splits(members, highs, start, F32.infinity())
   }
 }

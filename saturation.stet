@@ -2,7 +2,6 @@
 import masks { bitmask_x16 }
 import ./blocks { add_lanes, block_at, has_lane, is_set, lanes, max_pixels }
 import ./counting { count_gains, count_ignores_padding, count_true, reaching_among }
-import ./tallies { Tally }
 import ./tiles {
   Piece, Share, are_apart, members_in, members_of, share_adds_members, shares_fit, tile_blocks,
 }
@@ -74,39 +73,27 @@ pub proof fn saturated_splits(
   count_ignores_padding(which_are_saturated(members, counts, ceiling), first + last)
 }
 
-// Adds a tile's saturated pixels to each region's tally.
-pub inline fn count_in_shares(edit tallies: [Tally], shares: [Share], counts: [u16], ceiling: u16) {
-  proved require shares_fit(shares, counts.size / lanes, tallies.size)
-  proved require every tally in tallies { tally.saturated_pixels <= max_pixels }
+// Adds a tile's saturated pixels to each region's total.
+pub inline fn add_saturated(edit totals: [Size], shares: [Share], counts: [u16], ceiling: u16) {
+  proved require shares_fit(shares, counts.size / lanes, totals.size)
+  proved require every total in totals { total <= max_pixels }
 
   claim never panics
-  claim every index, before in old tallies {
-    after = tallies[index]
-    after.saturated_pixels
-        == before.saturated_pixels
-          + saturated_among(members_in(shares, index, counts.size), counts, ceiling)
-      and after.reaching_pixels == before.reaching_pixels
-      and after.unbounded_pixels == before.unbounded_pixels
-      and identical(after.peaks, before.peaks)
+  claim every index, before in old totals {
+    totals[index]
+      == before + saturated_among(members_in(shares, index, counts.size), counts, ceiling)
   }
 
   for done, share in shares {
-    invariant every index, before in old tallies {
-      after = tallies[index]
-      after.saturated_pixels
-          == before.saturated_pixels
-            + saturated_among(members_in(shares[..done], index, counts.size), counts, ceiling)
-        and after.reaching_pixels == before.reaching_pixels
-        and after.unbounded_pixels == before.unbounded_pixels
-        and identical(after.peaks, before.peaks)
+    invariant every index, before in old totals {
+      members = members_in(shares[..done], index, counts.size)
+      totals[index] == before + saturated_among(members, counts, ceiling)
     }
 
-    invariant every later in shares[done..] {
-      tallies[later.region].saturated_pixels == (old tallies)[later.region].saturated_pixels
-    }
+    invariant every later in shares[done..] { totals[later.region] == (old totals)[later.region] }
 
-    proof share_adds_members(shares, done, tallies.size, counts.size)
-    tallies[share.region].saturated_pixels += count_in_pieces(share.pieces, counts, ceiling)
+    proof share_adds_members(shares, done, totals.size, counts.size)
+    totals[share.region] += count_in_pieces(share.pieces, counts, ceiling)
   }
 }
 

@@ -75,9 +75,11 @@ internal spec fn Summary.sums_up(self, history: History, end_ms: Int) -> Bool {
 pub Summary is Shown {
   fn text(self) -> Text {
     var text = opening(@name, @verdict.words, @limit_celsius, @peak)
-    text += clause("over", @over) + clause("possibly over", @possibly_over)
-    text += clause("unseen", @unseen)
-    text += clause("saturated", @saturated) + clause("too low to explain", @too_low)
+    add_clause(edit text, "over", @over)
+    add_clause(edit text, "possibly over", @possibly_over)
+    add_clause(edit text, "unseen", @unseen)
+    add_clause(edit text, "saturated", @saturated)
+    add_clause(edit text, "too low to explain", @too_low)
     if @below_since_ms is some(since_ms) and since_ms != 0 {
       text += "; below since {seconds(since_ms)}"
     }
@@ -88,9 +90,9 @@ pub Summary is Shown {
   }
 }
 
-fn clause(words: Str, time: StateTime) -> Text {
-  first_ms = time.first_ms else return ""
-  "; {words} for {seconds(time.total_ms)}, first at {seconds(first_ms)}"
+fn add_clause(edit text: Text, words: Str, time: StateTime) {
+  first_ms = time.first_ms else return
+  text += "; {words} for {seconds(time.total_ms)}, first at {seconds(first_ms)}"
 }
 
 // A float would lose the last digits of a long time.

@@ -11,18 +11,13 @@ import ./tiles {
 // A region as a scene keeps it. Its pixels are in the scene's tiles.
 pub data Watched { name: Text, limit_celsius: F32, pixels: Int } where limit_celsius.is_finite()
 
+// This means the same in either plane.
 pub data Tally {
   // The highest estimate in each lane.
   peaks: [F32; lanes] = [-F32.infinity(); lanes],
 
   // How many pixels aren't below the region's limit.
   reaching_pixels: Size = 0,
-
-  // How many aren't below infinity. In the high plane, those have no upper bound.
-  unbounded_pixels: Size = 0,
-
-  // How many are saturated. Only the low plane counts these.
-  saturated_pixels: Size = 0,
 }
 
 pub fn Tally.peak(self) -> F32 {
@@ -63,8 +58,6 @@ pub spec fn is_peak(peak: F32, members: [Bool], values: [F32]) -> Bool {
 // Whether this tally is an earlier one, plus the values that are members.
 pub spec fn Tally.adds(self, before: Tally, members: [Bool], values: [F32], limit: F32) -> Bool {
   @reaching_pixels == before.reaching_pixels + reaching_among(members, values, limit)
-    and @unbounded_pixels
-      == before.unbounded_pixels + reaching_among(members, values, F32.infinity())
     and are_raised(@peaks, before.peaks, members, values)
 }
 
@@ -84,7 +77,6 @@ pub proof fn tallies_join(
   claim after.adds(Tally {}, members, values, limit)
 
   reaching_splits(members, values, start, limit)
-  reaching_splits(members, values, start, F32.infinity())
 }
 
 // A tally is the same without the padding, which has no members.
@@ -101,7 +93,6 @@ pub proof fn padding_is_ignored(
   claim tally.adds(Tally {}, members[..size], values[..size], limit)
 
   reaching_splits(members, values, size, limit)
-  reaching_splits(members, values, size, F32.infinity())
 }
 
 // Whether a value isn't below the limit of one of the regions with these indexes.
@@ -111,11 +102,9 @@ pub spec fn reaches_any(value: F32, indexes: [Int], regions: [Watched]) -> Bool 
   }
 }
 
-// Whether another tile can be added: its counts can't overflow, and its peaks can be compared.
+// Whether another tile can be added: its count can't overflow, and its peaks can be compared.
 spec fn Tally.has_room(self) -> Bool {
-  @reaching_pixels <= max_pixels
-    and @unbounded_pixels <= max_pixels
-    and every k in 0..lanes { not @peaks[k].is_nan() }
+  @reaching_pixels <= max_pixels and every k in 0..lanes { not @peaks[k].is_nan() }
 }
 
 // Adds a tile to each region's tally, and adds the pixels that aren't below a limit to their
@@ -136,7 +125,6 @@ pub inline fn tally_shares(
   claim every index, region in regions {
     (before, members) = ((old tallies)[index], members_in(shares, index, values.size))
     tallies[index].adds(before, members, values, region.limit_celsius)
-      and tallies[index].saturated_pixels == before.saturated_pixels
   }
 
   claim every at, value in values {
@@ -148,7 +136,6 @@ pub inline fn tally_shares(
     invariant every index, region in regions {
       (before, members) = ((old tallies)[index], members_in(shares[..done], index, values.size))
       tallies[index].adds(before, members, values, region.limit_celsius)
-        and tallies[index].saturated_pixels == before.saturated_pixels
     }
 
     invariant every later in shares[done..] {
@@ -175,18 +162,16 @@ inline fn Tally.add(edit self, pieces: [Piece], limit: F32, values: [F32], edit 
 
   claim never panics
   claim @adds(old self, members_of(pieces, values.size), values, limit)
-    and @saturated_pixels == old @saturated_pixels
   claim every at, value in values {
     is_set(reaching, at)
       == (is_set(old reaching, at) or (is_in(pieces, at) and not (value < limit)))
   }
 
-  var peaks = @peaks, count = 0, unbounded = 0
+  var peaks = @peaks, count = 0
   for done, piece in pieces {
     spec members = members_of(pieces[..done], values.size)
 
     invariant count == reaching_among(members, values, limit)
-    invariant unbounded == reaching_among(members, values, F32.infinity())
     invariant are_raised(peaks, @peaks, members, values)
     invariant every at, value in values {
       is_set(reaching, at)
@@ -201,14 +186,10 @@ inline fn Tally.add(edit self, pieces: [Piece], limit: F32, values: [F32], edit 
     add_lanes(edit reaching, piece.block, mask)
     proof piece_reaches(pieces, done, values, limit, mask)
     count += mask.count_ones()
-    infinite = lanes_not_below(row, piece.mask, F32.infinity())
-    proof piece_reaches(pieces, done, values, F32.infinity(), infinite)
-    unbounded += infinite.count_ones()
   }
 
   @peaks = peaks
   @reaching_pixels += count
-  @unbounded_pixels += unbounded
 }
 
 proof fn piece_raises(
@@ -232,7 +213,7 @@ proof fn piece_raises(
   claim are_raised(peaks, first, members_of(pieces[..done + 1], values.size), values)
 }
 
-proof fn piece_reaches(pieces: [Piece], done: Int, values: [F32], limit: F32, mask: u16) {
+pub proof fn piece_reaches(pieces: [Piece], done: Int, values: [F32], limit: F32, mask: u16) {
   require 0 <= done < pieces.size, are_apart(pieces, values.size / lanes)
   require every k in 0..lanes {
     has_lane(mask, k)

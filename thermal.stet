@@ -10,13 +10,14 @@ must not panic
 
 import ./blocks { count_pixels, flags_of, is_set, lanes, mark }
 import ./convert { Plan }
+import ./counting { reaching_splits }
 import ./debrief
 import ./estimate { unknown_low }
 import ./findings { Seen, judge }
 import ./model { pixel_celsius }
 import ./overlays { amber, blue, clear, gray, heat_color, magenta, paint_heat, paint_risk, red }
 import ./planck { Curve }
-import ./planes { Plane, are_tallies_of, both_planes, has_reaching, has_unbounded }
+import ./planes { Plane, are_tallies_of, are_unbounded_totals, both_planes, has_reaching }
 import ./rankings { is_finding_ahead, rank_findings }
 import ./regions { Given, regions_on }
 import ./response { Response }
@@ -29,6 +30,7 @@ import ./setup
 import ./shapes
 import ./summaries
 import ./timelines
+import ./unbounded { has_unbounded }
 
 pub type Range = setup.Range
 pub type Camera = setup.Camera
@@ -240,8 +242,10 @@ fn Scene.finding(self, index: Size, low: Plane, high: Plane) -> Finding {
     high.celsius.size == low.celsius.size
   proved require are_tallies_of(low.tallies, low.celsius, @tiles, @regions)
   proved require are_tallies_of(high.tallies, high.celsius, @tiles, @regions)
+  proved require index < low.saturated_by_region.size, index < high.unbounded_by_region.size
+  proved require are_unbounded_totals(high.unbounded_by_region, @tiles, high.celsius)
 
-  claim result.saturated_pixels == low.tallies[index].saturated_pixels
+  claim result.saturated_pixels == low.saturated_by_region[index]
   claim @given.has_finding(index, result, low.celsius[..size], high.celsius[..size])
 
   (region, low_tally, high_tally) = (@regions[index], low.tallies[index], high.tallies[index])
@@ -249,13 +253,16 @@ fn Scene.finding(self, index: Size, low: Plane, high: Plane) -> Finding {
   prove members[..size] == @given.regions[index].members(@given.camera)
   proof padding_is_ignored(low_tally, members, low.celsius, size, region.limit_celsius)
   proof padding_is_ignored(high_tally, members, high.celsius, size, region.limit_celsius)
+  proof reaching_splits(members, high.celsius, size, F32.infinity())
   spec seen = Seen {
     members: members[..size],
     lows: low.celsius[..size],
     highs: high.celsius[..size],
   }
 
-  judge(index, region, low_tally, high_tally, proof_only(seen))
+  (unbounded_pixels, saturated_pixels) =
+    (high.unbounded_by_region[index], low.saturated_by_region[index])
+  judge(index, region, low_tally, high_tally, unbounded_pixels, saturated_pixels, proof_only(seen))
 }
 
 // What one frame shows.

@@ -118,7 +118,7 @@ pub spec fn Timeline.total(self, state: State) -> Int {
 }
 
 // Adds one status, from the timeline's end to a new end.
-pub fn Timeline.extend(edit self, status: Status, end_ms: Int) {
+pub inline fn Timeline.extend(edit self, status: Status, end_ms: Int) {
   require end_ms >= @end_ms
 
   spec added_ms = end_ms - old @end_ms

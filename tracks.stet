@@ -83,7 +83,7 @@ table state_of(verdict: Verdict) -> State {
 }
 
 // Ends the region's last finding, at this time or when its hold runs out. It's then unseen.
-fn Track.advance(edit self, time_ms: Int, hold_ms: Int) {
+inline fn Track.advance(edit self, time_ms: Int, hold_ms: Int) {
   require time_ms > @timeline.end_ms, hold_ms >= 1
 
   claim @timeline.end_ms == time_ms
