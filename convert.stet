@@ -12,7 +12,7 @@ import ./response { Response }
 import ./setup { Camera }
 import ./tables { Tables }
 import ./tiles {
-  Piece, Share, Tile, is_in, shares_fit, regions_in, tile_blocks, tile_pixels, times_in,
+  Piece, Share, Tile, is_in, regions_in, shares_fit, tile_blocks, tile_pixels, times_in,
   times_listed,
 }
 

@@ -13,8 +13,8 @@ pub type Bound = low | high
 
 pub fn Estimate.has_upper_bound(self) -> Bool { @high < F32.infinity() }
 
-// Whole degrees, rounded outward. Adding zero turns -0 into 0. An unknown low estimate
-// would round to a temperature that can't exist, so it's left out.
+// Whole degrees, rounded outward. Adding zero turns -0 into 0. An unknown low estimate would
+// round to a temperature that can't exist, so it's left out.
 pub Estimate is Shown {
   fn text(self) -> Text {
     (low, high) = (@low.floor().to_fixed(0), (@high.ceil() + 0.0).to_fixed(0))

@@ -1,8 +1,8 @@
 // What a caller has added to a drill. Only proofs remember it, so that each claim can be about the
 // readings themselves, and not about the totals that were made from them.
 //
-// A drill's claims rest on these definitions, so a reader has to check them against README.md. The
-// lemmas about them are in history_lemmas.stet.
+// A drill's claims rest on these definitions, so a reader has to check them against README.md.
+// `Summary.sums_up` ties a summary to them, and the lemmas about them are in history_lemmas.stet.
 import ./findings { Finding, Verdict }
 
 // One reading's findings, and its time.

@@ -12,7 +12,7 @@ import ./saturation {
 import ./second_core { is_worth_two_cores }
 import ./tallies { Tally, Watched, reaches_any, tallies_join, tally_shares }
 import ./tiles {
-  Tile, are_ready, members_at, members_in, shares_fit, regions_at, regions_in, tile_blocks,
+  Tile, are_ready, members_at, members_in, regions_at, regions_in, shares_fit, tile_blocks,
   tile_pixels,
 }
 import ./unbounded { add_unbounded, has_unbounded, unbounded_among }
@@ -269,7 +269,7 @@ inline fn Plane.add_tile(
   prove @has_estimates(bound, plan, tiles, frame, start + given.size)
   add_tallies(edit @tallies, edit @reaching_masks, @celsius, tiles, regions, index)
   if bound is :high {
-    total_unbounded(edit @unbounded_by_region, @unbounded_masks, @celsius, tiles, index)
+    add_unbounded_totals(edit @unbounded_by_region, @unbounded_masks, @celsius, tiles, index)
   } else if saturated > 0 {
     add_saturated(edit @saturated_by_region, tile.shares, counts, ceiling)
   }
@@ -378,7 +378,7 @@ inline fn add_tallies(
 }
 
 // Adds the last tile that `highs` has to each region's total of pixels with no upper bound.
-inline fn total_unbounded(
+inline fn add_unbounded_totals(
   edit totals: [Size],
   masks: [u16],
   highs: [F32],

@@ -4,8 +4,8 @@ import ./blocks { add_lanes, block_at, has_lane, is_set, lanes, max_pixels }
 import ./counting { count_gains, reaching_among, reaching_splits, which_reach }
 import ./floats { greater }
 import ./tiles {
-  Piece, Share, are_apart, is_in, members_in, members_of, share_adds_members, shares_fit,
-  regions_in,
+  Piece, Share, are_apart, is_in, members_in, members_of, regions_in, share_adds_members,
+  shares_fit,
 }
 
 // A region as a scene keeps it. Its pixels are in the scene's tiles.

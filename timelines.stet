@@ -4,7 +4,8 @@ import ./histories { counted }
 // While a finding stands, its region has its verdict's state. At other times it's unseen.
 pub type State = over | possibly_over | below | unseen
 
-// All that holds of a region at one moment: its state, and whether it has pixels of either kind.
+// All that holds of a region at one moment: its state, and whether it has a pixel that's saturated,
+// or one that's too low to explain.
 pub data Status { state: State, has_saturated: Bool = false, has_too_low: Bool = false }
 
 // How long a region was in one state or condition, and when that first began, if it ever did.
@@ -117,7 +118,8 @@ pub spec fn Timeline.total(self, state: State) -> Int {
   }
 }
 
-// Adds one status, from the timeline's end to a new end.
+// Adds one status, from the timeline's end to a new end. A drill calls this twice for each finding,
+// so it's inline.
 pub inline fn Timeline.extend(edit self, status: Status, end_ms: Int) {
   require end_ms >= @end_ms
 
