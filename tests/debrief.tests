@@ -179,3 +179,8 @@ test "a summary can have every clause at once" {
   expect longest_times(engine) == (150, 1050)
   expect engine.worst_ms == 1000 and engine.worst == reading_of([("engine", 60_000)]).findings[0]
 }
+
+test "a long hold clears a region on a single reading" {
+  expect "{only_summary(engine_drill(600_000, [(0, 2645)]).report(600_000))}"
+    == "engine: below its limit of 150 °C, at 14 to 25 °C"
+}

@@ -233,3 +233,15 @@ test "a finding with pixels of both kinds counts in both times, up to the latest
   throughout = StateTime { total_ms: most - 1, first_ms: 1 }
   expect [engine.over, engine.saturated, engine.too_low] == [throughout; 3]
 }
+
+test "one dead pixel leads both rankings, ahead of a region that's near its limit" {
+  regions = [strip("gear", 0), strip("tail", 1, width: 2)]
+  (early, late) =
+    (measure_row(regions, [2645, 1000, 2645]), measure_row(regions, [7600, 1000, 2645]))
+  expect late.ranking().map(finding => finding.name) == ["tail", "gear"]
+
+  var drill = Drill(600_000)
+  drill.add(0, early)
+  drill.add(60_000, late)
+  expect ranked_names(drill.report(600_000)) == ["tail", "gear"]
+}
