@@ -104,8 +104,8 @@ A region can look safer than it was:
   surface warmer than -100 °C, so a pixel that's stuck at an ordinary count is believed too. On a
   4-micron camera with a gain of 3e8, and transmission and emissivity of 0.9 to 1, a frame at the
   dark count reads "-73 °C or less", which is below a limit of 150 °C. At 1 micron with a gain of
-  1e9, the camera is blind to cool things, and that frame reads "484 °C or less", which is below a limit of
-  600 °C.
+  1e9, the camera is blind to cool things, and that frame reads "484 °C or less", which is below a
+  limit of 600 °C.
 - **Changes between readings are missed.** A region that flares up and cools again within one hold
   can be called below, so choose a hold that's short enough.
 - **A long hold can clear a region on a single reading.** With a hold of ten minutes, one cool
@@ -248,8 +248,8 @@ A range that lacks a bound reads `701 °C or more, with no known upper bound`, o
 ### Frames
 `Scene(camera, air, background, regions)` checks its settings, and fails with a `BadScene` that
 names the one at fault. A region's shape is a `:rectangle`, a `:polygon` of (x, y) points or a
-`:mask`. Where regions overlap, a pixel's range covers all their surfaces, and each region is judged
-by it. Its count is too low to explain if it's too low for any one of them.
+`:mask`. Where regions overlap, a pixel's range covers all their surfaces, and each region is
+judged by it. Its count is too low to explain if it's too low for any one of those surfaces.
 
 `scene.measure(frame)` takes the raw counts row by row. It returns a `Reading`, or fails with
 `WrongFrameSize`.

@@ -1,5 +1,6 @@
 // The harms that must never happen, from the settings that a caller gives to the answers that it
-// gets. These name no tile, mask or tally, and each calls the package as a caller would.
+// gets. These name no tile, mask or tally, and each calls the package as a caller would. The rules
+// that they cite are in NOTES.md.
 import ./counting { reaching_among }
 import ./histories { is_long_spell, time_in, time_over }
 import ./history_lemmas {
@@ -39,7 +40,7 @@ pub proof fn a_valid_review_gets_a_reading(review: Review) {
   claim review.reading() succeeds
 }
 
-// Rules 1 and 6: one pixel that's saturated or could be at the limit gets its region ranked.
+// Rule 1: one pixel that's saturated or could be at the limit gets its region ranked.
 pub proof fn no_hot_region_is_cleared(review: Review, index: Size, at: Size) {
   require index < review.regions.size,
     at < review.frame.size,
@@ -61,7 +62,7 @@ pub proof fn every_region_has_pixels(review: Review) {
   }
 }
 
-// Rules 2 and 3.
+// Rule 2, and the count in rule 3.
 pub proof fn no_saturation_is_hidden(
   review: Review,
   at: Size,
@@ -81,7 +82,7 @@ pub proof fn no_saturation_is_hidden(
   }
 }
 
-// Rule 17: no saturated pixel passes for a dead one, and no dead one for saturated.
+// Rule 6: no saturated pixel passes for a dead one, and no dead one for saturated.
 pub proof fn each_unbounded_pixel_has_its_cause(review: Review, index: Size) {
   require index < review.regions.size
 
@@ -146,7 +147,7 @@ pub proof fn no_unknown_low_looks_cold(
   }
 }
 
-// Rule 10: each of the region's findings was below, and no moment is outside their holds.
+// Rule 9: each of the region's findings was below, and no moment is outside their holds.
 pub proof fn no_unwatched_region_is_cleared(drill: Drill, end_ms: Int, name: Str) {
   require drill.history.has(name)
 
@@ -169,7 +170,7 @@ pub proof fn no_unwatched_region_is_cleared(drill: Drill, end_ms: Int, name: Str
   }
 }
 
-// Rules 11 and 12.
+// Rules 10 and 11.
 pub proof fn no_time_or_heat_is_lost(drill: Drill, end_ms: Int) {
   claim if drill.report(end_ms) returns report {
     every summary in report.summaries {
@@ -194,7 +195,7 @@ pub proof fn no_time_or_heat_is_lost(drill: Drill, end_ms: Int) {
   }
 }
 
-// Rule 14: no gap gets real heat dismissed as a flicker, and separate spells never add up to
+// Rule 12: no gap gets real heat dismissed as a flicker, and separate spells never add up to
 // "over".
 pub proof fn only_lasting_heat_is_over(drill: Drill, end_ms: Int, name: Str) {
   spec (sightings, hold_ms) = (drill.history.sightings(name), drill.history.hold_ms)
@@ -226,7 +227,7 @@ pub proof fn only_lasting_heat_is_over(drill: Drill, end_ms: Int, name: Str) {
   }
 }
 
-// Rule 15, for the totals, which decide the verdict and the ranking.
+// Rule 12's default, for the totals, which decide the verdict and the ranking.
 pub proof fn nothing_flickers_by_default(drill: Drill, end_ms: Int, name: Str) {
   require drill.history.shortest_spell_ms == 1
 
@@ -247,7 +248,7 @@ pub proof fn nothing_flickers_by_default(drill: Drill, end_ms: Int, name: Str) {
   }
 }
 
-// Rule 16, for the totals and the verdict: two drills that only differ in readings that lack a name
+// Rule 13, for the totals and the verdict: two drills that only differ in readings that lack a name
 // agree about that region.
 pub proof fn other_readings_take_no_time(drill: Drill, other: Drill, end_ms: Int, name: Str) {
   require drill.history.hold_ms == other.history.hold_ms
