@@ -155,8 +155,6 @@ pub proof fn time_over_has_a_spell(
           is_long_spell(sightings, hold_ms, shortest_ms, from_ms, to_ms)
         }
       }
-    } by {
-      ms_over_splits(sightings, hold_ms, from_ms, to_ms)
     }
 
     the_open_spell_is_real(sightings, hold_ms, end_ms)

@@ -262,6 +262,8 @@ inline fn Plane.add_tile(
     edit @unbounded_masks,
     edit pending,
   )
+
+  // The tile counts its pixels from its own start, and the frame from the first tile's.
   prove every at in start..start + given.size {
     regions_at(tiles, at) == regions_in(tile.shares, at - start)
   }

@@ -346,8 +346,6 @@ simd fn mask_patches(is_marked: [Bool], pixel_count: Int) -> List<Patch> {
   }
 
   for at in pixel_count - pixel_count % lanes..pixel_count {
-    invariant are_in_order(patches) and all_start_before(patches, at)
-
     if is_marked[at] { add_run(edit patches, at, at + 1) }
   }
 

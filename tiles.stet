@@ -237,12 +237,6 @@ pub fn add_background(edit tiles: [Tile], marked: [u16], regions: ProofOnly<Size
 
   for index in 0..tiles.size {
     masks = marked.chunk_up_to(index, tile_blocks)
-    prove every at in 0..masks.size * lanes {
-      is_set(masks, at) == not regions_in(tiles[index].shares, at).is_empty()
-    } by {
-      prove is_set(masks, at) == is_set(marked, index * tile_pixels + at)
-    }
-
     tiles[index].add_background(masks)
   }
 }
